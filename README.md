@@ -1,0 +1,3 @@
+# Untangling the Help Channel
+
+An HTTP chat service that separates one busy help channel into conversations.

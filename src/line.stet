@@ -1,0 +1,15 @@
+// A line of the channel, as it was written.
+
+import unicode
+
+// A line's position in the channel. The first line is number 1.
+pub type LineNumber = distinct Int
+
+pub type LineText = Text
+  where it.size <= 4_000 and not unicode.trim(it).is_empty(),
+    "must be 1 to 4,000 bytes, and not blank"
+
+// Who wrote a line, as they were at the time.
+pub data Author { id: Text, name: Text }
+
+pub data Line { author: Author, at: Moment, text: LineText }

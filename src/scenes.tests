@@ -1,0 +1,20 @@
+// Helpers for the tests that run the real server on a simulated network, disk and clock.
+
+import json
+import server/scenarios { Reply, TestClient, anonymous, as_user }
+
+pub fn sign_up(name: Str) -> TestClient {
+  as_user(name).with_login(anonymous().post("/join", credentials(name)))
+}
+
+pub fn log_in(name: Str) -> TestClient {
+  as_user(name).with_login(anonymous().post("/login", credentials(name)))
+}
+
+pub fn credentials(name: Str) -> Text {
+  json.object().put("name", name).put("password", "a long password").finish()
+}
+
+pub fn say(client: TestClient, text: Str) -> Reply {
+  client.post("/lines", json.object().put("text", text).finish())
+}

@@ -1,0 +1,37 @@
+// These tests break each rule in `State.rules` on purpose. The routes never do, so nothing else
+// would notice if a rule were weakened or removed.
+
+import ./line { Author }
+
+fn put_line(edit state: State, number: Int, author_id: Str) {
+  author = Author { id: author_id, name: author_id }
+  state.lines.put(LineNumber(number), Line { author, at: Moment.epoch(), text: "hello" })
+}
+
+// Returns the rule that Bo breaks by this edit, in a channel where Ann has written two lines.
+fn broken_rule(make_edit: fn(edit State)) -> Text? {
+  var before = State {}
+  for number in 1..=2 { put_line(edit before, number, "ann") }
+  var after = copy before, tx = saved_state.fake_tx("bo", Moment.epoch())
+  make_edit(edit after)
+  saved_state.run_rules(before, after, edit tx)
+  tx.broken_rule.map(rule => "{rule}")
+}
+
+test "a line is never edited or removed" {
+  rule = "a line is never edited or removed"
+  expect broken_rule(state => put_line(edit state, 1, "bo")) == rule
+  expect broken_rule(state => state.lines.remove(LineNumber(2))) == rule
+}
+
+test "a new line goes at the end of the channel" {
+  expect broken_rule(state => put_line(edit state, 3, "bo")) is none
+  number = each(0, 4)
+  expect broken_rule(state => put_line(edit state, number, "bo"))
+    == "a new line goes at the end of the channel"
+}
+
+test "nobody posts under another's name" {
+  expect broken_rule(state => put_line(edit state, 3, "ann"))
+    == "a line's author is the member who posted it"
+}
