@@ -7,13 +7,25 @@ import server/rate
 import server/verbs { Verbs }
 import ./line { Author, Line, LineNumber, LineText }
 import ./state { database }
+import ./views { LinePage, PageSize }
 
-pub fn add_routes(edit router: http.Router<Text>) { router.write("POST /lines", post) }
+pub fn add_routes(edit router: http.Router<Text>) {
+  router.read("GET /lines", list)
+  router.write("POST /lines", post)
+}
+
+data LinesWanted is http.Query { after: LineNumber? = none, limit: PageSize = 50 }
+
+fn list(_: SignedIn<Text>, request: Request, wanted: LinesWanted) -> LinePage {
+  database.read(request, state => {
+    numbers = state.lines.all().after(wanted.after).limit(wanted.limit + 1).keys()
+    views.line_page(state, numbers, wanted.limit)
+  })
+}
 
 const daily_lines = rate.Rate { name: "lines", n: 5_000, per: 24h, burst: 5_000 }
 
 data NewLine is Json { text: LineText }
-data LineView is Json { number: LineNumber, author: Text, at: Moment, text: Text }
 
 fn post(caller: SignedIn<Text>, request: Request, new: NewLine) -> Response {
   rate.enforce(daily_lines, caller.id)
@@ -22,6 +34,6 @@ fn post(caller: SignedIn<Text>, request: Request, new: NewLine) -> Response {
     author = Author { id: tx.user_id, name: member.name }
     number = LineNumber(state.lines.size() + 1)
     state.lines.insert(number, Line { author, at: tx.now, text: new.text })
-    Created(LineView { number, author: member.name, at: tx.now, text: new.text }).respond()
+    Created(views.line_view(state, number)).respond()
   })
 }

@@ -1,7 +1,8 @@
+import tasks
 import server/access_test { Customer }
 import server/request_search
-import server/scenarios { anonymous, kill, start }
-import ./scenes { log_in, say, sign_up }
+import server/scenarios { Reply, TestClient, anonymous, kill, start }
+import ./scenes { line_numbers, log_in, say, sign_up }
 
 with scenarios
 
@@ -28,6 +29,41 @@ test "a line is refused if it's blank, too long or from a stranger" {
     for text in ["", " \n\u{a0}", "a".repeat(4_001)] { expect say(ann, text).status() == 400 }
     expect say(anonymous(), "a").status() == 401
     expect say(ann, "a".repeat(4_000)).int_at("number") == 1
+  })
+}
+
+test "the channel is listed in order, a page at a time" {
+  with_server(() => {
+    (ann, bo) = (sign_up("ann"), sign_up("bo"))
+    expect bo.get("/lines").body == `{"lines":[]}`
+    for text in ["a", "b", "c", "d"] { _ = say(ann, text) }
+
+    first = bo.get("/lines?limit=2")
+    expect line_numbers(first) == [1, 2] and first.int_at("next") == 2
+    last = bo.get("/lines?limit=2&after=2")
+    expect line_numbers(last) == [3, 4] and not last.contains("next")
+    expect last.text_at("lines.1.text") == "d"
+    expect bo.get("/lines?limit=201").status() == 400
+  })
+}
+
+fn say_once(client: TestClient, key: Int) -> Reply {
+  say(client.with_header("idempotency-key", "key-{key}"), "line {key}")
+}
+
+test "whatever fails, an acknowledged line keeps its place and a retry doesn't post it twice" {
+  with_server(() => {
+    ann = sign_up("ann")
+    replies = simulate(() => tasks.map_index(3, key => say_once(ann, key)))
+    for key in 0..3 { expect say_once(ann, key).status() == 201 }
+
+    saved = ann.get("/lines")
+    expect line_numbers(saved) == [1, 2, 3]
+    for key, reply in replies {
+      if reply.end is :status(201) {
+        expect saved.text_at("lines.{reply.int_at("number") - 1}.text") == "line {key}"
+      }
+    }
   })
 }
 

@@ -18,3 +18,10 @@ pub fn credentials(name: Str) -> Text {
 pub fn say(client: TestClient, text: Str) -> Reply {
   client.post("/lines", json.object().put("text", text).finish())
 }
+
+// Returns one number from each item of a list in the reply.
+pub fn column(reply: Reply, list: Str, field: Str) -> List<Int> {
+  List.filled_by(reply.int_at("{list}.size"), index => reply.int_at("{list}.{index}.{field}"))
+}
+
+pub fn line_numbers(page: Reply) -> List<Int> { column(page, "lines", "number") }

@@ -9,6 +9,11 @@ pub State is store.Tables
 
 pub const database = saved_state.Database<State>.new()
 
+// Returns a line that's known to exist. Check a client's number first.
+pub fn State.line(self, number: LineNumber) -> Line {
+  @lines.get(number) else panic("a line is never removed")
+}
+
 pub State is saved_state.Stored {
   keeps_members = true
 

@@ -1,0 +1,27 @@
+// What clients are sent. These are separate from the stored rows, so that a new stored field isn't
+// sent by accident.
+
+import json { Json }
+import ./line { LineNumber }
+import ./state { State }
+
+pub type PageSize = Int where 1 <= it <= 200
+
+pub data LineView is Json { number: LineNumber, author: Text, at: Moment, text: Text }
+
+// `next` is the `after` that asks for the following page, if there is one.
+pub data LinePage is Json { lines: List<LineView>, next: LineNumber? }
+
+pub fn line_view(state: State, number: LineNumber) -> LineView {
+  line = state.line(number)
+  LineView { number, author: line.author.name, at: line.at, text: line.text }
+}
+
+// Pass one more number than `limit` if there is one, to show that another page follows.
+pub fn line_page(state: State, numbers: [LineNumber], limit: PageSize) -> LinePage {
+  shown = numbers.first_items(limit)
+  LinePage {
+    lines: shown.map(number => line_view(state, number)),
+    next: if numbers.size > limit { shown.last() } else { none },
+  }
+}
