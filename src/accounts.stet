@@ -1,12 +1,16 @@
-// Signing up and logging in.
+// Signing up, logging in and appointing agents.
 
-import server/http { Anyone, NoLimit, Request, Response, SignedIn }
+import error
+import server/http { Anyone, NoLimit, Request, Response, SignedIn, Staff }
 import server/members
 import server/verbs { Verbs }
+import ./roles
 import ./state { database }
 
 pub fn add_routes(edit router: http.Router<Text>) {
   router.write("POST /logout", log_out)
+  router.write("PUT /agents/:name", appoint_agent)
+  router.write("DELETE /agents/:name", dismiss_agent)
 
   // These hash a password, so they get a longer time limit.
   router.with(members.slow, group => {
@@ -26,4 +30,20 @@ fn log_in(_: Anyone<NoLimit>, request: Request) -> Response {
 
 fn log_out(caller: SignedIn<Text>, request: Request) -> Response {
   members.log_out(request, caller, database)
+}
+
+fn appoint_agent(admin: Staff<Text>, request: Request, name: Str) -> Response {
+  set_role(admin, request, name, roles.agent)
+}
+
+fn dismiss_agent(admin: Staff<Text>, request: Request, name: Str) -> Response {
+  set_role(admin, request, name, roles.employee)
+}
+
+fn set_role(admin: Staff<Text>, request: Request, name: Str, role: Int) -> Response {
+  database.write(request, admin, (_, tx) => {
+    member = error.found(tx.members.by_name(name))
+    members.set_role(edit tx, member.id, role, members.as_staff(admin), database)
+    http.empty(204)
+  })
 }

@@ -6,6 +6,7 @@ import server/http { Created, Reply, Request, Response, SignedIn }
 import server/rate
 import server/verbs { Verbs }
 import ./line { Author, Line, LineNumber, LineText }
+import ./roles
 import ./state { database }
 import ./views { LinePage, PageSize }
 
@@ -31,7 +32,7 @@ fn post(caller: SignedIn<Text>, request: Request, new: NewLine) -> Response {
   rate.enforce(daily_lines, caller.id)
   database.write(request, caller, (state, tx) => {
     member = error.found(tx.members.get(tx.user_id))
-    author = Author { id: tx.user_id, name: member.name }
+    author = Author { id: tx.user_id, name: member.name, is_agent: roles.is_agent(tx.role) }
     number = LineNumber(state.lines.size() + 1)
     state.lines.insert(number, Line { author, at: tx.now, text: new.text })
     Created(views.line_view(state, number)).respond()

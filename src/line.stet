@@ -10,6 +10,6 @@ pub type LineText = Text
     "must be 1 to 4,000 bytes, and not blank"
 
 // Who wrote a line, as they were at the time.
-pub data Author { id: Text, name: Text }
+pub data Author { id: Text, name: Text, is_agent: Bool }
 
 pub data Line { author: Author, at: Moment, text: LineText }

@@ -2,11 +2,11 @@ import tasks
 import server/access_test { Customer }
 import server/request_search
 import server/scenarios { Reply, TestClient, anonymous, kill, start }
-import ./scenes { line_numbers, log_in, say, sign_up }
+import ./scenes { line_numbers, log_in, new_agent, say, sign_up }
 
 with scenarios
 
-fn with_server(scene: fn()) { scenarios.run(main, scene) }
+fn with_server(scene: fn()) { scenarios.run(main, settings: scenes.settings, scene) }
 
 test "lines are numbered in order, once for each idempotency key, across a crash" {
   with_server(() => {
@@ -67,7 +67,34 @@ test "whatever fails, an acknowledged line keeps its place and a retry doesn't p
   })
 }
 
-fn set_up_customer(name: Str) -> Customer { Customer { people: [sign_up(name), log_in(name)] } }
+test "only an admin appoints and dismisses agents" {
+  with_server(() => {
+    (boss, dana, ann) = (log_in("boss"), new_agent("dana"), sign_up("ann"))
+    for client in [dana, ann] { expect client.put("/agents/ann", "").status() == 403 }
+    expect boss.put("/agents/nobody", "").status() == 404
+    expect boss.delete("/agents/boss").status() == 403
+
+    expect say(dana, "a").json_at("is_from_agent") == "true"
+    expect boss.delete("/agents/dana").status() == 204
+    expect say(dana, "b").json_at("is_from_agent") == "false"
+  })
+}
+
+// The next two tests find each route by themselves. If they can't make a request work, send that
+// route one here.
+fn set_up_customer(name: Str) -> Customer {
+  (agent, employee) = (new_agent("{name}-agent"), sign_up(name))
+  _ = say(employee, "{name} can't print")
+  Customer {
+    people: [log_in("boss"), agent, employee],
+    refused: [(agent, "/agents/*"), (employee, "/agents/*")],
+  }
+}
+
+test "everyone shares the channel, but no route lets in a stranger or too low a role" {
+  set_time_limit(5m)
+  access_test.run(with_server, set_up_customer, [:shared("/*")])
+}
 
 test "no sequence of requests breaks a rule" (seed: request_search.Seed) {
   request_search.run(with_server, seed, set_up_customer)

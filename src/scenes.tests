@@ -3,6 +3,10 @@
 import json
 import server/scenarios { Reply, TestClient, anonymous, as_user }
 
+const password = "a long password"
+
+pub const settings: [Str] = ["ADMIN_NAME=boss", "ADMIN_PASSWORD={password}"]
+
 pub fn sign_up(name: Str) -> TestClient {
   as_user(name).with_login(anonymous().post("/join", credentials(name)))
 }
@@ -11,8 +15,14 @@ pub fn log_in(name: Str) -> TestClient {
   as_user(name).with_login(anonymous().post("/login", credentials(name)))
 }
 
+pub fn new_agent(name: Str) -> TestClient {
+  agent = sign_up(name)
+  expect log_in("boss").put("/agents/{name}", "").status() == 204
+  agent
+}
+
 pub fn credentials(name: Str) -> Text {
-  json.object().put("name", name).put("password", "a long password").finish()
+  json.object().put("name", name).put("password", password).finish()
 }
 
 pub fn say(client: TestClient, text: Str) -> Reply {

@@ -4,7 +4,7 @@
 import ./line { Author }
 
 fn put_line(edit state: State, number: Int, author_id: Str) {
-  author = Author { id: author_id, name: author_id }
+  author = Author { id: author_id, name: author_id, is_agent: false }
   state.lines.put(LineNumber(number), Line { author, at: Moment.epoch(), text: "hello" })
 }
 

@@ -7,14 +7,26 @@ import ./state { State }
 
 pub type PageSize = Int where 1 <= it <= 200
 
-pub data LineView is Json { number: LineNumber, author: Text, at: Moment, text: Text }
+pub data LineView is Json {
+  number: LineNumber,
+  author: Text,
+  is_from_agent: Bool,
+  at: Moment,
+  text: Text,
+}
 
 // `next` is the `after` that asks for the following page, if there is one.
 pub data LinePage is Json { lines: List<LineView>, next: LineNumber? }
 
 pub fn line_view(state: State, number: LineNumber) -> LineView {
   line = state.line(number)
-  LineView { number, author: line.author.name, at: line.at, text: line.text }
+  LineView {
+    number,
+    author: line.author.name,
+    is_from_agent: line.author.is_agent,
+    at: line.at,
+    text: line.text,
+  }
 }
 
 // Pass one more number than `limit` if there is one, to show that another page follows.
