@@ -1,0 +1,143 @@
+// Finds the parts of a line's text that hint at its conversation.
+
+import unicode
+
+pub data Clues {
+  names: List<Text> = [],  // the people it mentions, each as a `unicode.name_key`
+  assets: List<Text> = [],
+  words: List<Text> = [],  // the stems of its uncommon words
+  is_question: Bool = false,
+}
+
+// A pasted log has hundreds of words, and every later guess would have to compare them all.
+const max_of_each_kind = 32
+
+const common_word_list: [u8] = embed "common_words.txt"
+const common_stems = Set.of(common_word_list.utf8_lossy().words().map(word => stem(word)))
+
+// `speakers` are the name keys of those who wrote recently, who can be mentioned without an @.
+pub fn find(text: Str, speakers: Set<Text>) -> Clues {
+  words = split_words(text)
+  names = mentioned_names(words, speakers)
+  name_words = Set.of(names + names.map(name => Text(first_name(name))))
+  var assets = Set<Text>(), stems = Set<Text>()
+  for at, word in words {
+    if word.starts_with("@") or name_words.has(word) { continue }
+    if asset_number(word, if at > 0 { words[at - 1] } else { "" }) is some(asset) {
+      assets.add(asset)
+    } else if is_uncommon(word) {
+      stems.add(stem(word))
+    }
+  }
+
+  Clues {
+    names: names.first_items(max_of_each_kind),
+    assets: assets.keys().first_items(max_of_each_kind),
+    words: stems.keys().first_items(max_of_each_kind),
+    is_question: has_question_mark(text) or has_question_words(words),
+  }
+}
+
+fn is_word_char(c: Char) -> Bool {
+  unicode.is_letter(c)
+    or unicode.is_digit(c)
+    or unicode.category(c) is :nonspacing_mark | :spacing_mark
+}
+
+// Returns the words in lower case. Each keeps a leading @ or #, and punctuation inside it, as in
+// "wi-fi" or "ann.lee", but loses a final "'s".
+fn split_words(text: Str) -> List<Text> {
+  plain = unicode.name_key(text).replace("’", "'").replace("..", " ").replace("--", " ")
+  var words = List<Text>()
+  for part in unicode.split_where(
+    plain,
+    c => not (is_word_char(c) or c is '-' | '_' | '.' | '\'' | '@' | '#'),
+  ) {
+    word = unicode.trim_where(part, c => not is_word_char(c)).trim_suffix("'s")
+    sign = if part.starts_with("@") { "@" } else if part.starts_with("#") { "#" } else { "" }
+    if not word.is_empty() { words.push("{sign}{word}") }
+  }
+
+  words
+}
+
+fn first_name(name: Str) -> Str { unicode.split_prefix_where(name, is_word_char).0 }
+
+// A name that's also a common word, such as Will, only counts after an @.
+fn mentioned_names(words: [Text], speakers: Set<Text>) -> List<Text> {
+  said = Set.of(words)
+  var names = Set<Text>()
+  for speaker in speakers {
+    // If someone is called just "ann", that word means her, and not "ann.lee" too.
+    short = if speakers.has(first_name(speaker)) { speaker[..] } else { first_name(speaker) }
+    if [speaker[..], short].any(
+      form => said.has("@{form}") or (said.has(form) and not is_common(form))
+    ) {
+      names.add(speaker)
+    }
+  }
+
+  for word in words {
+    if word.strip_prefix("@") is some(name) { names.add(name) }
+  }
+
+  names.keys()
+}
+
+// Reads "lt-4471" and "lt4471" as "lt4471", and "#4471" and "asset 4471" as "4471". A number with
+// nothing to mark it needs five digits, so that a year or a room isn't taken for an asset.
+fn asset_number(word: Str, previous_word: Str) -> Text? {
+  (letters, rest) = unicode.split_prefix_where(word.trim_prefix("#"), c => c is 'a'..='z')
+  digits = rest.trim_prefix("-")
+  if digits.size < 3 or not digits.bytes.all(byte => byte.is_digit()) { return none }
+
+  is_marked = word.starts_with("#") or previous_word is "asset" | "tag" | "number"
+  is_asset = if letters.is_empty() {
+    is_marked or digits.size >= 5
+  } else {
+    2 <= letters.size <= 5 or rest.starts_with("-")
+  }
+
+  if is_asset { "{letters}{digits}" } else { none }
+}
+
+fn is_common(word: Str) -> Bool { common_stems.has(stem(word)) }
+
+fn is_uncommon(word: Str) -> Bool { word.size >= 3 and not is_common(word) }
+
+// Makes "printers", "printing" and "print" the same word, and "wi-fi" the same as "wifi".
+fn stem(word: Str) -> Text {
+  var rest = word
+  for ending in ["s", "ing", "ed", "er", "e"] {
+    if rest.strip_suffix(ending) is some(shorter)
+        and shorter.size >= 3
+        and not rest.ends_with("ss") {
+      rest = shorter
+    }
+  }
+
+  rest.replace("-", "")
+}
+
+// The ? inside a link doesn't count.
+fn has_question_mark(text: Str) -> Bool {
+  unicode.words(text)
+    .any(word => unicode.split_suffix_where(word, c => not is_word_char(c)).1.contains("?"))
+}
+
+// People in a hurry leave the question mark out.
+fn has_question_words(words: [Text]) -> Bool {
+  if words.first_where(word => not word.starts_with("@"))
+      is some("what" | "which" | "where" | "who" | "why" | "how") {
+    return true
+  }
+
+  for at in 1..words.size {
+    if words[at] == "you"
+        and words[at - 1] is "can" | "could" | "would" | "do" | "did" | "have" | "are" {
+      return true
+    }
+  }
+
+  false
+}

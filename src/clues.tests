@@ -1,0 +1,53 @@
+fn in_line(text: Str) -> Clues {
+  speakers: List<Text> = ["bo", "will", "zoë", "ann.lee", "raj", "raj patel"]
+  find(text, Set.of(speakers))
+}
+
+test "a recent speaker is mentioned with or without an @, and anyone else with one" {
+  expect in_line(each("@bo try it", "Bo: try it", "is that Bo’s?", "(@BO)")).names == ["bo"]
+  expect in_line("ZOË, try it").names == ["zoë"]
+  expect in_line("ask @kim, not lou").names == ["kim"]
+  expect in_line("the bonus goes to bo@example.com").names == []
+}
+
+test "a first name is a mention, unless it's someone else's whole name" {
+  expect in_line(each("thanks Ann", "thanks ann.lee.")).names == ["ann.lee"]
+  expect in_line("thanks Raj").names == ["raj"]
+}
+
+test "a name that's a common word needs an @" {
+  expect in_line("it will restart").names == []
+  expect in_line("@will restart it").names == ["will"]
+}
+
+test "an asset number is the same however it's written" {
+  expect in_line(each("LT-4471", "it's lt4471.", "#LT-4471", "LT-4471's fan")).assets == ["lt4471"]
+  expect in_line(each("#4471", "asset 4471", "tag: 4471")).assets == ["4471"]
+  expect in_line("it's 104471").assets == ["104471"]
+  expect in_line("room 214 has had office365 and win11 since 2026").assets == []
+}
+
+test "only uncommon words are kept, each once and as its stem" {
+  expect in_line("Hi Ann, the printers aren't printing... please help").words == ["print"]
+  expect in_line("Wi-Fi updates").words == in_line("wifi updating").words
+  expect in_line("address").words == in_line("addresses").words
+  expect in_line("ok thanks, that worked").words == []
+}
+
+test "a question needs no question mark, and a link isn't one" {
+  expect in_line(
+    each("is it on?", "(on?!) I wonder", "@bo which floor", "ok can you try")
+  ).is_question
+  expect not in_line(each("it's on", "see https://example.com/a?b=c", "you can try")).is_question
+}
+
+test "a long line keeps only its first clues" {
+  clues = in_line(List.filled_by(100, n => "problem{n}x LT-{n + 100} @name{n}").join(" "))
+  expect (clues.words.size, clues.assets.size, clues.names.size) == (32, 32, 32)
+  expect clues.words[0] == "problem0x"
+}
+
+test "no text gives an empty clue" (text: Text, speakers: Set<Text>) {
+  clues = find(text, speakers)
+  expect (clues.names + clues.assets + clues.words).all(clue => not clue.is_empty())
+}
