@@ -1,9 +1,12 @@
 // A line of the channel, as it was written.
 
 import unicode
+import ./clues { Clues }
 
 // A line's position in the channel. The first line is number 1.
 pub type LineNumber = distinct Int
+
+pub type ConversationId = distinct Int
 
 pub type LineText = Text
   where it.size <= 4_000 and not unicode.trim(it).is_empty(),
@@ -12,4 +15,4 @@ pub type LineText = Text
 // Who wrote a line, as they were at the time.
 pub data Author { id: Text, name: Text, is_agent: Bool }
 
-pub data Line { author: Author, at: Moment, text: LineText }
+pub data Line { author: Author, at: Moment, text: LineText, clues: Clues = Clues {} }

@@ -1,0 +1,80 @@
+import ./line { LineText }
+import ./samples { line_by }
+
+fn said(conversation: Int, name: Str, second: Int, text: LineText) -> Earlier {
+  Earlier { line: line_by(name, second, text), conversation: ConversationId(conversation) }
+}
+
+fn chosen(recent: [Earlier], name: Str, second: Int, text: LineText) -> Int? {
+  best(line_by(name, second, text), recent).map(guess => Int(guess.conversation))
+}
+
+fn three_problems() -> List<Earlier> {
+  [
+    said(1, "ann", 0, "my laptop LT-4471 won't boot"),
+    said(2, "bo", 10, "the printer ignores my laptop"),
+    said(3, "cy", 20, "VPN drops on my laptop"),
+  ]
+}
+
+test "an employee's new problem starts a conversation" {
+  expect chosen([], each("ann", "dana"), 0, "hello") is none
+  expect chosen(three_problems(), "di", 30, each("Outlook is frozen", "Dana, my printer is dead"))
+    is none
+}
+
+test "a name, an asset number or an uncommon word finds its conversation" {
+  expect chosen(three_problems(), "dana", 30, "Ann, the VPN and the printer can wait") == 1
+  expect chosen(three_problems(), each("dana", "di"), 30, "lt4471 has a recall") == 1
+  expect chosen(three_problems(), "dana", 30, "printing should be back") == 2
+}
+
+test "a word counts for less when several conversations use it" {
+  oldest_first = group(three_problems()).reversed()
+  expect shares_of_words(line_by("dana", 30, "boot the laptop"), oldest_first) == [133, 33, 33]
+}
+
+test "an employee stays in their conversation until it has been silent for half an hour" {
+  expect chosen(three_problems(), "ann", 1_800, "it beeps too") == 1
+  expect chosen(three_problems(), "ann", 1_801, "it beeps too") is none
+  expect chosen(three_problems(), "ann", 9_000, "it still won't boot") == 1
+}
+
+test "an answer goes to where its author was asked, even hours later" {
+  recent = three_problems()
+    + [said(1, "dana", 30, "is the light on?"), said(4, "ann", 0, "and my badge is lost")]
+  expect chosen(recent, "ann", 9_000, "no") == 1
+}
+
+test "an agent's answer goes to the employee who asked them" {
+  recent = three_problems() + [
+    said(1, "dana", 30, "hold the button"),
+    said(2, "dana", 40, "add it again"),
+    said(1, "ann", 70, "for how long?"),
+    said(2, "bo", 75, "ok"),
+  ]
+  expect chosen(recent, "dana", 80, "ten seconds") == 1
+}
+
+test "a question is put to those it names, or else to the previous speaker, until they answer" {
+  (ann, bo) = (line_by("ann", 0, "it's dead"), line_by("bo", 0, "mine too"))
+  (plain, named) = (line_by("dana", 0, "since when?"), line_by("dana", 0, "Ann, since when?"))
+  expect owes_answer(bo.author, [plain, bo, ann]) and not owes_answer(ann.author, [plain, bo, ann])
+  expect owes_answer(ann.author, [named, bo, ann]) and not owes_answer(bo.author, [named, bo, ann])
+  expect not owes_answer(ann.author, [ann, named]) and not owes_answer(ann.author, [plain])
+}
+
+test "someone who was called into a conversation joins it" {
+  recent = three_problems() + [said(2, "dana", 30, "@di owns that one")]
+  expect chosen(recent, "di", 600, "on my way") == 2
+}
+
+test "an agent's quick second line follows their first, and a later one takes a waiting problem" {
+  recent = three_problems() + [said(1, "dana", 30, "hold the button")]
+  expect chosen(recent, "dana", 40, "ten seconds is enough") == 1
+  expect chosen(recent, "dana", 60, "let me see") == 3
+}
+
+test "a tie goes to the latest conversation, even if the clock was set back" {
+  expect chosen(three_problems(), "dana", each(30, -9_000), "let me see") == 3
+}
