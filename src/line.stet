@@ -15,4 +15,10 @@ pub type LineText = Text
 // Who wrote a line, as they were at the time.
 pub data Author { id: Text, name: Text, is_agent: Bool }
 
-pub data Line { author: Author, at: Moment, text: LineText, clues: Clues = Clues {} }
+pub data Line {
+  author: Author,
+  at: Moment,
+  text: LineText,
+  reply_to: LineNumber? = none,
+  clues: Clues,
+}

@@ -47,6 +47,22 @@ test "the channel is listed in order, a page at a time" {
   })
 }
 
+test "a posted line says which conversation it went to, and why" {
+  with_server(() => {
+    (ann, bo, dana) = (sign_up("ann"), sign_up("bo"), new_agent("dana"))
+    expect say(ann, "LT-4471 won't boot").int_at("conversation") == 1
+    expect say(bo, "the printer is jammed").int_at("conversation") == 2
+
+    guessed = say(dana, "Ann, is lt4471 plugged in?")
+    expect guessed.int_at("conversation") == 1 and guessed.text_at("placed_by") == "guess"
+    expect guessed.json_at("signals") == `["names_employee","asset","unanswered","timing"]`
+
+    reply = ann.post("/lines", `{"text":"yes","reply_to":2}`)
+    expect reply.int_at("conversation") == 2 and reply.text_at("placed_by") == "reply"
+    expect ann.post("/lines", `{"text":"yes","reply_to":5}`).status() == 400
+  })
+}
+
 fn say_once(client: TestClient, key: Int) -> Reply {
   say(client.with_header("idempotency-key", "key-{key}"), "line {key}")
 }

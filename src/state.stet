@@ -2,9 +2,34 @@
 
 import server/saved_state { Tx }
 import server/store
-import ./line { Line, LineNumber }
+import ./guess { Signal }
+import ./line { ConversationId, Line, LineNumber }
 
-pub type State { pub lines: store.Table<LineNumber, Line> = store.Table() }
+// Why a line is in its conversation.
+pub type Basis =
+  | opening  // It was guessed to start one.
+  | guess(List<Signal>)
+  | reply(LineNumber)
+
+pub data Placement { conversation: ConversationId, basis: Basis }
+
+pub data PlacementIndexes { conversation: store.Index<ConversationId> }
+
+pub PlacementIndexes is store.Indexes<LineNumber, Placement> {
+  fn add_keys(edit self, _number: LineNumber, placement: Placement) {
+    @conversation.add(placement.conversation)
+  }
+}
+
+// A conversation has no row of its own. It's the lines that are placed in it, in the channel's
+// order.
+pub type State {
+  pub lines: store.Table<LineNumber, Line> = store.Table(),
+  pub placements: store.Table<LineNumber, Placement, store.InMemory, PlacementIndexes> =
+    store.Table(),
+  pub conversations_started: Int = 0,
+}
+
 pub State is store.Tables
 
 pub const database = saved_state.Database<State>.new()
@@ -14,12 +39,22 @@ pub fn State.line(self, number: LineNumber) -> Line {
   @lines.get(number) else panic("a line is never removed")
 }
 
+// The same for its placement.
+pub fn State.placement(self, number: LineNumber) -> Placement {
+  @placements.get(number) else panic("every line is in a conversation")
+}
+
+pub fn State.new_conversation(edit self) -> ConversationId {
+  @conversations_started += 1
+  ConversationId(@conversations_started)
+}
+
 pub State is saved_state.Stored {
   keeps_members = true
 
   fn rules(before: State, after: State, edit tx: Tx) {
     // A new table won't compile until it's listed here. Give it a rule, or write `name: _`.
-    State { lines } = after
+    State { lines, placements, conversations_started: _ } = after
 
     lines_are_fixed = lines.all_old_rows(before.lines, _ => false)
     tx.guard_rule("a line is never edited or removed", lines_are_fixed)
@@ -32,5 +67,15 @@ pub State is saved_state.Stored {
 
     true_author = lines.all_new_values(before.lines, line => line.author.id, id => id == tx.user_id)
     tx.guard_rule("a line's author is the member who posted it", true_author)
+
+    is_placed = lines.all_changes(
+      before.lines,
+      (number, _, _) => lines.has(number) == placements.has(number),
+    )
+      and placements.all_changes(
+        before.placements,
+        (number, _, _) => lines.has(number) == placements.has(number),
+      )
+    tx.guard_rule("every line is in exactly one conversation", is_placed)
   }
 }

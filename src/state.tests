@@ -1,11 +1,18 @@
 // These tests break each rule in `State.rules` on purpose. The routes never do, so nothing else
 // would notice if a rule were weakened or removed.
 
-import ./line { Author }
+import ./samples { line_by }
 
-fn put_line(edit state: State, number: Int, author_id: Str) {
-  author = Author { id: author_id, name: author_id, is_agent: false }
-  state.lines.put(LineNumber(number), Line { author, at: Moment.epoch(), text: "hello" })
+fn place(edit state: State, number: Int, conversation: Int, basis: Basis) {
+  state.placements.put(LineNumber(number), Placement {
+    conversation: ConversationId(conversation),
+    basis,
+  })
+}
+
+fn put_line(edit state: State, number: Int, name: Str) {
+  state.lines.put(LineNumber(number), line_by(name, 0, "hello"))
+  place(edit state, number, number, :opening)
 }
 
 // Returns the rule that Bo breaks by this edit, in a channel where Ann has written two lines.
@@ -34,4 +41,11 @@ test "a new line goes at the end of the channel" {
 test "nobody posts under another's name" {
   expect broken_rule(state => put_line(edit state, 3, "ann"))
     == "a line's author is the member who posted it"
+}
+
+test "every line is in exactly one conversation" {
+  rule = "every line is in exactly one conversation"
+  expect broken_rule(state => state.lines.put(LineNumber(3), line_by("bo", 0, "hello"))) == rule
+  expect broken_rule(state => state.placements.remove(LineNumber(1))) == rule
+  expect broken_rule(state => place(edit state, 3, 1, :opening)) == rule
 }

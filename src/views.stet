@@ -2,10 +2,13 @@
 // sent by accident.
 
 import json { Json }
-import ./line { LineNumber }
+import ./guess { Signal }
+import ./line { ConversationId, LineNumber }
 import ./state { State }
 
 pub type PageSize = Int where 1 <= it <= 200
+
+pub type PlacedBy = guess | reply
 
 pub data LineView is Json {
   number: LineNumber,
@@ -13,6 +16,10 @@ pub data LineView is Json {
   is_from_agent: Bool,
   at: Moment,
   text: Text,
+  reply_to: LineNumber?,
+  conversation: ConversationId,
+  placed_by: PlacedBy,
+  signals: List<Signal>,
 }
 
 // `next` is the `after` that asks for the following page, if there is one.
@@ -20,12 +27,20 @@ pub data LinePage is Json { lines: List<LineView>, next: LineNumber? }
 
 pub fn line_view(state: State, number: LineNumber) -> LineView {
   line = state.line(number)
+  placement = state.placement(number)
   LineView {
     number,
     author: line.author.name,
     is_from_agent: line.author.is_agent,
     at: line.at,
     text: line.text,
+    reply_to: line.reply_to,
+    conversation: placement.conversation,
+    placed_by: match placement.basis {
+      :opening | :guess(_) => :guess
+      :reply(_) => :reply
+    },
+    signals: if placement.basis is :guess(signals) { signals } else { [] },
   }
 }
 

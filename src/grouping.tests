@@ -1,0 +1,64 @@
+import ./samples { author_named }
+
+// Lines come 25 seconds apart.
+fn draft_by(state: State, name: Str, text: LineText, reply_to: Int? = none) -> Draft {
+  at = Moment.epoch() + 25s * state.lines.size()
+  Draft {
+    author: author_named(name),
+    at,
+    text,
+    reply_to: reply_to.map(number => LineNumber(number)),
+  }
+}
+
+fn say(edit state: State, name: Str, text: LineText, reply_to: Int? = none) {
+  draft = draft_by(state, name, text, reply_to)
+  _ = add_line(edit state, draft)
+}
+
+fn conversations(state: State) -> List<Int> {
+  state.placements.all().map(row => Int(row.value().conversation))
+}
+
+fn two_problems() -> State {
+  var state = State {}
+  say(edit state, "ann", "my laptop LT-4471 won't boot")
+  say(edit state, "bo", "the printer is jammed")
+  state
+}
+
+test "a reply overrides every clue, and later guesses take it into account" {
+  var state = two_problems()
+  say(edit state, "dana", "@ann LT-4471 won't boot? Try new toner", reply_to: 2)
+  say(edit state, "cy", "VPN is down")
+  say(edit state, "raj", "toner is in the cupboard")
+  expect conversations(state) == [1, 2, 2, 3, 2]
+}
+
+test "a reply needs an earlier line, in a conversation that has room" {
+  var state = two_problems()
+  expect say(edit state, "bo", "hello", reply_to: each(-1, 0, 3)) fails error.Error {
+    status: 400,
+    ..,
+  }
+
+  (reply, limits) = (draft_by(state, "bo", "hello", reply_to: 1), Limits { conversation_lines: 2 })
+  _ = add_line(edit state, reply, limits)
+  expect add_line(edit state, reply, limits) fails error.Error { status: 409, .. }
+}
+
+test "a guess looks back 200 lines" {
+  var state = two_problems()
+  between = each(199, 200)
+  for _ in 1..between { say(edit state, "bo", "hello") }
+  say(edit state, "cy", "LT-4471 is mine")
+  expect conversations(state).last() == if between == 199 { 1 } else { 3 }
+}
+
+test "a guess looks back a day" {
+  var state = two_problems()
+  age = each(24h, 24h + 1ms)
+  draft = Draft { ..draft_by(state, "cy", "LT-4471 is mine"), at: Moment.epoch() + age }
+  _ = add_line(edit state, draft)
+  expect conversations(state).last() == if age == 24h { 1 } else { 3 }
+}
