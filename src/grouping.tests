@@ -1,3 +1,4 @@
+import ./line { ConversationId }
 import ./samples { author_named }
 
 // Lines come 25 seconds apart.
@@ -61,4 +62,23 @@ test "a guess looks back a day" {
   draft = Draft { ..draft_by(state, "cy", "LT-4471 is mine"), at: Moment.epoch() + age }
   _ = add_line(edit state, draft)
   expect conversations(state).last() == if age == 24h { 1 } else { 3 }
+}
+
+// Ten problems at once, with no replies. A row is a problem, a second, an author and a text.
+const busy_morning: [u8] = embed "busy_morning.txt"
+
+test "a busy morning is untangled" {
+  var state = State {}, opened = Map<Text, ConversationId>(), misplaced = List<Text>()
+  for row in busy_morning.utf8_lossy().lines() {
+    [problem, second, name, text] = row.split('|').list() else panic("a row has four parts")
+    at = Moment.from_seconds(second.to_int() else panic("a second is a number"))
+    number = add_line(edit state, Draft { author: author_named(name), at, text })
+    conversation = state.placement(number).conversation
+    if opened.get_or_insert(problem, conversation) != conversation { misplaced.push(text) }
+  }
+
+  expect Set.of(opened.values()).size == 10
+
+  // This one has no clue but its timing, and its author is in five conversations.
+  expect misplaced == ["ordered, should arrive Friday"]
 }

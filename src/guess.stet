@@ -11,7 +11,7 @@ pub table Signal | for_employee: Int | for_agent: Int {
   names_employee | 60                | 120  // It mentions an employee who wrote there.
   names_agent    | 10                | 20  // It mentions an agent who wrote there.
   was_named      | 50                | 20  // Its author was mentioned there, and hasn't answered.
-  was_asked      | 40                | 20  // Its author was asked a question there, and hasn't answered.
+  was_asked      | 40                | 30  // Its author was asked a question there, and hasn't answered.
   asset          | 70                | 100  // It has one of the same asset numbers.
   words          | 12                | 30  // It has the same uncommon words. These points are for each.
   took_part      | 45                | 10  // Its author wrote there.
