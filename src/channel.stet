@@ -7,6 +7,7 @@ import server/rate
 import server/verbs { Verbs }
 import ./grouping { Draft }
 import ./line { Author, Line, LineNumber, LineText }
+import ./reading
 import ./roles
 import ./state { database }
 import ./views { LinePage, PageSize }
@@ -14,14 +15,15 @@ import ./views { LinePage, PageSize }
 pub fn add_routes(edit router: http.Router<Text>) {
   router.read("GET /lines", list)
   router.write("POST /lines", post)
+  router.write("POST /read", mark_read)
 }
 
 data LinesWanted is http.Query { after: LineNumber? = none, limit: PageSize = 50 }
 
-fn list(_: SignedIn<Text>, request: Request, wanted: LinesWanted) -> LinePage {
+fn list(caller: SignedIn<Text>, request: Request, wanted: LinesWanted) -> LinePage {
   database.read(request, state => {
     numbers = state.lines.all().after(wanted.after).limit(wanted.limit + 1).keys()
-    views.line_page(state, numbers, wanted.limit)
+    views.line_page(state, caller.id, numbers, wanted.limit)
   })
 }
 
@@ -41,6 +43,19 @@ fn post(caller: SignedIn<Text>, request: Request, new: NewLine) -> Response {
       reply_to: new.reply_to,
     })
 
-    Created(views.line_view(state, number)).respond()
+    Created(views.line_view(state, tx.user_id, number)).respond()
+  })
+}
+
+type LineNumbers = List<LineNumber> where it.size <= 1_000
+
+// The client names each line that it showed. "This conversation, up to here" would cover the wrong
+// lines if it had been regrouped in the meantime.
+data Seen is Json { lines: LineNumbers }
+
+fn mark_read(caller: SignedIn<Text>, request: Request, seen: Seen) -> Response {
+  database.write(request, caller, (state, tx) => {
+    reading.mark_read(edit state, tx.user_id, seen.lines, tx.now)
+    http.empty(204)
   })
 }

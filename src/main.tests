@@ -2,7 +2,7 @@ import tasks
 import server/access_test { Customer }
 import server/request_search
 import server/scenarios { Reply, TestClient, anonymous, kill, start }
-import ./scenes { line_numbers, log_in, new_agent, say, sign_up }
+import ./scenes { line_numbers, log_in, mark_read, new_agent, say, sign_up, unread_lines }
 
 with scenarios
 
@@ -63,6 +63,20 @@ test "a posted line says which conversation it went to, and why" {
   })
 }
 
+test "a line is unread for each member until they mark it, unless they wrote it" {
+  with_server(() => {
+    (ann, bo, cy) = (sign_up("ann"), sign_up("bo"), sign_up("cy"))
+    for client in [ann, ann, bo] { _ = say(client, "hello") }
+    for _ in 0..2 { expect mark_read(bo, [2, 2, 3]).status() == 204 }
+    expect mark_read(bo, [1, 4]).status() == 400
+    expect mark_read(bo, List.filled(1_001, 1)).status() == 400
+
+    kill()
+    start([])
+    expect (unread_lines(ann), unread_lines(bo), unread_lines(cy)) == ([3], [1], [1, 2, 3])
+  })
+}
+
 fn say_once(client: TestClient, key: Int) -> Reply {
   say(client.with_header("idempotency-key", "key-{key}"), "line {key}")
 }
@@ -100,7 +114,8 @@ test "only an admin appoints and dismisses agents" {
 // route one here.
 fn set_up_customer(name: Str) -> Customer {
   (agent, employee) = (new_agent("{name}-agent"), sign_up(name))
-  _ = say(employee, "{name} can't print")
+  number = say(employee, "{name} can't print").int_at("number")
+  _ = mark_read(agent, [number])
   Customer {
     people: [log_in("boss"), agent, employee],
     refused: [(agent, "/agents/*"), (employee, "/agents/*")],

@@ -35,3 +35,12 @@ pub fn column(reply: Reply, list: Str, field: Str) -> List<Int> {
 }
 
 pub fn line_numbers(page: Reply) -> List<Int> { column(page, "lines", "number") }
+
+pub fn mark_read(client: TestClient, numbers: List<Int>) -> Reply {
+  client.post("/read", json.object().put("lines", numbers).finish())
+}
+
+pub fn unread_lines(client: TestClient) -> List<Int> {
+  page = client.get("/lines")
+  line_numbers(page).filter(number => page.json_at("lines.{number - 1}.is_read") == "false")
+}

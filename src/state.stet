@@ -27,6 +27,7 @@ pub type State {
   pub lines: store.Table<LineNumber, Line> = store.Table(),
   pub placements: store.Table<LineNumber, Placement, store.InMemory, PlacementIndexes> =
     store.Table(),
+  pub read_at: store.Table<(Text, LineNumber), Moment> = store.Table(),  // by member id and line
   pub conversations_started: Int = 0,
 }
 
@@ -54,7 +55,7 @@ pub State is saved_state.Stored {
 
   fn rules(before: State, after: State, edit tx: Tx) {
     // A new table won't compile until it's listed here. Give it a rule, or write `name: _`.
-    State { lines, placements, conversations_started: _ } = after
+    State { lines, placements, read_at, conversations_started: _ } = after
 
     lines_are_fixed = lines.all_old_rows(before.lines, _ => false)
     tx.guard_rule("a line is never edited or removed", lines_are_fixed)
@@ -77,5 +78,11 @@ pub State is saved_state.Stored {
         (number, _, _) => lines.has(number) == placements.has(number),
       )
     tx.guard_rule("every line is in exactly one conversation", is_placed)
+
+    stays_read = read_at.all_old_rows(before.read_at, _ => false)
+    tx.guard_rule("a line that was read stays read", stays_read)
+
+    own_reading = read_at.all_changes(before.read_at, ((reader, _), _, _) => reader == tx.user_id)
+    tx.guard_rule("a member marks lines as read only for themselves", own_reading)
   }
 }

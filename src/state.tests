@@ -15,10 +15,12 @@ fn put_line(edit state: State, number: Int, name: Str) {
   place(edit state, number, number, :opening)
 }
 
-// Returns the rule that Bo breaks by this edit, in a channel where Ann has written two lines.
+// Returns the rule that Bo breaks by this edit, in a channel where Ann has written two lines
+// and he has read the first.
 fn broken_rule(make_edit: fn(edit State)) -> Text? {
   var before = State {}
   for number in 1..=2 { put_line(edit before, number, "ann") }
+  before.read_at.put(("bo", LineNumber(1)), Moment.epoch())
   var after = copy before, tx = saved_state.fake_tx("bo", Moment.epoch())
   make_edit(edit after)
   saved_state.run_rules(before, after, edit tx)
@@ -48,4 +50,15 @@ test "every line is in exactly one conversation" {
   expect broken_rule(state => state.lines.put(LineNumber(3), line_by("bo", 0, "hello"))) == rule
   expect broken_rule(state => state.placements.remove(LineNumber(1))) == rule
   expect broken_rule(state => place(edit state, 3, 1, :opening)) == rule
+}
+
+test "a line that was read stays read" {
+  expect broken_rule(state => state.read_at.remove(("bo", LineNumber(1))))
+    == "a line that was read stays read"
+}
+
+test "a member marks lines as read only for themselves" {
+  expect broken_rule(state => state.read_at.put(("bo", LineNumber(2)), Moment.epoch())) is none
+  expect broken_rule(state => state.read_at.put(("cy", LineNumber(2)), Moment.epoch()))
+    == "a member marks lines as read only for themselves"
 }

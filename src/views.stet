@@ -4,6 +4,7 @@
 import json { Json }
 import ./guess { Signal }
 import ./line { ConversationId, LineNumber }
+import ./reading
 import ./state { State }
 
 pub type PageSize = Int where 1 <= it <= 200
@@ -20,12 +21,13 @@ pub data LineView is Json {
   conversation: ConversationId,
   placed_by: PlacedBy,
   signals: List<Signal>,
+  is_read: Bool,
 }
 
 // `next` is the `after` that asks for the following page, if there is one.
 pub data LinePage is Json { lines: List<LineView>, next: LineNumber? }
 
-pub fn line_view(state: State, number: LineNumber) -> LineView {
+pub fn line_view(state: State, viewer_id: Str, number: LineNumber) -> LineView {
   line = state.line(number)
   placement = state.placement(number)
   LineView {
@@ -41,14 +43,15 @@ pub fn line_view(state: State, number: LineNumber) -> LineView {
       :reply(_) => :reply
     },
     signals: if placement.basis is :guess(signals) { signals } else { [] },
+    is_read: reading.has_read(state, viewer_id, number),
   }
 }
 
 // Pass one more number than `limit` if there is one, to show that another page follows.
-pub fn line_page(state: State, numbers: [LineNumber], limit: PageSize) -> LinePage {
+pub fn line_page(state: State, viewer_id: Str, numbers: [LineNumber], limit: PageSize) -> LinePage {
   shown = numbers.first_items(limit)
   LinePage {
-    lines: shown.map(number => line_view(state, number)),
+    lines: shown.map(number => line_view(state, viewer_id, number)),
     next: if numbers.size > limit { shown.last() } else { none },
   }
 }
