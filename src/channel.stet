@@ -10,15 +10,13 @@ import ./line { Author, Line, LineNumber, LineText }
 import ./reading
 import ./roles
 import ./state { database }
-import ./views { LinePage, PageSize }
+import ./views { LinePage, LinesWanted }
 
 pub fn add_routes(edit router: http.Router<Text>) {
   router.read("GET /lines", list)
   router.write("POST /lines", post)
   router.write("POST /read", mark_read)
 }
-
-data LinesWanted is http.Query { after: LineNumber? = none, limit: PageSize = 50 }
 
 fn list(caller: SignedIn<Text>, request: Request, wanted: LinesWanted) -> LinePage {
   database.read(request, state => {

@@ -11,12 +11,14 @@ import server/members
 import server/saved_state
 import ./accounts
 import ./channel
+import ./conversations
 import ./roles
 import ./state { database }
 
 fn add_routes(edit router: http.Router<Text>) {
   accounts.add_routes(edit router)
   channel.add_routes(edit router)
+  conversations.add_routes(edit router)
   router.health("/healthz", () => true)
 }
 

@@ -1,8 +1,8 @@
 import tasks
 import server/access_test { Customer }
 import server/request_search
-import server/scenarios { Reply, TestClient, anonymous, kill, start }
-import ./scenes { line_numbers, log_in, mark_read, new_agent, say, sign_up, unread_lines }
+import server/scenarios { Reply, TestClient, anonymous, kill, start, wait }
+import ./scenes { column, line_numbers, log_in, mark_read, new_agent, say, sign_up, unread_lines }
 
 with scenarios
 
@@ -77,6 +77,66 @@ test "a line is unread for each member until they mark it, unless they wrote it"
   })
 }
 
+// Ann's conversation is number 1, with lines 1, 3 and 5. Bo's is number 2, with lines 2 and 4.
+fn two_problems() -> (TestClient, TestClient, TestClient) {
+  (ann, bo, dana) = (sign_up("ann"), sign_up("bo"), new_agent("dana"))
+  _ = say(ann, "my laptop LT-4471 won't boot")
+  _ = say(bo, "the printer is jammed")
+  _ = say(dana, "is LT-4471 plugged in?")
+  _ = say(bo, "it's beeping too")
+  _ = say(ann, "yes")
+  (ann, bo, dana)
+}
+
+test "each employee sees their own exchange, though nobody replied" {
+  with_server(() => {
+    (ann, bo, _) = two_problems()
+    expect line_numbers(ann.get("/me/conversation")) == [1, 3, 5]
+    expect line_numbers(bo.get("/me/conversation")) == [2, 4]
+    expect line_numbers(sign_up("cy").get("/me/conversation")) == []
+
+    page = bo.get("/conversations/1?after=1&limit=1")
+    expect line_numbers(page) == [3] and page.int_at("next") == 3
+    expect bo.get("/conversations/3").status() == 404
+  })
+}
+
+// Each listed conversation's id and unread count.
+fn unread_counts(page: Reply) -> List<(Int, Int)> {
+  (ids, counts) = (column(page, "conversations", "id"), column(page, "conversations", "unread"))
+  List.filled_by(ids.size, at => (ids[at], counts[at]))
+}
+
+test "an employee's earlier conversations stay in their list" {
+  with_server(() => {
+    (ann, _, _) = two_problems()
+    wait(2h)
+    _ = say(ann, "Outlook is frozen")
+    expect line_numbers(ann.get("/me/conversation")) == [6]
+    expect unread_counts(ann.get("/me/conversations")) == [(3, 0), (1, 1)]
+    expect ann.get("/me/conversations?limit=1").int_at("next") == 6
+    expect unread_counts(ann.get("/me/conversations?before=6")) == [(1, 1)]
+    expect unread_counts(ann.get("/me/conversations?before=5")) == []
+  })
+}
+
+test "each agent has an unread count for each conversation" {
+  with_server(() => {
+    (ann, _, dana) = two_problems()
+    expect unread_counts(dana.get("/conversations")) == [(1, 2), (2, 2)]
+    _ = mark_read(dana, [2, 4, 5])
+    expect unread_counts(dana.get("/conversations")) == [(1, 1), (2, 0)]
+    expect unread_counts(new_agent("raj").get("/conversations")) == [(1, 3), (2, 2)]
+    expect ann.get("/conversations").status() == 403
+
+    first = dana.get("/conversations?limit=1")
+    expect first.int_at("next") == 5 and column(first, "conversations", "line_count") == [3]
+    expect column(first, "conversations", "first_line.number") == [1]
+    expect column(first, "conversations", "last_line.number") == [5]
+    expect unread_counts(dana.get("/conversations?before=5")) == [(2, 0)]
+  })
+}
+
 fn say_once(client: TestClient, key: Int) -> Reply {
   say(client.with_header("idempotency-key", "key-{key}"), "line {key}")
 }
@@ -118,7 +178,7 @@ fn set_up_customer(name: Str) -> Customer {
   _ = mark_read(agent, [number])
   Customer {
     people: [log_in("boss"), agent, employee],
-    refused: [(agent, "/agents/*"), (employee, "/agents/*")],
+    refused: [(agent, "/agents/*"), (employee, "/agents/*"), (employee, "GET /conversations")],
   }
 }
 

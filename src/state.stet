@@ -5,6 +5,12 @@ import server/store
 import ./guess { Signal }
 import ./line { ConversationId, Line, LineNumber }
 
+pub data LineIndexes { author: store.Index<Text> }
+
+pub LineIndexes is store.Indexes<LineNumber, Line> {
+  fn add_keys(edit self, _number: LineNumber, line: Line) { @author.add(line.author.id) }
+}
+
 // Why a line is in its conversation.
 pub type Basis =
   | opening  // It was guessed to start one.
@@ -24,7 +30,7 @@ pub PlacementIndexes is store.Indexes<LineNumber, Placement> {
 // A conversation has no row of its own. It's the lines that are placed in it, in the channel's
 // order.
 pub type State {
-  pub lines: store.Table<LineNumber, Line> = store.Table(),
+  pub lines: store.Table<LineNumber, Line, store.InMemory, LineIndexes> = store.Table(),
   pub placements: store.Table<LineNumber, Placement, store.InMemory, PlacementIndexes> =
     store.Table(),
   pub read_at: store.Table<(Text, LineNumber), Moment> = store.Table(),  // by member id and line
@@ -43,6 +49,10 @@ pub fn State.line(self, number: LineNumber) -> Line {
 // The same for its placement.
 pub fn State.placement(self, number: LineNumber) -> Placement {
   @placements.get(number) else panic("every line is in a conversation")
+}
+
+pub fn State.has_conversation(self, id: ConversationId) -> Bool {
+  @placements.count_by(it => it.conversation, id) > 0
 }
 
 pub fn State.new_conversation(edit self) -> ConversationId {

@@ -2,12 +2,15 @@
 // sent by accident.
 
 import json { Json }
+import server/http
 import ./guess { Signal }
 import ./line { ConversationId, LineNumber }
 import ./reading
 import ./state { State }
 
 pub type PageSize = Int where 1 <= it <= 200
+
+pub data LinesWanted is http.Query { after: LineNumber? = none, limit: PageSize = 50 }
 
 pub type PlacedBy = guess | reply
 
@@ -47,11 +50,13 @@ pub fn line_view(state: State, viewer_id: Str, number: LineNumber) -> LineView {
   }
 }
 
-// Pass one more number than `limit` if there is one, to show that another page follows.
+// Returns a page's numbers and its `next`. Pass one more number than `limit` if there is one, to
+// show that another page follows.
+pub fn cut_page(numbers: [LineNumber], limit: PageSize) -> ([LineNumber], LineNumber?) {
+  if numbers.size > limit { (numbers[..limit], numbers[limit - 1]) } else { (numbers, none) }
+}
+
 pub fn line_page(state: State, viewer_id: Str, numbers: [LineNumber], limit: PageSize) -> LinePage {
-  shown = numbers.first_items(limit)
-  LinePage {
-    lines: shown.map(number => line_view(state, viewer_id, number)),
-    next: if numbers.size > limit { shown.last() } else { none },
-  }
+  (shown, next) = cut_page(numbers, limit)
+  LinePage { lines: shown.map(number => line_view(state, viewer_id, number)), next }
 }
