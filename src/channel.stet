@@ -6,15 +6,17 @@ import server/http { Created, Reply, Request, Response, SignedIn }
 import server/rate
 import server/verbs { Verbs }
 import ./grouping { Draft }
-import ./line { Author, Line, LineNumber, LineText }
+import ./line { Author, ConversationId, Line, LineNumber, LineText }
 import ./reading
-import ./roles
+import ./roles { Agent }
 import ./state { database }
 import ./views { LinePage, LinesWanted }
 
 pub fn add_routes(edit router: http.Router<Text>) {
   router.read("GET /lines", list)
   router.write("POST /lines", post)
+  router.write("POST /lines/:number/move", move_line)
+  router.write("POST /lines/:number/split", split_off)
   router.write("POST /read", mark_read)
 }
 
@@ -42,6 +44,28 @@ fn post(caller: SignedIn<Text>, request: Request, new: NewLine) -> Response {
     })
 
     Created(views.line_view(state, tx.user_id, number)).respond()
+  })
+}
+
+data Target is Json { conversation: ConversationId }
+
+fn move_line(agent: Agent, request: Request, number: LineNumber, target: Target) -> Response {
+  correct(agent, request, number, target.conversation)
+}
+
+fn split_off(agent: Agent, request: Request, number: LineNumber) -> Response {
+  correct(agent, request, number, none)
+}
+
+fn correct(
+  agent: Agent,
+  request: Request,
+  number: LineNumber,
+  target: ConversationId?,
+) -> Response {
+  database.write(request, agent.caller, (state, tx) => {
+    grouping.move_line(edit state, number, target)
+    http.json_of(200, views.line_view(state, tx.user_id, number))
   })
 }
 

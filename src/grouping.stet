@@ -4,7 +4,7 @@ import error
 import unicode
 import ./clues
 import ./guess { Earlier }
-import ./line { Author, Line, LineNumber, LineText }
+import ./line { Author, ConversationId, Line, LineNumber, LineText }
 import ./state { Placement, State }
 
 // Tests pass smaller limits than these.
@@ -36,6 +36,38 @@ pub fn add_line(edit state: State, draft: Draft, limits: Limits = Limits {}) -> 
   state.lines.insert(number, line)
   state.placements.insert(number, placement)
   number
+}
+
+// An agent's correction. With no `target`, the line starts a conversation.
+pub fn move_line(edit state: State, number: LineNumber, target: ConversationId?) {
+  if not state.lines.has(number) { fail error.not_found() }
+  if target is some(existing) { hold_first_line(edit state, existing) }
+  conversation = target else state.new_conversation()
+  place_with_replies(edit state, number, Placement { conversation, basis: :correction })
+}
+
+// An agent who moves a line to a conversation means it to be with what's there. So its first line
+// stops being a guess, or a new guess could take the rest away and leave the moved line alone.
+fn hold_first_line(edit state: State, conversation: ConversationId) {
+  [first] = state.placements.all_with_key(it => it.conversation, conversation).limit(1).keys()
+    else fail error.conflict("that conversation has no lines", code: "no_such_conversation")
+
+  if state.placement(first).basis.is_guess() {
+    state.placements.put(first, Placement { conversation, basis: :correction })
+  }
+}
+
+// Places a line, and takes along its replies, their replies, and so on.
+fn place_with_replies(edit state: State, number: LineNumber, placement: Placement) {
+  conversation = placement.conversation
+  state.placements.put(number, placement)
+  var parents: List<LineNumber> = [number]
+  while parents.pop() is some(parent) {
+    for reply in state.placements.all_with_key(it => it.follows, parent).keys() {
+      state.placements.put(reply, Placement { conversation, basis: :reply(parent) })
+      parents.push(reply)
+    }
+  }
 }
 
 fn place_reply(state: State, parent: LineNumber, limits: Limits) -> Placement {

@@ -64,6 +64,19 @@ test "a guess looks back a day" {
   expect conversations(state).last() == if age == 24h { 1 } else { 3 }
 }
 
+fn move_to(edit state: State, number: Int, target: Int?) {
+  move_line(edit state, LineNumber(number), target.map(id => ConversationId(id)))
+}
+
+test "replies follow a moved line, unless an agent has placed them" {
+  var state = two_problems()
+  for parent in [1, 3, 4, 5] { say(edit state, "cy", "mine too", reply_to: parent) }
+  move_to(edit state, 5, none)
+  expect conversations(state) == [1, 2, 1, 1, 3, 3]
+  move_to(edit state, 1, 2)
+  expect conversations(state) == [2, 2, 2, 2, 3, 3]
+}
+
 // Ten problems at once, with no replies. A row is a problem, a second, an author and a text.
 const busy_morning: [u8] = embed "busy_morning.txt"
 

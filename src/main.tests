@@ -1,8 +1,12 @@
+import json
 import tasks
 import server/access_test { Customer }
 import server/request_search
 import server/scenarios { Reply, TestClient, anonymous, kill, start, wait }
-import ./scenes { column, line_numbers, log_in, mark_read, new_agent, say, sign_up, unread_lines }
+import ./scenes {
+  column, grouping_of, move_line, line_numbers, log_in, mark_read, new_agent, say, sign_up,
+  unread_lines,
+}
 
 with scenarios
 
@@ -137,6 +141,31 @@ test "each agent has an unread count for each conversation" {
   })
 }
 
+test "an agent moves a line or splits it off, and its unread count goes with it" {
+  with_server(() => {
+    (ann, _, dana) = two_problems()
+    _ = mark_read(dana, [1, 2, 4])
+    moved = move_line(dana, 5, 2)
+    expect moved.int_at("conversation") == 2 and moved.text_at("placed_by") == "agent"
+    expect unread_counts(dana.get("/conversations")) == [(2, 1), (1, 0)]
+
+    _ = mark_read(dana, [5])
+    expect dana.post("/lines/5/split", "").int_at("conversation") == 3
+    expect unread_counts(dana.get("/conversations")) == [(3, 0), (2, 0), (1, 0)]
+    expect grouping_of(ann) == [1, 2, 1, 2, 3]
+  })
+}
+
+test "a move needs an agent, a line and a conversation" {
+  with_server(() => {
+    (ann, _, dana) = two_problems()
+    expect move_line(ann, 5, 2).status() == 403 and ann.post("/lines/5/split", "").status() == 403
+    expect move_line(dana, 6, 2).status() == 404
+    expect move_line(dana, 5, 3).status() == 409
+    expect grouping_of(ann) == [1, 2, 1, 2, 1]
+  })
+}
+
 fn say_once(client: TestClient, key: Int) -> Reply {
   say(client.with_header("idempotency-key", "key-{key}"), "line {key}")
 }
@@ -175,10 +204,19 @@ test "only an admin appoints and dismisses agents" {
 fn set_up_customer(name: Str) -> Customer {
   (agent, employee) = (new_agent("{name}-agent"), sign_up(name))
   number = say(employee, "{name} can't print").int_at("number")
+  _ = agent.post("/lines", json.object().put("text", "why?").put("reply_to", number).finish())
+  answer = say(employee, "it's jammed")
   _ = mark_read(agent, [number])
+  split = agent.post("/lines/{answer.int_at("number")}/split", "")
+  _ = move_line(agent, number, split.int_at("conversation"))
   Customer {
     people: [log_in("boss"), agent, employee],
-    refused: [(agent, "/agents/*"), (employee, "/agents/*"), (employee, "GET /conversations")],
+    refused: [
+      (agent, "/agents/*"),
+      (employee, "/agents/*"),
+      (employee, "GET /conversations"),
+      (employee, "POST /lines/:number/*"),
+    ],
   }
 }
 

@@ -44,3 +44,12 @@ pub fn unread_lines(client: TestClient) -> List<Int> {
   page = client.get("/lines")
   line_numbers(page).filter(number => page.json_at("lines.{number - 1}.is_read") == "false")
 }
+
+pub fn move_line(client: TestClient, number: Int, conversation: Int) -> Reply {
+  client.post("/lines/{number}/move", json.object().put("conversation", conversation).finish())
+}
+
+// The conversation of each line of the channel.
+pub fn grouping_of(client: TestClient) -> List<Int> {
+  column(client.get("/lines"), "lines", "conversation")
+}

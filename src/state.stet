@@ -4,6 +4,7 @@ import server/saved_state { Tx }
 import server/store
 import ./guess { Signal }
 import ./line { ConversationId, Line, LineNumber }
+import ./roles
 
 pub data LineIndexes { author: store.Index<Text> }
 
@@ -16,14 +17,21 @@ pub type Basis =
   | opening  // It was guessed to start one.
   | guess(List<Signal>)
   | reply(LineNumber)
+  | correction
+
+pub fn Basis.is_guess(self) -> Bool { self is :opening | :guess(_) }
 
 pub data Placement { conversation: ConversationId, basis: Basis }
 
-pub data PlacementIndexes { conversation: store.Index<ConversationId> }
+pub data PlacementIndexes {
+  conversation: store.Index<ConversationId>,
+  follows: store.Index<LineNumber>,
+}
 
 pub PlacementIndexes is store.Indexes<LineNumber, Placement> {
   fn add_keys(edit self, _number: LineNumber, placement: Placement) {
     @conversation.add(placement.conversation)
+    if placement.basis is :reply(parent) { @follows.add(parent) }
   }
 }
 
@@ -60,6 +68,20 @@ pub fn State.new_conversation(edit self) -> ConversationId {
   ConversationId(@conversations_started)
 }
 
+// Whether this line is with the one that it answers, and its own replies are with it. A reply that
+// an agent has moved may be anywhere.
+fn State.honors_replies(self, number: LineNumber) -> Bool {
+  Placement { conversation, basis } = @placement(number)
+  is_with_parent = match @line(number).reply_to {
+    some(parent) => basis is :correction
+      or (basis == :reply(parent) and @placement(parent).conversation == conversation)
+    none => basis is not :reply(_)
+  }
+
+  replies = @placements.all_with_key(it => it.follows, number).values()
+  is_with_parent and replies.all(reply => reply.conversation == conversation)
+}
+
 pub State is saved_state.Stored {
   keeps_members = true
 
@@ -88,6 +110,22 @@ pub State is saved_state.Stored {
         (number, _, _) => lines.has(number) == placements.has(number),
       )
     tx.guard_rule("every line is in exactly one conversation", is_placed)
+
+    replies_honored = placements.all_changes(
+      before.placements,
+      (number, _, _) => not is_placed or after.honors_replies(number),
+    )
+    tx.guard_rule("a reply stays with the line that it answers", replies_honored)
+
+    corrections_stand = placements.all_changes(before.placements, (_, old_row, new_row) => {
+      if new_row?.basis is some(:correction) {
+        roles.is_agent(tx.role)
+      } else {
+        old_row?.basis is not some(:correction)
+      }
+    })
+
+    tx.guard_rule("only an agent makes or changes a correction", corrections_stand)
 
     stays_read = read_at.all_old_rows(before.read_at, _ => false)
     tx.guard_rule("a line that was read stays read", stays_read)

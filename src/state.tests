@@ -15,13 +15,21 @@ fn put_line(edit state: State, number: Int, name: Str) {
   place(edit state, number, number, :opening)
 }
 
-// Returns the rule that Bo breaks by this edit, in a channel where Ann has written two lines
-// and he has read the first.
+// Returns the rule that Bo breaks by this edit. Ann has written two lines, and he has read the
+// first.
 fn broken_rule(make_edit: fn(edit State)) -> Text? {
-  var before = State {}
-  for number in 1..=2 { put_line(edit before, number, "ann") }
-  before.read_at.put(("bo", LineNumber(1)), Moment.epoch())
-  var after = copy before, tx = saved_state.fake_tx("bo", Moment.epoch())
+  broken_rule_from(two_lines(), roles.employee, make_edit)
+}
+
+fn two_lines() -> State {
+  var state = State {}
+  for number in 1..=2 { put_line(edit state, number, "ann") }
+  state.read_at.put(("bo", LineNumber(1)), Moment.epoch())
+  state
+}
+
+fn broken_rule_from(before: State, role: Int, make_edit: fn(edit State)) -> Text? {
+  var after = copy before, tx = saved_state.fake_tx("bo", Moment.epoch(), role)
   make_edit(edit after)
   saved_state.run_rules(before, after, edit tx)
   tx.broken_rule.map(rule => "{rule}")
@@ -61,4 +69,39 @@ test "a member marks lines as read only for themselves" {
   expect broken_rule(state => state.read_at.put(("bo", LineNumber(2)), Moment.epoch())) is none
   expect broken_rule(state => state.read_at.put(("cy", LineNumber(2)), Moment.epoch()))
     == "a member marks lines as read only for themselves"
+}
+
+// Adds line 3, which answers line 1.
+fn put_reply(edit state: State, conversation: Int, basis: Basis) {
+  state.lines.put(LineNumber(3), Line { ..line_by("bo", 0, "hello"), reply_to: LineNumber(1) })
+  place(edit state, 3, conversation, basis)
+}
+
+test "a reply stays with the line that it answers" {
+  (rule, follows) = ("a reply stays with the line that it answers", Basis.reply(LineNumber(1)))
+  expect broken_rule(state => put_reply(edit state, 1, follows)) is none
+  expect broken_rule(state => put_reply(edit state, 2, follows)) == rule
+  expect broken_rule(state => put_reply(edit state, 1, :guess([]))) == rule
+
+  var before = two_lines()
+  put_reply(edit before, 1, follows)
+  expect broken_rule_from(before, roles.agent, state => place(edit state, 1, 2, :correction))
+    == rule
+  expect broken_rule_from(before, roles.agent, state => place(edit state, 3, 2, :correction))
+    is none
+}
+
+test "only an agent makes or changes a correction, and it never goes back to a guess" {
+  rule = "only an agent makes or changes a correction"
+  var before = two_lines()
+  place(edit before, 1, 1, :correction)
+  number = each(1, 2)
+  expect broken_rule_from(
+    before,
+    roles.employee,
+    state => place(edit state, number, 3, :correction),
+  ) == rule
+  expect broken_rule_from(before, roles.agent, state => place(edit state, number, 3, :correction))
+    is none
+  expect broken_rule_from(before, roles.agent, state => place(edit state, 1, 1, :opening)) == rule
 }

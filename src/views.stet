@@ -12,7 +12,7 @@ pub type PageSize = Int where 1 <= it <= 200
 
 pub data LinesWanted is http.Query { after: LineNumber? = none, limit: PageSize = 50 }
 
-pub type PlacedBy = guess | reply
+pub type PlacedBy = guess | reply | agent
 
 pub data LineView is Json {
   number: LineNumber,
@@ -44,6 +44,7 @@ pub fn line_view(state: State, viewer_id: Str, number: LineNumber) -> LineView {
     placed_by: match placement.basis {
       :opening | :guess(_) => :guess
       :reply(_) => :reply
+      :correction => :agent
     },
     signals: if placement.basis is :guess(signals) { signals } else { [] },
     is_read: reading.has_read(state, viewer_id, number),
