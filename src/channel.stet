@@ -3,6 +3,7 @@
 import error
 import json { Json }
 import server/http { Created, Reply, Request, Response, SignedIn }
+import server/jobs
 import server/rate
 import server/verbs { Verbs }
 import ./grouping { Draft }
@@ -18,6 +19,15 @@ pub fn add_routes(edit router: http.Router<Text>) {
   router.write("POST /lines/:number/move", move_line)
   router.write("POST /lines/:number/split", split_off)
   router.write("POST /read", mark_read)
+
+  // This finishes any regrouping that was too long for its correction's own change.
+  router.background(() => {
+    jobs.when_due(
+      database,
+      state => state.reviews.times(it => it.due),
+      (state, tx, first) => { grouping.review_batch(edit state, first, tx.now) },
+    )
+  })
 }
 
 fn list(caller: SignedIn<Text>, request: Request, wanted: LinesWanted) -> LinePage {
@@ -64,8 +74,9 @@ fn correct(
   target: ConversationId?,
 ) -> Response {
   database.write(request, agent.caller, (state, tx) => {
-    grouping.move_line(edit state, number, target)
-    http.json_of(200, views.line_view(state, tx.user_id, number))
+    grouping.move_line(edit state, number, target, tx.now)
+    status: u16 = if state.reviews.size() == 0 { 200 } else { 202 }
+    http.json_of(status, views.line_view(state, tx.user_id, number))
   })
 }
 

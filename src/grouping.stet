@@ -1,11 +1,14 @@
-// Puts each line in a conversation.
+// Puts each line in a conversation, and regroups the channel after a correction.
+//
+// A guess looks at a fixed number of lines before it. So when a line changes conversation, just
+// that many lines after it need a review. Any of those that change extend the review in turn.
 
 import error
 import unicode
 import ./clues
 import ./guess { Earlier }
 import ./line { Author, ConversationId, Line, LineNumber, LineText }
-import ./state { Placement, State }
+import ./state { Placement, Review, State }
 
 // Tests pass smaller limits than these.
 pub data Limits {
@@ -13,6 +16,8 @@ pub data Limits {
   recent_lines: Int = 200,
   // A conversation this long takes no more replies, since they all have to move in one change.
   conversation_lines: Int = 10_000,
+  // About how many lines one change reviews or moves, since other writers wait for it.
+  batch_lines: Int = 250,
 }
 
 // How far back a guess looks in time.
@@ -27,10 +32,9 @@ pub fn add_line(edit state: State, draft: Draft, limits: Limits = Limits {}) -> 
   speakers = Set.of(recent.map(earlier => unicode.name_key(earlier.line.author.name)))
   line = Line { author, at, text, reply_to, clues: clues.find(text, speakers) }
   placement = if reply_to is some(parent) {
-    place_reply(state, parent, limits)
+    as_reply(state, parent, limits)
   } else {
-    place_by_guess(line, recent)
-      else Placement { conversation: state.new_conversation(), basis: :opening }
+    as_guess(line, recent) else as_opening(edit state)
   }
 
   state.lines.insert(number, line)
@@ -39,11 +43,18 @@ pub fn add_line(edit state: State, draft: Draft, limits: Limits = Limits {}) -> 
 }
 
 // An agent's correction. With no `target`, the line starts a conversation.
-pub fn move_line(edit state: State, number: LineNumber, target: ConversationId?) {
+pub fn move_line(
+  edit state: State,
+  number: LineNumber,
+  target: ConversationId?,
+  now: Moment,
+  limits: Limits = Limits {},
+) {
   if not state.lines.has(number) { fail error.not_found() }
   if target is some(existing) { hold_first_line(edit state, existing) }
   conversation = target else state.new_conversation()
-  place_with_replies(edit state, number, Placement { conversation, basis: :correction })
+  _ = place(edit state, number, Placement { conversation, basis: :correction }, now, limits)
+  review_batch(edit state, number, now, limits)
 }
 
 // An agent who moves a line to a conversation means it to be with what's there. So its first line
@@ -57,20 +68,85 @@ fn hold_first_line(edit state: State, conversation: ConversationId) {
   }
 }
 
-// Places a line, and takes along its replies, their replies, and so on.
-fn place_with_replies(edit state: State, number: LineNumber, placement: Placement) {
+// Does one change's worth of the reviews that start at `first` or later. The rest stay saved.
+pub fn review_batch(edit state: State, first: LineNumber, now: Moment, limits: Limits = Limits {}) {
+  var work = 0
+  while work < limits.batch_lines {
+    [(number, review)] = state.reviews.all().from(first).limit(1).to_list() else return
+    state.reviews.remove(number)
+    review_after(edit state, number, review.through, now)
+    work += 1
+    if new_guess(edit state, number, limits) is some(placement) {
+      work += place(edit state, number, placement, now, limits)
+    }
+  }
+}
+
+// Returns none if a reply or an agent placed the line, or if the guess is the same as before.
+fn new_guess(edit state: State, number: LineNumber, limits: Limits) -> Placement? {
+  current = state.placement(number)
+  if not current.basis.is_guess() { return none }
+
+  line = state.line(number)
+  match as_guess(line, recent_lines(state, number, line.at, limits)) {
+    some(placement) => if placement == current { none } else { placement }
+    none => if current.basis is :opening { none } else { as_opening(edit state) }
+  }
+}
+
+// Returns how many lines changed conversation, and leaves a review after each.
+fn place(
+  edit state: State,
+  number: LineNumber,
+  placement: Placement,
+  now: Moment,
+  limits: Limits,
+) -> Size {
+  moved = place_with_replies(edit state, number, placement)
+  for changed in moved {
+    review_after(edit state, changed, changed.plus(limits.recent_lines), now)
+  }
+
+  moved.size
+}
+
+fn review_after(edit state: State, number: LineNumber, through: LineNumber, now: Moment) {
+  (first, last) = (number.plus(1), min(through, LineNumber(state.lines.size())))
+  is_covered = state.reviews.get(first) is some(review) and review.through >= last
+  if first <= last and not is_covered {
+    state.reviews.put(first, Review { through: last, due: now })
+  }
+}
+
+// Places a line, and takes along its replies, their replies, and so on. Returns the lines that
+// changed conversation.
+fn place_with_replies(
+  edit state: State,
+  number: LineNumber,
+  placement: Placement,
+) -> List<LineNumber> {
   conversation = placement.conversation
+  stays = state.placement(number).conversation == conversation
   state.placements.put(number, placement)
-  var parents: List<LineNumber> = [number]
+  if stays { return [] }
+
+  var parents: List<LineNumber> = [number], moved = List<LineNumber>()
   while parents.pop() is some(parent) {
+    moved.push(parent)
     for reply in state.placements.all_with_key(it => it.follows, parent).keys() {
       state.placements.put(reply, Placement { conversation, basis: :reply(parent) })
       parents.push(reply)
     }
   }
+
+  moved
 }
 
-fn place_reply(state: State, parent: LineNumber, limits: Limits) -> Placement {
+fn as_opening(edit state: State) -> Placement {
+  Placement { conversation: state.new_conversation(), basis: :opening }
+}
+
+fn as_reply(state: State, parent: LineNumber, limits: Limits) -> Placement {
   conversation =
     error.check_field("reply_to", state.placements.get(parent), "isn't a line").conversation
   if state.placements.count_by(it => it.conversation, conversation) >= limits.conversation_lines {
@@ -80,7 +156,7 @@ fn place_reply(state: State, parent: LineNumber, limits: Limits) -> Placement {
   Placement { conversation, basis: :reply(parent) }
 }
 
-fn place_by_guess(line: Line, recent: [Earlier]) -> Placement? {
+fn as_guess(line: Line, recent: [Earlier]) -> Placement? {
   best = try guess.best(line, recent)
   Placement { conversation: best.conversation, basis: :guess(best.signals) }
 }
@@ -88,7 +164,7 @@ fn place_by_guess(line: Line, recent: [Earlier]) -> Placement? {
 // The lines that a guess about this one looks at.
 fn recent_lines(state: State, number: LineNumber, at: Moment, limits: Limits) -> List<Earlier> {
   var recent = List<Earlier>()
-  for row in state.lines.all().from(LineNumber(Int(number) - limits.recent_lines)).before(number) {
+  for row in state.lines.all().from(number.plus(-limits.recent_lines)).before(number) {
     line = row.value()
     if at - line.at <= recent_time {
       recent.push(Earlier { line, conversation: state.placement(row.key()).conversation })

@@ -65,7 +65,7 @@ test "a guess looks back a day" {
 }
 
 fn move_to(edit state: State, number: Int, target: Int?) {
-  move_line(edit state, LineNumber(number), target.map(id => ConversationId(id)))
+  move_line(edit state, LineNumber(number), target.map(id => ConversationId(id)), Moment.epoch())
 }
 
 test "replies follow a moved line, unless an agent has placed them" {
@@ -75,6 +75,46 @@ test "replies follow a moved line, unless an agent has placed them" {
   expect conversations(state) == [1, 2, 1, 1, 3, 3]
   move_to(edit state, 1, 2)
   expect conversations(state) == [2, 2, 2, 2, 3, 3]
+}
+
+test "a correction regroups the guesses after it, and none before it" {
+  var state = two_problems()
+  say(edit state, "ann", "also my badge is cracked")
+  say(edit state, "dana", "reception prints badges")
+  say(edit state, "raj", "reception opens at nine")
+  say(edit state, "cy", "eight now", reply_to: 5)
+  say(edit state, "raj", "LT-4471 needs a battery")
+  expect conversations(state) == [1, 2, 1, 1, 1, 1, 1]
+
+  move_to(edit state, 3, none)
+  expect conversations(state) == [1, 2, 3, 3, 3, 3, 1]
+}
+
+test "a line that only fitted because of a misplaced one starts its own conversation" {
+  var state = two_problems()
+  say(edit state, "dana", "is it plugged in?", reply_to: 1)
+  _ = add_line(edit state, Draft {
+    ..draft_by(state, "ann", "VPN is down"),
+    at: Moment.epoch() + 2h,
+  })
+
+  expect conversations(state) == [1, 2, 1, 1]
+
+  move_to(edit state, 3, 2)
+  expect conversations(state) == [1, 2, 2, 3]
+}
+
+test "no guess takes a conversation away from the line that an agent moved to it" {
+  var state = two_problems()
+  say(edit state, "ann", "Outlook is frozen")
+  say(edit state, "dana", "@cy can you take this", reply_to: 3)
+  say(edit state, "cy", "VPN is down")
+  state.placements.put(LineNumber(5), as_opening(edit state))
+  expect conversations(state) == [1, 2, 1, 1, 3]
+
+  // A new guess would put line 5 with line 4, which names its author.
+  move_to(edit state, 2, 3)
+  expect conversations(state) == [1, 3, 1, 1, 3]
 }
 
 // Ten problems at once, with no replies. A row is a problem, a second, an author and a text.

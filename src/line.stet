@@ -6,6 +6,8 @@ import ./clues { Clues }
 // A line's position in the channel. The first line is number 1.
 pub type LineNumber = distinct Int
 
+pub fn LineNumber.plus(self, lines: Int) -> LineNumber { LineNumber(Int(self) + lines) }
+
 pub type ConversationId = distinct Int
 
 pub type LineText = Text

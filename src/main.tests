@@ -2,7 +2,7 @@ import json
 import tasks
 import server/access_test { Customer }
 import server/request_search
-import server/scenarios { Reply, TestClient, anonymous, kill, start, wait }
+import server/scenarios { Reply, TestClient, anonymous, becomes_true, kill, start, wait }
 import ./scenes {
   column, grouping_of, move_line, line_numbers, log_in, mark_read, new_agent, say, sign_up,
   unread_lines,
@@ -163,6 +163,63 @@ test "a move needs an agent, a line and a conversation" {
     expect move_line(dana, 6, 2).status() == 404
     expect move_line(dana, 5, 3).status() == 409
     expect grouping_of(ann) == [1, 2, 1, 2, 1]
+  })
+}
+
+test "regrouping keeps read lines read, and unseen lines unread" {
+  with_server(() => {
+    (ann, bo, dana) = two_problems()
+    _ = mark_read(dana, [1, 4])
+    _ = mark_read(ann, [3])
+    expect move_line(dana, 1, 2).status() == 200
+    expect grouping_of(bo) == [2, 2, 2, 2, 2]
+    expect (unread_lines(dana), unread_lines(ann)) == ([2, 5], [2, 4])
+    expect unread_counts(dana.get("/conversations")) == [(2, 2)]
+    expect dana.get("/conversations/1").status() == 404
+  })
+}
+
+test "a long regrouping finishes in the background, even after a crash" {
+  set_time_limit(120s)
+  with_server(() => {
+    (ann, dana) = (sign_up("ann"), new_agent("dana"))
+    for _ in 0..400 { _ = say(ann, "hello") }
+    expect dana.post("/lines/2/split", "").status() == 202
+
+    kill()
+    start([])
+    expect becomes_true(
+      1m,
+      () => column(dana.get("/conversations"), "conversations", "line_count") == [399, 1],
+    )
+  })
+}
+
+test "moves, a reply and reading at the same time end the same way in any order" {
+  with_server(() => {
+    (ann, _, dana) = two_problems()
+    raj = new_agent("raj")
+    statuses = simulate(only: [], () => tasks.map_index(4, actor => match actor {
+      0 => move_line(dana, 3, 2).status()
+      1 => move_line(raj, 5, 1).status()
+      2 => ann.post("/lines", `{"text":"it is","reply_to":3}`).status()
+      else => mark_read(raj, [3, 5]).status()
+    }))
+
+    expect statuses == [200, 200, 201, 204]
+    expect grouping_of(ann) == [1, 2, 2, 2, 1, 2]
+    expect unread_lines(raj) == [1, 2, 4, 6]
+  })
+}
+
+test "whatever fails, a correction is saved with its regrouping or not at all" {
+  with_server(() => {
+    (_, _, dana) = two_problems()
+    _ = mark_read(dana, [1, 4])
+    reply = simulate(() => move_line(dana, 1, 2))
+    saved = grouping_of(dana)
+    expect saved == [2, 2, 2, 2, 2] or (saved == [1, 2, 1, 2, 1] and reply.end is not :status(200))
+    expect unread_lines(dana) == [2, 5]
   })
 }
 

@@ -35,6 +35,15 @@ pub PlacementIndexes is store.Indexes<LineNumber, Placement> {
   }
 }
 
+// A run of lines whose guesses have to be made again. Its key is the first of them.
+pub data Review { through: LineNumber, due: Moment }
+
+pub data ReviewIndexes { due: store.Due }
+
+pub ReviewIndexes is store.Indexes<LineNumber, Review> {
+  fn add_keys(edit self, _first: LineNumber, review: Review) { @due.add(review.due) }
+}
+
 // A conversation has no row of its own. It's the lines that are placed in it, in the channel's
 // order.
 pub type State {
@@ -42,6 +51,7 @@ pub type State {
   pub placements: store.Table<LineNumber, Placement, store.InMemory, PlacementIndexes> =
     store.Table(),
   pub read_at: store.Table<(Text, LineNumber), Moment> = store.Table(),  // by member id and line
+  pub reviews: store.Table<LineNumber, Review, store.InMemory, ReviewIndexes> = store.Table(),
   pub conversations_started: Int = 0,
 }
 
@@ -87,7 +97,7 @@ pub State is saved_state.Stored {
 
   fn rules(before: State, after: State, edit tx: Tx) {
     // A new table won't compile until it's listed here. Give it a rule, or write `name: _`.
-    State { lines, placements, read_at, conversations_started: _ } = after
+    State { lines, placements, read_at, reviews: _, conversations_started: _ } = after
 
     lines_are_fixed = lines.all_old_rows(before.lines, _ => false)
     tx.guard_rule("a line is never edited or removed", lines_are_fixed)
