@@ -1,3 +1,4 @@
+import random
 import ./line { ConversationId }
 import ./samples { author_named }
 
@@ -134,4 +135,87 @@ test "a busy morning is untangled" {
 
   // This one has no clue but its timing, and its author is in five conversations.
   expect misplaced == ["ordered, should arrive Friday"]
+}
+
+// The model regroups the whole channel from its first line, knowing only where agents put lines. It
+// shares the scoring with the real code, and nothing else.
+fn model_grouping(lines: [Line], corrections: Map<Int, Int>, look_back: Int) -> List<Int> {
+  var placed = List<Earlier>()
+  for at, line in lines {
+    recent = placed.last_items(look_back).filter(earlier => line.at <= earlier.line.at + 24h)
+    conversation = if corrections.get(at + 1) is some(id) {
+      ConversationId(id)
+    } else if line.reply_to is some(parent) {
+      placed[Int(parent) - 1].conversation
+    } else {
+      guess.best(line, recent)?.conversation else ConversationId(-at)
+    }
+
+    placed.push(Earlier { line, conversation })
+  }
+
+  placed.map(earlier => Int(earlier.conversation))
+}
+
+// Names each conversation by its first line, so that two groupings can be compared.
+fn by_first_line(ids: [Int]) -> List<Int?> { ids.map(id => ids.find(id)) }
+
+fn random_draft(edit rng: random.Rng, now: Moment, line_count: Int) -> Draft {
+  names: [Str] = ["ann", "bo", "cy", "dana", "raj"]
+  texts: [Str] = ["ok", "is it on?", "LT-4471", "printer toner", "VPN", "@ann hello", "Bo, why?"]
+  is_reply = line_count > 0 and rng.below(4) == 0
+  Draft {
+    author: author_named(names[rng.below(names.size)]),
+    at: now,
+    text: texts[rng.below(texts.size)],
+    reply_to: if is_reply { LineNumber(1 + rng.below(line_count)) } else { none },
+  }
+}
+
+test "regrouping in batches, among new lines and other moves, ends as regrouping everything would" (
+  seed: u64,
+) {
+  var rng = random.new(seed), state = State {}, corrections = Map<Int, Int>(), now = Moment.epoch()
+  limits = Limits { recent_lines: 1 + rng.below(6), batch_lines: 1 + rng.below(4) }
+  pauses = [0s, 5s, 5s, 30s, 30s, 2m, 1h, 13h, 0s - 10m]
+  for _ in 0..60 {
+    before = conversations(state)
+    if before.is_empty() or rng.below(4) > 0 {
+      now += pauses[rng.below(pauses.size)]
+      _ = add_line(edit state, random_draft(edit rng, now, before.size), limits)
+    } else {
+      number = 1 + rng.below(before.size)
+      target = if rng.below(3) > 0 { some(before[rng.below(before.size)]) } else { none }
+      move_line(edit state, LineNumber(number), target.map(id => ConversationId(id)), now, limits)
+      corrections[number] = target else conversations(state)[number - 1]
+      if before.find(corrections[number]) is some(first) {
+        corrections[first + 1] = target else panic("a split gets a conversation of its own")
+      }
+    }
+
+    if rng.below(3) == 0 and rng.choice(state.reviews.all().keys()) is some(first) {
+      review_batch(edit state, first, now, limits)
+    }
+
+    expect_overrides_hold(state, corrections)
+  }
+
+  while rng.choice(state.reviews.all().keys()) is some(first) {
+    review_batch(edit state, first, now, limits)
+  }
+
+  expected = model_grouping(state.lines.all().values(), corrections, limits.recent_lines)
+  expect by_first_line(conversations(state)) == by_first_line(expected)
+}
+
+// Replies and corrections have to hold at every moment, even with reviews waiting.
+fn expect_overrides_hold(state: State, corrections: Map<Int, Int>) {
+  ids = conversations(state)
+  for at, line in state.lines.all().values() {
+    if corrections.get(at + 1) is some(id) {
+      expect ids[at] == id
+    } else if line.reply_to is some(parent) {
+      expect ids[at] == ids[Int(parent) - 1]
+    }
+  }
 }
