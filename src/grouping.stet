@@ -17,7 +17,7 @@ pub data Limits {
   // A conversation this long takes no more replies, since they all have to move in one change.
   conversation_lines: Int = 10_000,
   // About how many lines one change reviews or moves, since other writers wait for it.
-  batch_lines: Int = 250,
+  batch_lines: Int = 100,
 }
 
 // How far back a guess looks in time.

@@ -1,40 +1,94 @@
-// Checks the built server, with real sockets and files. PROGRAM is its path, and URL its address.
+// Runs the largest requests through the built server, with real sockets and files. PROGRAM is its
+// path, and URL its address.
 
 import exec
 import json { Json }
 import settings
+import tasks
 import unix
 import web
 
 data Login is Json { name: Text, password: Text }
 data Joined is Json { token: Text }
-data Draft is Json { text: Text }
-data Line is Json { number: Int }
+data Draft is Json { text: Text, reply_to: Int? = none }
+data Seen is Json { lines: List<Int> }
+data Line is Json { number: Int, text: Text }
+data Lines is Json { lines: List<Line> }
+data Summary is Json { line_count: Int, unread: Int }
+data Summaries is Json { conversations: List<Summary> }
 
-const longest_line = 4000
+const password = "a long password"
 
 // Starts the server, and waits until it says that it's ready.
 fn start() -> exec.Child {
   program = settings.program("PROGRAM") else panic("PROGRAM isn't set")
-  options = exec.Start { output: :pipe, error: :inherit, overrides: exec.any_environment() }
+  options = exec.Start {
+    output: :pipe,
+    error: :inherit,
+    settings: [
+      exec.EnvVar { name: "ADMIN_NAME", value: "boss" },
+      exec.EnvVar { name: "ADMIN_PASSWORD", value: "a long password" },
+    ],
+    overrides: exec.any_environment(),
+  }
+
   :started(server) = exec.start(program, options) else panic("the server didn't start")
   if Exec.stream(server, :output)?.next() is none { panic("the server didn't start") }
   server
 }
 
-fn main() {
+fn signed_in(path: Url, name: Str) -> web.Client {
   url = settings.url("URL") else panic("URL isn't set")
-  var api = web.Client { site: web.site(url) }, server = start()
-  login = Login { name: "ann", password: "a long password" }
-  token = api.post_json<Joined>("/join", json.encode(login)).token
+  var api = web.Client { site: web.site(url) }
+  token = api.post_json<Joined>(path, json.encode(Login { name, password })).token
   api.auth = web.bearer_from_secret(copy token, url)
-  draft = json.encode(Draft { text: "a".repeat(longest_line) })
-  _ = api.post_json<Line>("/lines", draft)
+  api
+}
 
-  // The line is really on the disk.
+fn post(api: web.Client, draft: Draft) { _ = api.post_json<Line>("/lines", json.encode(draft)) }
+
+// The longest line that's allowed, with as many clues as a line can have.
+fn longest_text() -> Text {
+  clues = List.filled_by(200, n => "@person{n} LT-{1_000 + n} problem{n}x")
+  clues.join(" ").first_bytes(4_000)
+}
+
+// Regrouping may still be going on in the background.
+fn wait_for_summaries(agent: web.Client, expected: [Summary]) {
+  for _ in 0..240 {
+    if agent.get_json<Summaries>("/conversations").conversations == expected { return }
+    _ = tasks.sleep(250ms)
+  }
+
+  panic("the conversations aren't as expected")
+}
+
+fn main() {
+  var server = start()
+  (boss, ann) = (signed_in("/login", "boss"), signed_in("/join", "ann"))
+
+  // One conversation of 10,000 lines: 400 of the longest, and the rest replies to line 3.
+  for _ in 0..400 { post(ann, Draft { text: longest_text() }) }
+  for name in ["bo", "cy"] {
+    api = signed_in("/join", name)
+    _ = tasks.map_index(4_800, max_tasks: 32, _ => post(api, Draft { text: "me too", reply_to: 3 }))
+  }
+
+  seen = Seen { lines: List.filled_by(1_000, at => at + 1) }
+  _ = boss.post("/read", :json(json.encode(seen)))
+  _ = boss.post_json<Line>("/lines/2/split", "\{}")
+
+  // The lines, what was read and the unfinished regrouping are all on the disk.
   _ = exec.stop(server, :kill, 0s)
   server = start()
-  if api.post_json<Line>("/lines", draft).number != 2 { panic("the line is lost") }
+  wait_for_summaries(boss, [
+    Summary { line_count: 9_999, unread: 9_000 },
+    Summary { line_count: 1, unread: 0 },
+  ])
+  page = ann.get_json<Lines>("/me/conversation?limit=200").lines
+  if page != List.filled_by(200, at => Line { number: at + 2, text: longest_text() }) {
+    panic("Ann's conversation isn't as she wrote it")
+  }
 
   // On Windows, :term is a kill.
   stopped = exec.stop(server, :term, 10s)
