@@ -74,6 +74,8 @@ fn correct(
   target: ConversationId?,
 ) -> Response {
   database.write(request, agent.caller, (state, tx) => {
+    // The route has checked this too, but the rules' proof only knows the change's own role.
+    if not roles.is_agent(tx.role) { fail error.forbidden() }
     grouping.move_line(edit state, number, target, tx.now)
     status: u16 = if state.reviews.size() == 0 { 200 } else { 202 }
     http.json_of(status, views.line_view(state, tx.user_id, number))

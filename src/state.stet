@@ -100,26 +100,29 @@ pub State is saved_state.Stored {
     State { lines, placements, read_at, reviews: _, conversations_started: _ } = after
 
     lines_are_fixed = lines.all_old_rows(before.lines, _ => false)
-    tx.guard_rule("a line is never edited or removed", lines_are_fixed)
+    kept_lines_are_fixed = tx.keeps_rule("a line is never edited or removed", lines_are_fixed)
+    proved require kept_lines_are_fixed
 
     added_at_the_end = lines.all_changes(before.lines, (number, _, _) => {
       before.lines.size() < Int(number) <= lines.size()
     })
 
-    tx.guard_rule("a new line goes at the end of the channel", added_at_the_end)
+    kept_added_at_the_end =
+      tx.keeps_rule("a new line goes at the end of the channel", added_at_the_end)
+    proved require kept_added_at_the_end
 
     true_author = lines.all_new_values(before.lines, line => line.author.id, id => id == tx.user_id)
-    tx.guard_rule("a line's author is the member who posted it", true_author)
+    kept_true_author = tx.keeps_rule("a line's author is the member who posted it", true_author)
+    proved require kept_true_author
 
-    is_placed = lines.all_changes(
-      before.lines,
-      (number, _, _) => lines.has(number) == placements.has(number),
-    )
-      and placements.all_changes(
-        before.placements,
-        (number, _, _) => lines.has(number) == placements.has(number),
-      )
-    tx.guard_rule("every line is in exactly one conversation", is_placed)
+    no_line_unplaced = lines.all_changes(before.lines, (number, _, _) => placements.has(number))
+    is_placed = no_line_unplaced
+      and placements.all_changes(before.placements, (number, old_row, new_row) => {
+        if old_row is none { lines.has(number) } else { new_row is not none }
+      })
+
+    kept_is_placed = tx.keeps_rule("every line is in exactly one conversation", is_placed)
+    proved require kept_is_placed
 
     replies_honored = placements.all_changes(
       before.placements,
@@ -135,12 +138,17 @@ pub State is saved_state.Stored {
       }
     })
 
-    tx.guard_rule("only an agent makes or changes a correction", corrections_stand)
+    kept_corrections_stand =
+      tx.keeps_rule("only an agent makes or changes a correction", corrections_stand)
+    proved require kept_corrections_stand
 
     stays_read = read_at.all_old_rows(before.read_at, _ => false)
-    tx.guard_rule("a line that was read stays read", stays_read)
+    kept_stays_read = tx.keeps_rule("a line that was read stays read", stays_read)
+    proved require kept_stays_read
 
     own_reading = read_at.all_changes(before.read_at, ((reader, _), _, _) => reader == tx.user_id)
-    tx.guard_rule("a member marks lines as read only for themselves", own_reading)
+    kept_own_reading =
+      tx.keeps_rule("a member marks lines as read only for themselves", own_reading)
+    proved require kept_own_reading
   }
 }
