@@ -23,16 +23,41 @@ pub data Limits {
 // How far back a guess looks in time.
 const recent_time = 24h
 
+// Every line that's placed as a reply is in the same conversation as the earlier line that it
+// answers.
+spec fn replies_follow(state: State) -> Bool { replies_follow_except_to(state, []) }
+
+spec fn replies_follow_except_to(state: State, parents: [LineNumber]) -> Bool {
+  every number: LineNumber {
+    if state.placements.row(number) is some(reply) and reply.basis is :reply(parent) {
+      parent < number
+        and state.placements.row(parent) is some(answered)
+        and (answered.conversation == reply.conversation or parents.has(parent))
+    }
+  }
+}
+
+pub proof fn replies_follow_at_first() { claim replies_follow(State {}) }
+
+// Where an agent put this line, if one did.
+spec fn corrected_to(state: State, number: LineNumber) -> ConversationId? {
+  placement = try state.placements.row(number)
+  if placement.basis is :correction { placement.conversation } else { none }
+}
+
 pub data Draft { author: Author, at: Moment, text: LineText, reply_to: LineNumber? = none }
 
 pub fn add_line(edit state: State, draft: Draft, limits: Limits = Limits {}) -> LineNumber {
+  claim if replies_follow(old state) { replies_follow(state) }
+  claim every other: LineNumber { corrected_to(state, other) == corrected_to(old state, other) }
+
   Draft { author, at, text, reply_to } = draft
   number = LineNumber(state.lines.size() + 1)
   recent = recent_lines(state, number, at, limits)
   speakers = Set.of(recent.map(earlier => unicode.name_key(earlier.line.author.name)))
   line = Line { author, at, text, reply_to, clues: clues.find(text, speakers) }
   placement = if reply_to is some(parent) {
-    as_reply(state, parent, limits)
+    as_reply(state, number, parent, limits)
   } else {
     as_guess(line, recent) else as_opening(edit state)
   }
@@ -50,6 +75,17 @@ pub fn move_line(
   now: Moment,
   limits: Limits = Limits {},
 ) {
+  claim if replies_follow(old state) { replies_follow(state) }
+  claim if succeeds {
+    corrected_to(state, number) is some(id) and (target is none or target == id)
+  }
+
+  claim every other: LineNumber {
+    if other != number and corrected_to(old state, other) is some(id) {
+      corrected_to(state, other) == id
+    }
+  }
+
   if not state.lines.has(number) { fail error.not_found() }
   if target is some(existing) { hold_first_line(edit state, existing) }
   conversation = target else state.new_conversation()
@@ -70,8 +106,16 @@ fn hold_first_line(edit state: State, conversation: ConversationId) {
 
 // Does one change's worth of the reviews that start at `first` or later. The rest stay saved.
 pub fn review_batch(edit state: State, first: LineNumber, now: Moment, limits: Limits = Limits {}) {
+  claim if replies_follow(old state) { replies_follow(state) }
+  claim every other: LineNumber { corrected_to(state, other) == corrected_to(old state, other) }
+
   var work = 0
   while work < limits.batch_lines {
+    invariant if replies_follow(old state) { replies_follow(state) }
+    invariant every other: LineNumber {
+      corrected_to(state, other) == corrected_to(old state, other)
+    }
+
     [(number, review)] = state.reviews.all().from(first).limit(1).to_list() else return
     state.reviews.remove(number)
     review_after(edit state, number, review.through, now)
@@ -84,6 +128,11 @@ pub fn review_batch(edit state: State, first: LineNumber, now: Moment, limits: L
 
 // Returns none if a reply or an agent placed the line, or if the guess is the same as before.
 fn new_guess(edit state: State, number: LineNumber, limits: Limits) -> Placement? {
+  claim identical(state.placements, old state.placements)
+  claim if result is some(placement) {
+    placement.basis.is_guess() and corrected_to(state, number) is none
+  }
+
   current = state.placement(number)
   if not current.basis.is_guess() { return none }
 
@@ -102,6 +151,13 @@ fn place(
   now: Moment,
   limits: Limits,
 ) -> Size {
+  proved require placement.basis is not :reply(_)
+  claim if replies_follow(old state) { replies_follow(state) }
+  claim state.placements.row(number) == placement
+  claim every other: LineNumber {
+    if other != number { corrected_to(state, other) == corrected_to(old state, other) }
+  }
+
   moved = place_with_replies(edit state, number, placement)
   for changed in moved {
     review_after(edit state, changed, changed.plus(limits.recent_lines), now)
@@ -125,6 +181,13 @@ fn place_with_replies(
   number: LineNumber,
   placement: Placement,
 ) -> List<LineNumber> {
+  proved require placement.basis is not :reply(_)
+  claim if replies_follow(old state) { replies_follow(state) }
+  claim state.placements.row(number) == placement
+  claim every other: LineNumber {
+    if other != number { corrected_to(state, other) == corrected_to(old state, other) }
+  }
+
   conversation = placement.conversation
   stays = state.placement(number).conversation == conversation
   state.placements.put(number, placement)
@@ -132,23 +195,66 @@ fn place_with_replies(
 
   var parents: List<LineNumber> = [number], moved = List<LineNumber>()
   while parents.pop() is some(parent) {
-    moved.push(parent)
-    for reply in state.placements.all_with_key(it => it.follows, parent).keys() {
-      state.placements.put(reply, Placement { conversation, basis: :reply(parent) })
-      parents.push(reply)
+    invariant if replies_follow(old state) { replies_follow_except_to(state, parents) }
+    invariant every waiting in parents {
+      state.placements.row(waiting)?.conversation == conversation
     }
+
+    invariant state.placements.row(number) == placement
+    invariant every other: LineNumber {
+      if other != number { corrected_to(state, other) == corrected_to(old state, other) }
+    }
+
+    moved.push(parent)
+    parents.append(move_direct_replies(edit state, parent, conversation))
   }
 
   moved
+}
+
+fn move_direct_replies(
+  edit state: State,
+  parent: LineNumber,
+  conversation: ConversationId,
+) -> List<LineNumber> {
+  claim every other: LineNumber {
+    result.has(other) == ((old state).placements.row(other)?.basis == :reply(parent))
+  }
+
+  claim every other: LineNumber {
+    state.placements.row(other)
+      == if result.has(other) {
+        some(Placement { conversation, basis: :reply(parent) })
+      } else {
+        (old state).placements.row(other)
+      }
+  }
+
+  follower = Placement { conversation, basis: :reply(parent) }
+  replies = state.placements.all_with_key(it => it.follows, parent).keys()
+  for done, reply in replies {
+    invariant every other: LineNumber {
+      state.placements.row(other)
+        == if replies[..done].has(other) {
+          some(follower)
+        } else {
+          (old state).placements.row(other)
+        }
+    }
+
+    state.placements.put(reply, follower)
+  }
+
+  replies
 }
 
 fn as_opening(edit state: State) -> Placement {
   Placement { conversation: state.new_conversation(), basis: :opening }
 }
 
-fn as_reply(state: State, parent: LineNumber, limits: Limits) -> Placement {
-  conversation =
-    error.check_field("reply_to", state.placements.get(parent), "isn't a line").conversation
+fn as_reply(state: State, number: LineNumber, parent: LineNumber, limits: Limits) -> Placement {
+  answered = if parent < number { state.placements.get(parent) } else { none }
+  conversation = error.check_field("reply_to", answered, "isn't an earlier line").conversation
   if state.placements.count_by(it => it.conversation, conversation) >= limits.conversation_lines {
     fail error.conflict("this conversation is too long for more replies", code: "too_long")
   }
@@ -157,6 +263,8 @@ fn as_reply(state: State, parent: LineNumber, limits: Limits) -> Placement {
 }
 
 fn as_guess(line: Line, recent: [Earlier]) -> Placement? {
+  claim if result is some(placement) { placement.basis is :guess(_) }
+
   best = try guess.best(line, recent)
   Placement { conversation: best.conversation, basis: :guess(best.signals) }
 }
