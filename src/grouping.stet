@@ -8,7 +8,7 @@ import unicode
 import ./clues
 import ./guess { Earlier }
 import ./line { Author, ConversationId, Line, LineNumber, LineText }
-import ./state { Placement, Review, State }
+import ./state { Placement, Review, State, replies_follow, replies_follow_except_to }
 
 // Tests pass smaller limits than these.
 pub data Limits {
@@ -22,22 +22,6 @@ pub data Limits {
 
 // How far back a guess looks in time.
 const recent_time = 24h
-
-// Every line that's placed as a reply is in the same conversation as the earlier line that it
-// answers.
-spec fn replies_follow(state: State) -> Bool { replies_follow_except_to(state, []) }
-
-spec fn replies_follow_except_to(state: State, parents: [LineNumber]) -> Bool {
-  every number: LineNumber {
-    if state.placements.row(number) is some(reply) and reply.basis is :reply(parent) {
-      parent < number
-        and state.placements.row(parent) is some(answered)
-        and (answered.conversation == reply.conversation or parents.has(parent))
-    }
-  }
-}
-
-pub proof fn replies_follow_at_first() { claim replies_follow(State {}) }
 
 // Where an agent put this line, if one did.
 spec fn corrected_to(state: State, number: LineNumber) -> ConversationId? {

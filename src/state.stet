@@ -78,18 +78,31 @@ pub fn State.new_conversation(edit self) -> ConversationId {
   ConversationId(@conversations_started)
 }
 
-// Whether this line is with the one that it answers, and its own replies are with it. A reply that
-// an agent has moved may be anywhere.
-fn State.honors_replies(self, number: LineNumber) -> Bool {
-  Placement { conversation, basis } = @placement(number)
-  is_with_parent = match @line(number).reply_to {
-    some(parent) => basis is :correction
-      or (basis == :reply(parent) and @placement(parent).conversation == conversation)
-    none => basis is not :reply(_)
+// Every line that's placed as a reply is in the same conversation as the earlier line that it
+// answers.
+pub spec fn replies_follow(state: State) -> Bool { replies_follow_except_to(state, []) }
+
+pub spec fn replies_follow_except_to(state: State, parents: [LineNumber]) -> Bool {
+  every number: LineNumber {
+    if state.placements.row(number) is some(reply) and reply.basis is :reply(parent) {
+      parent < number
+        and state.placements.row(parent) is some(answered)
+        and (answered.conversation == reply.conversation or parents.has(parent))
+    }
+  }
+}
+
+pub proof fn replies_follow_at_first() { claim replies_follow(State {}) }
+
+// The part of `replies_follow` that a change to one line can break.
+fn State.is_with_parent_and_replies(self, number: LineNumber, placement: Placement) -> Bool {
+  conversation = placement.conversation
+  if placement.basis is :reply(parent) and @placements.get(parent)?.conversation != conversation {
+    return false
   }
 
   replies = @placements.all_with_key(it => it.follows, number).values()
-  is_with_parent and replies.all(reply => reply.conversation == conversation)
+  replies.all(reply => reply.conversation == conversation)
 }
 
 pub State is saved_state.Stored {
@@ -124,11 +137,25 @@ pub State is saved_state.Stored {
     kept_is_placed = tx.keeps_rule("every line is in exactly one conversation", is_placed)
     proved require kept_is_placed
 
-    replies_honored = placements.all_changes(
-      before.placements,
-      (number, _, _) => not is_placed or after.honors_replies(number),
-    )
-    tx.guard_rule("a reply stays with the line that it answers", replies_honored)
+    replies_win = placements.all_changes(before.placements, (number, old_row, new_row) => {
+      match (old_row?.basis, lines.get(number)?.reply_to) {
+        (none, some(parent)) => new_row?.basis == :reply(parent)
+        (some(:reply(_)), _) => new_row?.basis == old_row?.basis or new_row?.basis == :correction
+        else => true
+      }
+    })
+
+    kept_replies_win = tx.keeps_rule("a reply is never placed by a guess", replies_win)
+    proved require kept_replies_win
+
+    replies_together = placements.all_changes(before.placements, (number, _, new_row) => {
+      new_row is some(placement) and after.is_with_parent_and_replies(number, placement)
+    })
+
+    tx.guard_rule("a reply stays with the line that it answers", replies_together)
+    if not tx.skips_proof {
+      proved require if replies_follow(before) { replies_follow(after) }
+    }
 
     corrections_stand = placements.all_changes(before.placements, (_, old_row, new_row) => {
       if new_row?.basis is some(:correction) {

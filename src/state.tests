@@ -81,10 +81,13 @@ test "a reply stays with the line that it answers" {
   (rule, follows) = ("a reply stays with the line that it answers", Basis.reply(LineNumber(1)))
   expect broken_rule(state => put_reply(edit state, 1, follows)) is none
   expect broken_rule(state => put_reply(edit state, 2, follows)) == rule
-  expect broken_rule(state => put_reply(edit state, 1, :guess([]))) == rule
+  expect broken_rule(state => put_reply(edit state, 1, :guess([])))
+    == "a reply is never placed by a guess"
 
   var before = two_lines()
   put_reply(edit before, 1, follows)
+  expect broken_rule_from(before, roles.agent, state => place(edit state, 3, 1, :guess([])))
+    == "a reply is never placed by a guess"
   expect broken_rule_from(before, roles.agent, state => place(edit state, 1, 2, :correction))
     == rule
   expect broken_rule_from(before, roles.agent, state => place(edit state, 3, 2, :correction))
