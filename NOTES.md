@@ -14,4 +14,27 @@
 3. My reply is in the same conversation as the line that it answers, unless an agent moved the reply.
 4. A line stays where an agent put it, until an agent moves it again.
 5. A line that I've read never becomes unread, and only I can mark a line as read for me.
-6. After a correction, every later guess is what it would be with that correction known.
+6. Soon after a correction, every later guess is what it would be with that correction known.
+
+## Other rules
+- Moving a line to a conversation also fixes that conversation's first line there, as if the agent
+  had placed it, so that no guess can part the two.
+- Moving a line to the conversation that it's already in confirms it. A correction can be changed,
+  but never goes back to being a guess.
+- Regrouping can change a line that a client has already fetched, so clients fetch a view afresh.
+- A conversation that loses all of its lines is gone: reading it gets 404, and a move to it gets 409.
+  Its id isn't used again.
+- Fetching a line doesn't mark it as read. Your own lines count as read, and all others start unread,
+  even those from before you joined.
+- "Your" conversations are those that you've written in. Being mentioned isn't enough.
+- With no other clue, an employee's line stays in their conversation until that has been silent for
+  half an hour. So a second problem raised sooner needs an agent to split it off.
+- A recent speaker can be mentioned by their name or first name. Anyone else needs an @, and so does
+  a name that's a common word.
+- An asset number looks like `LT-4471`, `lt4471`, `#4471`, `asset 4471`, or five or more digits.
+- The common words and the question words are English. Only a line's first 32 names, 32 asset numbers
+  and 32 uncommon words count.
+- A line counts as an agent's if its author was one when they wrote it.
+- A line has up to 4,000 bytes, and isn't blank. A member may post about 5,000 a day, and then gets
+  429. A conversation of 10,000 lines takes no more explicit replies.
+- Accounts and lines can't be deleted.

@@ -1,5 +1,5 @@
 // A chat service that separates one busy help channel into conversations. NOTES.md has the rules
-// that must always hold, and `State.rules` in state.stet enforces them on every change.
+// that must always hold, and `State.rules` in state.stet enforces those that are about stored data.
 
 import cores
 import settings
