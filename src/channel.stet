@@ -37,7 +37,8 @@ fn list(caller: SignedIn<Text>, request: Request, wanted: LinesWanted) -> LinePa
   })
 }
 
-const daily_lines = rate.Rate { name: "lines", n: 5_000, per: 24h, burst: 5_000 }
+// This has no `burst`, since one day could then have both the burst and its refill.
+const daily_lines = rate.Rate { name: "lines", n: 5_000, per: 24h }
 
 data NewLine is Json { text: LineText, reply_to: LineNumber? = none }
 

@@ -1,6 +1,7 @@
 // Runs the largest requests through the built server, with real sockets and files. PROGRAM is its
 // path, and URL its address.
 
+import error
 import exec
 import json { Json }
 import settings
@@ -63,6 +64,22 @@ fn wait_for_summaries(agent: web.Client, expected: [Summary]) {
   panic("the conversations aren't as expected")
 }
 
+// A member's 5,001st line of the day is refused and isn't stored, and others can still post.
+fn check_quota(member: web.Client, other: web.Client) {
+  draft = Draft { text: "hello?" }
+  first = other.post_json<Line>("/lines", json.encode(draft)).number
+  _ = tasks.map_index(5_000, max_tasks: 32, _ => post(member, draft))
+  if not is_over_quota(member, draft) { panic("a line over the quota was accepted") }
+  if other.post_json<Line>("/lines", json.encode(draft)).number != first + 5_001 {
+    panic("the lines that were stored aren't the ones that were accepted")
+  }
+}
+
+fn is_over_quota(member: web.Client, draft: Draft) -> Bool {
+  post(member, draft) catch error.Error(e) { return e.source is :peer and e.code == "429" }
+  false
+}
+
 fn main() {
   var server = start()
   (boss, ann) = (signed_in("/login", "boss"), signed_in("/join", "ann"))
@@ -89,6 +106,8 @@ fn main() {
   if page != List.filled_by(200, at => Line { number: at + 2, text: longest_text() }) {
     panic("Ann's conversation isn't as she wrote it")
   }
+
+  check_quota(signed_in("/join", "di"), ann)
 
   // On Windows, :term is a kill.
   stopped = exec.stop(server, :term, 10s)
