@@ -1,8 +1,10 @@
 import json
+import random
 import tasks
 import server/access_test { Customer }
 import server/request_search
 import server/scenarios { Reply, TestClient, anonymous, becomes_true, kill, start, wait }
+import ./model { Model }
 import ./scenes {
   column, grouping_of, move_line, line_numbers, log_in, mark_read, new_agent, say, sign_up,
   unread_lines,
@@ -176,6 +178,17 @@ test "regrouping keeps read lines read, and unseen lines unread" {
     expect (unread_lines(dana), unread_lines(ann)) == ([2, 5], [2, 4])
     expect unread_counts(dana.get("/conversations")) == [(2, 2)]
     expect dana.get("/conversations/1").status() == 404
+  })
+}
+
+test "every view agrees with a plain list, through posts, reading, moves and crashes" (seed: u64) {
+  set_time_limit(120s)
+  with_server(() => {
+    var rng = random.new(seed), model = Model()
+    for _ in 0..30 {
+      model.take_step(edit rng)
+      model.expect_views(edit rng)
+    }
   })
 }
 

@@ -1,0 +1,208 @@
+// A plain list of what was posted, read and moved, which says what each view has to show. It shares
+// no code with the server. It makes no guesses, so it takes a guessed line's conversation from the
+// server's list of the whole channel.
+
+import json { Json }
+import random
+import server/scenarios { Reply, TestClient, kill, start, wait }
+import ./scenes { grouping_of, mark_read, move_line, new_agent, sign_up }
+
+data Member { name: Text, client: TestClient, is_agent: Bool }
+
+data ModelLine {
+  number: Int,
+  author: Text,
+  text: Text,
+  reply_to: Int?,
+  readers: Set<Text>,
+  is_corrected: Bool = false,
+  conversation: Int = 0,
+}
+
+pub type Model { members: List<Member>, lines: List<ModelLine> = [], highest_id: Int = 0 }
+
+pub fn Model.new() -> Model {
+  Model {
+    members: [
+      Member { name: "dana", client: new_agent("dana"), is_agent: true },
+      Member { name: "raj", client: new_agent("raj"), is_agent: true },
+      Member { name: "ann", client: sign_up("ann"), is_agent: false },
+      Member { name: "bo", client: sign_up("bo"), is_agent: false },
+    ],
+  }
+}
+
+// Does one random thing on both the server and the model.
+pub fn Model.take_step(edit self, edit rng: random.Rng) {
+  member = @members[rng.below(@members.size)]
+  ids_before = @lines.map(line => line.conversation)
+  match if @lines.is_empty() { 0 } else { rng.below(12) } {
+    0..=4 => @post(member, edit rng)
+    5..=6 => @read_some(member, edit rng)
+    7..=9 => @correct(@members[rng.below(2)], edit rng)
+    10 => wait(1h)
+    else => {
+      kill()
+      start([])
+    }
+  }
+
+  @take_guesses(ids_before)
+}
+
+data Draft is Json { text: Text, reply_to: Int? }
+
+fn Model.post(edit self, member: Member, edit rng: random.Rng) {
+  texts: [Str] = ["ok", " Is it on? ", "LT-4471", "printer\ntoner", "@ann \"VPN\" café", "Bo, why?"]
+  (number, text) = (@lines.size + 1, texts[rng.below(texts.size)])
+  reply_to = if number > 1 and rng.below(4) == 0 { some(1 + rng.below(@lines.size)) } else { none }
+  reply = member.client.post("/lines", json.encode(Draft { text, reply_to }))
+  expect reply.status() == 201
+  posted = json.decode<ShownLine>(reply.body)
+  line = ModelLine {
+    number,
+    author: member.name,
+    text,
+    reply_to,
+    readers: Set.of([member.name]),
+    conversation: posted.conversation,
+  }
+
+  expect posted == line.shown_to(member)
+  @lines.push(line)
+  expect grouping_of(member.client) == @lines.map(each => each.conversation)
+}
+
+fn Model.read_some(edit self, member: Member, edit rng: random.Rng) {
+  numbers = List.filled_by(rng.below(4), _ => 1 + rng.below(@lines.size))
+  expect mark_read(member.client, numbers).status() == 204
+  for number in numbers { @lines[number - 1].readers.add(member.name) }
+  expect grouping_of(member.client) == @lines.map(line => line.conversation)
+}
+
+fn Model.correct(edit self, agent: Member, edit rng: random.Rng) {
+  at = rng.below(@lines.size)
+  if rng.below(3) == 0 {
+    @lines[at].conversation = agent.client.post("/lines/{at + 1}/split", "").int_at("conversation")
+    expect @lines[at].conversation > @highest_id
+  } else {
+    target = @lines[rng.below(@lines.size)].conversation
+    expect move_line(agent.client, at + 1, target).status() == 200
+    if edit @lines.first_where(line => line.conversation == target) is some(first) {
+      first.is_corrected = true
+    }
+
+    @lines[at].conversation = target
+  }
+
+  @lines[at].is_corrected = true
+  expect grouping_of(agent.client)[..at] == @lines[..at].map(line => line.conversation)
+}
+
+fn Model.take_guesses(edit self, ids_before: [Int]) {
+  ids = grouping_of(@members[0].client)
+  for at in 0..@lines.size {
+    if not @lines[at].is_corrected {
+      @lines[at].conversation = if @lines[at].reply_to is some(parent) {
+        @lines[parent - 1].conversation
+      } else {
+        ids[at]
+      }
+    }
+  }
+
+  expect ids.all(id => ids_before.has(id) or id > @highest_id)
+  @highest_id = max(@highest_id, ids.max() else 0)
+}
+
+data ShownLine is Json {
+  number: Int,
+  author: Text,
+  text: Text,
+  reply_to: Int?,
+  conversation: Int,
+  placed_by: Text,
+  is_read: Bool,
+}
+
+data Summary is Json {
+  id: Int,
+  line_count: Int,
+  unread: Int,
+  first_line: ShownLine,
+  last_line: ShownLine,
+}
+
+data Page is Json { lines: List<ShownLine> = [], conversations: List<Summary> = [], next: Int? }
+
+fn ModelLine.shown_to(self, viewer: Member) -> ShownLine {
+  ShownLine {
+    number: @number,
+    author: @author,
+    text: @text,
+    reply_to: @reply_to,
+    conversation: @conversation,
+    placed_by: if @is_corrected { "agent" } else if @reply_to is none { "guess" } else { "reply" },
+    is_read: @readers.has(viewer.name),
+  }
+}
+
+// Joins a list's pages. Each but the last has to be full, and a `next` never leads to an empty one.
+fn all_pages(viewer: Member, path: Str, cursor_name: Str, limit: Int) -> Page {
+  var whole = Page { next: none }, cursor = ""
+  loop {
+    page = json.decode<Page>(viewer.client.get("{path}?limit={limit}{cursor}").body)
+    size = page.lines.size + page.conversations.size
+    expect size <= limit and (size > 0 or cursor.is_empty())
+    whole.lines.extend(page.lines)
+    whole.conversations.extend(page.conversations)
+    next = page.next else return whole
+    expect size == limit
+    cursor = "&{cursor_name}={next}"
+  }
+}
+
+// The conversations that have a line which `counts`, with the latest such line first.
+fn summaries(lines: [ShownLine], counts: fn(ShownLine) -> Bool) -> List<Summary> {
+  var ids = List<Int>()
+  for line in reverse lines {
+    if counts(line) { ids.push_unique(line.conversation) }
+  }
+
+  ids.map(id => {
+    inside = lines.filter(line => line.conversation == id)
+    Summary {
+      id,
+      line_count: inside.size,
+      unread: inside.count(line => not line.is_read),
+      first_line: inside[0],
+      last_line: inside[inside.size - 1],
+    }
+  })
+}
+
+// Compares all that one member is shown with the model, in pages of a random size.
+pub fn Model.expect_views(self, edit rng: random.Rng) {
+  (viewer, limit) = (@members[rng.below(@members.size)], 1 + rng.below(6))
+  lines = @lines.map(line => line.shown_to(viewer))
+  expect all_pages(viewer, "/lines", "after", limit).lines == lines
+
+  own_id = lines.last_where(line => line.author == viewer.name)?.conversation
+  expect all_pages(viewer, "/me/conversation", "after", limit).lines
+    == lines.filter(line => line.conversation == own_id)
+
+  expect all_pages(viewer, "/me/conversations", "before", limit).conversations
+    == summaries(lines, line => line.author == viewer.name)
+  if viewer.is_agent {
+    expect all_pages(viewer, "/conversations", "before", limit).conversations
+      == summaries(lines, _ => true)
+  }
+
+  id = 1 + rng.below(@highest_id + 1)
+  inside = lines.filter(line => line.conversation == id)
+  if inside.is_empty() {
+    expect viewer.client.get("/conversations/{id}").status() == 404
+  } else {
+    expect all_pages(viewer, "/conversations/{id}", "after", limit).lines == inside
+  }
+}
