@@ -31,10 +31,7 @@ pub fn add_routes(edit router: http.Router<Text>) {
 }
 
 fn list(caller: SignedIn<Text>, request: Request, wanted: LinesWanted) -> LinePage {
-  database.read(request, state => {
-    numbers = state.lines.all().after(wanted.after).limit(wanted.limit + 1).keys()
-    views.line_page(state, caller.id, numbers, wanted.limit)
-  })
+  database.read(request, state => views.line_page(state, caller.id, none, wanted))
 }
 
 // This has no `burst`, since one day could then have both the burst and its refill.

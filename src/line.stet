@@ -8,6 +8,19 @@ pub type LineNumber = distinct Int
 
 pub fn LineNumber.plus(self, lines: Int) -> LineNumber { LineNumber(Int(self) + lines) }
 
+// Whether these are in the channel's order, with none twice.
+pub spec fn is_oldest_first(numbers: [LineNumber]) -> Bool {
+  every later in 0..numbers.size {
+    every earlier in 0..later { numbers[earlier] < numbers[later] }
+  }
+}
+
+pub spec fn is_newest_first(numbers: [LineNumber]) -> Bool {
+  every later in 0..numbers.size {
+    every earlier in 0..later { numbers[earlier] > numbers[later] }
+  }
+}
+
 pub type ConversationId = distinct Int
 
 pub type LineText = Text

@@ -3,7 +3,8 @@
 import server/saved_state { Tx }
 import server/store
 import ./guess { Signal }
-import ./line { ConversationId, Line, LineNumber }
+import ./line { ConversationId, Line, LineNumber, is_oldest_first }
+import ./reading { is_read }
 import ./roles
 
 pub data LineIndexes { author: store.Index<Text> }
@@ -69,8 +70,26 @@ pub fn State.placement(self, number: LineNumber) -> Placement {
   @placements.get(number) else panic("every line is in a conversation")
 }
 
+pub spec fn State.is_by(self, number: LineNumber, member_id: Str) -> Bool {
+  @lines.row(number) is some(line) and line.author.id == member_id
+}
+
+pub spec fn State.is_in(self, number: LineNumber, id: ConversationId) -> Bool {
+  @placements.row(number) is some(placement) and placement.conversation == id
+}
+
 pub fn State.has_conversation(self, id: ConversationId) -> Bool {
+  claim result == any number: LineNumber { @is_in(number, id) }
+
   @placements.count_by(it => it.conversation, id) > 0
+}
+
+// The lines of a conversation, in the channel's order.
+pub fn State.lines_in(self, id: ConversationId) -> List<LineNumber> {
+  claim every number: LineNumber { result.has(number) == @is_in(number, id) }
+  claim is_oldest_first(result)
+
+  @placements.all_with_key(it => it.conversation, id).keys()
 }
 
 pub fn State.new_conversation(edit self) -> ConversationId {
@@ -177,5 +196,18 @@ pub State is saved_state.Stored {
     kept_own_reading =
       tx.keeps_rule("a member marks lines as read only for themselves", own_reading)
     proved require kept_own_reading
+
+    // What those rules mean for the `is_read` that a member is shown.
+    if not tx.skips_proof {
+      proved require every member_id: Text {
+        every number: LineNumber {
+          if is_read(before, member_id, number) {
+            is_read(after, member_id, number)
+          } else {
+            member_id == tx.user_id or not is_read(after, member_id, number)
+          }
+        }
+      }
+    }
   }
 }

@@ -1,0 +1,215 @@
+// The lists of conversations, each with its unread count.
+
+import json { Json }
+import server/http
+import ./line { ConversationId, LineNumber, is_newest_first }
+import ./reading
+import ./state { State }
+import ./views { LineView, PageSize }
+
+pub data SummariesWanted is http.Query { before: LineNumber? = none, limit: PageSize = 50 }
+
+pub data Summary is Json {
+  id: ConversationId,
+  line_count: Int,
+  unread: Int,
+  first_line: LineView,
+  last_line: LineView,
+}
+
+// Whether this summary counts each line of its conversation once, and as unread just if the viewer
+// hasn't read it.
+spec fn Summary.is_true_of(self, state: State, viewer_id: Str) -> Bool {
+  numbers = state.lines_in(@id)
+  @line_count == numbers.size
+    and @unread == numbers.count(number => not reading.is_read(state, viewer_id, number))
+    and numbers.first() == @first_line.number
+    and numbers.last() == @last_line.number
+    and @first_line.is_true_of(state, viewer_id)
+    and @last_line.is_true_of(state, viewer_id)
+}
+
+fn summary(state: State, viewer_id: Str, id: ConversationId) -> Summary {
+  claim result.id == id and result.is_true_of(state, viewer_id)
+
+  numbers = state.lines_in(id)
+  Summary {
+    id,
+    line_count: numbers.size,
+    unread: numbers.count(number => not reading.has_read(state, viewer_id, number)),
+    first_line: views.line_view(state, viewer_id, numbers[0]),
+    last_line: views.line_view(state, viewer_id, numbers[numbers.size - 1]),
+  }
+}
+
+// `next` is the `before` that asks for the following page, if there is one.
+pub data SummaryPage is Json { conversations: List<Summary>, next: LineNumber? }
+
+// Whose lines decide which conversations are listed, and in what order.
+pub type Whose = anyone | member(Text)
+
+spec fn counts(state: State, whose: Whose, number: LineNumber) -> Bool {
+  match whose {
+    :anyone => state.placements.row(number) is not none
+    :member(id) => state.is_by(number, id)
+  }
+}
+
+// Whether this is the latest line that counts in its conversation.
+spec fn is_latest(state: State, whose: Whose, number: LineNumber) -> Bool {
+  counts(state, whose, number)
+    and state.placements.row(number) is some(placement)
+    and every later: LineNumber {
+      if number < later and state.is_in(later, placement.conversation) {
+        not counts(state, whose, later)
+      }
+    }
+}
+
+// A conversation is listed where that line is, so it's on this page or a later one if the line is
+// before the cursor.
+spec fn is_listed(state: State, whose: Whose, before: LineNumber?, number: LineNumber) -> Bool {
+  is_latest(state, whose, number) and if before is some(cursor) { number < cursor } else { true }
+}
+
+// Whether `numbers` are the listed lines, newest first, with none left out but those beyond `last`.
+spec fn are_listed_through(
+  state: State,
+  whose: Whose,
+  before: LineNumber?,
+  numbers: [LineNumber],
+  last: LineNumber?,
+) -> Bool {
+  are_right = every number in numbers { is_listed(state, whose, before, number) }
+  misses_none = every number: LineNumber {
+    if is_listed(state, whose, before, number) {
+      numbers.has(number) or (last is some(end) and number < end)
+    }
+  }
+
+  are_right and is_newest_first(numbers) and misses_none
+}
+
+// Whether this page has a summary for each of `latest_lines`, and those are the ones that were
+// asked for. It stops short only if it's full, and then `next` is where it stopped.
+spec fn SummaryPage.is_true_of(
+  self,
+  state: State,
+  viewer_id: Str,
+  whose: Whose,
+  wanted: SummariesWanted,
+  latest_lines: [LineNumber],
+) -> Bool {
+  are_listed_through(state, whose, wanted.before, latest_lines, @next)
+    and latest_lines.size == @conversations.size <= wanted.limit
+    and (@next is none or (latest_lines.size == wanted.limit and @next == latest_lines.last()))
+    and every at, summary in @conversations {
+      state.is_in(latest_lines[at], summary.id) and summary.is_true_of(state, viewer_id)
+    }
+}
+
+pub fn page(state: State, viewer_id: Str, whose: Whose, wanted: SummariesWanted) -> SummaryPage {
+  claim any shown: List<LineNumber> { result.is_true_of(state, viewer_id, whose, wanted, shown) }
+
+  found = match whose {
+    :anyone => latest_of_anyone(state, wanted)
+    :member(id) => latest_of_member(state, id, wanted)
+  }
+
+  (shown, next) = views.cut_page(found, wanted.limit)
+  listed = SummaryPage {
+    conversations: shown.map(
+      number => summary(state, viewer_id, state.placement(number).conversation)
+    ),
+    next,
+  }
+
+  prove listed.is_true_of(state, viewer_id, whose, wanted, shown)
+  listed
+}
+
+// Returns one more than a page's worth, if there are that many.
+fn latest_of_anyone(state: State, wanted: SummariesWanted) -> List<LineNumber> {
+  claim is_enough_for(state, :anyone, wanted, result)
+
+  var found = List<LineNumber>()
+  for row in state.placements.all().before(wanted.before).reversed() {
+    invariant is_found_so_far(state, :anyone, wanted, found, _rest.rows_left())
+
+    if not is_followed(state, :anyone, row.key()) { found.push(row.key()) }
+    if found.size > wanted.limit { break }
+  }
+
+  found
+}
+
+// The same, going by one member's lines alone.
+fn latest_of_member(state: State, id: Str, wanted: SummariesWanted) -> List<LineNumber> {
+  claim is_enough_for(state, :member(id), wanted, result)
+
+  whose = Whose.member(id)
+  var found = List<LineNumber>()
+  for row in state.lines.all_with_key(it => it.author, id).before(wanted.before).reversed() {
+    invariant is_found_so_far(state, whose, wanted, found, _rest.rows_left())
+
+    prove state.is_by(row.key(), id)
+    prove if wanted.before is some(cursor) { row.key() < cursor }
+    if not is_followed(state, whose, row.key()) { found.push(row.key()) }
+    if found.size > wanted.limit { break }
+  }
+
+  found
+}
+
+spec fn is_enough_for(
+  state: State,
+  whose: Whose,
+  wanted: SummariesWanted,
+  found: [LineNumber],
+) -> Bool {
+  last = if found.size > wanted.limit { found.last() } else { none }
+  are_listed_through(state, whose, wanted.before, found, last)
+}
+
+// Whether `found` has the listed lines that a backward walk has passed, with `rest` still to come.
+spec fn is_found_so_far<V>(
+  state: State,
+  whose: Whose,
+  wanted: SummariesWanted,
+  found: [LineNumber],
+  rest: SpecMap<LineNumber, V>,
+) -> Bool {
+  are_right = every number in found { is_listed(state, whose, wanted.before, number) }
+  misses_none = every number: LineNumber {
+    if rest.has(number) {
+      counts(state, whose, number)
+        and (if wanted.before is some(cursor) { number < cursor } else { true })
+        and every done in found { number < done }
+    } else {
+      found.has(number) or not is_listed(state, whose, wanted.before, number)
+    }
+  }
+
+  found.size <= wanted.limit and are_right and is_newest_first(found) and misses_none
+}
+
+// Whether a line that counts comes after this one in its conversation.
+fn is_followed(state: State, whose: Whose, number: LineNumber) -> Bool {
+  claim if counts(state, whose, number) { result == not is_latest(state, whose, number) }
+
+  id = state.placement(number).conversation
+  for row in state.placements.all_with_key(it => it.conversation, id).after(number) {
+    invariant every later: LineNumber {
+      if number < later and state.is_in(later, id) and counts(state, whose, later) {
+        _rest.rows_left().has(later)
+      }
+    }
+
+    match whose {
+      :anyone => return true
+      :member(member_id) => if state.line(row.key()).author.id == member_id { return true }
+    }
+  }
+
+  false
+}
