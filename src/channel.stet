@@ -10,8 +10,8 @@ import ./grouping { Draft }
 import ./line { Author, ConversationId, Line, LineNumber, LineText }
 import ./reading
 import ./roles { Agent }
-import ./state { database }
-import ./views { LinePage, LinesWanted }
+import ./state { State, database }
+import ./views { LinePage, LineView, LinesWanted }
 
 pub fn add_routes(edit router: http.Router<Text>) {
   router.read("GET /lines", list)
@@ -44,15 +44,23 @@ fn post(caller: SignedIn<Text>, request: Request, new: NewLine) -> Response {
   database.write(request, caller, (state, tx) => {
     member = error.found(tx.members.get(tx.user_id))
     author = Author { id: tx.user_id, name: member.name, is_agent: roles.is_agent(tx.role) }
-    number = grouping.add_line(edit state, Draft {
-      author,
-      at: tx.now,
-      text: new.text,
-      reply_to: new.reply_to,
-    })
-
-    Created(views.line_view(state, tx.user_id, number)).respond()
+    Created(save_post(edit state, author, tx.now, new)).respond()
   })
+}
+
+// The line is stored as it was sent, and the reply shows that line.
+fn save_post(edit state: State, author: Author, now: Moment, new: NewLine) -> LineView {
+  claim if new.reply_to is none { succeeds }
+  claim if succeeds {
+    (old state).lines.row(result.number) is none
+      and state.lines.row(result.number) is some(line)
+      and (line.author, line.at, line.text, line.reply_to) == (author, now, new.text, new.reply_to)
+      and result.is_true_of(state, author.id)
+  }
+
+  draft = Draft { author, at: now, text: new.text, reply_to: new.reply_to }
+  number = grouping.add_line(edit state, draft)
+  views.line_view(state, author.id, number)
 }
 
 data Target is Json { conversation: ConversationId }

@@ -31,7 +31,30 @@ spec fn corrected_to(state: State, number: LineNumber) -> ConversationId? {
 
 pub data Draft { author: Author, at: Moment, text: LineText, reply_to: LineNumber? = none }
 
+// Whether this line exists, and its conversation has room for another reply.
+spec fn takes_replies(state: State, parent: LineNumber, limits: Limits) -> Bool {
+  Int(parent) <= state.lines.size()
+    and state.placements.row(parent) is some(answered)
+    and state.placements.count_by(it => it.conversation, answered.conversation)
+      < limits.conversation_lines
+}
+
 pub fn add_line(edit state: State, draft: Draft, limits: Limits = Limits {}) -> LineNumber {
+  claim fails == (draft.reply_to is some(parent) and not takes_replies(old state, parent, limits))
+  claim if succeeds {
+    Int(result) == (old state).lines.size() + 1
+      and (old state).lines.row(result) is none
+      and state.lines.row(result) is some(line)
+      and Draft { author: line.author, at: line.at, text: line.text, reply_to: line.reply_to }
+        == draft
+  }
+
+  // No other line is touched.
+  claim if succeeds {
+    state.lines.differs_only_at((old state).lines, result)
+      and state.placements.differs_only_at((old state).placements, result)
+  }
+
   claim if replies_follow(old state) { replies_follow(state) }
   claim every other: LineNumber { corrected_to(state, other) == corrected_to(old state, other) }
 
