@@ -87,23 +87,64 @@ pub fn move_line(
     corrected_to(state, number) is some(id) and (target is none or target == id)
   }
 
+  claim succeeds
+    == ((old state).lines.has(number)
+      and if target is some(id) { (old state).has_conversation(id) } else { true })
+
+  // Every other correction stands, and the only new one is the target's first line.
+  claim every other: LineNumber {
+    if succeeds and other != number {
+      corrected_to(state, other)
+        == if target is some(id) and is_guessed_first_line(old state, other, id) {
+          target
+        } else {
+          corrected_to(old state, other)
+        }
+    }
+  }
+
   claim every other: LineNumber {
     if other != number and corrected_to(old state, other) is some(id) {
       corrected_to(state, other) == id
     }
   }
 
+  claim if replies_follow(old state) { same_before(state, old state, number) }
+  claim if succeeds {
+    state.last_move is some(move)
+      and move != (old state).last_move
+      and move.line == number
+      and corrected_to(state, number) == move.conversation
+  }
+
   if not state.lines.has(number) { fail error.not_found() }
   if target is some(existing) { hold_first_line(edit state, existing) }
   conversation = target else state.new_conversation()
+  state.record_move(number, conversation)
   _ = place(edit state, number, Placement { conversation, basis: :correction }, now, limits)
   review_batch(edit state, number, now, limits)
+}
+
+spec fn is_guessed_first_line(state: State, number: LineNumber, id: ConversationId) -> Bool {
+  state.placements.row(number) is some(placement)
+    and placement.conversation == id
+    and placement.basis.is_guess()
+    and every earlier: LineNumber { number <= earlier or not state.is_in(earlier, id) }
+}
+
+// Whether each line before `end` is in the conversation that it was in.
+spec fn same_before(state: State, was: State, end: LineNumber) -> Bool {
+  every number: LineNumber {
+    if number < end {
+      state.placements.row(number)?.conversation == was.placements.row(number)?.conversation
+    }
+  }
 }
 
 // An agent who moves a line to a conversation means it to be with what's there. So its first line
 // stops being a guess, or a new guess could take the rest away and leave the moved line alone.
 fn hold_first_line(edit state: State, conversation: ConversationId) {
-  [first] = state.placements.all_with_key(it => it.conversation, conversation).limit(1).keys()
+  first = state.first_line_in(conversation)
     else fail error.conflict("that conversation has no lines", code: "no_such_conversation")
 
   if state.placement(first).basis.is_guess() {
@@ -115,10 +156,12 @@ fn hold_first_line(edit state: State, conversation: ConversationId) {
 pub fn review_batch(edit state: State, first: LineNumber, now: Moment, limits: Limits = Limits {}) {
   claim if replies_follow(old state) { replies_follow(state) }
   claim every other: LineNumber { corrected_to(state, other) == corrected_to(old state, other) }
+  claim if replies_follow(old state) { same_before(state, old state, first) }
 
   var work = 0
   while work < limits.batch_lines {
     invariant if replies_follow(old state) { replies_follow(state) }
+    invariant if replies_follow(old state) { same_before(state, old state, first) }
     invariant every other: LineNumber {
       corrected_to(state, other) == corrected_to(old state, other)
     }
@@ -160,6 +203,7 @@ fn place(
 ) -> Size {
   proved require placement.basis is not :reply(_)
   claim if replies_follow(old state) { replies_follow(state) }
+  claim if replies_follow(old state) { same_before(state, old state, number) }
   claim state.placements.row(number) == placement
   claim every other: LineNumber {
     if other != number { corrected_to(state, other) == corrected_to(old state, other) }
@@ -190,6 +234,7 @@ fn place_with_replies(
 ) -> List<LineNumber> {
   proved require placement.basis is not :reply(_)
   claim if replies_follow(old state) { replies_follow(state) }
+  claim if replies_follow(old state) { same_before(state, old state, number) }
   claim state.placements.row(number) == placement
   claim every other: LineNumber {
     if other != number { corrected_to(state, other) == corrected_to(old state, other) }
@@ -205,6 +250,10 @@ fn place_with_replies(
     invariant if replies_follow(old state) { replies_follow_except_to(state, parents) }
     invariant every waiting in parents {
       state.placements.row(waiting)?.conversation == conversation
+    }
+
+    invariant if replies_follow(old state) {
+      same_before(state, old state, number) and every waiting in parents { number <= waiting }
     }
 
     invariant state.placements.row(number) == placement

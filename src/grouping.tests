@@ -23,7 +23,7 @@ fn conversations(state: State) -> List<Int> {
 }
 
 fn two_problems() -> State {
-  var state = State {}
+  var state = State()
   say(edit state, "ann", "my laptop LT-4471 won't boot")
   say(edit state, "bo", "the printer is jammed")
   state
@@ -122,7 +122,7 @@ test "no guess takes a conversation away from the line that an agent moved to it
 const busy_morning: [u8] = embed "busy_morning.txt"
 
 test "a busy morning is untangled" {
-  var state = State {}, opened = Map<Text, ConversationId>(), misplaced = List<Text>()
+  var state = State(), opened = Map<Text, ConversationId>(), misplaced = List<Text>()
   for row in busy_morning.utf8_lossy().lines() {
     [problem, second, name, text] = row.split('|').list() else panic("a row has four parts")
     at = Moment.from_seconds(second.to_int() else panic("a second is a number"))
@@ -175,7 +175,7 @@ fn random_draft(edit rng: random.Rng, now: Moment, line_count: Int) -> Draft {
 test "regrouping in batches, among new lines and other moves, ends as regrouping everything would" (
   seed: u64,
 ) {
-  var rng = random.new(seed), state = State {}, corrections = Map<Int, Int>(), now = Moment.epoch()
+  var rng = random.new(seed), state = State(), corrections = Map<Int, Int>(), now = Moment.epoch()
   limits = Limits { recent_lines: 1 + rng.below(6), batch_lines: 1 + rng.below(4) }
   pauses = [0s, 5s, 5s, 30s, 30s, 2m, 1h, 13h, 0s - 10m]
   for _ in 0..60 {

@@ -15,6 +15,10 @@ import ./conversations
 import ./roles
 import ./state { database }
 
+// Only the routes for a move or a split can make or change a correction, since `State.rules` allows
+// none without this call.
+claim never uses state.State.record_move except [channel.correct]
+
 fn add_routes(edit router: http.Router<Text>) {
   accounts.add_routes(edit router)
   channel.add_routes(edit router)

@@ -45,6 +45,10 @@ pub ReviewIndexes is store.Indexes<LineNumber, Review> {
   fn add_keys(edit self, _first: LineNumber, review: Review) { @due.add(review.due) }
 }
 
+// An agent's request to put a line in a conversation. `serial` tells it from an earlier one that
+// asked for the same.
+pub data Move { serial: Int, line: LineNumber, conversation: ConversationId }
+
 // A conversation has no row of its own. It's the lines that are placed in it, in the channel's
 // order.
 pub type State {
@@ -54,11 +58,15 @@ pub type State {
   pub read_at: store.Table<(Text, LineNumber), Moment> = store.Table(),  // by member id and line
   pub reviews: store.Table<LineNumber, Review, store.InMemory, ReviewIndexes> = store.Table(),
   pub conversations_started: Int = 0,
+  // This tells the rules which line a change was asked to move, if any.
+  pub readonly last_move: Move? = none,
 }
 
 pub State is store.Tables
 
 pub const database = saved_state.Database<State>.new()
+
+pub fn State.new() -> State { State {} }
 
 // Returns a line that's known to exist. Check a client's number first.
 pub fn State.line(self, number: LineNumber) -> Line {
@@ -90,6 +98,19 @@ pub fn State.lines_in(self, id: ConversationId) -> List<LineNumber> {
   claim is_oldest_first(result)
 
   @placements.all_with_key(it => it.conversation, id).keys()
+}
+
+pub fn State.first_line_in(self, id: ConversationId) -> LineNumber? {
+  claim if result is some(first) { @is_in(first, id) }
+  claim every number: LineNumber {
+    if @is_in(number, id) { result is some(first) and first <= number }
+  }
+
+  @placements.all_with_key(it => it.conversation, id).limit(1).keys().first()
+}
+
+pub fn State.record_move(edit self, line: LineNumber, conversation: ConversationId) {
+  @last_move = Move { serial: (@last_move?.serial else 0) + 1, line, conversation }
 }
 
 pub fn State.new_conversation(edit self) -> ConversationId {
@@ -129,7 +150,7 @@ pub State is saved_state.Stored {
 
   fn rules(before: State, after: State, edit tx: Tx) {
     // A new table won't compile until it's listed here. Give it a rule, or write `name: _`.
-    State { lines, placements, read_at, reviews: _, conversations_started: _ } = after
+    State { lines, placements, read_at, reviews: _, conversations_started: _, last_move } = after
 
     lines_are_fixed = lines.all_old_rows(before.lines, _ => false)
     kept_lines_are_fixed = tx.keeps_rule("a line is never edited or removed", lines_are_fixed)
@@ -187,6 +208,37 @@ pub State is saved_state.Stored {
     kept_corrections_stand =
       tx.keeps_rule("only an agent makes or changes a correction", corrections_stand)
     proved require kept_corrections_stand
+
+    move = if last_move == before.last_move { none } else { last_move }
+    as_asked = placements.all_changes(before.placements, (number, old_row, new_row) => {
+      if move is some(asked) and number == asked.line {
+        new_row == Placement { conversation: asked.conversation, basis: :correction }
+      } else if old_row?.basis is some(:correction) {
+        new_row == old_row
+      } else if new_row is some(placement) and placement.basis is :correction {
+        placement.conversation == move?.conversation
+          and before.first_line_in(placement.conversation) == number
+      } else {
+        true
+      }
+    })
+
+    kept_as_asked =
+      tx.keeps_rule("a move corrects only its line and its target's first line", as_asked)
+    proved require kept_as_asked
+
+    earlier_lines_stay = placements.all_changes(before.placements, (number, old_row, new_row) => {
+      if move is some(asked) and number < asked.line {
+        new_row?.conversation == old_row?.conversation
+      } else {
+        true
+      }
+    })
+
+    tx.guard_rule("a move leaves the lines before it where they were", earlier_lines_stay)
+    if not tx.skips_proof {
+      proved require if replies_follow(before) { earlier_lines_stay }
+    }
 
     stays_read = read_at.all_old_rows(before.read_at, _ => false)
     kept_stays_read = tx.keeps_rule("a line that was read stays read", stays_read)

@@ -88,10 +88,13 @@ test "a reply stays with the line that it answers" {
   put_reply(edit before, 1, follows)
   expect broken_rule_from(before, roles.agent, state => place(edit state, 3, 1, :guess([])))
     == "a reply is never placed by a guess"
-  expect broken_rule_from(before, roles.agent, state => place(edit state, 1, 2, :correction))
-    == rule
-  expect broken_rule_from(before, roles.agent, state => place(edit state, 3, 2, :correction))
-    is none
+  expect broken_rule_from(before, roles.agent, state => move_to(edit state, 1, 2)) == rule
+  expect broken_rule_from(before, roles.agent, state => move_to(edit state, 3, 2)) is none
+}
+
+fn move_to(edit state: State, number: Int, conversation: Int) {
+  state.record_move(LineNumber(number), ConversationId(conversation))
+  place(edit state, number, conversation, :correction)
 }
 
 test "only an agent makes or changes a correction, and it never goes back to a guess" {
@@ -99,12 +102,50 @@ test "only an agent makes or changes a correction, and it never goes back to a g
   var before = two_lines()
   place(edit before, 1, 1, :correction)
   number = each(1, 2)
-  expect broken_rule_from(
-    before,
-    roles.employee,
-    state => place(edit state, number, 3, :correction),
-  ) == rule
-  expect broken_rule_from(before, roles.agent, state => place(edit state, number, 3, :correction))
-    is none
+  expect broken_rule_from(before, roles.employee, state => move_to(edit state, number, 2)) == rule
+  expect broken_rule_from(before, roles.agent, state => move_to(edit state, number, 2)) is none
   expect broken_rule_from(before, roles.agent, state => place(edit state, 1, 1, :opening)) == rule
+}
+
+// Lines 1 and 2 are guessed to be in conversation 1, an agent has put line 3 in its own, and line 4
+// is a guess again.
+fn four_lines() -> State {
+  var state = two_lines()
+  for number in 3..=4 { put_line(edit state, number, "ann") }
+  place(edit state, 2, 1, :guess([]))
+  move_to(edit state, 3, 3)
+  state
+}
+
+// Returns the rule that an agent breaks by moving line 4 to conversation 1, and placing a line too.
+fn broken_rule_in_move(number: Int, conversation: Int, basis: Basis) -> Text? {
+  broken_rule_from(four_lines(), roles.agent, state => {
+    move_to(edit state, 4, 1)
+    place(edit state, number, conversation, basis)
+  })
+}
+
+const as_asked = "a move corrects only its line and its target's first line"
+
+test "an agent who isn't moving a line can't make or change a correction" {
+  number = each(1..=4)
+  expect broken_rule_from(
+    four_lines(),
+    roles.agent,
+    state => place(edit state, number, 1, :correction),
+  ) == as_asked
+}
+
+test "a move corrects only its line and its target's first line" {
+  expect broken_rule_in_move(1, 1, :correction) is none
+  expect broken_rule_in_move(1, 3, :correction) == as_asked
+  expect broken_rule_in_move(2, 1, :correction) == as_asked
+  expect broken_rule_in_move(3, 1, :correction) == as_asked
+  expect broken_rule_in_move(4, 3, :correction) == as_asked
+  expect broken_rule_in_move(4, 1, :guess([])) == as_asked
+}
+
+test "a move leaves the lines before it where they were" {
+  expect broken_rule_in_move(2, 3, :guess([]))
+    == "a move leaves the lines before it where they were"
 }
