@@ -8,7 +8,9 @@ import unicode
 import ./clues
 import ./guess { Earlier }
 import ./line { Author, ConversationId, Line, LineNumber, LineText }
-import ./state { Placement, Review, State, replies_follow, replies_follow_except_to }
+import ./state {
+  Placement, Review, State, is_well_grouped, replies_follow, replies_follow_except_to,
+}
 
 // Tests pass smaller limits than these.
 pub data Limits {
@@ -27,6 +29,18 @@ const recent_time = 24h
 spec fn corrected_to(state: State, number: LineNumber) -> ConversationId? {
   placement = try state.placements.row(number)
   if placement.basis is :correction { placement.conversation } else { none }
+}
+
+// Whether each line that was placed since `was` either joined a conversation that had lines then,
+// or is in one that was started since. A new opening line is always in a new one.
+spec fn uses_new_ids(state: State, was: State) -> Bool {
+  was.conversations_started <= state.conversations_started and every number: LineNumber {
+    if state.placements.row(number) is some(placement) and placement != was.placements.row(number) {
+      id = placement.conversation
+      was.conversations_started < Int(id) <= state.conversations_started
+        or (placement.basis is not :opening and any other: LineNumber { was.is_in(other, id) })
+    }
+  }
 }
 
 pub data Draft { author: Author, at: Moment, text: LineText, reply_to: LineNumber? = none }
@@ -55,6 +69,8 @@ pub fn add_line(edit state: State, draft: Draft, limits: Limits = Limits {}) -> 
       and state.placements.differs_only_at((old state).placements, result)
   }
 
+  claim uses_new_ids(state, old state)
+  claim if is_well_grouped(old state) { is_well_grouped(state) }
   claim if replies_follow(old state) { replies_follow(state) }
   claim every other: LineNumber { corrected_to(state, other) == corrected_to(old state, other) }
 
@@ -82,7 +98,13 @@ pub fn move_line(
   now: Moment,
   limits: Limits = Limits {},
 ) {
+  claim uses_new_ids(state, old state)
+  claim if is_well_grouped(old state) { is_well_grouped(state) }
   claim if replies_follow(old state) { replies_follow(state) }
+  claim if succeeds and target is none {
+    corrected_to(state, number) is some(id) and Int(id) > (old state).conversations_started
+  }
+
   claim if succeeds {
     corrected_to(state, number) is some(id) and (target is none or target == id)
   }
@@ -154,12 +176,16 @@ fn hold_first_line(edit state: State, conversation: ConversationId) {
 
 // Does one change's worth of the reviews that start at `first` or later. The rest stay saved.
 pub fn review_batch(edit state: State, first: LineNumber, now: Moment, limits: Limits = Limits {}) {
+  claim uses_new_ids(state, old state)
+  claim if is_well_grouped(old state) { is_well_grouped(state) }
   claim if replies_follow(old state) { replies_follow(state) }
   claim every other: LineNumber { corrected_to(state, other) == corrected_to(old state, other) }
   claim if replies_follow(old state) { same_before(state, old state, first) }
 
   var work = 0
   while work < limits.batch_lines {
+    invariant uses_new_ids(state, old state)
+    invariant if is_well_grouped(old state) { is_well_grouped(state) }
     invariant if replies_follow(old state) { replies_follow(state) }
     invariant if replies_follow(old state) { same_before(state, old state, first) }
     invariant every other: LineNumber {
@@ -183,6 +209,20 @@ fn new_guess(edit state: State, number: LineNumber, limits: Limits) -> Placement
     placement.basis.is_guess() and corrected_to(state, number) is none
   }
 
+  claim if result is some(placement) and placement.basis is :opening {
+    Int(placement.conversation)
+      == state.conversations_started
+      == (old state).conversations_started + 1
+  } else {
+    state.conversations_started == (old state).conversations_started
+  }
+
+  claim if result is some(placement) and placement.basis is not :opening {
+    any earlier: LineNumber {
+      earlier < number and state.is_in(earlier, placement.conversation)
+    }
+  }
+
   current = state.placement(number)
   if not current.basis.is_guess() { return none }
 
@@ -190,6 +230,21 @@ fn new_guess(edit state: State, number: LineNumber, limits: Limits) -> Placement
   match as_guess(line, recent_lines(state, number, line.at, limits)) {
     some(placement) => if placement == current { none } else { placement }
     none => if current.basis is :opening { none } else { as_opening(edit state) }
+  }
+}
+
+// Whether every line but this one is as it was, or is a reply that has gone to `conversation`.
+spec fn only_replies_went_along(
+  state: State,
+  was: State,
+  number: LineNumber,
+  conversation: ConversationId,
+) -> Bool {
+  every other: LineNumber {
+    other == number
+      or state.placements.row(other) == was.placements.row(other)
+      or (was.placements.row(other)?.basis is some(:reply(parent))
+        and state.placements.row(other) == Placement { conversation, basis: :reply(parent) })
   }
 }
 
@@ -205,9 +260,7 @@ fn place(
   claim if replies_follow(old state) { replies_follow(state) }
   claim if replies_follow(old state) { same_before(state, old state, number) }
   claim state.placements.row(number) == placement
-  claim every other: LineNumber {
-    if other != number { corrected_to(state, other) == corrected_to(old state, other) }
-  }
+  claim only_replies_went_along(state, old state, number, placement.conversation)
 
   moved = place_with_replies(edit state, number, placement)
   for changed in moved {
@@ -236,9 +289,7 @@ fn place_with_replies(
   claim if replies_follow(old state) { replies_follow(state) }
   claim if replies_follow(old state) { same_before(state, old state, number) }
   claim state.placements.row(number) == placement
-  claim every other: LineNumber {
-    if other != number { corrected_to(state, other) == corrected_to(old state, other) }
-  }
+  claim only_replies_went_along(state, old state, number, placement.conversation)
 
   conversation = placement.conversation
   stays = state.placement(number).conversation == conversation
@@ -257,9 +308,7 @@ fn place_with_replies(
     }
 
     invariant state.placements.row(number) == placement
-    invariant every other: LineNumber {
-      if other != number { corrected_to(state, other) == corrected_to(old state, other) }
-    }
+    invariant only_replies_went_along(state, old state, number, conversation)
 
     moved.push(parent)
     parents.append(move_direct_replies(edit state, parent, conversation))
@@ -319,7 +368,9 @@ fn as_reply(state: State, number: LineNumber, parent: LineNumber, limits: Limits
 }
 
 fn as_guess(line: Line, recent: [Earlier]) -> Placement? {
-  claim if result is some(placement) { placement.basis is :guess(_) }
+  claim if result is some(placement) {
+    placement.basis is :guess(_) and guess.is_among(placement.conversation, recent)
+  }
 
   best = try guess.best(line, recent)
   Placement { conversation: best.conversation, basis: :guess(best.signals) }
@@ -327,6 +378,10 @@ fn as_guess(line: Line, recent: [Earlier]) -> Placement? {
 
 // The lines that a guess about this one looks at.
 fn recent_lines(state: State, number: LineNumber, at: Moment, limits: Limits) -> List<Earlier> {
+  claim every earlier in result {
+    any other: LineNumber { other < number and state.is_in(other, earlier.conversation) }
+  }
+
   var recent = List<Earlier>()
   for row in state.lines.all().from(number.plus(-limits.recent_lines)).before(number) {
     line = row.value()

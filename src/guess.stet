@@ -35,9 +35,15 @@ pub data Guess { conversation: ConversationId, points: Int, signals: List<Signal
 // The recent part of one conversation.
 type Candidate { conversation: ConversationId, newest_first: List<read Line> }
 
+pub spec fn is_among(conversation: ConversationId, recent: [Earlier]) -> Bool {
+  any earlier in recent { earlier.conversation == conversation }
+}
+
 // Returns none if the line seems to start a conversation. `recent` is in the channel's order. A tie
 // goes to the conversation that was written in last.
 pub fn best(line: Line, recent: [Earlier]) -> Guess? {
+  claim if result is some(guess) { is_among(guess.conversation, recent) }
+
   candidates = group(recent)
   word_shares = shares_of_words(line, candidates)
   followed_up = conversation_followed_up(line, recent)
@@ -54,6 +60,8 @@ pub fn best(line: Line, recent: [Earlier]) -> Guess? {
 
 // The conversation that was written in last comes first.
 fn group(recent: [Earlier]) -> List<Candidate> {
+  claim every candidate in result { is_among(candidate.conversation, recent) }
+
   var candidates = List<Candidate>(), positions = Map<ConversationId, Int>()
   for earlier in reverse recent {
     at = positions.get_or_insert(earlier.conversation, candidates.size)
@@ -68,6 +76,8 @@ fn group(recent: [Earlier]) -> List<Candidate> {
 }
 
 fn score(line: Line, candidate: Candidate, word_share: Int, is_followed_up: Bool) -> Guess {
+  claim result.conversation == candidate.conversation
+
   (author, lines) = (line.author, candidate.newest_first)
   var guess = Guess { conversation: candidate.conversation, points: 0, signals: [] }
   for signal in Signal.all {

@@ -132,7 +132,31 @@ pub spec fn replies_follow_except_to(state: State, parents: [LineNumber]) -> Boo
   }
 }
 
-pub proof fn replies_follow_at_first() { claim replies_follow(State {}) }
+// Every conversation has an id that has been counted, so the next one's is new.
+pub spec fn ids_are_counted(state: State) -> Bool {
+  every number: LineNumber {
+    if state.placements.row(number) is some(placement) {
+      Int(placement.conversation) <= state.conversations_started
+    }
+  }
+}
+
+// A line that was guessed to start a conversation has no earlier line with it.
+pub spec fn openings_lead(state: State) -> Bool {
+  every number: LineNumber {
+    if state.placements.row(number) is some(placement) and placement.basis is :opening {
+      every earlier: LineNumber {
+        number <= earlier or not state.is_in(earlier, placement.conversation)
+      }
+    }
+  }
+}
+
+pub spec fn is_well_grouped(state: State) -> Bool {
+  replies_follow(state) and ids_are_counted(state) and openings_lead(state)
+}
+
+pub proof fn is_well_grouped_at_first() { claim is_well_grouped(State {}) }
 
 // The part of `replies_follow` that a change to one line can break.
 fn State.is_with_parent_and_replies(self, number: LineNumber, placement: Placement) -> Bool {
@@ -150,7 +174,7 @@ pub State is saved_state.Stored {
 
   fn rules(before: State, after: State, edit tx: Tx) {
     // A new table won't compile until it's listed here. Give it a rule, or write `name: _`.
-    State { lines, placements, read_at, reviews: _, conversations_started: _, last_move } = after
+    State { lines, placements, read_at, reviews: _, conversations_started, last_move } = after
 
     lines_are_fixed = lines.all_old_rows(before.lines, _ => false)
     kept_lines_are_fixed = tx.keeps_rule("a line is never edited or removed", lines_are_fixed)
@@ -195,6 +219,26 @@ pub State is saved_state.Stored {
     tx.guard_rule("a reply stays with the line that it answers", replies_together)
     if not tx.skips_proof {
       proved require if replies_follow(before) { replies_follow(after) }
+    }
+
+    kept_ids_counted = tx.keeps_rule(
+      "the count of conversations never goes down",
+      conversations_started >= before.conversations_started,
+    )
+    proved require kept_ids_counted
+
+    ids_are_new = placements.all_changes(before.placements, (_, old_row, new_row) => {
+      placement = new_row else return true
+      is_new = before.conversations_started < Int(placement.conversation) <= conversations_started
+      is_new
+        or new_row == old_row
+        or (placement.basis is not :opening and before.has_conversation(placement.conversation))
+    })
+
+    kept_ids_are_new = tx.keeps_rule("a new conversation has an id of its own", ids_are_new)
+    proved require kept_ids_are_new
+    if not tx.skips_proof {
+      proved require if is_well_grouped(before) { is_well_grouped(after) }
     }
 
     corrections_stand = placements.all_changes(before.placements, (_, old_row, new_row) => {

@@ -12,7 +12,12 @@ fn place(edit state: State, number: Int, conversation: Int, basis: Basis) {
 
 fn put_line(edit state: State, number: Int, name: Str) {
   state.lines.put(LineNumber(number), line_by(name, 0, "hello"))
-  place(edit state, number, number, :opening)
+  open_with(edit state, number)
+}
+
+fn open_with(edit state: State, number: Int) {
+  conversation = state.new_conversation()
+  place(edit state, number, Int(conversation), :opening)
 }
 
 // Returns the rule that Bo breaks by this edit. Ann has written two lines, and he has read the
@@ -104,7 +109,8 @@ test "only an agent makes or changes a correction, and it never goes back to a g
   number = each(1, 2)
   expect broken_rule_from(before, roles.employee, state => move_to(edit state, number, 2)) == rule
   expect broken_rule_from(before, roles.agent, state => move_to(edit state, number, 2)) is none
-  expect broken_rule_from(before, roles.agent, state => place(edit state, 1, 1, :opening)) == rule
+  expect broken_rule_from(before, roles.agent, state => place(edit state, 1, 1, :guess([]))) == rule
+  expect broken_rule_from(before, roles.agent, state => open_with(edit state, 1)) == rule
 }
 
 // Lines 1 and 2 are guessed to be in conversation 1, an agent has put line 3 in its own, and line 4
@@ -148,4 +154,23 @@ test "a move corrects only its line and its target's first line" {
 test "a move leaves the lines before it where they were" {
   expect broken_rule_in_move(2, 3, :guess([]))
     == "a move leaves the lines before it where they were"
+}
+
+test "a new conversation has an id of its own" {
+  // Conversation 2 has lost its only line, and 5 hasn't been counted.
+  (rule, before) = ("a new conversation has an id of its own", four_lines())
+  id = each(2, 5)
+  expect broken_rule_from(before, roles.agent, state => move_to(edit state, 4, id)) == rule
+  expect broken_rule_from(before, roles.agent, state => place(edit state, 4, id, :guess([])))
+    == rule
+  expect broken_rule_from(before, roles.agent, state => place(edit state, 4, 1, :opening)) == rule
+  expect broken_rule_from(before, roles.agent, state => {
+    conversation = state.new_conversation()
+    move_to(edit state, 4, Int(conversation))
+  }) is none
+}
+
+test "the count of conversations never goes down" {
+  expect broken_rule(state => state.conversations_started -= 1)
+    == "the count of conversations never goes down"
 }
