@@ -2,6 +2,7 @@
 //
 // A guess looks at a fixed number of lines before it. So when a line changes conversation, just
 // that many lines after it need a review. Any of those that change extend the review in turn.
+part settled
 
 import error
 import unicode
@@ -15,7 +16,7 @@ import ./state {
 // Tests pass smaller limits than these.
 pub data Limits {
   // How many lines a guess looks back at.
-  recent_lines: Int = 200,
+  recent_lines: u16 = 200,
   // A conversation this long takes no more replies, since they all have to move in one change.
   conversation_lines: Int = 10_000,
   // About how many lines one change reviews or moves, since other writers wait for it.
@@ -70,6 +71,7 @@ pub fn add_line(edit state: State, draft: Draft, limits: Limits = Limits {}) -> 
   }
 
   claim uses_new_ids(state, old state)
+  claim stays_settled(state, old state, limits)
   claim if is_well_grouped(old state) { is_well_grouped(state) }
   claim if replies_follow(old state) { replies_follow(state) }
   claim every other: LineNumber { corrected_to(state, other) == corrected_to(old state, other) }
@@ -87,6 +89,7 @@ pub fn add_line(edit state: State, draft: Draft, limits: Limits = Limits {}) -> 
 
   state.lines.insert(number, line)
   state.placements.insert(number, placement)
+  proof same_guesses(state, old state, limits)
   number
 }
 
@@ -99,6 +102,7 @@ pub fn move_line(
   limits: Limits = Limits {},
 ) {
   claim uses_new_ids(state, old state)
+  claim stays_settled(state, old state, limits)
   claim if is_well_grouped(old state) { is_well_grouped(state) }
   claim if replies_follow(old state) { replies_follow(state) }
   claim if succeeds and target is none {
@@ -141,6 +145,7 @@ pub fn move_line(
 
   if not state.lines.has(number) { fail error.not_found() }
   if target is some(existing) { hold_first_line(edit state, existing) }
+  proof same_guesses(state, old state, limits)
   conversation = target else state.new_conversation()
   state.record_move(number, conversation)
   _ = place(edit state, number, Placement { conversation, basis: :correction }, now, limits)
@@ -150,7 +155,7 @@ pub fn move_line(
 spec fn is_guessed_first_line(state: State, number: LineNumber, id: ConversationId) -> Bool {
   state.placements.row(number) is some(placement)
     and placement.conversation == id
-    and placement.basis.is_guess()
+    and placement.basis is :opening | :guess(_)
     and every earlier: LineNumber { number <= earlier or not state.is_in(earlier, id) }
 }
 
@@ -177,6 +182,7 @@ fn hold_first_line(edit state: State, conversation: ConversationId) {
 // Does one change's worth of the reviews that start at `first` or later. The rest stay saved.
 pub fn review_batch(edit state: State, first: LineNumber, now: Moment, limits: Limits = Limits {}) {
   claim uses_new_ids(state, old state)
+  claim stays_settled(state, old state, limits)
   claim if is_well_grouped(old state) { is_well_grouped(state) }
   claim if replies_follow(old state) { replies_follow(state) }
   claim every other: LineNumber { corrected_to(state, other) == corrected_to(old state, other) }
@@ -185,6 +191,7 @@ pub fn review_batch(edit state: State, first: LineNumber, now: Moment, limits: L
   var work = 0
   while work < limits.batch_lines {
     invariant uses_new_ids(state, old state)
+    invariant stays_settled(state, old state, limits)
     invariant if is_well_grouped(old state) { is_well_grouped(state) }
     invariant if replies_follow(old state) { replies_follow(state) }
     invariant if replies_follow(old state) { same_before(state, old state, first) }
@@ -193,6 +200,7 @@ pub fn review_batch(edit state: State, first: LineNumber, now: Moment, limits: L
     }
 
     [(number, review)] = state.reviews.all().from(first).limit(1).to_list() else return
+    prove first <= number  // The proof is much slower without this.
     state.reviews.remove(number)
     review_after(edit state, number, review.through, now)
     work += 1
@@ -220,6 +228,14 @@ fn new_guess(edit state: State, number: LineNumber, limits: Limits) -> Placement
   claim if result is some(placement) and placement.basis is not :opening {
     any earlier: LineNumber {
       earlier < number and state.is_in(earlier, placement.conversation)
+    }
+  }
+
+  claim if result is none { is_up_to_date(old state, number, limits) }
+  claim if result is some(placement) {
+    match guess_for(state, number, limits) {
+      some(guessed) => placement == guessed
+      none => placement.basis is :opening
     }
   }
 
@@ -262,15 +278,38 @@ fn place(
   claim state.placements.row(number) == placement
   claim only_replies_went_along(state, old state, number, placement.conversation)
 
+  // A line whose guess may have changed is waiting, and so is one that was before.
+  claim every other: LineNumber {
+    if is_in_channel(state, other) and not is_waiting(state, other) {
+      not is_waiting(old state, other)
+        and guess_for(state, other, limits) == guess_for(old state, other, limits)
+    }
+  }
+
   moved = place_with_replies(edit state, number, placement)
-  for changed in moved {
+  for done, changed in moved {
+    invariant every other: LineNumber {
+      if is_in_channel(state, other) and not is_waiting(state, other) {
+        not is_waiting(old state, other) and every earlier in moved[..done] {
+          not (Int(earlier) < Int(other) <= Int(earlier) + limits.recent_lines)
+        }
+      }
+    }
+
     review_after(edit state, changed, changed.plus(limits.recent_lines), now)
   }
 
+  proof same_guesses(state, old state, limits)
   moved.size
 }
 
 fn review_after(edit state: State, number: LineNumber, through: LineNumber, now: Moment) {
+  claim every other: LineNumber {
+    if is_waiting(old state, other) or (number < other <= through and is_in_channel(state, other)) {
+      is_waiting(state, other)
+    }
+  }
+
   (first, last) = (number.plus(1), min(through, LineNumber(state.lines.size())))
   is_covered = state.reviews.get(first) is some(review) and review.through >= last
   if first <= last and not is_covered {
@@ -290,6 +329,11 @@ fn place_with_replies(
   claim if replies_follow(old state) { same_before(state, old state, number) }
   claim state.placements.row(number) == placement
   claim only_replies_went_along(state, old state, number, placement.conversation)
+  claim every other: LineNumber {
+    result.has(other)
+      or state.placements.row(other)?.conversation
+        == (old state).placements.row(other)?.conversation
+  }
 
   conversation = placement.conversation
   stays = state.placement(number).conversation == conversation
@@ -309,6 +353,11 @@ fn place_with_replies(
 
     invariant state.placements.row(number) == placement
     invariant only_replies_went_along(state, old state, number, conversation)
+    invariant every other: LineNumber {
+      moved.has(other)
+        or parents.has(other)
+        or state.placements.row(other) == (old state).placements.row(other)
+    }
 
     moved.push(parent)
     parents.append(move_direct_replies(edit state, parent, conversation))
@@ -382,11 +431,16 @@ fn recent_lines(state: State, number: LineNumber, at: Moment, limits: Limits) ->
     any other: LineNumber { other < number and state.is_in(other, earlier.conversation) }
   }
 
+  claim result == lines_between(state, Int(number) - limits.recent_lines, number, at)
+
+  first = Int(number) - limits.recent_lines
   var recent = List<Earlier>()
-  for row in state.lines.all().from(number.plus(-limits.recent_lines)).before(number) {
-    line = row.value()
+  for other in max(first, 1)..Int(number) {
+    invariant recent == lines_between(state, first, LineNumber(other), at)
+
+    line = state.line(LineNumber(other))
     if at - line.at <= recent_time {
-      recent.push(Earlier { line, conversation: state.placement(row.key()).conversation })
+      recent.push(Earlier { line, conversation: state.placement(LineNumber(other)).conversation })
     }
   }
 

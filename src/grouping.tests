@@ -176,7 +176,7 @@ test "regrouping in batches, among new lines and other moves, ends as regrouping
   seed: u64,
 ) {
   var rng = random.new(seed), state = State(), corrections = Map<Int, Int>(), now = Moment.epoch()
-  limits = Limits { recent_lines: 1 + rng.below(6), batch_lines: 1 + rng.below(4) }
+  limits = Limits { recent_lines: u16(1 + rng.below(6)), batch_lines: 1 + rng.below(4) }
   pauses = [0s, 5s, 5s, 30s, 30s, 2m, 1h, 13h, 0s - 10m]
   for _ in 0..60 {
     before = conversations(state)

@@ -2,6 +2,7 @@
 
 import server/saved_state { Tx }
 import server/store
+import ./grouping { Limits, stays_settled }
 import ./guess { Signal }
 import ./line { ConversationId, Line, LineNumber, is_oldest_first }
 import ./reading { is_read }
@@ -282,6 +283,11 @@ pub State is saved_state.Stored {
     tx.guard_rule("a move leaves the lines before it where they were", earlier_lines_stay)
     if not tx.skips_proof {
       proved require if replies_follow(before) { earlier_lines_stay }
+    }
+
+    // Checking this at each change would mean making every guess again, so it's only proved.
+    if not tx.skips_proof {
+      proved require stays_settled(after, before, Limits {})
     }
 
     stays_read = read_at.all_old_rows(before.read_at, _ => false)

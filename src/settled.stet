@@ -1,0 +1,133 @@
+// What it means for the guesses to be up to date. This is only for claims, and none of it runs.
+part of grouping
+
+// The lines from `first` up to `end` that were written no more than a day before `at`.
+spec fn lines_between(state: State, first: Int, end: LineNumber, at: Moment) -> [Earlier] {
+  rows_between(state.lines.contents(), state.placements.contents(), first, end, at)
+}
+
+// Where the scoring would put this line, given where the lines before it are now.
+spec fn guess_for(state: State, number: LineNumber, limits: Limits) -> Placement? {
+  guess_from_rows(state.lines.contents(), state.placements.contents(), number, limits)
+}
+
+// The next two take just the rows, so that a proof knows that no other table affects them.
+spec fn rows_between(
+  lines: SpecMap<LineNumber, Line>,
+  placements: SpecMap<LineNumber, Placement>,
+  first: Int,
+  end: LineNumber,
+  at: Moment,
+) -> [Earlier] {
+  decreases Int(end)
+  claim result.size <= max(Int(end) - first, 0)
+
+  if Int(end) <= max(first, 1) { return [] }
+  last = LineNumber(Int(end) - 1)
+  rest = rows_between(lines, placements, first, last, at)
+  (some(line), some(placement)) = (lines.get(last), placements.get(last)) else return rest
+  if at - line.at > 24h { return rest }
+  rest + [Earlier { line, conversation: placement.conversation }]
+}
+
+spec fn guess_from_rows(
+  lines: SpecMap<LineNumber, Line>,
+  placements: SpecMap<LineNumber, Placement>,
+  number: LineNumber,
+  limits: Limits,
+) -> Placement? {
+  opaque
+  line = try lines.get(number)
+  recent = rows_between(lines, placements, Int(number) - limits.recent_lines, number, line.at)
+
+  // A plain call would oblige `State.rules` to prove that the scoring never panics.
+  if as_guess(line, recent) returns guessed { return guessed }
+  none
+}
+
+spec fn is_waiting(state: State, number: LineNumber) -> Bool {
+  any first: LineNumber {
+    state.reviews.row(first) is some(review) and first <= number <= review.through
+  }
+}
+
+// Whether guessing again would leave this line where it is.
+spec fn is_up_to_date(state: State, number: LineNumber, limits: Limits) -> Bool {
+  placement = state.placements.row(number) else return true
+  if placement.basis is :reply(_) | :correction { return true }
+  match guess_for(state, number, limits) {
+    some(guessed) => placement == guessed
+    none => placement.basis is :opening
+  }
+}
+
+spec fn is_in_channel(state: State, number: LineNumber) -> Bool {
+  1 <= Int(number) <= state.lines.size()
+}
+
+spec fn is_settled(state: State, number: LineNumber, limits: Limits) -> Bool {
+  not is_in_channel(state, number)
+    or is_waiting(state, number)
+    or is_up_to_date(state, number, limits)
+}
+
+// No guess has gone out of date without a review being saved for it, and no review has been dropped
+// without being done. A new line is covered too.
+pub spec fn stays_settled(state: State, was: State, limits: Limits) -> Bool {
+  every number: LineNumber {
+    if is_settled(was, number, limits) { is_settled(state, number, limits) }
+  }
+}
+
+// A new channel is settled, so by `stays_settled` it always is. Then with no review left, every
+// guess is up to date.
+pub proof fn settles(state: State, number: LineNumber, limits: Limits) {
+  claim is_settled(State(), number, limits)
+  claim if is_settled(state, number, limits)
+      and is_in_channel(state, number)
+      and state.reviews.size() == 0 {
+    is_up_to_date(state, number, limits)
+  }
+}
+
+// Whether the lines from `first` up to `end` are as they were, and in the same conversations.
+spec fn same_between(state: State, was: State, first: Int, end: LineNumber) -> Bool {
+  every number: LineNumber {
+    if first <= Int(number) and number < end {
+      state.lines.row(number) == was.lines.row(number)
+        and state.placements.row(number)?.conversation == was.placements.row(number)?.conversation
+    }
+  }
+}
+
+proof fn same_lines_between(state: State, was: State, first: Int, end: LineNumber, at: Moment) {
+  require same_between(state, was, first, end)
+  decreases Int(end)
+  claim lines_between(state, first, end, at) == lines_between(was, first, end, at)
+
+  if Int(end) > max(first, 1) {
+    same_lines_between(state, was, first, LineNumber(Int(end) - 1), at)
+  }
+}
+
+// A guess depends only on its line, and on the few before it.
+proof fn same_guess(state: State, was: State, number: LineNumber, limits: Limits) {
+  require state.lines.row(number) == was.lines.row(number)
+  require same_between(state, was, Int(number) - limits.recent_lines, number)
+  claim guess_for(state, number, limits) == guess_for(was, number, limits)
+
+  if state.lines.row(number) is some(line) {
+    same_lines_between(state, was, Int(number) - limits.recent_lines, number, line.at)
+  }
+}
+
+proof fn same_guesses(state: State, was: State, limits: Limits) {
+  claim every number: LineNumber {
+    if state.lines.row(number) == was.lines.row(number)
+        and same_between(state, was, Int(number) - limits.recent_lines, number) {
+      guess_for(state, number, limits) == guess_for(was, number, limits)
+    }
+  } by {
+    same_guess(state, was, number, limits)
+  }
+}
