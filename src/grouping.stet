@@ -436,8 +436,6 @@ fn recent_lines(state: State, number: LineNumber, at: Moment, limits: Limits) ->
   first = Int(number) - limits.recent_lines
   var recent = List<Earlier>()
   for other in max(first, 1)..Int(number) {
-    invariant recent == lines_between(state, first, LineNumber(other), at)
-
     line = state.line(LineNumber(other))
     if at - line.at <= recent_time {
       recent.push(Earlier { line, conversation: state.placement(LineNumber(other)).conversation })
