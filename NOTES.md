@@ -10,11 +10,13 @@
 
 ## Rules that must always hold
 1. Every line is in exactly one conversation.
-2. What I wrote is never lost, changed or put out of order.
+2. What I wrote is stored as I sent it, and is never lost, changed or put out of order.
 3. My reply is in the same conversation as the line that it answers, unless an agent moved the reply.
-4. A line stays where an agent put it, until an agent moves it again.
+4. A line stays where an agent put it, until an agent moves that line again.
 5. A line that I've read never becomes unread, and only I can mark a line as read for me.
 6. Soon after a correction, every later guess is what it would be with that correction known.
+7. A move leaves the lines before it in their conversations.
+8. A new conversation never gets an id that has been used.
 
 ## Other rules
 - Moving a line to a conversation also fixes that conversation's first line there, as if the agent
@@ -23,7 +25,6 @@
   but never goes back to being a guess.
 - Regrouping can change a line that a client has already fetched, so clients fetch a view afresh.
 - A conversation that loses all of its lines is gone: reading it gets 404, and a move to it gets 409.
-  Its id isn't used again.
 - Fetching a line doesn't mark it as read. Your own lines count as read, and all others start unread,
   even those from before you joined.
 - "Your" conversations are those that you've written in. Being mentioned isn't enough.

@@ -59,17 +59,47 @@ points are in one table, at the top of src/guess.stet. Each line says whether it
 
 ## What's proved, and what's tested
 
-These are proved of the stored data, for every route and job, taking the store's library on trust.
-They're also checked at each change.
+The proofs take the store's library on trust, and don't rule out a request that panics and gets 500.
+
+**Proved of the stored data, for every route and job,** from an empty channel on. These are also
+checked at each change.
 - Every line is in exactly one conversation.
 - A line is added at the end of the channel, and is never edited, renumbered or removed.
 - A reply is in the same conversation as the line that it answers, unless an agent moved the reply.
-- A line that an agent has placed is moved only by an agent, and never by a guess.
+- A line that an agent has placed stays there until an agent moves that very line. No guess, post or
+  read can move it, and nor can a move of another line.
+- A move counts as placing only its own line, and the first line of the conversation that it goes
+  to. The lines before the moved one stay in their conversations.
+- A line that's guessed to start a conversation gets an id that has never been used, and the id of a
+  conversation that has gone never comes back.
 - The record that you've read a line is never removed, and only you can add one.
 
-These are only tested:
-- The clues and the scores. In src/busy_morning.txt, 45 of 46 lines about ten problems are placed
-  rightly. That sample is made up, and helped to set the points, so expect a real channel to do worse.
-- After a correction, the guesses end up as if the whole channel had been regrouped from its start.
-- The views show the right lines in order, with the right unread counts.
-- Who may call each route, requests that overlap, crashes and disk faults, and the largest requests.
+**Proved in the same way, but not checked as it runs:**
+- Every guess is either what the scoring gives with the earlier lines where they are now, or is
+  waiting for a saved review. So no review is dropped, and once none is left, every guess is up to
+  date. If a release changes the scoring, that doesn't redo the guesses that were already made.
+- A line that's guessed to start a conversation has no earlier line with it.
+- A line that counts as read for you always will, and nobody else's request changes which lines do.
+
+**Proved of the functions that the routes call:**
+- A valid line is stored with the author, text and `reply_to` that were given, and touches no other
+  line. It's refused only if it replies to a missing line or to a conversation that's full.
+- A move is refused only if its line or its conversation is missing. Otherwise the line goes where it
+  was sent, and a split gets an id that has never been used.
+- Marking lines as read is refused only if one is missing, and otherwise marks just those.
+- A page of lines has just the lines that were asked for, in order, with none skipped. Each shows its
+  stored text, `reply_to` and conversation, and `is_read` is true just if you marked it or wrote it.
+  Your own conversation is the one that has your latest line.
+- A page of conversations has just those that were asked for, newest first, with none skipped or
+  repeated. `line_count` and `unread` are exact, and so are the first and last lines.
+
+**Only tested:**
+- That each route passes its caller and its request on to those functions, and sends back their
+  answer. Random requests are compared with a plain list, in src/model.tests.
+- The clues and the scores, and the `signals` that are shown. In src/busy_morning.txt, 45 of 46 lines
+  about ten problems are placed rightly. That sample is made up, and helped to set the points, so
+  expect a real channel to do worse.
+- That waiting reviews do get finished, even after a crash, and that the result is the same as
+  regrouping the whole channel from its start.
+- Who may call each route, the daily quota, requests that overlap, crashes and disk faults, and the
+  largest requests.
