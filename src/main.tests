@@ -3,7 +3,9 @@ import random
 import tasks
 import server/access_test { Customer }
 import server/request_search
-import server/scenarios { Reply, TestClient, anonymous, becomes_true, kill, start, wait }
+import server/scenarios {
+  Reply, TestClient, anonymous, becomes_true, kill, move_clock, start, wait,
+}
 import ./model { Model }
 import ./scenes {
   column, grouping_of, move_line, line_numbers, log_in, mark_read, new_agent, say, sign_up,
@@ -192,7 +194,7 @@ test "every view agrees with a plain list, through posts, reading, moves and cra
   })
 }
 
-test "a long regrouping finishes in the background, even after a crash" {
+test "a long regrouping finishes in the background, after a crash and a change of the clock" {
   set_time_limit(120s)
   with_server(() => {
     (ann, dana) = (sign_up("ann"), new_agent("dana"))
@@ -200,6 +202,7 @@ test "a long regrouping finishes in the background, even after a crash" {
     expect dana.post("/lines/2/split", "").status() == 202
 
     kill()
+    move_clock(each(0s, 0s - 2h))
     start([])
     expect becomes_true(
       1m,
