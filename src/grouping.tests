@@ -172,10 +172,16 @@ fn random_draft(edit rng: random.Rng, now: Moment, line_count: Int) -> Draft {
   }
 }
 
+// The reviews that the background job would take, with the clock at `now`.
+fn reviews_due(state: State, now: Moment) -> List<LineNumber> {
+  state.reviews.all_by(it => it.due.index).through(now).keys()
+}
+
 test "regrouping in batches, among new lines and other moves, ends as regrouping everything would" (
   seed: u64,
 ) {
-  var rng = random.new(seed), state = State(), corrections = Map<Int, Int>(), now = Moment.epoch()
+  var rng = random.new(seed), state = State(), corrections = Map<Int, Int>()
+  var now = Moment.from_seconds(1_800_000_000)
   limits = Limits { recent_lines: u16(1 + rng.below(6)), batch_lines: 1 + rng.below(4) }
   pauses = [0s, 5s, 5s, 30s, 30s, 2m, 1h, 13h, 0s - 10m]
   for _ in 0..60 {
@@ -193,17 +199,19 @@ test "regrouping in batches, among new lines and other moves, ends as regrouping
       }
     }
 
-    if rng.below(3) == 0 and rng.choice(state.reviews.all().keys()) is some(first) {
+    if rng.below(3) == 0 and rng.choice(reviews_due(state, now)) is some(first) {
       review_batch(edit state, first, now, limits)
     }
 
     expect_overrides_hold(state, corrections)
   }
 
-  while rng.choice(state.reviews.all().keys()) is some(first) {
+  now += pauses[rng.below(pauses.size)]
+  while rng.choice(reviews_due(state, now)) is some(first) {
     review_batch(edit state, first, now, limits)
   }
 
+  expect state.reviews.size() == 0
   expected = model_grouping(state.lines.all().values(), corrections, limits.recent_lines)
   expect by_first_line(conversations(state)) == by_first_line(expected)
 }
