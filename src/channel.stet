@@ -25,7 +25,7 @@ pub fn add_routes(edit router: http.Router<Text>) {
     jobs.when_due(
       database,
       state => state.reviews.times(it => it.due),
-      (state, tx, first) => { grouping.review_batch(edit state, first, tx.now) },
+      (state, _, first) => { grouping.review_batch(edit state, first) },
     )
   })
 }
@@ -82,7 +82,7 @@ fn correct(
   database.write(request, agent.caller, (state, tx) => {
     // The route has checked this too, but the rules' proof only knows the change's own role.
     if not roles.is_agent(tx.role) { fail error.forbidden() }
-    grouping.move_line(edit state, number, target, tx.now)
+    grouping.move_line(edit state, number, target)
     status: u16 = if state.reviews.size() == 0 { 200 } else { 202 }
     http.json_of(status, views.line_view(state, tx.user_id, number))
   })

@@ -98,7 +98,6 @@ pub fn move_line(
   edit state: State,
   number: LineNumber,
   target: ConversationId?,
-  now: Moment,
   limits: Limits = Limits {},
 ) {
   claim uses_new_ids(state, old state)
@@ -148,8 +147,8 @@ pub fn move_line(
   proof same_guesses(state, old state, limits)
   conversation = target else state.new_conversation()
   state.record_move(number, conversation)
-  _ = place(edit state, number, Placement { conversation, basis: :correction }, now, limits)
-  review_batch(edit state, number, now, limits)
+  _ = place(edit state, number, Placement { conversation, basis: :correction }, limits)
+  review_batch(edit state, number, limits)
 }
 
 spec fn is_guessed_first_line(state: State, number: LineNumber, id: ConversationId) -> Bool {
@@ -180,7 +179,7 @@ fn hold_first_line(edit state: State, conversation: ConversationId) {
 }
 
 // Does one change's worth of the reviews that start at `first` or later. The rest stay saved.
-pub fn review_batch(edit state: State, first: LineNumber, now: Moment, limits: Limits = Limits {}) {
+pub fn review_batch(edit state: State, first: LineNumber, limits: Limits = Limits {}) {
   claim uses_new_ids(state, old state)
   claim stays_settled(state, old state, limits)
   claim if is_well_grouped(old state) { is_well_grouped(state) }
@@ -202,10 +201,10 @@ pub fn review_batch(edit state: State, first: LineNumber, now: Moment, limits: L
     [(number, review)] = state.reviews.all().from(first).limit(1).to_list() else return
     prove first <= number  // The proof is much slower without this.
     state.reviews.remove(number)
-    review_after(edit state, number, review.through, now)
+    review_after(edit state, number, review.through)
     work += 1
     if new_guess(edit state, number, limits) is some(placement) {
-      work += place(edit state, number, placement, now, limits)
+      work += place(edit state, number, placement, limits)
     }
   }
 }
@@ -265,13 +264,7 @@ spec fn only_replies_went_along(
 }
 
 // Returns how many lines changed conversation, and leaves a review after each.
-fn place(
-  edit state: State,
-  number: LineNumber,
-  placement: Placement,
-  now: Moment,
-  limits: Limits,
-) -> Size {
+fn place(edit state: State, number: LineNumber, placement: Placement, limits: Limits) -> Size {
   proved require placement.basis is not :reply(_)
   claim if replies_follow(old state) { replies_follow(state) }
   claim if replies_follow(old state) { same_before(state, old state, number) }
@@ -296,14 +289,14 @@ fn place(
       }
     }
 
-    review_after(edit state, changed, changed.plus(limits.recent_lines), now)
+    review_after(edit state, changed, changed.plus(limits.recent_lines))
   }
 
   proof same_guesses(state, old state, limits)
   moved.size
 }
 
-fn review_after(edit state: State, number: LineNumber, through: LineNumber, now: Moment) {
+fn review_after(edit state: State, number: LineNumber, through: LineNumber) {
   claim every other: LineNumber {
     if is_waiting(old state, other) or (number < other <= through and is_in_channel(state, other)) {
       is_waiting(state, other)
@@ -313,7 +306,8 @@ fn review_after(edit state: State, number: LineNumber, through: LineNumber, now:
   (first, last) = (number.plus(1), min(through, LineNumber(state.lines.size())))
   is_covered = state.reviews.get(first) is some(review) and review.through >= last
   if first <= last and not is_covered {
-    state.reviews.put(first, Review { through: last, due: now })
+    // It's due at once. With the present time here, it would wait if the clock were set back.
+    state.reviews.put(first, Review { through: last, due: Moment.epoch() })
   }
 }
 

@@ -66,7 +66,7 @@ test "a guess looks back a day" {
 }
 
 fn move_to(edit state: State, number: Int, target: Int?) {
-  move_line(edit state, LineNumber(number), target.map(id => ConversationId(id)), Moment.epoch())
+  move_line(edit state, LineNumber(number), target.map(id => ConversationId(id)))
 }
 
 test "replies follow a moved line, unless an agent has placed them" {
@@ -192,7 +192,7 @@ test "regrouping in batches, among new lines and other moves, ends as regrouping
     } else {
       number = 1 + rng.below(before.size)
       target = if rng.below(3) > 0 { some(before[rng.below(before.size)]) } else { none }
-      move_line(edit state, LineNumber(number), target.map(id => ConversationId(id)), now, limits)
+      move_line(edit state, LineNumber(number), target.map(id => ConversationId(id)), limits)
       corrections[number] = target else conversations(state)[number - 1]
       if before.find(corrections[number]) is some(first) {
         corrections[first + 1] = target else panic("a split gets a conversation of its own")
@@ -200,7 +200,7 @@ test "regrouping in batches, among new lines and other moves, ends as regrouping
     }
 
     if rng.below(3) == 0 and rng.choice(reviews_due(state, now)) is some(first) {
-      review_batch(edit state, first, now, limits)
+      review_batch(edit state, first, limits)
     }
 
     expect_overrides_hold(state, corrections)
@@ -208,7 +208,7 @@ test "regrouping in batches, among new lines and other moves, ends as regrouping
 
   now += pauses[rng.below(pauses.size)]
   while rng.choice(reviews_due(state, now)) is some(first) {
-    review_batch(edit state, first, now, limits)
+    review_batch(edit state, first, limits)
   }
 
   expect state.reviews.size() == 0
