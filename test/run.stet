@@ -64,11 +64,15 @@ fn wait_for_summaries(agent: web.Client, expected: [Summary]) {
   panic("the conversations aren't as expected")
 }
 
-// A member's 5,001st line of the day is refused and isn't stored, and others can still post.
+// A member's 5,001st line of the day is refused and isn't stored, and others can still post. A
+// retry of an earlier line still gets its answer.
 fn check_quota(member: web.Client, other: web.Client) {
   draft = Draft { text: "hello?" }
   first = other.post_json<Line>("/lines", json.encode(draft)).number
-  _ = tasks.map_index(5_000, max_tasks: 32, _ => post(member, draft))
+  retrying = web.Client { ..member, headers: [("idempotency-key", "only-once")] }
+  post(retrying, draft)
+  _ = tasks.map_index(4_999, max_tasks: 32, _ => post(member, draft))
+  if is_over_quota(retrying, draft) { panic("the retry of a line that was stored was refused") }
   if not is_over_quota(member, draft) { panic("a line over the quota was accepted") }
   if other.post_json<Line>("/lines", json.encode(draft)).number != first + 5_001 {
     panic("the lines that were stored aren't the ones that were accepted")
