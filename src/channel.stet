@@ -5,6 +5,7 @@ import json { Json }
 import server/http { Created, Reply, Request, Response, SignedIn }
 import server/jobs
 import server/rate
+import server/saved_state
 import server/verbs { Verbs }
 import ./grouping { Draft }
 import ./line { Author, ConversationId, Line, LineNumber, LineText }
@@ -40,6 +41,9 @@ const daily_lines = rate.Rate { name: "lines", n: 5_000, per: 24h }
 data NewLine is Json { text: LineText, reply_to: LineNumber? = none }
 
 fn post(caller: SignedIn<Text>, request: Request, new: NewLine) -> Response {
+  // Only the store can tell a retry from a new request, so nothing may refuse one ahead of it.
+  claim saved_state.Database.write called
+
   rate.enforce(daily_lines, caller.id)
   database.write(request, caller, (state, tx) => {
     member = error.found(tx.members.get(tx.user_id))
@@ -79,6 +83,8 @@ fn correct(
   number: LineNumber,
   target: ConversationId?,
 ) -> Response {
+  claim saved_state.Database.write called
+
   database.write(request, agent.caller, (state, tx) => {
     // The route has checked this too, but the rules' proof only knows the change's own role.
     if not roles.is_agent(tx.role) { fail error.forbidden() }
@@ -95,6 +101,8 @@ type LineNumbers = List<LineNumber> where it.size <= 1_000
 data Seen is Json { lines: LineNumbers }
 
 fn mark_read(caller: SignedIn<Text>, request: Request, seen: Seen) -> Response {
+  claim saved_state.Database.write called
+
   database.write(request, caller, (state, tx) => {
     reading.mark_read(edit state, tx.user_id, seen.lines, tx.now)
     http.empty(204)
