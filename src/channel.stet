@@ -4,11 +4,11 @@ import error
 import json { Json }
 import server/http { Created, Reply, Request, Response, SignedIn }
 import server/jobs
-import server/rate
 import server/saved_state
 import server/verbs { Verbs }
 import ./grouping { Draft }
 import ./line { Author, ConversationId, Line, LineNumber, LineText }
+import ./quota
 import ./reading
 import ./roles { Agent }
 import ./state { State, database }
@@ -35,17 +35,14 @@ fn list(caller: SignedIn<Text>, request: Request, wanted: LinesWanted) -> LinePa
   database.read(request, state => views.line_page(state, caller.id, none, wanted))
 }
 
-// This has no `burst`, since one day could then have both the burst and its refill.
-const daily_lines = rate.Rate { name: "lines", n: 5_000, per: 24h }
-
 data NewLine is Json { text: LineText, reply_to: LineNumber? = none }
 
 fn post(caller: SignedIn<Text>, request: Request, new: NewLine) -> Response {
   // Only the store can tell a retry from a new request, so nothing may refuse one ahead of it.
   claim saved_state.Database.write called
 
-  rate.enforce(daily_lines, caller.id)
   database.write(request, caller, (state, tx) => {
+    quota.check_room(state, tx.user_id, tx.now)
     member = error.found(tx.members.get(tx.user_id))
     author = Author { id: tx.user_id, name: member.name, is_agent: roles.is_agent(tx.role) }
     Created(save_post(edit state, author, tx.now, new)).respond()

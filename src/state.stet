@@ -8,10 +8,13 @@ import ./line { ConversationId, Line, LineNumber, is_oldest_first }
 import ./reading { is_read }
 import ./roles
 
-pub data LineIndexes { author: store.Index<Text> }
+pub data LineIndexes { author: store.Index<Text>, posted: store.Index<(Text, Moment)> }
 
 pub LineIndexes is store.Indexes<LineNumber, Line> {
-  fn add_keys(edit self, _number: LineNumber, line: Line) { @author.add(line.author.id) }
+  fn add_keys(edit self, _number: LineNumber, line: Line) {
+    @author.add(line.author.id)
+    @posted.add((line.author.id, line.at))
+  }
 }
 
 // Why a line is in its conversation.

@@ -111,7 +111,11 @@ fn main() {
     panic("Ann's conversation isn't as she wrote it")
   }
 
-  check_quota(signed_in("/join", "di"), ann)
+  di = signed_in("/join", "di")
+  check_quota(di, ann)
+  _ = exec.stop(server, :kill, 0s)
+  server = start()
+  if not is_over_quota(di, Draft { text: "hello?" }) { panic("a restart lifted the quota") }
 
   // On Windows, :term is a kill.
   stopped = exec.stop(server, :term, 10s)
