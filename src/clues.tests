@@ -20,6 +20,12 @@ test "a name that's a common word needs an @" {
   expect in_line("@will restart it").names == ["will"]
 }
 
+test "a name or a word that only resembles a common word still counts" {
+  name = each("sam", "tim", "don", "anders")
+  expect find("{name}, try again", Set.of([Text(name)])).names == [Text(name)]
+  expect in_line(each("Notes is down", "the theme is wrong")).words.size == 1
+}
+
 test "an asset number is the same however it's written" {
   expect in_line(each("LT-4471", "it's lt4471.", "#LT-4471", "LT-4471's fan")).assets == ["lt4471"]
   expect in_line(each("#4471", "asset 4471", "tag: 4471")).assets == ["4471"]
