@@ -26,6 +26,23 @@ test "a name or a word that only resembles a common word still counts" {
   expect in_line(each("Notes is down", "the theme is wrong")).words.size == 1
 }
 
+test "every listed word is common, and none becomes so by being a letter away from one" {
+  listed = Set.of(common_word_list.utf8_lossy().words().map(word => Text(word)))
+  for word in listed {
+    expect is_common(word)
+
+    longer = "abcdefghijklmnopqrstuvwxyz".char_list().map(letter => "{word}{letter}")
+    for near in longer + [Text(word[..word.size - 1])] {
+      has_ending = near.ends_with("s") or near.ends_with("ed") or near.ends_with("ing")
+      expect has_ending or listed.has(near) or not is_common(near)
+    }
+  }
+}
+
+test "a common word is common with an ending too" {
+  expect in_line("thanks, it works: checked issues, liked making fixes, seeing newer").words == []
+}
+
 test "an asset number is the same however it's written" {
   expect in_line(each("LT-4471", "it's lt4471.", "#LT-4471", "LT-4471's fan")).assets == ["lt4471"]
   expect in_line(each("#4471", "asset 4471", "tag: 4471")).assets == ["4471"]
