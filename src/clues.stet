@@ -13,7 +13,7 @@ pub data Clues {
 const max_of_each_kind = 32
 
 const common_word_list: [u8] = embed "common_words.txt"
-const common_stems = Set.of(common_word_list.utf8_lossy().words().map(word => stem(word)))
+const common_words = Set.of(common_word_list.utf8_lossy().words().map(word => Text(word)))
 
 // `speakers` are the name keys of those who wrote recently, who can be mentioned without an @.
 pub fn find(text: Str, speakers: Set<Text>) -> Clues {
@@ -101,7 +101,16 @@ fn asset_number(word: Str, previous_word: Str) -> Text? {
   if is_asset { "{letters}{digits}" } else { none }
 }
 
-fn is_common(word: Str) -> Bool { common_stems.has(stem(word)) }
+// Whether this is a listed word, with or without an ending. Stems are too loose for that, since
+// "sam" and "same" have the same one.
+fn is_common(word: Str) -> Bool {
+  plain = word.replace("-", "")
+  if common_words.has(plain) { return true }
+  if plain.strip_suffix("s") is some(root) { return root.size >= 3 and common_words.has(root) }
+
+  root = plain.strip_suffix("ed") else plain.strip_suffix("ing") else return false
+  root.size >= 3 and (common_words.has(root) or common_words.has("{root}e"))
+}
 
 fn is_uncommon(word: Str) -> Bool { word.size >= 3 and not is_common(word) }
 
