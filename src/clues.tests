@@ -50,6 +50,11 @@ test "an asset number is the same however it's written" {
   expect in_line("room 214 has had office365 and win11 since 2026").assets == []
 }
 
+test "an @ or a # counts straight after punctuation" {
+  expect in_line(each("hmm...@will try it", "ask '@will'")).names == ["will"]
+  expect in_line(each("it's dead...#4471", "asset#4471")).assets == ["4471"]
+}
+
 test "only uncommon words are kept, each once and as its stem" {
   expect in_line("Hi Ann, the printers aren't printing... please help").words == ["print"]
   expect in_line("Wi-Fi updates").words == in_line("wifi updating").words
