@@ -55,6 +55,16 @@ test "an @ or a # counts straight after punctuation" {
   expect in_line(each("it's dead...#4471", "asset#4471")).assets == ["4471"]
 }
 
+test "no punctuation around a clue changes it" (before: List<u8>, after: List<u8>) {
+  clue = each("@will", "@kim", "Bo", "#4471", "LT-4471", "printer")
+  expect in_line(punctuation(before) + clue + punctuation(after)) == in_line(clue)
+}
+
+fn punctuation(choices: [u8]) -> Text {
+  marks: [Str] = [".", "-", "_", "'", "’", "\"", "(", ")", ",", ":", "*", "…", " "]
+  choices.map(choice => marks[Int(choice) % marks.size]).join("")
+}
+
 test "only uncommon words are kept, each once and as its stem" {
   expect in_line("Hi Ann, the printers aren't printing... please help").words == ["print"]
   expect in_line("Wi-Fi updates").words == in_line("wifi updating").words
