@@ -47,14 +47,19 @@ fn is_word_char(c: Char) -> Bool {
 // Returns the words in lower case. Each keeps a leading @ or #, and punctuation inside it, as in
 // "wi-fi" or "ann.lee", but loses a final "'s".
 fn split_words(text: Str) -> List<Text> {
-  plain = unicode.name_key(text).replace("’", "'").replace("..", " ").replace("--", " ")
+  plain = unicode.name_key(text)
+    .replace("’", "'")
+    .replace("..", " ")
+    .replace("--", " ")
+    .replace("#", " #")
   var words = List<Text>()
   for part in unicode.split_where(
     plain,
     c => not (is_word_char(c) or c is '-' | '_' | '.' | '\'' | '@' | '#'),
   ) {
-    word = unicode.trim_where(part, c => not is_word_char(c)).trim_suffix("'s")
-    sign = if part.starts_with("@") { "@" } else if part.starts_with("#") { "#" } else { "" }
+    (marks, rest) = unicode.split_prefix_where(part, c => not is_word_char(c))
+    word = unicode.trim_where(rest, c => not is_word_char(c)).trim_suffix("'s")
+    sign = if marks.contains("@") { "@" } else if marks.contains("#") { "#" } else { "" }
     if not word.is_empty() { words.push("{sign}{word}") }
   }
 
