@@ -15,6 +15,15 @@ test "a first name is a mention, unless it's someone else's whole name" {
   expect in_line("thanks Raj").names == ["raj"]
 }
 
+test "a whole name means that person alone, and an initial means nobody" {
+  speakers = Set.of([Text("raj patel"), "raj singh", "ann.lee", "ann.wu", "c.jones", "_bob"])
+  expect find(each("@Raj Patel try again", "Raj Patel's?"), speakers).names == ["raj patel"]
+  expect find("Ann Lee, try again", speakers) == Clues { names: ["ann.lee"] }
+  expect find("@_bob try again", speakers).names.has("_bob")
+  expect find("is the C: drive full?", speakers).names == []
+  expect find("Raj, try again", speakers).names == ["raj patel", "raj singh"]
+}
+
 test "a name that's a common word needs an @" {
   expect in_line("it will restart").names == []
   expect in_line("@will restart it").names == ["will"]
