@@ -24,6 +24,17 @@ test "a whole name means that person alone, and an initial means nobody" {
   expect find("Raj, try again", speakers).names == ["raj patel", "raj singh"]
 }
 
+test "whoever else has spoken, a speaker's whole name mentions just them" (choices: List<u8>) {
+  firsts: [Str] = ["raj", "zoë", "sam", "mary-jane"]
+  rests: [Str] = ["", " lee", ".lee", "_lee", " lee jones", " o'neil", " (it)", " van der berg"]
+  speakers = Set.of(choices.map(choice => firsts[Int(choice) % 4] + rests[Int(choice) / 4 % 8]))
+  for speaker in speakers {
+    for sign in ["", "@"] {
+      expect find("ok {sign}{speaker}, try again", speakers) == Clues { names: [speaker] }
+    }
+  }
+}
+
 test "a name that's a common word needs an @" {
   expect in_line("it will restart").names == []
   expect in_line("@will restart it").names == ["will"]
