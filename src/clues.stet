@@ -12,17 +12,19 @@ pub data Clues {
 // A pasted log has hundreds of words, and every later guess would have to compare them all.
 const max_of_each_kind = 32
 
+// A longer name is known by this many of its words.
+const max_name_words = 4
+
 const common_word_list: [u8] = embed "common_words.txt"
 const common_words = Set.of(common_word_list.utf8_lossy().words().map(word => Text(word)))
 
 // `speakers` are the name keys of those who wrote recently, who can be mentioned without an @.
 pub fn find(text: Str, speakers: Set<Text>) -> Clues {
   words = split_words(text)
-  names = mentioned_names(words, speakers)
-  name_words = Set.of(names + names.map(name => Text(first_name(name))))
+  (names, name_positions) = mentioned_names(words, speakers)
   var assets = Set<Text>(), stems = Set<Text>()
   for at, word in words {
-    if word.starts_with("@") or name_words.has(word) { continue }
+    if word.starts_with("@") or name_positions.has(at) { continue }
     if asset_number(word, if at > 0 { words[at - 1] } else { "" }) is some(asset) {
       assets.add(asset)
     } else if is_uncommon(word) {
@@ -66,27 +68,60 @@ fn split_words(text: Str) -> List<Text> {
   words
 }
 
-fn first_name(name: Str) -> Str { unicode.split_prefix_where(name, is_word_char).0 }
+// Returns who is mentioned, and the positions of the words that name a speaker.
+fn mentioned_names(words: [Text], speakers: Set<Text>) -> (List<Text>, Set<Int>) {
+  by_phrase = speakers_by_phrase(speakers)
+  var names = Set<Text>(), positions = Set<Int>()
+  for at, word in words {
+    if positions.has(at) { continue }
+    (people, size) = longest_name(words[at..], by_phrase)
+    names.extend(people)
+    for position in at..at + size { positions.add(position) }
 
-// A name that's also a common word, such as Will, only counts after an @.
-fn mentioned_names(words: [Text], speakers: Set<Text>) -> List<Text> {
-  said = Set.of(words)
-  var names = Set<Text>()
-  for speaker in speakers {
-    // If someone is called just "ann", that word means her, and not "ann.lee" too.
-    short = if speakers.has(first_name(speaker)) { speaker[..] } else { first_name(speaker) }
-    if [speaker[..], short].any(
-      form => said.has("@{form}") or (said.has(form) and not is_common(form))
-    ) {
-      names.add(speaker)
+    // This may be someone who hasn't spoken lately.
+    if size <= 1 and word.strip_prefix("@") is some(name) { names.add(name) }
+  }
+
+  (names.keys(), positions)
+}
+
+// Returns the speakers that these words begin by naming, and how many words that takes. A name
+// that's also a common word, such as Will, only counts after an @.
+fn longest_name(words: [Text], by_phrase: Map<Text, List<Text>>) -> (List<Text>, Size) {
+  for size in reverse 1..=min(words.size, max_name_words) {
+    if by_phrase.get(words[..size].join(" ").trim_prefix("@")) is some(people)
+        and (words[0].starts_with("@") or not words[..size].all(word => is_common(word))) {
+      return (people, size)
     }
   }
 
-  for word in words {
-    if word.strip_prefix("@") is some(name) { names.add(name) }
+  ([], 0)
+}
+
+// Who each phrase can mean. If someone is called just "ann", that means her, and not "ann.lee" too.
+fn speakers_by_phrase(speakers: Set<Text>) -> Map<Text, List<Text>> {
+  var by_phrase = Map<Text, List<Text>>()
+  for speaker in speakers {
+    for phrase in ways_to_write(speaker) {
+      if phrase == speaker or not speakers.has(phrase) {
+        by_phrase.get_or_insert(phrase, []).push(speaker)
+      }
+    }
   }
 
-  names.keys()
+  by_phrase
+}
+
+// "ann.lee" also answers to "ann lee" and "ann", but "a.lee" doesn't answer to an initial.
+fn ways_to_write(name: Str) -> Set<Text> {
+  parts = unicode.split_where(name, c => not is_word_char(c)).join(" ")
+  var phrases = Set<Text>()
+  for words in [split_words(name), split_words(parts)] {
+    phrases.add(words.first_items(max_name_words).join(" "))
+    if words.first() is some(first) and first.size > 1 { phrases.add(first) }
+  }
+
+  phrases
 }
 
 // Reads "lt-4471" and "lt4471" as "lt4471", and "#4471" and "asset 4471" as "4471". A number with

@@ -13,6 +13,7 @@ test "a recent speaker is mentioned with or without an @, and anyone else with o
 test "a first name is a mention, unless it's someone else's whole name" {
   expect in_line(each("thanks Ann", "thanks ann.lee.")).names == ["ann.lee"]
   expect in_line("thanks Raj").names == ["raj"]
+  expect find("thanks Mary-Jane", Set.of([Text("mary-jane lee")])).names == ["mary-jane lee"]
 }
 
 test "a whole name means that person alone, and an initial means nobody" {
