@@ -64,6 +64,13 @@ test "a question is put to those it names, or else to the previous speaker, unti
   expect not owes_answer(ann.author, [ann, named]) and not owes_answer(ann.author, [plain])
 }
 
+test "giving your own name mentions nobody" {
+  expect chosen(three_problems(), "ann", 9_000, "Outlook is frozen. Thanks, Ann") is none
+
+  recent = three_problems() + [said(1, "dana", 30, "Dana here, is the light on?")]
+  expect chosen(recent, "ann", 9_000, "no") == 1
+}
+
 test "someone who was called into a conversation joins it" {
   recent = three_problems() + [said(2, "dana", 30, "@di owns that one")]
   expect chosen(recent, "di", 600, "on my way") == 2
