@@ -1,3 +1,4 @@
+import random
 import ./line { LineText }
 import ./samples { line_by }
 
@@ -69,6 +70,22 @@ test "giving your own name mentions nobody" {
 
   recent = three_problems() + [said(1, "dana", 30, "Dana here, is the light on?")]
   expect chosen(recent, "ann", 9_000, "no") == 1
+}
+
+test "every guess is the same if people sign their lines" (seed: u64) {
+  names: [Str] = ["ann", "bo", "cy", "dana", "raj"]
+  texts: [Str] = ["ok", "is it on?", "LT-4471", "printer toner", "@ann hello", "Dana, why?"]
+  var rng = random.new(seed), plain = List<Earlier>(), signed = List<Earlier>(), second = 0
+  for _ in 0..20 {
+    (name, text) = (names[rng.below(names.size)], texts[rng.below(texts.size)])
+    conversation = rng.below(4)
+    second += rng.below(1_000)
+    plain_line = said(conversation, name, second, text)
+    signed_line = said(conversation, name, second, "{text} ({name})")
+    expect best(signed_line.line, signed) == best(plain_line.line, plain)
+    plain.push(plain_line)
+    signed.push(signed_line)
+  }
 }
 
 test "someone who was called into a conversation joins it" {
