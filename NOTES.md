@@ -32,7 +32,7 @@
   half an hour. So a second problem raised sooner needs an agent to split it off.
 - A recent speaker can be mentioned by their name or first name. The longest match wins, so "Raj
   Patel" means only him, and "Raj" means every Raj, unless someone is called just that.
-- Anyone else needs an @, and so does a name that's a common word.
+- Anyone else needs an @, and so does a name that's a common word. Your own name isn't a mention.
 - An asset number looks like `LT-4471`, `lt4471`, `#4471`, `asset 4471`, or five or more digits.
 - The common words and the question words are English. Only a line's first 32 names, 32 asset numbers
   and 32 uncommon words count.

@@ -112,8 +112,15 @@ fn all_if(holds: Bool) -> Int {
 // The percentage of the points for timing that's left after a silence.
 fn freshness(seconds: Int) -> Int { 25 * [60, 180, 600, 1_800].count(limit => seconds <= limit) }
 
+// Someone who signs a line or introduces themselves hasn't mentioned anyone.
 fn mentions(line: Line, person: Author) -> Bool {
-  not line.clues.names.is_empty() and line.clues.names.has(unicode.name_key(person.name))
+  not line.clues.names.is_empty()
+    and person.id != line.author.id
+    and line.clues.names.has(unicode.name_key(person.name))
+}
+
+fn mentions_anyone(line: Line) -> Bool {
+  line.clues.names.any(name => name != unicode.name_key(line.author.name))
 }
 
 // The lines that came after this person's last one, or all of them if they wrote none.
@@ -129,12 +136,7 @@ fn owes_answer(person: Author, newest_first: [read Line]) -> Bool {
   var spoke_before_asker = since.size < newest_first.size
   for line in reverse since {
     if line.author.id != since[since.size - 1].author.id { spoke_before_asker = false }
-    is_addressed = if line.clues.names.is_empty() {
-      spoke_before_asker
-    } else {
-      mentions(line, person)
-    }
-
+    is_addressed = if mentions_anyone(line) { mentions(line, person) } else { spoke_before_asker }
     if line.clues.is_question and is_addressed { return true }
   }
 
