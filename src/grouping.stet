@@ -230,7 +230,8 @@ fn new_guess(edit state: State, number: LineNumber, limits: Limits) -> Placement
     }
   }
 
-  claim if result is none { is_up_to_date(old state, number, limits) }
+  // So a line that still starts a conversation keeps that conversation's id.
+  claim (result is none) == is_up_to_date(old state, number, limits)
   claim if result is some(placement) {
     match guess_for(state, number, limits) {
       some(guessed) => placement == guessed

@@ -91,6 +91,13 @@ test "a correction regroups the guesses after it, and none before it" {
   expect conversations(state) == [1, 2, 3, 3, 3, 3, 1]
 }
 
+test "a conversation that a correction has nothing to do with keeps its id" {
+  var state = two_problems()
+  say(edit state, "bo", "it's beeping too")
+  move_to(edit state, 1, none)
+  expect conversations(state) == [3, 2, 2]
+}
+
 test "a line that only fitted because of a misplaced one starts its own conversation" {
   var state = two_problems()
   say(edit state, "dana", "is it plugged in?", reply_to: 1)
