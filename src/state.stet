@@ -216,6 +216,14 @@ pub State is saved_state.Stored {
     kept_replies_win = tx.keeps_rule("a reply is never placed by a guess", replies_win)
     proved require kept_replies_win
 
+    replies_are_real = placements.all_changes(before.placements, (number, old_row, new_row) => {
+      some(:reply(parent)) = new_row?.basis else return true
+      old_row?.basis == :reply(parent) or lines.get(number)?.reply_to == parent
+    })
+
+    kept_replies_are_real = tx.keeps_rule("only a reply is placed as one", replies_are_real)
+    proved require kept_replies_are_real
+
     replies_together = placements.all_changes(before.placements, (number, _, new_row) => {
       new_row is some(placement) and after.is_with_parent_and_replies(number, placement)
     })

@@ -97,6 +97,15 @@ test "a reply stays with the line that it answers" {
   expect broken_rule_from(before, roles.agent, state => move_to(edit state, 3, 2)) is none
 }
 
+test "only a reply is placed as one" {
+  (rule, follows) = ("only a reply is placed as one", Basis.reply(LineNumber(1)))
+  expect broken_rule(state => place(edit state, 2, 1, follows)) == rule
+  expect broken_rule(state => {
+    put_line(edit state, 3, "bo")
+    place(edit state, 3, 1, follows)
+  }) == rule
+}
+
 fn move_to(edit state: State, number: Int, conversation: Int) {
   state.record_move(LineNumber(number), ConversationId(conversation))
   place(edit state, number, conversation, :correction)
