@@ -178,6 +178,12 @@ fn hold_first_line(edit state: State, conversation: ConversationId) {
   }
 }
 
+spec fn same_reviews_before(state: State, was: State, end: LineNumber) -> Bool {
+  every number: LineNumber {
+    if number < end { state.reviews.row(number) == was.reviews.row(number) }
+  }
+}
+
 // Does one change's worth of the reviews that start at `first` or later. The rest stay saved.
 pub fn review_batch(edit state: State, first: LineNumber, limits: Limits = Limits {}) {
   claim uses_new_ids(state, old state)
@@ -187,8 +193,18 @@ pub fn review_batch(edit state: State, first: LineNumber, limits: Limits = Limit
   claim every other: LineNumber { corrected_to(state, other) == corrected_to(old state, other) }
   claim if replies_follow(old state) { same_before(state, old state, first) }
 
+  // Each batch gets further: its first review is done, and it leaves new ones only for later lines.
+  claim if replies_follow(old state) and limits.batch_lines > 0 {
+    state.reviews.row(first) is none and same_reviews_before(state, old state, first)
+  }
+
   var work = 0
   while work < limits.batch_lines {
+    invariant if replies_follow(old state) {
+      (work == 0 or state.reviews.row(first) is none)
+        and same_reviews_before(state, old state, first)
+    }
+
     invariant uses_new_ids(state, old state)
     invariant stays_settled(state, old state, limits)
     invariant if is_well_grouped(old state) { is_well_grouped(state) }
@@ -271,6 +287,11 @@ fn place(edit state: State, number: LineNumber, placement: Placement, limits: Li
   claim if replies_follow(old state) { same_before(state, old state, number) }
   claim state.placements.row(number) == placement
   claim only_replies_went_along(state, old state, number, placement.conversation)
+  claim if replies_follow(old state) {
+    every other: LineNumber {
+      if other <= number { state.reviews.row(other) == (old state).reviews.row(other) }
+    }
+  }
 
   // A line whose guess may have changed is waiting, and so is one that was before.
   claim every other: LineNumber {
@@ -282,6 +303,12 @@ fn place(edit state: State, number: LineNumber, placement: Placement, limits: Li
 
   moved = place_with_replies(edit state, number, placement)
   for done, changed in moved {
+    invariant if replies_follow(old state) {
+      every other: LineNumber {
+        if other <= number { state.reviews.row(other) == (old state).reviews.row(other) }
+      }
+    }
+
     invariant every other: LineNumber {
       if is_in_channel(state, other) and not is_waiting(state, other) {
         not is_waiting(old state, other) and every earlier in moved[..done] {
@@ -324,6 +351,10 @@ fn place_with_replies(
   claim if replies_follow(old state) { same_before(state, old state, number) }
   claim state.placements.row(number) == placement
   claim only_replies_went_along(state, old state, number, placement.conversation)
+  claim if replies_follow(old state) {
+    every changed in result { number <= changed }
+  }
+
   claim every other: LineNumber {
     result.has(other)
       or state.placements.row(other)?.conversation
@@ -344,6 +375,10 @@ fn place_with_replies(
 
     invariant if replies_follow(old state) {
       same_before(state, old state, number) and every waiting in parents { number <= waiting }
+    }
+
+    invariant if replies_follow(old state) {
+      every changed in moved { number <= changed }
     }
 
     invariant state.placements.row(number) == placement
