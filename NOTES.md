@@ -4,9 +4,21 @@
 - **Is a conversation private?** Assumed not. It's one shared channel and a guess can be wrong, so
   everyone who is signed in can read every line. An employee's own view is a convenience.
 - **Who may join?** Anyone who can reach the service, as an employee, so it belongs on the company's
-  network. An admin says who the agents are.
+  network. An admin says who the agents are, but can't shut out someone who has left or who floods
+  the channel. Each account can add about 50 MB of memory a day, and nothing is ever removed. The
+  alternative is invitations, and a route that disables an account.
 - **What if a reply and a correction disagree?** The spec puts both above a guess, and doesn't rank
   them. Here the correction wins, since people also reply to the wrong line.
+- **Should a split part a line from those after it?** Here they're just guessed again, so splitting
+  off a conversation's first line takes the rest along. To part two lines, split the later one. The
+  alternative is to pin the next line where it was.
+- **What does "last asked" mean for someone with two open questions?** Here both conversations get
+  the same points. The alternative is to count only the later question.
+- **May a reply be refused?** Here it is once its conversation has 10,000 lines, which two accounts
+  can bring about in a day. The alternative is to let replies follow a move in the background.
+- **Should an @ be looked up among all members?** Here only recent speakers are, and any other @ is
+  taken for a one-word name. So "@Kim Lee" misses her if she hasn't spoken lately, and a question
+  with "@here" isn't put to the previous speaker.
 
 ## Rules that must always hold
 1. Every line is in exactly one conversation.

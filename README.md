@@ -66,6 +66,7 @@ checked at each change.
 - Every line is in exactly one conversation.
 - A line is added at the end of the channel, and is never edited, renumbered or removed.
 - A reply is in the same conversation as the line that it answers, unless an agent moved the reply.
+  No other line is placed as a reply.
 - A line that an agent has placed stays there until an agent moves that very line. No guess, post or
   read can move it, and nor can a move of another line.
 - A move counts as placing only its own line, and the first line of the conversation that it goes
@@ -83,9 +84,12 @@ checked at each change.
 
 **Proved of the functions that the routes call:**
 - A valid line is stored with the author, text and `reply_to` that were given, and touches no other
-  line. It's refused only if it replies to a missing line or to a conversation that's full.
+  line. Within the daily quota, it's refused only if it replies to a missing line or to a
+  conversation that's full.
 - A move is refused only if its line or its conversation is missing. Otherwise the line goes where it
   was sent, and a split gets an id that has never been used.
+- Guessing again changes a guess only if it's out of date. Each batch of reviews does its first one,
+  and leaves new ones only for later lines.
 - Marking lines as read is refused only if one is missing, and otherwise marks just those.
 - A page of lines has just the lines that were asked for, in order, with none skipped. Each shows its
   stored text, `reply_to` and conversation, and `is_read` is true just if you marked it or wrote it.
@@ -93,13 +97,16 @@ checked at each change.
 - A page of conversations has just those that were asked for, newest first, with none skipped or
   repeated. `line_count` and `unread` are exact, and so are the first and last lines.
 
+It's also proved that the handlers for posting, moving and marking as read refuse nothing before the
+store has looked for a retry.
+
 **Only tested:**
 - That each route passes its caller and its request on to those functions, and sends back their
   answer. Random requests are compared with a plain list, in src/model.tests.
 - The clues and the scores, and the `signals` that are shown. In src/busy_morning.txt, 45 of 46 lines
   about ten problems are placed rightly. That sample is made up, and helped to set the points, so
   expect a real channel to do worse.
-- That waiting reviews do get finished, even after a crash, and that the result is the same as
-  regrouping the whole channel from its start.
+- That waiting reviews do get finished, even after a crash or a change of the clock, and that the
+  result is the same as regrouping the whole channel from its start.
 - Who may call each route, the daily quota, requests that overlap, crashes and disk faults, and the
   largest requests.
