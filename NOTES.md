@@ -1,24 +1,7 @@
 # Notes
 
 ## Open questions
-- **Is a conversation private?** Assumed not. It's one shared channel and a guess can be wrong, so
-  everyone who is signed in can read every line. An employee's own view is a convenience.
-- **Who may join?** Anyone who can reach the service, as an employee, so it belongs on the company's
-  network. An admin says who the agents are, but can't shut out someone who has left or who floods
-  the channel. Each account can add about 50 MB of memory a day, and nothing is ever removed. The
-  alternative is invitations, and a route that disables an account.
-- **What if a reply and a correction disagree?** The spec puts both above a guess, and doesn't rank
-  them. Here the correction wins, since people also reply to the wrong line.
-- **Should a split part a line from those after it?** Here they're just guessed again, so splitting
-  off a conversation's first line takes the rest along. To part two lines, split the later one. The
-  alternative is to pin the next line where it was.
-- **What does "last asked" mean for someone with two open questions?** Here both conversations get
-  the same points. The alternative is to count only the later question.
-- **May a reply be refused?** Here it is once its conversation has 10,000 lines, which two accounts
-  can bring about in a day. The alternative is to let replies follow a move in the background.
-- **Should an @ be looked up among all members?** Here only recent speakers are, and any other @ is
-  taken for a one-word name. So "@Kim Lee" misses her if she hasn't spoken lately, and a question
-  with "@here" isn't put to the previous speaker.
+None.
 
 ## Rules that must always hold
 1. Every line is in exactly one conversation.
@@ -29,8 +12,22 @@
 6. Soon after a correction, every later guess is what it would be with that correction known.
 7. A move leaves the lines before it in their conversations.
 8. A new conversation never gets an id that has been used.
+9. Splitting off a conversation's first line leaves it apart from the line that was fixed behind,
+   until an agent moves one of the two.
+10. Someone who is shut out can't read or change anything in the channel until the admin lets them
+    back, even across a restart.
 
 ## Other rules
+- Every member may read the whole channel, and anyone who reaches the service may join, so it belongs
+  on the company's network.
+- Shutting someone out ends all of their sessions at once (401), and their right password gets 403.
+  Their name stays taken, and their lines, corrections and marks of reading stay as they are. Once
+  let back, they log in afresh, with the role that they had.
+- Shutting out and letting back answer 204, also when repeated. An unknown name gets 404, and the
+  admin's own gets 403.
+- A correction beats a reply, since people also reply to the wrong line.
+- If someone has two open questions, both conversations get the same points.
+- "@here" gets no special treatment, so it's taken for someone's name.
 - Moving a line to a conversation also fixes that conversation's first line there, as if the agent
   had placed it, so that no guess can part the two.
 - Moving a line to the conversation that it's already in confirms it. A correction can be changed,
@@ -53,4 +50,4 @@
   explicit replies.
 - A member may post 5,000 lines in any 24 hours, and then gets 429. Only stored lines count, and a
   retry of one still gets its first answer.
-- Accounts and lines can't be deleted.
+- Accounts and lines can't be deleted. Each account can add about 50 MB of memory a day.
