@@ -71,6 +71,34 @@ test "a posted line says which conversation it went to, and why" {
   })
 }
 
+// Kim Park has written line 1 and Bo line 2, but Kim Lee hasn't spoken.
+fn two_kims() -> (TestClient, TestClient, TestClient) {
+  (kim_lee, bo, dana) = (sign_up("Kim Lee"), sign_up("bo"), new_agent("dana"))
+  _ = say(sign_up("Kim Park"), "my mouse is broken")
+  _ = say(bo, "I need the finance drive")
+  (kim_lee, bo, dana)
+}
+
+test "an @ and a whole name call in a member who hasn't spoken" {
+  name = each("Kim Lee", "kim lee")
+  with_server(() => {
+    (kim_lee, bo, dana) = two_kims()
+    _ = say(dana, "@{name} can you approve the finance drive?")
+    _ = say(kim_lee, "approved")
+    expect grouping_of(bo) == [1, 2, 2, 2]
+    expect line_numbers(bo.get("/me/conversation")) == [2, 3, 4]
+  })
+}
+
+test "a first name, or a name with no @, finds only a recent speaker" {
+  name = each("@Kim", "Kim Lee")
+  with_server(() => {
+    (_, bo, dana) = two_kims()
+    asked = say(dana, "{name} is it plugged in?")
+    expect grouping_of(bo) == [1, 2, 1] and asked.contains("names_employee")
+  })
+}
+
 test "a line is unread for each member until they mark it, unless they wrote it" {
   with_server(() => {
     (ann, bo, cy) = (sign_up("ann"), sign_up("bo"), sign_up("cy"))
