@@ -1,6 +1,7 @@
 import json
 import random
 import tasks
+import unicode
 import server/access_test { Customer }
 import server/request_search
 import server/scenarios {
@@ -96,6 +97,42 @@ test "a first name, or a name with no @, finds only a recent speaker" {
     (_, bo, dana) = two_kims()
     asked = say(dana, "{name} is it plugged in?")
     expect grouping_of(bo) == [1, 2, 1] and asked.contains("names_employee")
+  })
+}
+
+// Names that overlap, in the shapes that sign-up allows.
+fn random_names(edit rng: random.Rng) -> List<Text> {
+  firsts: [Str] = ["Kim", "Zoë", "Will", "K.", "(IT)", "@Kim", "🙂"]
+  rests: [Str] = [
+    "", " Lee", ".Lee", ", Lee", " Leeds", " Lee-Wu", " Lee Jones", " O'Neil", " (HR)",
+    "@example.com", " de la Cruz", " de la Cruz Díaz",
+  ]
+  first = firsts[rng.below(firsts.size)]
+  Set.of(List.filled_by(5, _ => first + rests[rng.below(rests.size)])).keys()
+}
+
+test "an @ and a whole name call in just that member, whoever has spoken" (seed: u64) {
+  set_time_limit(120s)
+  with_server(() => {
+    var rng = random.new(seed)
+    names = random_names(edit rng)
+    (people, bo) = (names.map(name => sign_up(name)), sign_up("bo"))
+    _ = say(bo, "I need the finance drive")
+    for person in people {
+      if rng.below(2) == 0 { _ = say(person, "hello") }
+    }
+
+    called = names[rng.below(names.size)]
+    cases = [called, unicode.lower(called), unicode.upper(called)]
+    endings: [Str] = ["", " please", ", please", ".", "...please", "'s turn", ")"]
+    text = "ok @{cases[rng.below(cases.size)]}{endings[rng.below(endings.size)]}"
+    _ = bo.post("/lines", json.object().put("text", text).put("reply_to", 1).finish())
+
+    // By now, only the mention can lead anyone to Bo's conversation.
+    wait(2h)
+    for at, person in people {
+      expect (say(person, "done").int_at("conversation") == 1) == (names[at] == called)
+    }
   })
 }
 
