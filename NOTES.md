@@ -41,7 +41,10 @@ None.
   half an hour. So a second problem raised sooner needs an agent to split it off.
 - A recent speaker can be mentioned by their name or first name. The longest match wins, so "Raj
   Patel" means only him, and "Raj" means every Raj, unless someone is called just that.
-- Anyone else needs an @, and so does a name that's a common word. Your own name isn't a mention.
+- An @ and a member's whole name mention just that member, unless a longer match names a recent
+  speaker. The @ can't come straight after a letter or a digit, and the name can't end inside a word.
+- An @ that matches nobody is a one-word name. Who a line mentions is settled when it's posted.
+- A name that's a common word needs an @. Your own name isn't a mention.
 - An asset number looks like `LT-4471`, `lt4471`, `#4471`, `asset 4471`, or five or more digits.
 - The common words and the question words are English. Only a line's first 32 names, 32 asset numbers
   and 32 uncommon words count.

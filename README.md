@@ -57,6 +57,10 @@ took part. The highest score wins, and if none is high enough, the line starts a
 points are in one table, at the top of src/guess.stet. Each line says whether it was `placed_by` a
 `guess`, a `reply` or an `agent`, and a guess lists its `signals`.
 
+An @ followed by a member's whole name, as they registered it but in any case of letters, mentions
+them whether or not they've spoken. A name without an @, a first name alone and other spellings find
+only the authors of those recent lines.
+
 ## What's proved, and what's tested
 
 The proofs take the store's library on trust, and don't rule out a request that panics and gets 500.

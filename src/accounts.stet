@@ -2,7 +2,7 @@
 
 import error
 import server/http { Anyone, NoLimit, Request, Response, SignedIn, Staff }
-import server/members
+import server/members { Member, Members }
 import server/verbs { Verbs }
 import ./roles
 import ./state { database }
@@ -47,3 +47,7 @@ fn set_role(admin: Staff<Text>, request: Request, name: Str, role: Int) -> Respo
     http.empty(204)
   })
 }
+
+// Finds a member by the name that they registered. `by_name` would miss any name with an @ in it,
+// which it takes for an email address that hasn't been confirmed.
+pub fn named(everyone: Members, name: Str) -> Member? { everyone.any_by_name(name) }

@@ -2,10 +2,13 @@
 
 import error
 import json { Json }
+import tasks
 import server/http { Created, Reply, Request, Response, SignedIn }
 import server/jobs
 import server/saved_state
 import server/verbs { Verbs }
+import ./accounts
+import ./clues { WholeName }
 import ./grouping { Draft }
 import ./line { Author, ConversationId, Line, LineNumber, LineText }
 import ./quota
@@ -41,16 +44,35 @@ fn post(caller: SignedIn<Text>, request: Request, new: NewLine) -> Response {
   // Only the store can tell a retry from a new request, so nothing may refuse one ahead of it.
   claim saved_state.Database.write called
 
+  whole_names = whole_names_in(new.text)
   database.write(request, caller, (state, tx) => {
     quota.check_room(state, tx.user_id, tx.now)
     member = error.found(tx.members.get(tx.user_id))
     author = Author { id: tx.user_id, name: member.name, is_agent: roles.is_agent(tx.role) }
-    Created(save_post(edit state, author, tx.now, new)).respond()
+    Created(save_post(edit state, author, tx.now, new, whole_names)).respond()
+  })
+}
+
+// Each @ takes up to 64 lookups, and a line can have thousands. So this runs before the change,
+// where other writers would wait for it, and it gives other requests their turns.
+fn whole_names_in(text: Str) -> List<WholeName> {
+  everyone = database.members()
+  var lookups = 0
+  clues.find_whole_names(text, name => {
+    lookups += 1
+    if lookups % 1_000 == 0 { _ = tasks.yield_now() }
+    accounts.named(everyone, name) is not none
   })
 }
 
 // The line is stored as it was sent, and the reply shows that line.
-fn save_post(edit state: State, author: Author, now: Moment, new: NewLine) -> LineView {
+fn save_post(
+  edit state: State,
+  author: Author,
+  now: Moment,
+  new: NewLine,
+  whole_names: [WholeName],
+) -> LineView {
   claim if new.reply_to is none { succeeds }
   claim if succeeds {
     (old state).lines.row(result.number) is none
@@ -60,7 +82,7 @@ fn save_post(edit state: State, author: Author, now: Moment, new: NewLine) -> Li
   }
 
   draft = Draft { author, at: now, text: new.text, reply_to: new.reply_to }
-  number = grouping.add_line(edit state, draft)
+  number = grouping.add_line(edit state, draft, whole_names: whole_names)
   views.line_view(state, author.id, number)
 }
 

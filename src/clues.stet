@@ -12,16 +12,20 @@ pub data Clues {
 // A pasted log has hundreds of words, and every later guess would have to compare them all.
 const max_of_each_kind = 32
 
-// A longer name is known by this many of its words.
+// A speaker with a longer name is known by this many of its words.
 const max_name_words = 4
+
+// server/members allows a name 64 bytes, and writing it in another case adds no characters.
+const max_name_chars = 64
 
 const common_word_list: [u8] = embed "common_words.txt"
 const common_words = Set.of(common_word_list.utf8_lossy().words().map(word => Text(word)))
 
 // `speakers` are the name keys of those who wrote recently, who can be mentioned without an @.
-pub fn find(text: Str, speakers: Set<Text>) -> Clues {
-  words = split_words(text)
-  (names, name_positions) = mentioned_names(words, speakers)
+// `whole_names` are those that `find_whole_names` found in this text.
+pub fn find(text: Str, speakers: Set<Text>, whole_names: [WholeName] = []) -> Clues {
+  (words, name_starts) = split_at_names(text, whole_names)
+  (names, name_positions) = mentioned_names(words, name_starts, speakers)
   var assets = Set<Text>(), stems = Set<Text>()
   for at, word in words {
     if word.starts_with("@") or name_positions.has(at) { continue }
@@ -68,17 +72,82 @@ fn split_words(text: Str) -> List<Text> {
   words
 }
 
-// Returns who is mentioned, and the positions of the words that name a speaker.
-fn mentioned_names(words: [Text], speakers: Set<Text>) -> (List<Text>, Set<Int>) {
+// A member's whole name, as it's written after the @ that's `offset` bytes into a line.
+pub data WholeName { offset: Int, name: Text }
+
+// `is_member` says whether anyone has registered a name, in any case of letters.
+pub fn find_whole_names(text: Str, is_member: fn(Str) -> Bool) -> List<WholeName> {
+  var found = List<WholeName>(), name_end = 0
+  for (offset, c) in unicode.char_indices(text) {
+    if c != '@' or offset < name_end { continue }
+    is_in_address = not unicode.split_suffix_where(text[..offset], is_word_char).1.is_empty()
+    if not is_in_address and longest_whole_name(text[offset + 1..], is_member) is some(name) {
+      found.push(WholeName { offset, name })
+      name_end = offset + 1 + name.size
+    }
+  }
+
+  found
+}
+
+// Returns the longest start of this text that's a member's name, and doesn't end inside a word.
+fn longest_whole_name(text: Str, is_member: fn(Str) -> Bool) -> Str? {
+  max_size = unicode.char_indices(text).get(max_name_chars)?.0 else text.size
+  for size in reverse 1..=max_size {
+    name = text.slice(0, size) else continue
+    if unicode.trim(name) == name and is_member(name) and is_word_end(text, size) { return name }
+  }
+
+  none
+}
+
+// Whether the words before `end` stay the same with the next few characters after them. They do in
+// "ann's" and "ann.", but not in "anna" or "ann.lee".
+fn is_word_end(text: Str, end: Size) -> Bool {
+  words = split_words(text[..end])
+  split_words(text.first_bytes(end + 8)).first_items(words.size) == words
+}
+
+// Returns the line's words, and each whole name by the position of its first word.
+fn split_at_names(text: Str, whole_names: [WholeName]) -> (List<Text>, Map<Int, Text>) {
+  var words = List<Text>(), name_starts = Map<Int, Text>(), done = 0
+  for whole in whole_names {
+    words.append(split_words(text[done..whole.offset]))
+    done = whole.offset
+    name_starts[words.size] = whole.name
+
+    // A name that's all symbols still needs a position of its own.
+    if split_words(whole.name).is_empty() { words.push("@{unicode.name_key(whole.name)}") }
+  }
+
+  words.append(split_words(text[done..]))
+  (words, name_starts)
+}
+
+// Returns who is mentioned, and the positions of the words that name a member.
+fn mentioned_names(
+  words: [Text],
+  name_starts: Map<Int, Text>,
+  speakers: Set<Text>,
+) -> (List<Text>, Set<Int>) {
   by_phrase = speakers_by_phrase(speakers)
   var names = Set<Text>(), positions = Set<Int>()
   for at, word in words {
+    if name_starts.get(at) is some(whole_name) {
+      // Another way to write a speaker's name wins only if it's longer.
+      word_count = split_words(whole_name).size
+      if word_count >= longest_name(words[at..], by_phrase).1 {
+        names.add(unicode.name_key(whole_name))
+        for position in at..at + word_count { positions.add(position) }
+      }
+    }
+
     if positions.has(at) { continue }
     (people, size) = longest_name(words[at..], by_phrase)
     names.extend(people)
     for position in at..at + size { positions.add(position) }
 
-    // This may be someone who hasn't spoken lately.
+    // This may be someone who hasn't joined yet.
     if size <= 1 and word.strip_prefix("@") is some(name) { names.add(name) }
   }
 

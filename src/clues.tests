@@ -36,6 +36,46 @@ test "whoever else has spoken, a speaker's whole name mentions just them" (choic
   }
 }
 
+fn with_members(text: Str, speakers: Set<Text>, members: [Text]) -> Clues {
+  find(text, speakers, find_whole_names(text, name => members.has(unicode.name_key(name))))
+}
+
+// Kim Park, ann.lee and kim.lee.jones have spoken, and the other members haven't.
+fn among_members(text: Str) -> Clues {
+  speakers: List<Text> = ["kim park", "ann.lee", "kim.lee.jones"]
+  silent: List<Text> = ["kim lee", "ann", "ann lee", "lee, kim (hr)", "lou@example.com", "🙂"]
+  with_members(text, Set.of(speakers), speakers + silent)
+}
+
+test "an @ and a whole name mention a member who hasn't spoken, and leave no other clue" {
+  expect among_members(each("@Kim Lee", "(@KIM LEE)", "it's @kim lee’s", "thanks.@Kim Lee..."))
+    == Clues { names: ["kim lee"] }
+  expect among_members("@🙂 @Lee, Kim (HR) and @lou@example.com")
+    == Clues { names: ["🙂", "lee, kim (hr)", "lou@example.com"] }
+}
+
+test "the longest match wins, and a whole name wins a tie" {
+  expect among_members("@Kim Lee Jones").names == ["kim.lee.jones"]
+  expect among_members("@Ann Lee").names == ["ann lee"]
+  expect among_members("@Ann Leeds").names == ["ann"]
+  expect among_members("@ann.lee").names == ["ann.lee"]
+}
+
+test "nothing less than an @ and their whole name mentions a member who hasn't spoken" {
+  text = each("Kim Lee", "@Kim", "@kim.lee", "@Kim Leeds", "@Kim Lee-Wu", "@ Kim Lee", "it@Kim Lee")
+  expect not among_members(text).names.has("kim lee")
+}
+
+test "an @ that matches nobody is a name of one word" {
+  expect among_members("@Lou Grant @here") == Clues { names: ["lou", "here"], words: ["grant"] }
+}
+
+test "the longest name is found, even in a case that takes more bytes" {
+  name = each("k".repeat(60) + " Lee", "Ⱥ".repeat(30) + " Lee")
+  key = unicode.name_key(name)
+  expect with_members("@{unicode.lower(name)} hi", Set(), [key]).names == [key]
+}
+
 test "a name that's a common word needs an @" {
   expect in_line("it will restart").names == []
   expect in_line("@will restart it").names == ["will"]
@@ -109,4 +149,12 @@ test "a long line keeps only its first clues" {
 test "no text gives an empty clue" (text: Text, speakers: Set<Text>) {
   clues = find(text, speakers)
   expect (clues.names + clues.assets + clues.words).all(clue => not clue.is_empty())
+}
+
+test "any name is found after an @, whatever text is around it" (name: Text, around: Text) {
+  key = unicode.name_key(name)
+  if key.is_empty() or name.size > 64 { return }
+  other_text = around.replace("@", "")
+  expect with_members("{other_text} @{unicode.trim(name)} {other_text}", Set(), [key]).names
+    == [key]
 }

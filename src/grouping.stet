@@ -6,7 +6,7 @@ part settled
 
 import error
 import unicode
-import ./clues
+import ./clues { WholeName }
 import ./guess { Earlier }
 import ./line { Author, ConversationId, Line, LineNumber, LineText }
 import ./state {
@@ -54,7 +54,12 @@ spec fn takes_replies(state: State, parent: LineNumber, limits: Limits) -> Bool 
       < limits.conversation_lines
 }
 
-pub fn add_line(edit state: State, draft: Draft, limits: Limits = Limits {}) -> LineNumber {
+pub fn add_line(
+  edit state: State,
+  draft: Draft,
+  limits: Limits = Limits {},
+  whole_names: [WholeName] = [],
+) -> LineNumber {
   claim fails == (draft.reply_to is some(parent) and not takes_replies(old state, parent, limits))
   claim if succeeds {
     Int(result) == (old state).lines.size() + 1
@@ -80,7 +85,7 @@ pub fn add_line(edit state: State, draft: Draft, limits: Limits = Limits {}) -> 
   number = LineNumber(state.lines.size() + 1)
   recent = recent_lines(state, number, at, limits)
   speakers = Set.of(recent.map(earlier => unicode.name_key(earlier.line.author.name)))
-  line = Line { author, at, text, reply_to, clues: clues.find(text, speakers) }
+  line = Line { author, at, text, reply_to, clues: clues.find(text, speakers, whole_names) }
   placement = if reply_to is some(parent) {
     as_reply(state, number, parent, limits)
   } else {

@@ -111,6 +111,9 @@ fn main() {
     panic("Ann's conversation isn't as she wrote it")
   }
 
+  // These lines take the most lookups of members, and find the most.
+  for text in ["@".repeat(4_000), "@bo ".repeat(1_000)] { post(ann, Draft { text }) }
+
   di = signed_in("/join", "di")
   check_quota(di, ann)
   _ = exec.stop(server, :kill, 0s)
