@@ -225,6 +225,48 @@ test "an agent moves a line or splits it off, and its unread count goes with it"
   })
 }
 
+fn placed_by(client: TestClient) -> List<Text> {
+  page = client.get("/lines")
+  line_numbers(page).map(number => page.text_at("lines.{number - 1}.placed_by"))
+}
+
+test "splitting off a first line leaves the next one behind, with the conversation's id" {
+  with_server(() => {
+    (ann, dana) = (sign_up("ann"), new_agent("dana"))
+    for text in ["my laptop is dead", "also the printer is jammed"] { _ = say(ann, text) }
+    expect dana.post("/lines/1/split", "").status() == 200
+    expect grouping_of(ann) == [2, 1] and placed_by(ann) == ["agent", "agent"]
+  })
+}
+
+test "a first line that's split off takes its replies along, and later lines are guessed again" {
+  with_server(() => {
+    (ann, dana) = (sign_up("ann"), new_agent("dana"))
+    _ = say(ann, "my laptop is dead")
+    _ = dana.post("/lines", `{"text":"is it plugged in?","reply_to":1}`)
+    _ = say(ann, "also the printer is jammed")
+    _ = say(dana, "which printer?")
+    expect grouping_of(ann) == [1, 1, 1, 1]
+
+    expect dana.post("/lines/1/split", "").status() == 200
+    expect grouping_of(ann) == [2, 2, 1, 1]
+    expect placed_by(ann) == ["agent", "reply", "agent", "guess"]
+  })
+}
+
+test "moving a first line leaves nothing fixed behind" {
+  with_server(() => {
+    (ann, bo, dana) = (sign_up("ann"), sign_up("bo"), new_agent("dana"))
+    _ = say(bo, "vpn is down")
+    for text in ["same here", "since nine"] { _ = say(ann, text) }
+    expect grouping_of(ann) == [1, 2, 2]
+
+    expect move_line(dana, 2, 1).status() == 200
+    expect grouping_of(ann) == [1, 1, 1] and placed_by(ann) == ["agent", "agent", "guess"]
+    expect ann.get("/conversations/2").status() == 404
+  })
+}
+
 test "a move needs an agent, a line and a conversation" {
   with_server(() => {
     (ann, _, dana) = two_problems()
