@@ -121,6 +121,17 @@ pub fn move_line(
     == ((old state).lines.has(number)
       and if target is some(id) { (old state).has_conversation(id) } else { true })
 
+  // A split parts something: unless only replies were with the line, its old conversation lives on
+  // without it.
+  claim every id: ConversationId {
+    if succeeds
+        and target is none
+        and is_well_grouped(old state)
+        and has_company(old state, number, id) {
+      state.has_conversation(id) and not state.is_in(number, id)
+    }
+  }
+
   // Every other correction stands, and the only new one is the target's first line.
   claim every other: LineNumber {
     if succeeds and other != number {
@@ -154,6 +165,15 @@ pub fn move_line(
   state.record_move(number, conversation)
   _ = place(edit state, number, Placement { conversation, basis: :correction }, limits)
   review_batch(edit state, number, limits)
+}
+
+// Whether this line is in the conversation, along with another that isn't placed as a reply.
+spec fn has_company(state: State, number: LineNumber, id: ConversationId) -> Bool {
+  state.is_in(number, id) and any other: LineNumber {
+    other != number
+      and state.is_in(other, id)
+      and state.placements.row(other)?.basis is not some(:reply(_))
+  }
 }
 
 spec fn is_guessed_first_line(state: State, number: LineNumber, id: ConversationId) -> Bool {

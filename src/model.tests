@@ -83,6 +83,7 @@ fn Model.read_some(edit self, member: Member, edit rng: random.Rng) {
 fn Model.correct(edit self, agent: Member, edit rng: random.Rng) {
   at = rng.below(@lines.size)
   if rng.below(3) == 0 {
+    if @left_behind(at) is some(behind) { @lines[behind].is_corrected = true }
     @lines[at].conversation = agent.client.post("/lines/{at + 1}/split", "").int_at("conversation")
     expect @lines[at].conversation > @highest_id
   } else {
@@ -97,6 +98,22 @@ fn Model.correct(edit self, agent: Member, edit rng: random.Rng) {
 
   @lines[at].is_corrected = true
   expect grouping_of(agent.client)[..at] == @lines[..at].map(line => line.conversation)
+}
+
+// If the line at this position is its conversation's first, finds the earliest line there that
+// wouldn't go along with it as a reply.
+fn Model.left_behind(self, at: Int) -> Int? {
+  inside = @lines.filter(line => line.conversation == @lines[at].conversation)
+  if inside[0].number != at + 1 { return none }
+
+  var leaving = Set.of([at + 1])
+  for line in inside[1..] {
+    goes_along = not line.is_corrected and line.reply_to is some(parent) and leaving.has(parent)
+    if not goes_along { return line.number - 1 }
+    leaving.add(line.number)
+  }
+
+  none
 }
 
 fn Model.take_guesses(edit self, ids_before: [Int]) {
