@@ -30,6 +30,8 @@ None.
 - "@here" gets no special treatment, so it's taken for someone's name.
 - Moving a line to a conversation also fixes that conversation's first line there, as if the agent
   had placed it, so that no guess can part the two.
+- Splitting off a conversation's first line fixes the earliest line that doesn't go along as a reply,
+  as if the agent had placed it, so the old conversation keeps its id. A split fixes no other line.
 - Moving a line to the conversation that it's already in confirms it. A correction can be changed,
   but never goes back to being a guess.
 - Regrouping can change a line that a client has already fetched, so clients fetch a view afresh.

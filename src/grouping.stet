@@ -132,12 +132,15 @@ pub fn move_line(
     }
   }
 
-  // Every other correction stands, and the only new one is the target's first line.
+  // Every other correction stands, and the only new one is the target's first line, or the line
+  // that a split leaves behind.
   claim every other: LineNumber {
     if succeeds and other != number {
       corrected_to(state, other)
         == if target is some(id) and is_guessed_first_line(old state, other, id) {
           target
+        } else if target is none and (old state).leaves_behind(number, other) {
+          (old state).placements.row(other)?.conversation
         } else {
           corrected_to(old state, other)
         }
@@ -159,7 +162,12 @@ pub fn move_line(
   }
 
   if not state.lines.has(number) { fail error.not_found() }
-  if target is some(existing) { hold_first_line(edit state, existing) }
+  if target is some(existing) {
+    hold_first_line(edit state, existing)
+  } else {
+    hold_line_behind(edit state, number)
+  }
+
   proof same_guesses(state, old state, limits)
   conversation = target else state.new_conversation()
   state.record_move(number, conversation)
@@ -169,11 +177,8 @@ pub fn move_line(
 
 // Whether this line is in the conversation, along with another that isn't placed as a reply.
 spec fn has_company(state: State, number: LineNumber, id: ConversationId) -> Bool {
-  state.is_in(number, id) and any other: LineNumber {
-    other != number
-      and state.is_in(other, id)
-      and state.placements.row(other)?.basis is not some(:reply(_))
-  }
+  state.is_in(number, id)
+    and any other: LineNumber { other != number and state.stands_in(other, id) }
 }
 
 spec fn is_guessed_first_line(state: State, number: LineNumber, id: ConversationId) -> Bool {
@@ -201,6 +206,13 @@ fn hold_first_line(edit state: State, conversation: ConversationId) {
   if state.placement(first).basis.is_guess() {
     state.placements.put(first, Placement { conversation, basis: :correction })
   }
+}
+
+// An agent who splits off a first line means to part it from the rest. So the next line stops being
+// a guess, or a new guess could take the rest along.
+fn hold_line_behind(edit state: State, number: LineNumber) {
+  next = state.left_behind_by(number) else return
+  state.placements.put(next, Placement { ..state.placement(next), basis: :correction })
 }
 
 spec fn same_reviews_before(state: State, was: State, end: LineNumber) -> Bool {

@@ -125,6 +125,38 @@ test "no guess takes a conversation away from the line that an agent moved to it
   expect conversations(state) == [1, 3, 1, 1, 3]
 }
 
+fn corrected_lines(state: State) -> List<Int> {
+  state.placements.all()
+    .keys()
+    .filter(number => state.placement(number).basis is :correction)
+    .map(number => Int(number))
+}
+
+test "a split fixes the line after a chain of replies, and no other if an agent already had" {
+  var state = two_problems()
+  for parent in [1, 3] { say(edit state, "cy", "mine too", reply_to: parent) }
+  is_placed_reply = each(false, true)
+  say(
+    edit state,
+    "ann",
+    "also my badge is cracked",
+    reply_to: if is_placed_reply { 4 } else { none },
+  )
+  say(edit state, "ann", "the badge is new")
+  if is_placed_reply { move_to(edit state, 5, 1) }
+
+  move_to(edit state, 1, none)
+  expect conversations(state) == [3, 2, 3, 3, 1, 1] and corrected_lines(state) == [1, 5]
+}
+
+test "a split fixes no other line if only replies follow, or if its line isn't the first" {
+  var state = two_problems()
+  say(edit state, "cy", "mine too", reply_to: 1)
+  for _ in 0..2 { say(edit state, "bo", "it's beeping too") }
+  for number in [1, 4] { move_to(edit state, number, none) }
+  expect conversations(state) == [3, 2, 3, 4, 4] and corrected_lines(state) == [1, 4]
+}
+
 // Ten problems at once, with no replies. A row is a problem, a second, an author and a text.
 const busy_morning: [u8] = embed "busy_morning.txt"
 
@@ -164,6 +196,23 @@ fn model_grouping(lines: [Line], corrections: Map<Int, Int>, look_back: Int) -> 
   placed.map(earlier => Int(earlier.conversation))
 }
 
+// If this line is its conversation's first, finds the earliest one there that wouldn't go along
+// with it as a reply.
+fn model_left_behind(state: State, corrections: Map<Int, Int>, number: Int) -> Int? {
+  ids = conversations(state)
+  var leaving = Set.of([number])
+  for at, line in state.lines.all().values() {
+    other = at + 1
+    if other == number or ids[at] != ids[number - 1] { continue }
+    if other < number { return none }
+    is_answer = line.reply_to is some(parent) and leaving.has(Int(parent))
+    if corrections.has(other) or not is_answer { return other }
+    leaving.add(other)
+  }
+
+  none
+}
+
 // Names each conversation by its first line, so that two groupings can be compared.
 fn by_first_line(ids: [Int]) -> List<Int?> { ids.map(id => ids.find(id)) }
 
@@ -199,6 +248,10 @@ test "regrouping in batches, among new lines and other moves, ends as regrouping
     } else {
       number = 1 + rng.below(before.size)
       target = if rng.below(3) > 0 { some(before[rng.below(before.size)]) } else { none }
+      if target is none and model_left_behind(state, corrections, number) is some(behind) {
+        corrections[behind] = before[number - 1]
+      }
+
       move_line(edit state, LineNumber(number), target.map(id => ConversationId(id)), limits)
       corrections[number] = target else conversations(state)[number - 1]
       if before.find(corrections[number]) is some(first) {

@@ -113,6 +113,45 @@ pub fn State.first_line_in(self, id: ConversationId) -> LineNumber? {
   @placements.all_with_key(it => it.conversation, id).limit(1).keys().first()
 }
 
+// Whether this line is in the conversation, and isn't there as a reply.
+pub spec fn State.stands_in(self, number: LineNumber, id: ConversationId) -> Bool {
+  @is_in(number, id) and @placements.row(number)?.basis is not some(:reply(_))
+}
+
+// Whether `first` begins its conversation, and `next` is the earliest line there that wouldn't go
+// along with it. Any lines between them are replies to it, or to each other.
+pub spec fn State.leaves_behind(self, first: LineNumber, next: LineNumber) -> Bool {
+  id = @placements.row(first)?.conversation else return false
+  first < next and @stands_in(next, id) and every other: LineNumber {
+    if other < first {
+      not @is_in(other, id)
+    } else {
+      not (first < other < next and @stands_in(other, id))
+    }
+  }
+}
+
+// The line that's fixed where it is if this one is split off.
+pub fn State.left_behind_by(self, number: LineNumber) -> LineNumber? {
+  claim every next: LineNumber { (result == next) == @leaves_behind(number, next) }
+  claim if result is none and @placements.row(number)?.conversation is some(own) {
+    (any earlier: LineNumber { earlier < number and @is_in(earlier, own) })
+      or every later: LineNumber { later <= number or not @stands_in(later, own) }
+  }
+
+  id = try @placements.get(number)?.conversation
+  if @first_line_in(id) != number { return none }
+  for row in @placements.all_with_key(it => it.conversation, id).after(number) {
+    invariant every other: LineNumber {
+      if number < other and @stands_in(other, id) { _rest.rows_left().has(other) }
+    }
+
+    if row.value().basis is not :reply(_) { return row.key() }
+  }
+
+  none
+}
+
 pub fn State.record_move(edit self, line: LineNumber, conversation: ConversationId) {
   @last_move = Move { serial: (@last_move?.serial else 0) + 1, line, conversation }
 }
@@ -266,21 +305,32 @@ pub State is saved_state.Stored {
     proved require kept_corrections_stand
 
     move = if last_move == before.last_move { none } else { last_move }
+    left_behind = if move is some(split)
+        and Int(split.conversation) > before.conversations_started {
+      before.left_behind_by(split.line)
+    } else {
+      none
+    }
+
     as_asked = placements.all_changes(before.placements, (number, old_row, new_row) => {
       if move is some(asked) and number == asked.line {
         new_row == Placement { conversation: asked.conversation, basis: :correction }
       } else if old_row?.basis is some(:correction) {
         new_row == old_row
       } else if new_row is some(placement) and placement.basis is :correction {
-        placement.conversation == move?.conversation
+        is_target_first = placement.conversation == move?.conversation
           and before.first_line_in(placement.conversation) == number
+        is_target_first
+          or (number == left_behind and placement.conversation == old_row?.conversation)
       } else {
         true
       }
     })
 
-    kept_as_asked =
-      tx.keeps_rule("a move corrects only its line and its target's first line", as_asked)
+    kept_as_asked = tx.keeps_rule(
+      "a move corrects only its line, and its target's first or the one that a split leaves",
+      as_asked,
+    )
     proved require kept_as_asked
 
     earlier_lines_stay = placements.all_changes(before.placements, (number, old_row, new_row) => {

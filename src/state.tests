@@ -140,7 +140,8 @@ fn broken_rule_in_move(number: Int, conversation: Int, basis: Basis) -> Text? {
   })
 }
 
-const as_asked = "a move corrects only its line and its target's first line"
+const as_asked =
+  "a move corrects only its line, and its target's first or the one that a split leaves"
 
 test "an agent who isn't moving a line can't make or change a correction" {
   number = each(1..=4)
@@ -158,6 +159,29 @@ test "a move corrects only its line and its target's first line" {
   expect broken_rule_in_move(3, 1, :correction) == as_asked
   expect broken_rule_in_move(4, 3, :correction) == as_asked
   expect broken_rule_in_move(4, 1, :guess([])) == as_asked
+}
+
+// Returns the rule that an agent breaks by splitting off one line, and fixing another. Lines 1, 2
+// and 4 are in conversation 1, and the new one is number 5.
+fn broken_rule_in_split(number: Int, fixed: Int, conversation: Int) -> Text? {
+  var before = four_lines()
+  place(edit before, 4, 1, :guess([]))
+  broken_rule_from(before, roles.agent, state => {
+    id = state.new_conversation()
+    move_to(edit state, number, Int(id))
+    place(edit state, fixed, conversation, :correction)
+  })
+}
+
+test "only a split of a first line fixes a line behind, and only the next one, where it was" {
+  expect broken_rule_in_split(1, fixed: 2, conversation: 1) is none
+  expect broken_rule_in_split(1, fixed: 2, conversation: each(3, 5)) == as_asked
+  expect broken_rule_in_split(1, fixed: 4, conversation: 1) == as_asked
+  expect broken_rule_in_split(2, fixed: each(1, 4), conversation: 1) == as_asked
+  expect broken_rule_from(four_lines(), roles.agent, state => {
+    move_to(edit state, 1, 3)
+    place(edit state, 2, 1, :correction)
+  }) == as_asked
 }
 
 test "a move leaves the lines before it where they were" {
