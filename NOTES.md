@@ -1,7 +1,15 @@
 # Notes
 
 ## Open questions
-None.
+- **May one admin shut out another?** Starting with a new `ADMIN_NAME` adds a second admin. Here
+  neither can shut the other out (403), just as neither can dismiss the other, so an admin who leaves
+  keeps their access. The alternative is to refuse only the caller's own name.
+- **Can someone who is shut out still be mentioned?** Here they can, since they're still a member. So
+  an account named "dana can" takes the mention in "@dana can you look?" for good. The alternative is
+  to pass over those who are shut out.
+- **May someone with an @ inside their name be an agent?** They can be mentioned and shut out, but
+  `/agents/:name` gets 404 for them, since the name looks like an email address that nobody has
+  confirmed. The alternative is to find them there too.
 
 ## Rules that must always hold
 1. Every line is in exactly one conversation.

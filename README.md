@@ -40,6 +40,7 @@ The admin is an agent too, and appoints the others. In another shell:
 | `POST /lines/:number/move` | agent | Moves the line to `conversation` |
 | `POST /lines/:number/split` | agent | Moves the line to a new conversation |
 | `PUT` or `DELETE /agents/:name` | admin | Appoints or dismisses an agent |
+| `PUT` or `DELETE /disabled/:name` | admin | Shuts a member out and ends their sessions, or lets them back |
 | `GET /healthz` | anyone | Says whether the service is ready |
 
 Lines are listed oldest first, and conversations newest first. A page has `?limit=` items (50, or up
@@ -115,5 +116,6 @@ store has looked for a retry.
   expect a real channel to do worse.
 - That waiting reviews do get finished, even after a crash or a change of the clock, and that the
   result is the same as regrouping the whole channel from its start.
+- That someone who is shut out stays out until they're let back. The accounts library enforces that.
 - Who may call each route, the daily quota, requests that overlap, crashes and disk faults, and the
   largest requests.

@@ -1,4 +1,4 @@
-// Signing up, logging in and appointing agents.
+// Signing up, logging in, appointing agents and shutting members out.
 
 import error
 import server/http { Anyone, NoLimit, Request, Response, SignedIn, Staff }
@@ -11,6 +11,8 @@ pub fn add_routes(edit router: http.Router<Text>) {
   router.write("POST /logout", log_out)
   router.write("PUT /agents/:name", appoint_agent)
   router.write("DELETE /agents/:name", dismiss_agent)
+  router.write("PUT /disabled/:name", shut_out)
+  router.write("DELETE /disabled/:name", let_back)
 
   // These hash a password, so they get a longer time limit.
   router.with(members.slow, group => {
@@ -44,6 +46,22 @@ fn set_role(admin: Staff<Text>, request: Request, name: Str, role: Int) -> Respo
   database.write(request, admin, (_, tx) => {
     member = error.found(tx.members.by_name(name))
     members.set_role(edit tx, member.id, role, members.as_staff(admin), database)
+    http.empty(204)
+  })
+}
+
+fn shut_out(admin: Staff<Text>, request: Request, name: Str) -> Response {
+  database.write(request, admin, (_, tx) => {
+    member = error.found(named(tx.members, name))
+    members.disable(edit tx, member.id, members.as_staff(admin), database)
+    http.empty(204)
+  })
+}
+
+fn let_back(admin: Staff<Text>, request: Request, name: Str) -> Response {
+  database.write(request, admin, (_, tx) => {
+    member = error.found(named(tx.members, name))
+    members.enable(edit tx, member.id, members.as_staff(admin), database)
     http.empty(204)
   })
 }

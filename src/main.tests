@@ -5,12 +5,12 @@ import unicode
 import server/access_test { Customer }
 import server/request_search
 import server/scenarios {
-  Reply, TestClient, anonymous, becomes_true, kill, move_clock, start, wait,
+  Reply, TestClient, anonymous, as_user, becomes_true, kill, move_clock, start, wait,
 }
 import ./model { Model }
 import ./scenes {
   column, grouping_of, move_line, line_numbers, log_in, mark_read, new_agent, say, sign_up,
-  unread_lines,
+  try_log_in, unread_lines,
 }
 
 with scenarios
@@ -379,6 +379,103 @@ test "only an admin appoints and dismisses agents" {
   })
 }
 
+fn is_signed_out(client: TestClient) -> Bool {
+  client.get("/lines").status() == 401 and say(client, "hello?").status() == 401
+}
+
+test "a member who is shut out stays out across a restart, until the admin lets them back" {
+  with_server(() => {
+    (boss, dana) = (log_in("boss"), new_agent("dana"))
+    sessions = [sign_up("ann"), log_in("ann")]
+    _ = say(sessions[0], "my laptop is dead")
+    _ = say(dana, "is it plugged in?")
+    _ = mark_read(sessions[1], [2])
+    lines = dana.get("/lines").body
+
+    expect dana.put("/disabled/ann", "").status() == 403
+    for _ in 0..2 { expect boss.put("/disabled/ann", "").status() == 204 }
+    expect sessions.all(is_signed_out) and try_log_in("ann").status() == 403
+
+    kill()
+    start([])
+    expect dana.delete("/disabled/ann").status() == 403
+    expect sessions.all(is_signed_out) and try_log_in("ann").status() == 403
+    expect anonymous().post("/login", "name=ann&password=a+wrong+one", :form).status() == 401
+    expect anonymous().post("/join", scenes.credentials("Ann")).status() == 409
+    expect dana.get("/lines").body == lines
+
+    expect boss.delete("/disabled/ann").status() == 204
+    expect sessions.all(is_signed_out)
+    ann = log_in("ann")
+    expect boss.delete("/disabled/ann").status() == 204
+    expect unread_lines(ann) == []
+  })
+}
+
+test "the admin can't shut out or let back themselves, or someone who hasn't joined" {
+  with_server(() => {
+    boss = log_in("boss")
+    for (path, status) in [
+      ("/disabled/nobody", 404),
+      ("/disabled/boss", 403),
+      ("/disabled/BOSS", 403),
+    ] {
+      expect boss.put(path, "").status() == status and boss.delete(path).status() == status
+    }
+  })
+}
+
+test "no choice of name keeps a member from being shut out, or let back" {
+  name = each("Kim Lee", "dana@it", "d\u{430}na", "why? #1 100%")
+  with_server(() => {
+    (boss, member, path) = (log_in("boss"), sign_up(name), "/disabled/{name.percent_encode()}")
+    expect boss.put(path, "").status() == 204 and is_signed_out(member)
+    expect boss.delete(path).status() == 204 and try_log_in(name).status() == 200
+  })
+}
+
+test "neither a retry nor a new role lets in someone who is shut out" {
+  with_server(() => {
+    (boss, credentials) = (log_in("boss"), scenes.credentials("ann"))
+    joining = anonymous().with_header("idempotency-key", "6f1c2a9e-7b44-4d0a-9c31-5e8f0b2d7a61")
+    ann = as_user("ann").with_login(joining.post("/join", credentials))
+    expect say_once(ann, 1).status() == 201
+
+    expect boss.put("/disabled/ann", "").status() == 204
+    expect boss.put("/agents/ann", "").status() == 204
+    expect say_once(ann, 1).status() == 401 and try_log_in("ann").status() == 403
+    expect joining.post("/join", credentials).status() == 409
+  })
+}
+
+test "a login or a post that overlaps the shutting out doesn't outlast it" {
+  with_server(() => {
+    (boss, ann) = (log_in("boss"), sign_up("ann"))
+    replies = simulate(only: [], () => tasks.map_index(3, actor => match actor {
+      0 => try_log_in("ann")
+      1 => say(ann, "hello")
+      else => {
+        expect boss.put("/disabled/ann", "").status() == 204
+        boss.get("/lines")
+      }
+    }))
+
+    (login, posted, lines_once_out) = (replies[0], replies[1], replies[2])
+    expect login.status() == 403 or is_signed_out(as_user("ann").with_login(login))
+    expect is_signed_out(ann) and boss.get("/lines").body == lines_once_out.body
+    expect line_numbers(lines_once_out).has(1) == (posted.status() == 201)
+  })
+}
+
+test "whatever fails, a member is shut out wholly or not at all" {
+  with_server(() => {
+    (boss, ann) = (log_in("boss"), sign_up("ann"))
+    reply = simulate(() => boss.put("/disabled/ann", ""))
+    access = (ann.get("/lines").status(), try_log_in("ann").status())
+    expect access == (401, 403) or (access == (200, 200) and reply.end is not :status(204))
+  })
+}
+
 // The next two tests find each route by themselves. If they can't make a request work, send that
 // route one here.
 fn set_up_customer(name: Str) -> Customer {
@@ -389,18 +486,25 @@ fn set_up_customer(name: Str) -> Customer {
   _ = mark_read(agent, [number])
   split = agent.post("/lines/{answer.int_at("number")}/split", "")
   _ = move_line(agent, number, split.int_at("conversation"))
+  (boss, leaver) = (log_in("boss"), new_agent("{name}-leaver"))
+  _ = boss.put("/disabled/{name}-leaver", "")
+  _ = sign_up("{name}-spare")
+  _ = boss.delete("/disabled/{name}-spare")
   Customer {
-    people: [log_in("boss"), agent, employee],
+    people: [boss, agent, employee],
     refused: [
+      (leaver, "/* except /join /login /healthz"),
       (agent, "/agents/*"),
+      (agent, "/disabled/*"),
       (employee, "/agents/*"),
+      (employee, "/disabled/*"),
       (employee, "GET /conversations"),
       (employee, "POST /lines/:number/*"),
     ],
   }
 }
 
-test "everyone shares the channel, but no route lets in a stranger or too low a role" {
+test "everyone shares the channel, but no route lets in a stranger, a leaver or too low a role" {
   set_time_limit(5m)
   access_test.run(with_server, set_up_customer, [:shared("/*")])
 }

@@ -5,7 +5,7 @@
 import json { Json }
 import random
 import server/scenarios { Reply, TestClient, kill, start, wait }
-import ./scenes { grouping_of, mark_read, move_line, new_agent, sign_up }
+import ./scenes { grouping_of, log_in, mark_read, move_line, new_agent, sign_up }
 
 data Member { name: Text, client: TestClient, is_agent: Bool }
 
@@ -36,11 +36,12 @@ pub fn Model.new() -> Model {
 pub fn Model.take_step(edit self, edit rng: random.Rng) {
   member = @members[rng.below(@members.size)]
   ids_before = @lines.map(line => line.conversation)
-  match if @lines.is_empty() { 0 } else { rng.below(12) } {
+  match if @lines.is_empty() { 0 } else { rng.below(13) } {
     0..=4 => @post(member, edit rng)
     5..=6 => @read_some(member, edit rng)
     7..=9 => @correct(@members[rng.below(2)], edit rng)
     10 => wait(1h)
+    11 => @shut_out_and_let_back(rng.below(@members.size))
     else => {
       kill()
       start([])
@@ -114,6 +115,16 @@ fn Model.left_behind(self, at: Int) -> Int? {
   }
 
   none
+}
+
+// This changes nothing but their session.
+fn Model.shut_out_and_let_back(edit self, at: Int) {
+  edit member = @members[at]
+  boss = log_in("boss")
+  expect boss.put("/disabled/{member.name}", "").status() == 204
+  expect mark_read(member.client, [1]).status() == 401
+  expect boss.delete("/disabled/{member.name}").status() == 204
+  member.client = log_in(member.name)
 }
 
 fn Model.take_guesses(edit self, ids_before: [Int]) {

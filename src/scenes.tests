@@ -11,9 +11,9 @@ pub fn sign_up(name: Str) -> TestClient {
   as_user(name).with_login(anonymous().post("/join", credentials(name)))
 }
 
-pub fn log_in(name: Str) -> TestClient {
-  as_user(name).with_login(anonymous().post("/login", credentials(name)))
-}
+pub fn log_in(name: Str) -> TestClient { as_user(name).with_login(try_log_in(name)) }
+
+pub fn try_log_in(name: Str) -> Reply { anonymous().post("/login", credentials(name)) }
 
 pub fn new_agent(name: Str) -> TestClient {
   agent = sign_up(name)
