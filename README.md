@@ -75,8 +75,8 @@ checked at each change.
 - A line that an agent has placed stays there until an agent moves that very line. No guess, post or
   read can move it, and nor can a move of another line.
 - A move counts as placing only its own line, and the first line of the conversation that it goes
-  to. A split places only its own line and, if that was its conversation's first, the next one there
-  that isn't placed as a reply. The lines before the moved one stay in their conversations.
+  to. A split counts as placing only its own line and, if that was its conversation's first, the next
+  one there that isn't placed as a reply. The lines before the moved one stay in their conversations.
 - A line that's guessed to start a conversation gets an id that has never been used, and the id of a
   conversation that has gone never comes back.
 - The record that you've read a line is never removed, and only you can add one.
@@ -95,7 +95,8 @@ checked at each change.
 - A move is refused only if its line or its conversation is missing. Otherwise the line goes where it
   was sent, and a split gets an id that has never been used.
 - Splitting off a first line always fixes that next line, if there is one, in the old conversation.
-  So unless only replies were with a line that's split off, its old conversation lives on without it.
+  Both count as placed by an agent, so they stay apart until one of them is moved. After any split,
+  the old conversation lives on without the line, unless only replies were with it.
 - Guessing again changes a guess only if it's out of date. Each batch of reviews does its first one,
   and leaves new ones only for later lines.
 - Marking lines as read is refused only if one is missing, and otherwise marks just those.

@@ -134,6 +134,8 @@ pub spec fn State.leaves_behind(self, first: LineNumber, next: LineNumber) -> Bo
 // The line that's fixed where it is if this one is split off.
 pub fn State.left_behind_by(self, number: LineNumber) -> LineNumber? {
   claim every next: LineNumber { (result == next) == @leaves_behind(number, next) }
+
+  // With none, either the line isn't the first, or only replies follow it.
   claim if result is none and @placements.row(number)?.conversation is some(own) {
     (any earlier: LineNumber { earlier < number and @is_in(earlier, own) })
       or every later: LineNumber { later <= number or not @stands_in(later, own) }
