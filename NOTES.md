@@ -1,15 +1,14 @@
 # Notes
 
 ## Open questions
-- **May one admin shut out another?** Starting with a new `ADMIN_NAME` adds a second admin. Here
-  neither can shut the other out (403), just as neither can dismiss the other, so an admin who leaves
-  keeps their access. The alternative is to refuse only the caller's own name.
-- **Can someone who is shut out still be mentioned?** Here they can, since they're still a member. So
-  an account named "dana can" takes the mention in "@dana can you look?" for good. The alternative is
-  to pass over those who are shut out.
-- **May someone with an @ inside their name be an agent?** They can be mentioned and shut out, but
-  `/agents/:name` gets 404 for them, since the name looks like an email address that nobody has
-  confirmed. The alternative is to find them there too.
+- **Does a line that a move opened again count as closed for the guesses after it?** Here it doesn't,
+  even for a line that was posted while it was closed, and even once it's closed again. So splitting
+  an employee's line out of a resolved conversation can draw their next problem to it. The
+  alternative is to go by what was closed when the guessed line was posted.
+- **Can a recent speaker who is shut out still be mentioned?** Here they can, since only the search
+  among all members passes over them. So "cy can" takes the mention in "@cy can you look?" until their
+  last line is 200 lines or a day old. The alternative is to pass over them there too, but then an
+  agent's "@ann" might miss the conversation that Ann left.
 
 ## Rules that must always hold
 1. Every line is in exactly one conversation.
@@ -24,6 +23,10 @@
    until an agent moves one of the two.
 10. Someone who is shut out can't read or change anything in the channel until the admin lets them
     back, even across a restart.
+11. A conversation is never resolved while it has a line that wasn't closed by someone who had read
+    it, however lines are regrouped.
+12. The queue has every waiting conversation exactly once, and no other.
+13. Resolving never changes where an existing line is guessed to belong, then or later.
 
 ## Other rules
 - Every member may read the whole channel, and anyone who reaches the service may join, so it belongs
@@ -32,7 +35,18 @@
   Their name stays taken, and their lines, corrections and marks of reading stay as they are. Once
   let back, they log in afresh, with the role that they had.
 - Shutting out and letting back answer 204, also when repeated. An unknown name gets 404, and the
-  admin's own gets 403.
+  caller's own gets 403. An admin may shut out another admin or let them back, but can't dismiss them.
+- Resolving answers 200, also when repeated. An unknown id gets 404, a member who may not resolve it
+  gets 403, and a caller with an unread line there gets 409, even if that line is closed, in that
+  order. It moves no line, fixes no guess and marks nothing as read.
+- A closed line stays closed through regrouping. Only the line that an agent moves or splits into
+  another conversation becomes open again, and not the replies that go along with it.
+- "Earliest" and "oldest" go by the channel's order, even if the clock was set back.
+- Taking and clearing an owner answer 204, also when repeated, and an unknown id gets 404. The owner
+  goes with the id, and stays through resolving and reopening. A new conversation has none. Owning
+  affects no guess, and limits nobody.
+- Dismissing or shutting out an agent clears them as the owner of every conversation, for good.
+- A filter with any other value gets 400, even an empty one. `/me/conversations` takes no filters.
 - A correction beats a reply, since people also reply to the wrong line.
 - If someone has two open questions, both conversations get the same points.
 - "@here" gets no special treatment, so it's taken for someone's name.
@@ -48,17 +62,20 @@
   even those from before you joined.
 - "Your" conversations are those that you've written in. Being mentioned isn't enough.
 - With no other clue, an employee's line stays in their conversation until that has been silent for
-  half an hour. So a second problem raised sooner needs an agent to split it off.
+  half an hour. So a second problem raised sooner needs an agent to split it off, unless the first
+  was resolved.
 - A recent speaker can be mentioned by their name or first name. The longest match wins, so "Raj
   Patel" means only him, and "Raj" means every Raj, unless someone is called just that.
 - An @ and a member's whole name mention just that member, unless a longer match names a recent
   speaker. The @ can't come straight after a letter or a digit, and the name can't end inside a word.
+  That search passes over those who are shut out.
 - An @ that matches nobody is a one-word name. Who a line mentions is settled when it's posted.
 - A name that's a common word needs an @. Your own name isn't a mention.
 - An asset number looks like `LT-4471`, `lt4471`, `#4471`, `asset 4471`, or five or more digits.
 - The common words and the question words are English. Only a line's first 32 names, 32 asset numbers
   and 32 uncommon words count.
-- A line counts as an agent's if its author was one when they wrote it.
+- A line counts as an agent's if its author was one when they wrote it, and otherwise as an
+  employee's. That also decides a conversation's status, and who its only employee is.
 - A line has up to 4,000 bytes, and isn't blank. A conversation of 10,000 lines takes no more
   explicit replies.
 - A member may post 5,000 lines in any 24 hours, and then gets 429. Only stored lines count, and a
