@@ -59,8 +59,8 @@ points are in one table, at the top of src/guess.stet. Each line says whether it
 `guess`, a `reply` or an `agent`, and a guess lists its `signals`.
 
 An @ followed by a member's whole name, as they registered it but in any case of letters, mentions
-them whether or not they've spoken. A name without an @, a first name alone and other spellings find
-only the authors of those recent lines.
+them whether or not they've spoken, unless they're shut out. A name without an @, a first name alone
+and other spellings find only the authors of those recent lines.
 
 ## What's proved, and what's tested
 

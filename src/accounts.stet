@@ -44,7 +44,7 @@ fn dismiss_agent(admin: Staff<Text>, request: Request, name: Str) -> Response {
 
 fn set_role(admin: Staff<Text>, request: Request, name: Str, role: Int) -> Response {
   database.write(request, admin, (_, tx) => {
-    member = error.found(tx.members.by_name(name))
+    member = error.found(named(tx.members, name))
     members.set_role(edit tx, member.id, role, members.as_staff(admin), database)
     http.empty(204)
   })

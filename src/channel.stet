@@ -61,7 +61,7 @@ fn whole_names_in(text: Str) -> List<WholeName> {
   clues.find_whole_names(text, name => {
     lookups += 1
     if lookups % 1_000 == 0 { _ = tasks.yield_now() }
-    accounts.named(everyone, name) is not none
+    accounts.named(everyone, name) is some(member) and not member.disabled
   })
 }
 

@@ -100,6 +100,18 @@ test "a first name, or a name with no @, finds only a recent speaker" {
   })
 }
 
+test "an @ passes over a member who is shut out, until they're let back" {
+  is_let_back = each(false, true)
+  with_server(() => {
+    (boss, ann, cy, _) = (log_in("boss"), sign_up("ann"), sign_up("cy"), sign_up("cy can"))
+    expect boss.put("/disabled/cy%20can", "").status() == 204
+    if is_let_back { expect boss.delete("/disabled/cy%20can").status() == 204 }
+    for text in ["my laptop is dead", "@cy can you look?"] { _ = say(ann, text) }
+    _ = say(cy, "yes")
+    expect grouping_of(ann) == [1, 1, if is_let_back { 2 } else { 1 }]
+  })
+}
+
 // Names that overlap, in the shapes that sign-up allows.
 fn random_names(edit rng: random.Rng) -> List<Text> {
   firsts: [Str] = ["Kim", "Zoë", "Will", "K.", "(IT)", "@Kim", "🙂"]
@@ -376,6 +388,16 @@ test "only an admin appoints and dismisses agents" {
     expect say(dana, "a").json_at("is_from_agent") == "true"
     expect boss.delete("/agents/dana").status() == 204
     expect say(dana, "b").json_at("is_from_agent") == "false"
+  })
+}
+
+test "a member with an @ inside their name can be appointed and dismissed" {
+  with_server(() => {
+    (boss, eve) = (log_in("boss"), sign_up("eve@it"))
+    expect boss.put("/agents/eve@it", "").status() == 204
+    expect eve.get("/conversations").status() == 200
+    expect boss.delete("/agents/eve@it").status() == 204
+    expect eve.get("/conversations").status() == 403
   })
 }
 
