@@ -10,7 +10,8 @@ agent moves a misplaced line, the guesses after it are made again.
     ADMIN_NAME=dana ADMIN_PASSWORD='a long password' tmp/main
 
 It listens on `HOST` and `PORT` (127.0.0.1:8080), and keeps its data in the folder `DATA` (data/).
-The admin is an agent too, and appoints the others. In another shell:
+The admin is an agent too, and appoints the others. Starting with a new `ADMIN_NAME` adds another
+admin, and either can shut the other out. In another shell:
 
     URL=127.0.0.1:8080
     token() { curl -s $URL/$1 -d "name=$2&password=a+long+password" | sed 's/.*"token":"\([^"]*\)".*/\1/'; }

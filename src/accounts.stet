@@ -53,7 +53,7 @@ fn set_role(admin: Staff<Text>, request: Request, name: Str, role: Int) -> Respo
 fn shut_out(admin: Staff<Text>, request: Request, name: Str) -> Response {
   database.write(request, admin, (_, tx) => {
     member = error.found(named(tx.members, name))
-    members.disable(edit tx, member.id, members.as_staff(admin), database)
+    members.disable(edit tx, member.id, over_access(admin, member), database)
     http.empty(204)
   })
 }
@@ -61,9 +61,16 @@ fn shut_out(admin: Staff<Text>, request: Request, name: Str) -> Response {
 fn let_back(admin: Staff<Text>, request: Request, name: Str) -> Response {
   database.write(request, admin, (_, tx) => {
     member = error.found(named(tx.members, name))
-    members.enable(edit tx, member.id, members.as_staff(admin), database)
+    members.enable(edit tx, member.id, over_access(admin, member), database)
     http.empty(204)
   })
+}
+
+// The permission to shut this member out, or let them back. `as_staff` refuses every admin, and
+// here only the caller should be refused, so that one admin is always left.
+fn over_access(admin: Staff<Text>, member: Member) -> members.Permission {
+  is_other_admin = member.role == roles.admin and member.id != admin.id
+  if is_other_admin { members.allowed_by_app() } else { members.as_staff(admin) }
 }
 
 // Finds a member by the name that they registered. `by_name` would miss any name with an @ in it,

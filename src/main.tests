@@ -447,6 +447,38 @@ test "the admin can't shut out or let back themselves, or someone who hasn't joi
   })
 }
 
+fn two_admins() -> (TestClient, TestClient) {
+  start(["ADMIN_NAME=chief"])
+  (log_in("boss"), log_in("chief"))
+}
+
+test "an admin can shut out another and let them back, but can't dismiss them" {
+  with_server(() => {
+    (boss, chief) = two_admins()
+    expect chief.delete("/agents/boss").status() == 403
+    expect chief.put("/disabled/chief", "").status() == 403
+    for _ in 0..2 { expect chief.put("/disabled/boss", "").status() == 204 }
+
+    start(["ADMIN_NAME=boss"])
+    expect is_signed_out(boss) and try_log_in("boss").status() == 403
+    expect chief.delete("/disabled/boss").status() == 204
+    expect log_in("boss").put("/disabled/chief", "").status() == 204
+  })
+}
+
+test "if two admins shut each other out at the same time, one of them is left" {
+  with_server(() => {
+    (boss, chief) = two_admins()
+    statuses = simulate(only: [], () => tasks.map_index(2, actor => match actor {
+      0 => boss.put("/disabled/chief", "").status()
+      else => chief.put("/disabled/boss", "").status()
+    }))
+
+    expect statuses.sorted() == [204, 401]
+    expect (is_signed_out(boss), is_signed_out(chief)) == (statuses[1] == 204, statuses[0] == 204)
+  })
+}
+
 test "no choice of name keeps a member from being shut out, or let back" {
   name = each("Kim Lee", "dana@it", "d\u{430}na", "why? #1 100%")
   with_server(() => {
