@@ -222,6 +222,47 @@ test "each agent has an unread count for each conversation" {
   })
 }
 
+// One field of a conversation's summary, as JSON.
+fn field_of(agent: TestClient, id: Int, name: Str) -> Text {
+  page = agent.get("/conversations")
+  at = column(page, "conversations", "id").find(id) else panic("the conversation isn't listed")
+  page.json_at("conversations.{at}.{name}")
+}
+
+fn is_waiting_since(agent: TestClient, id: Int, number: Int) -> Bool {
+  field_of(agent, id, "status") == `"waiting"`
+    and field_of(agent, id, "waiting_since") == agent.get("/lines").json_at("lines.{number - 1}.at")
+}
+
+fn is_answered(agent: TestClient, id: Int) -> Bool {
+  field_of(agent, id, "status") == `"answered"` and field_of(agent, id, "waiting_since") == "null"
+}
+
+// Posts a line a second after the last, so that their times can be told apart.
+fn say_next(client: TestClient, text: Str) -> Reply {
+  wait(1s)
+  say(client, text)
+}
+
+test "a conversation waits since the earliest line that no agent has written after" {
+  with_server(() => {
+    (ann, dana) = (sign_up("ann"), new_agent("dana"))
+    _ = say_next(ann, "my laptop LT-4471 is dead")
+    expect is_waiting_since(dana, 1, 1)
+    _ = say_next(dana, "is it plugged in?")
+    expect is_answered(dana, 1)
+    _ = say_next(ann, "that was it, thanks")
+    expect is_waiting_since(dana, 1, 3)
+
+    move_clock(0s - 2h)
+    _ = say_next(ann, "no, it's off again")
+    expect grouping_of(ann) == [1, 1, 1, 1] and is_waiting_since(dana, 1, 3)
+
+    // A summary has nulls, but the lines in it still leave out what they don't have.
+    expect not dana.get("/conversations").contains("reply_to")
+  })
+}
+
 test "an agent moves a line or splits it off, and its unread count goes with it" {
   with_server(() => {
     (ann, _, dana) = two_problems()

@@ -12,6 +12,8 @@ data Member { name: Text, client: TestClient, is_agent: Bool }
 data ModelLine {
   number: Int,
   author: Text,
+  is_from_agent: Bool,
+  at: Moment,
   text: Text,
   reply_to: Int?,
   readers: Set<Text>,
@@ -57,12 +59,15 @@ fn Model.post(edit self, member: Member, edit rng: random.Rng) {
   texts: [Str] = ["ok", " Is it on? ", "LT-4471", "printer\ntoner", "@ann \"VPN\" café", "Bo, why?"]
   (number, text) = (@lines.size + 1, texts[rng.below(texts.size)])
   reply_to = if number > 1 and rng.below(4) == 0 { some(1 + rng.below(@lines.size)) } else { none }
+  wait(1s)  // so that no two lines have the same time
   reply = member.client.post("/lines", json.encode(Draft { text, reply_to }))
   expect reply.status() == 201
   posted = json.decode<ShownLine>(reply.body)
   line = ModelLine {
     number,
     author: member.name,
+    is_from_agent: member.is_agent,
+    at: posted.at,
     text,
     reply_to,
     readers: Set.of([member.name]),
@@ -146,6 +151,8 @@ fn Model.take_guesses(edit self, ids_before: [Int]) {
 data ShownLine is Json {
   number: Int,
   author: Text,
+  is_from_agent: Bool,
+  at: Moment,
   text: Text,
   reply_to: Int?,
   conversation: Int,
@@ -155,6 +162,8 @@ data ShownLine is Json {
 
 data Summary is Json {
   id: Int,
+  status: Text,
+  waiting_since: Moment?,
   line_count: Int,
   unread: Int,
   first_line: ShownLine,
@@ -167,6 +176,8 @@ fn ModelLine.shown_to(self, viewer: Member) -> ShownLine {
   ShownLine {
     number: @number,
     author: @author,
+    is_from_agent: @is_from_agent,
+    at: @at,
     text: @text,
     reply_to: @reply_to,
     conversation: @conversation,
@@ -190,23 +201,37 @@ fn all_pages(viewer: Member, path: Str, cursor_name: Str, limit: Int) -> Page {
   }
 }
 
+fn Model.inside(self, id: Int) -> List<ModelLine> { @lines.filter(line => line.conversation == id) }
+
+// Whether this is an employee's line, with no agent's line after it in its conversation.
+fn Model.is_waiting(self, line: ModelLine) -> Bool {
+  not line.is_from_agent
+    and not @inside(line.conversation)
+      .any(other => other.is_from_agent and other.number > line.number)
+}
+
+fn Model.summary(self, viewer: Member, id: Int) -> Summary {
+  inside = @inside(id)
+  waiting_since = inside.first_where(line => @is_waiting(line))?.at
+  Summary {
+    id,
+    status: if waiting_since is none { "answered" } else { "waiting" },
+    waiting_since,
+    line_count: inside.size,
+    unread: inside.count(line => not line.readers.has(viewer.name)),
+    first_line: inside[0].shown_to(viewer),
+    last_line: inside[inside.size - 1].shown_to(viewer),
+  }
+}
+
 // The conversations that have a line which `counts`, with the latest such line first.
-fn summaries(lines: [ShownLine], counts: fn(ShownLine) -> Bool) -> List<Summary> {
+fn Model.summaries(self, viewer: Member, counts: fn(ModelLine) -> Bool) -> List<Summary> {
   var ids = List<Int>()
-  for line in reverse lines {
+  for line in reverse @lines {
     if counts(line) { ids.push_unique(line.conversation) }
   }
 
-  ids.map(id => {
-    inside = lines.filter(line => line.conversation == id)
-    Summary {
-      id,
-      line_count: inside.size,
-      unread: inside.count(line => not line.is_read),
-      first_line: inside[0],
-      last_line: inside[inside.size - 1],
-    }
-  })
+  ids.map(id => @summary(viewer, id))
 }
 
 // Compares all that one member is shown with the model, in pages of a random size.
@@ -220,10 +245,10 @@ pub fn Model.expect_views(self, edit rng: random.Rng) {
     == lines.filter(line => line.conversation == own_id)
 
   expect all_pages(viewer, "/me/conversations", "before", limit).conversations
-    == summaries(lines, line => line.author == viewer.name)
+    == @summaries(viewer, line => line.author == viewer.name)
   if viewer.is_agent {
     expect all_pages(viewer, "/conversations", "before", limit).conversations
-      == summaries(lines, _ => true)
+      == @summaries(viewer, _ => true)
   }
 
   id = 1 + rng.below(@highest_id + 1)

@@ -4,7 +4,7 @@ import server/saved_state { Tx }
 import server/store
 import ./grouping { Limits, stays_settled }
 import ./guess { Signal }
-import ./line { ConversationId, Line, LineNumber, is_oldest_first }
+import ./line { Author, ConversationId, Line, LineNumber, is_oldest_first }
 import ./reading { is_read }
 import ./roles
 
@@ -80,6 +80,15 @@ pub fn State.line(self, number: LineNumber) -> Line {
 // The same for its placement.
 pub fn State.placement(self, number: LineNumber) -> Placement {
   @placements.get(number) else panic("every line is in a conversation")
+}
+
+// The same for its author, without copying its text.
+pub fn State.author(self, number: LineNumber) -> Author {
+  @lines.read(number, line => line.author) else panic("a line is never removed")
+}
+
+pub spec fn State.is_from_agent(self, number: LineNumber) -> Bool {
+  @lines.row(number) is some(line) and line.author.is_agent
 }
 
 pub spec fn State.is_by(self, number: LineNumber, member_id: Str) -> Bool {

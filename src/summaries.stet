@@ -1,24 +1,29 @@
-// The lists of conversations, each with its unread count.
+// The lists of conversations, each with its unread count and its status.
 
 import json { Json }
 import server/http
 import ./line { ConversationId, LineNumber, is_newest_first }
 import ./reading
 import ./state { State }
+import ./status { Status }
 import ./views { LineView, PageSize }
 
 pub data SummariesWanted is http.Query { before: LineNumber? = none, limit: PageSize = 50 }
 
-pub data Summary is Json {
+pub data Summary {
   id: ConversationId,
+  status: Status,
+  waiting_since: Moment?,
   line_count: Int,
   unread: Int,
   first_line: LineView,
   last_line: LineView,
 }
 
+pub Summary is Json { writes_null = true }
+
 // Whether this summary counts each line of its conversation once, and as unread just if the viewer
-// hasn't read it.
+// hasn't read it, and says truly whether it's waiting, and since when.
 spec fn Summary.is_true_of(self, state: State, viewer_id: Str) -> Bool {
   numbers = state.lines_in(@id)
   @line_count == numbers.size
@@ -27,6 +32,11 @@ spec fn Summary.is_true_of(self, state: State, viewer_id: Str) -> Bool {
     and numbers.last() == @last_line.number
     and @first_line.is_true_of(state, viewer_id)
     and @last_line.is_true_of(state, viewer_id)
+    and @status.is_true_of(state, @id)
+    and (@waiting_since is none) == (@status is not :waiting)
+    and every number: LineNumber {
+      if status.waits_longest(state, number, @id) { @waiting_since == state.lines.row(number)?.at }
+    }
 }
 
 fn summary(state: State, viewer_id: Str, id: ConversationId) -> Summary {
@@ -35,6 +45,8 @@ fn summary(state: State, viewer_id: Str, id: ConversationId) -> Summary {
   numbers = state.lines_in(id)
   Summary {
     id,
+    status: status.of(state, id),
+    waiting_since: status.first_waiting(state, id).map(number => state.line(number).at),
     line_count: numbers.size,
     unread: numbers.count(number => not reading.has_read(state, viewer_id, number)),
     first_line: views.line_view(state, viewer_id, numbers[0]),
