@@ -37,6 +37,7 @@ admin, and either can shut the other out. In another shell:
 | `GET /me/conversations` | member | The conversations that you've written in, with your unread counts |
 | `GET /conversations/:id` | member | One conversation's lines |
 | `POST /read` | member | Marks `lines`, a list of up to 1,000 numbers, as read |
+| `POST /conversations/:id/resolve` | agent, or its only employee | Closes its lines, once you've read them all, and returns its summary |
 | `GET /conversations` | agent | Every conversation, with your unread counts |
 | `POST /lines/:number/move` | agent | Moves the line to `conversation` |
 | `POST /lines/:number/split` | agent | Moves the line to a new conversation |
@@ -47,6 +48,12 @@ admin, and either can shut the other out. In another shell:
 Lines are listed oldest first, and conversations newest first. A page has `?limit=` items (50, or up
 to 200). If it has a `next`, pass that as `?after=` for more lines, or `?before=` for more
 conversations. To make a write safe to retry, send an `idempotency-key` header.
+
+A conversation's summary has a `status`:
+- `resolved` if all of its lines are closed, so a new line reopens it.
+- `waiting` if an employee's open line has no agent's line after it there. `waiting_since` is the
+  earliest such line's `at`, and is otherwise null.
+- `answered` otherwise.
 
 A move answers 200 once the channel is regrouped, or 202 if some guesses are still being reconsidered
 in the background. The moved line and its replies are in place either way.

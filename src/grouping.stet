@@ -10,7 +10,8 @@ import ./clues { WholeName }
 import ./guess { Earlier }
 import ./line { Author, ConversationId, Line, LineNumber, LineText }
 import ./state {
-  Placement, Review, State, is_well_grouped, replies_follow, replies_follow_except_to,
+  Placement, Review, State, is_same_place, is_well_grouped, replies_follow,
+  replies_follow_except_to,
 }
 
 // Tests pass smaller limits than these.
@@ -36,7 +37,8 @@ spec fn corrected_to(state: State, number: LineNumber) -> ConversationId? {
 // or is in one that was started since. A new opening line is always in a new one.
 spec fn uses_new_ids(state: State, was: State) -> Bool {
   was.conversations_started <= state.conversations_started and every number: LineNumber {
-    if state.placements.row(number) is some(placement) and placement != was.placements.row(number) {
+    if state.placements.row(number) is some(placement)
+        and not is_same_place(placement, was.placements.row(number)) {
       id = placement.conversation
       was.conversations_started < Int(id) <= state.conversations_started
         or (placement.basis is not :opening and any other: LineNumber { was.is_in(other, id) })
@@ -171,7 +173,16 @@ pub fn move_line(
   proof same_guesses(state, old state, limits)
   conversation = target else state.new_conversation()
   state.record_move(number, conversation)
-  _ = place(edit state, number, Placement { conversation, basis: :correction }, limits)
+
+  // A line that goes to another conversation is open again. Those that follow it stay as they are.
+  current = state.placement(number)
+  closed_after = if current.conversation == conversation { current.closed_after } else { none }
+  _ = place(
+    edit state,
+    number,
+    Placement { conversation, basis: :correction, closed_after },
+    limits,
+  )
   review_batch(edit state, number, limits)
 }
 
@@ -203,8 +214,9 @@ fn hold_first_line(edit state: State, conversation: ConversationId) {
   first = state.first_line_in(conversation)
     else fail error.conflict("that conversation has no lines", code: "no_such_conversation")
 
-  if state.placement(first).basis.is_guess() {
-    state.placements.put(first, Placement { conversation, basis: :correction })
+  placement = state.placement(first)
+  if placement.basis.is_guess() {
+    state.placements.put(first, Placement { ..placement, basis: :correction })
   }
 }
 
@@ -287,7 +299,7 @@ fn new_guess(edit state: State, number: LineNumber, limits: Limits) -> Placement
   claim (result is none) == is_up_to_date(old state, number, limits)
   claim if result is some(placement) {
     match guess_for(state, number, limits) {
-      some(guessed) => placement == guessed
+      some(guessed) => is_same_place(placement, guessed)
       none => placement.basis is :opening
     }
   }
@@ -296,10 +308,12 @@ fn new_guess(edit state: State, number: LineNumber, limits: Limits) -> Placement
   if not current.basis.is_guess() { return none }
 
   line = state.line(number)
-  match as_guess(line, recent_lines(state, number, line.at, limits)) {
-    some(placement) => if placement == current { none } else { placement }
-    none => if current.basis is :opening { none } else { as_opening(edit state) }
+  guessed = match as_guess(line, recent_lines(state, number, line.at, limits)) {
+    some(placement) => if is_same_place(placement, current) { return none } else { placement }
+    none => if current.basis is :opening { return none } else { as_opening(edit state) }
   }
+
+  Placement { ..guessed, closed_after: current.closed_after }
 }
 
 // Whether every line but this one is as it was, or is a reply that has gone to `conversation`.
@@ -312,8 +326,9 @@ spec fn only_replies_went_along(
   every other: LineNumber {
     other == number
       or state.placements.row(other) == was.placements.row(other)
-      or (was.placements.row(other)?.basis is some(:reply(parent))
-        and state.placements.row(other) == Placement { conversation, basis: :reply(parent) })
+      or (was.placements.row(other) is some(reply)
+        and reply.basis is :reply(_)
+        and state.placements.row(other) == Placement { ..reply, conversation })
   }
 }
 
@@ -433,6 +448,10 @@ fn place_with_replies(
   moved
 }
 
+spec fn taken_along(state: State, number: LineNumber, conversation: ConversationId) -> Placement? {
+  Placement { ..try state.placements.row(number), conversation }
+}
+
 fn move_direct_replies(
   edit state: State,
   parent: LineNumber,
@@ -445,25 +464,24 @@ fn move_direct_replies(
   claim every other: LineNumber {
     state.placements.row(other)
       == if result.has(other) {
-        some(Placement { conversation, basis: :reply(parent) })
+        taken_along(old state, other, conversation)
       } else {
         (old state).placements.row(other)
       }
   }
 
-  follower = Placement { conversation, basis: :reply(parent) }
   replies = state.placements.all_with_key(it => it.follows, parent).keys()
   for done, reply in replies {
     invariant every other: LineNumber {
       state.placements.row(other)
         == if replies[..done].has(other) {
-          some(follower)
+          taken_along(old state, other, conversation)
         } else {
           (old state).placements.row(other)
         }
     }
 
-    state.placements.put(reply, follower)
+    state.placements.put(reply, Placement { ..state.placement(reply), conversation })
   }
 
   replies

@@ -9,7 +9,7 @@ import server/scenarios {
 }
 import ./model { Model }
 import ./scenes {
-  column, grouping_of, move_line, line_numbers, log_in, mark_read, new_agent, say, sign_up,
+  column, grouping_of, move_line, line_numbers, log_in, mark_read, new_agent, resolve, say, sign_up,
   try_log_in, unread_lines,
 }
 
@@ -571,6 +571,131 @@ test "whatever fails, a member is shut out wholly or not at all" {
   })
 }
 
+fn is_resolved(agent: TestClient, id: Int) -> Bool {
+  field_of(agent, id, "status") == `"resolved"` and field_of(agent, id, "waiting_since") == "null"
+}
+
+// Conversation 1 has three lines, and Dana has read them.
+fn finished_problem() -> (TestClient, TestClient, TestClient) {
+  (ann, bo, dana) = (sign_up("ann"), sign_up("bo"), new_agent("dana"))
+  _ = say_next(ann, "my laptop LT-4471 is dead")
+  _ = say_next(dana, "is it plugged in?")
+  _ = say_next(ann, "that was it, thanks")
+  expect resolve(dana, 1).status() == 409
+  _ = mark_read(dana, [1, 3])
+  (ann, bo, dana)
+}
+
+fn resolved_problem() -> (TestClient, TestClient, TestClient) {
+  (ann, bo, dana) = finished_problem()
+  expect resolve(dana, 1).status() == 200
+  (ann, bo, dana)
+}
+
+test "an agent who has read a conversation resolves it, which changes nothing else" {
+  with_server(() => {
+    (_, _, dana) = finished_problem()
+    raj = new_agent("raj")
+    for _ in 0..2 {
+      reply = resolve(dana, 1)
+      expect reply.status() == 200 and reply.text_at("status") == "resolved"
+      expect reply.body == dana.get("/conversations").json_at("conversations.0")
+    }
+
+    for _ in 0..2 {
+      expect is_resolved(dana, 1) and unread_counts(raj.get("/conversations")) == [(1, 3)]
+      expect placed_by(raj) == ["guess", "guess", "guess"] and resolve(raj, 1).status() == 409
+      kill()
+      start([])
+    }
+  })
+}
+
+test "the only employee who wrote in a conversation may resolve it" {
+  with_server(() => {
+    (ann, bo, dana) = (sign_up("ann"), sign_up("bo"), new_agent("dana"))
+    _ = say(bo, "vpn is down")
+    for text in ["my laptop is dead", "the screen is black"] { _ = say(ann, text) }
+    expect resolve(bo, 9).status() == 404 and resolve(bo, 2).status() == 403
+    expect resolve(ann, 2).status() == 200
+
+    expect dana.post("/lines/1/split", "").status() == 200
+    expect grouping_of(ann) == [3, 2, 2] and is_resolved(dana, 2)
+
+    _ = bo.post("/lines", `{"text":"mine too","reply_to":2}`)
+    expect resolve(ann, 2).status() == 403
+    _ = mark_read(ann, [4])
+    expect resolve(ann, 2).status() == 403 and is_waiting_since(dana, 2, 4)
+  })
+}
+
+test "a line that was written as an agent gives its author no right to resolve, once dismissed" {
+  with_server(() => {
+    (ann, dana) = (sign_up("ann"), new_agent("dana"))
+    _ = say(dana, "the lift is stuck")
+    _ = log_in("boss").delete("/agents/dana")
+    expect resolve(dana, 1).status() == 403
+
+    _ = ann.post("/lines", `{"text":"thanks","reply_to":1}`)
+    expect resolve(ann, 1).status() == 409
+    _ = mark_read(ann, [1])
+    expect resolve(ann, 1).status() == 200
+  })
+}
+
+test "only the line that's moved or split into another conversation is open again" {
+  with_server(() => {
+    (_, bo, dana) = resolved_problem()
+    expect move_line(dana, 3, 1).status() == 200 and is_resolved(dana, 1)
+    expect say_next(bo, "the printer is jammed").int_at("conversation") == 2
+    expect move_line(dana, 4, 1).status() == 200 and is_waiting_since(dana, 1, 4)
+    expect dana.post("/lines/4/split", "").status() == 200 and is_resolved(dana, 1)
+
+    expect dana.post("/lines/3/split", "").status() == 200 and grouping_of(bo) == [1, 1, 4, 3]
+    expect is_resolved(dana, 1) and is_waiting_since(dana, 4, 3) and is_waiting_since(dana, 3, 4)
+  })
+}
+
+test "a retry of a resolve doesn't close what has come since" {
+  with_server(() => {
+    (ann, _, dana) = finished_problem()
+    retrying = dana.with_header("idempotency-key", "k")
+    first = resolve(retrying, 1)
+    _ = say_next(ann, "still broken")
+    _ = mark_read(dana, [4])
+
+    kill()
+    start([])
+    expect resolve(retrying, 1).body == first.body and is_waiting_since(dana, 1, 4)
+  })
+}
+
+test "a line that's posted or moved in while an agent resolves is never closed unread" {
+  is_moved = each(false, true)
+  with_server(() => {
+    (ann, bo, dana) = finished_problem()
+    raj = new_agent("raj")
+    if is_moved { _ = say_next(bo, "the printer is jammed") }
+    replies = simulate(only: [], () => tasks.map_index(2, actor => match actor {
+      0 => resolve(dana, 1)
+      else => if is_moved { move_line(raj, 4, 1) } else { say(ann, "still broken") }
+    }))
+
+    expect replies[0].status() is 200 | 409
+    expect is_waiting_since(dana, 1, if replies[0].status() == 200 { 4 } else { 3 })
+  })
+}
+
+test "whatever fails, all of a conversation's lines are closed or none are" {
+  with_server(() => {
+    (_, _, dana) = finished_problem()
+    reply = simulate(() => resolve(dana, 1))
+    if not is_resolved(dana, 1) {
+      expect reply.end is not :status(200) and is_waiting_since(dana, 1, 3)
+    }
+  })
+}
+
 // The next two tests find each route by themselves. If they can't make a request work, send that
 // route one here.
 fn set_up_customer(name: Str) -> Customer {
@@ -580,7 +705,9 @@ fn set_up_customer(name: Str) -> Customer {
   answer = say(employee, "it's jammed")
   _ = mark_read(agent, [number])
   split = agent.post("/lines/{answer.int_at("number")}/split", "")
-  _ = move_line(agent, number, split.int_at("conversation"))
+  moved = move_line(agent, number, split.int_at("conversation"))
+  _ = mark_read(agent, [answer.int_at("number")])
+  _ = resolve(agent, moved.int_at("conversation"))
   (boss, leaver) = (log_in("boss"), new_agent("{name}-leaver"))
   _ = boss.put("/disabled/{name}-leaver", "")
   _ = sign_up("{name}-spare")

@@ -1,11 +1,11 @@
-// A plain list of what was posted, read and moved, which says what each view has to show. It shares
-// no code with the server. It makes no guesses, so it takes a guessed line's conversation from the
-// server's list of the whole channel.
+// A plain list of what was posted, read, moved and closed, which says what each view has to show.
+// It shares no code with the server. It makes no guesses, so it takes a guessed line's conversation
+// from the server's list of the whole channel.
 
 import json { Json }
 import random
 import server/scenarios { Reply, TestClient, kill, start, wait }
-import ./scenes { grouping_of, log_in, mark_read, move_line, new_agent, sign_up }
+import ./scenes { grouping_of, log_in, mark_read, move_line, new_agent, resolve, sign_up }
 
 data Member { name: Text, client: TestClient, is_agent: Bool }
 
@@ -18,6 +18,7 @@ data ModelLine {
   reply_to: Int?,
   readers: Set<Text>,
   is_corrected: Bool = false,
+  is_closed: Bool = false,
   conversation: Int = 0,
 }
 
@@ -38,12 +39,13 @@ pub fn Model.new() -> Model {
 pub fn Model.take_step(edit self, edit rng: random.Rng) {
   member = @members[rng.below(@members.size)]
   ids_before = @lines.map(line => line.conversation)
-  match if @lines.is_empty() { 0 } else { rng.below(13) } {
+  match if @lines.is_empty() { 0 } else { rng.below(16) } {
     0..=4 => @post(member, edit rng)
     5..=6 => @read_some(member, edit rng)
     7..=9 => @correct(@members[rng.below(2)], edit rng)
     10 => wait(1h)
     11 => @shut_out_and_let_back(rng.below(@members.size))
+    12..=14 => @try_resolving(member, edit rng)
     else => {
       kill()
       start([])
@@ -88,6 +90,7 @@ fn Model.read_some(edit self, member: Member, edit rng: random.Rng) {
 
 fn Model.correct(edit self, agent: Member, edit rng: random.Rng) {
   at = rng.below(@lines.size)
+  source = @lines[at].conversation
   if rng.below(3) == 0 {
     if @left_behind(at) is some(behind) { @lines[behind].is_corrected = true }
     @lines[at].conversation = agent.client.post("/lines/{at + 1}/split", "").int_at("conversation")
@@ -103,6 +106,7 @@ fn Model.correct(edit self, agent: Member, edit rng: random.Rng) {
   }
 
   @lines[at].is_corrected = true
+  if @lines[at].conversation != source { @lines[at].is_closed = false }
   expect grouping_of(agent.client)[..at] == @lines[..at].map(line => line.conversation)
 }
 
@@ -120,6 +124,36 @@ fn Model.left_behind(self, at: Int) -> Int? {
   }
 
   none
+}
+
+// Mostly an id that has lines, and sometimes one that has gone or was never used.
+fn Model.random_id(self, edit rng: random.Rng) -> Int {
+  if rng.below(5) == 0 { return 1 + rng.below(@highest_id + 1) }
+  @lines[rng.below(@lines.size)].conversation
+}
+
+fn Model.try_resolving(edit self, member: Member, edit rng: random.Rng) {
+  id = @random_id(edit rng)
+  numbers = @inside(id).map(line => line.number)
+  if rng.below(4) > 0 {
+    expect mark_read(member.client, numbers).status() == 204
+    for number in numbers { @lines[number - 1].readers.add(member.name) }
+  }
+
+  employees = Set.of(@inside(id).filter(line => not line.is_from_agent).map(line => line.author))
+  reply = resolve(member.client, id)
+  if numbers.is_empty() {
+    expect reply.status() == 404
+  } else if not member.is_agent and employees.keys() != [member.name] {
+    expect reply.status() == 403
+  } else if @inside(id).any(line => not line.readers.has(member.name)) {
+    expect reply.status() == 409
+  } else {
+    for number in numbers { @lines[number - 1].is_closed = true }
+    expect reply.status() == 200 and json.decode<Summary>(reply.body) == @summary(member, id)
+  }
+
+  expect grouping_of(member.client) == @lines.map(line => line.conversation)
 }
 
 // This changes nothing but their session.
@@ -203,9 +237,10 @@ fn all_pages(viewer: Member, path: Str, cursor_name: Str, limit: Int) -> Page {
 
 fn Model.inside(self, id: Int) -> List<ModelLine> { @lines.filter(line => line.conversation == id) }
 
-// Whether this is an employee's line, with no agent's line after it in its conversation.
+// Whether this is an employee's open line, with no agent's line after it in its conversation.
 fn Model.is_waiting(self, line: ModelLine) -> Bool {
   not line.is_from_agent
+    and not line.is_closed
     and not @inside(line.conversation)
       .any(other => other.is_from_agent and other.number > line.number)
 }
@@ -215,7 +250,13 @@ fn Model.summary(self, viewer: Member, id: Int) -> Summary {
   waiting_since = inside.first_where(line => @is_waiting(line))?.at
   Summary {
     id,
-    status: if waiting_since is none { "answered" } else { "waiting" },
+    status: if inside.all(line => line.is_closed) {
+      "resolved"
+    } else if waiting_since is none {
+      "answered"
+    } else {
+      "waiting"
+    },
     waiting_since,
     line_count: inside.size,
     unread: inside.count(line => not line.readers.has(viewer.name)),

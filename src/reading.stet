@@ -13,7 +13,7 @@ pub spec fn is_read(state: State, member_id: Str, number: LineNumber) -> Bool {
 pub fn has_read(state: State, member_id: Str, number: LineNumber) -> Bool {
   claim result == is_read(state, member_id, number)
 
-  state.read_at.has((member_id, number)) or state.line(number).author.id == member_id
+  state.read_at.has((member_id, number)) or state.author(number).id == member_id
 }
 
 pub fn mark_read(edit state: State, member_id: Str, numbers: [LineNumber], now: Moment) {

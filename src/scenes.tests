@@ -49,6 +49,10 @@ pub fn move_line(client: TestClient, number: Int, conversation: Int) -> Reply {
   client.post("/lines/{number}/move", json.object().put("conversation", conversation).finish())
 }
 
+pub fn resolve(client: TestClient, id: Int) -> Reply {
+  client.post("/conversations/{id}/resolve", "")
+}
+
 // The conversation of each line of the channel.
 pub fn grouping_of(client: TestClient) -> List<Int> {
   column(client.get("/lines"), "lines", "conversation")

@@ -56,7 +56,7 @@ spec fn is_up_to_date(state: State, number: LineNumber, limits: Limits) -> Bool 
   placement = state.placements.row(number) else return true
   if placement.basis is :reply(_) | :correction { return true }
   match guess_for(state, number, limits) {
-    some(guessed) => placement == guessed
+    some(guessed) => is_same_place(placement, guessed)
     none => placement.basis is :opening
   }
 }

@@ -5,7 +5,7 @@ import server/store
 import ./grouping { Limits, stays_settled }
 import ./guess { Signal }
 import ./line { Author, ConversationId, Line, LineNumber, is_oldest_first }
-import ./reading { is_read }
+import ./reading { has_read, is_read }
 import ./roles
 
 pub data LineIndexes { author: store.Index<Text>, posted: store.Index<(Text, Moment)> }
@@ -26,7 +26,17 @@ pub type Basis =
 
 pub fn Basis.is_guess(self) -> Bool { self is :opening | :guess(_) }
 
-pub data Placement { conversation: ConversationId, basis: Basis }
+pub data Placement {
+  conversation: ConversationId,
+  basis: Basis,
+  // The channel's latest line at the time when this one was closed. It's none while this is open.
+  closed_after: LineNumber? = none,
+}
+
+// Whether these differ at most in being closed.
+pub fn is_same_place(one: Placement?, other: Placement?) -> Bool {
+  one?.conversation == other?.conversation and one?.basis == other?.basis
+}
 
 pub data PlacementIndexes {
   conversation: store.Index<ConversationId>,
@@ -97,6 +107,10 @@ pub spec fn State.is_by(self, number: LineNumber, member_id: Str) -> Bool {
 
 pub spec fn State.is_in(self, number: LineNumber, id: ConversationId) -> Bool {
   @placements.row(number) is some(placement) and placement.conversation == id
+}
+
+pub spec fn State.is_open(self, number: LineNumber) -> Bool {
+  @placements.row(number) is some(placement) and placement.closed_after is none
 }
 
 pub fn State.has_conversation(self, id: ConversationId) -> Bool {
@@ -293,7 +307,7 @@ pub State is saved_state.Stored {
       placement = new_row else return true
       is_new = before.conversations_started < Int(placement.conversation) <= conversations_started
       is_new
-        or new_row == old_row
+        or is_same_place(new_row, old_row)
         or (placement.basis is not :opening and before.has_conversation(placement.conversation))
     })
 
@@ -305,7 +319,7 @@ pub State is saved_state.Stored {
 
     corrections_stand = placements.all_changes(before.placements, (_, old_row, new_row) => {
       if new_row?.basis is some(:correction) {
-        roles.is_agent(tx.role)
+        roles.is_agent(tx.role) or is_same_place(new_row, old_row)
       } else {
         old_row?.basis is not some(:correction)
       }
@@ -325,9 +339,9 @@ pub State is saved_state.Stored {
 
     as_asked = placements.all_changes(before.placements, (number, old_row, new_row) => {
       if move is some(asked) and number == asked.line {
-        new_row == Placement { conversation: asked.conversation, basis: :correction }
+        is_same_place(new_row, Placement { conversation: asked.conversation, basis: :correction })
       } else if old_row?.basis is some(:correction) {
-        new_row == old_row
+        is_same_place(new_row, old_row)
       } else if new_row is some(placement) and placement.basis is :correction {
         is_target_first = placement.conversation == move?.conversation
           and before.first_line_in(placement.conversation) == number
@@ -356,6 +370,36 @@ pub State is saved_state.Stored {
     if not tx.skips_proof {
       proved require if replies_follow(before) { earlier_lines_stay }
     }
+
+    closed_by_reader = placements.all_changes(before.placements, (number, old_row, new_row) => {
+      if old_row?.closed_after is none and new_row?.closed_after is some(latest) {
+        Int(latest) == lines.size()
+          and before.lines.has(number)
+          and has_read(before, tx.user_id, number)
+      } else {
+        true
+      }
+    })
+
+    kept_closed_by_reader = tx.keeps_rule(
+      "a line is closed by someone who has read it, and as of the latest line",
+      closed_by_reader,
+    )
+    proved require kept_closed_by_reader
+
+    stays_closed = placements.all_changes(before.placements, (number, old_row, new_row) => {
+      if number == move?.line and new_row?.conversation != old_row?.conversation {
+        new_row?.closed_after is none
+      } else {
+        old_row?.closed_after is none or new_row?.closed_after == old_row?.closed_after
+      }
+    })
+
+    kept_stays_closed = tx.keeps_rule(
+      "a closed line opens just when an agent moves it to another conversation",
+      stays_closed,
+    )
+    proved require kept_stays_closed
 
     // Checking this at each change would mean making every guess again, so it's only proved.
     if not tx.skips_proof {

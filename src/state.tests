@@ -207,3 +207,41 @@ test "the count of conversations never goes down" {
   expect broken_rule(state => state.conversations_started -= 1)
     == "the count of conversations never goes down"
 }
+
+fn set_closed(edit state: State, number: Int, latest: Int?) {
+  closed_after = latest.map(line => LineNumber(line))
+  _ = state.placements.update(LineNumber(number), row => { row.closed_after = closed_after })
+}
+
+test "a line is closed by someone who has read it, and as of the latest line" {
+  rule = "a line is closed by someone who has read it, and as of the latest line"
+  expect broken_rule(state => set_closed(edit state, 1, 2)) is none
+  expect broken_rule(state => set_closed(edit state, 2, 2)) == rule
+  latest = each(1, 3)
+  expect broken_rule(state => set_closed(edit state, 1, latest)) == rule
+  expect broken_rule(state => {
+    put_line(edit state, 3, "bo")
+    set_closed(edit state, 3, 3)
+  }) == rule
+}
+
+test "an employee can close a line that an agent placed" {
+  var before = two_lines()
+  move_to(edit before, 1, 1)
+  expect broken_rule_from(before, roles.employee, state => set_closed(edit state, 1, 2)) is none
+}
+
+test "a closed line opens just when an agent moves it to another conversation" {
+  rule = "a closed line opens just when an agent moves it to another conversation"
+  var before = four_lines()
+  for number in [2, 4] { set_closed(edit before, number, 4) }
+  expect broken_rule_from(before, roles.agent, state => move_to(edit state, 4, 1)) is none
+  expect broken_rule_from(before, roles.agent, state => move_to(edit state, 4, 4)) == rule
+  expect broken_rule_from(before, roles.agent, state => place(edit state, 4, 1, :guess([]))) == rule
+  latest = each(none, some(3))
+  expect broken_rule_from(before, roles.agent, state => set_closed(edit state, 2, latest)) == rule
+  expect broken_rule_from(before, roles.agent, state => {
+    move_to(edit state, 4, 1)
+    set_closed(edit state, 4, 4)
+  }) == rule
+}

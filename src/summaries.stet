@@ -23,7 +23,7 @@ pub data Summary {
 pub Summary is Json { writes_null = true }
 
 // Whether this summary counts each line of its conversation once, and as unread just if the viewer
-// hasn't read it, and says truly whether it's waiting, and since when.
+// hasn't read it, and has the true status and time of waiting.
 spec fn Summary.is_true_of(self, state: State, viewer_id: Str) -> Bool {
   numbers = state.lines_in(@id)
   @line_count == numbers.size
@@ -39,7 +39,7 @@ spec fn Summary.is_true_of(self, state: State, viewer_id: Str) -> Bool {
     }
 }
 
-fn summary(state: State, viewer_id: Str, id: ConversationId) -> Summary {
+pub fn summary(state: State, viewer_id: Str, id: ConversationId) -> Summary {
   claim result.id == id and result.is_true_of(state, viewer_id)
 
   numbers = state.lines_in(id)

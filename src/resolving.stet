@@ -1,0 +1,59 @@
+// Resolving a conversation. That closes each of its lines, and marks nothing on the conversation
+// itself, so regrouping can neither bring a closed line back nor hide an open one.
+
+import error
+import ./line { ConversationId, LineNumber }
+import ./reading
+import ./state { Placement, State, is_same_place }
+
+// Whether this member has an employee's line in the conversation, and nobody else has.
+spec fn is_only_employee(state: State, id: ConversationId, member_id: Str) -> Bool {
+  (any number: LineNumber { state.is_in(number, id) and not state.is_from_agent(number) })
+    and every number: LineNumber {
+      if state.is_in(number, id) {
+        state.is_from_agent(number) or state.is_by(number, member_id)
+      }
+    }
+}
+
+pub fn resolve(edit state: State, id: ConversationId, member_id: Str, is_agent: Bool) {
+  claim succeeds
+    == ((old state).has_conversation(id)
+      and (is_agent or is_only_employee(old state, id, member_id))
+      and every number: LineNumber {
+        if (old state).is_in(number, id) { reading.is_read(old state, member_id, number) }
+      })
+
+  // It closes just this conversation's lines, and neither marks, moves nor fixes any.
+  claim if succeeds {
+    every number: LineNumber {
+      state.is_open(number) == ((old state).is_open(number) and not state.is_in(number, id))
+    }
+  }
+
+  claim identical(state.read_at, old state.read_at)
+  claim every number: LineNumber {
+    is_same_place(state.placements.row(number), (old state).placements.row(number))
+  }
+
+  numbers = state.lines_in(id)
+  if numbers.is_empty() { fail error.not_found() }
+  if not (is_agent or wrote_alone(state, member_id, numbers)) { fail error.forbidden() }
+  if not numbers.all(number => reading.has_read(state, member_id, number)) {
+    fail error.conflict("you haven't read every line of this conversation", code: "unread")
+  }
+
+  latest = LineNumber(state.lines.size())
+  for number in numbers {
+    placement = state.placement(number)
+    if placement.closed_after is none {
+      state.placements.put(number, Placement { ..placement, closed_after: latest })
+    }
+  }
+}
+
+// Whether some of these lines are an employee's, and all of those are this member's.
+fn wrote_alone(state: State, member_id: Str, numbers: [LineNumber]) -> Bool {
+  asked = numbers.filter(number => not state.author(number).is_agent)
+  not asked.is_empty() and asked.all(number => state.author(number).id == member_id)
+}
