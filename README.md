@@ -66,6 +66,17 @@ took part. The highest score wins, and if none is high enough, the line starts a
 points are in one table, at the top of src/guess.stet. Each line says whether it was `placed_by` a
 `guess`, a `reply` or an `agent`, and a guess lists its `signals`.
 
+Replies and moves may go to a resolved conversation. It gets the same points as any other, but a
+guess can choose it only if the line:
+- has one of its asset numbers, or
+- mentions an employee whose latest line is there, or
+- has no uncommon word or asset number, and is by an employee whose latest line is there.
+
+The last is for "still broken", and a guess can't tell that from a late "thanks". So a late "thanks"
+reopens the conversation too, and someone has to resolve it again. All of this is judged by the lines
+that the guess looks at. A conversation counts as resolved only if those of its lines were closed
+before the guessed line was posted, also when the guess is made again.
+
 An @ followed by a member's whole name, as they registered it but in any case of letters, mentions
 them whether or not they've spoken, unless they're shut out. A name without an @, a first name alone
 and other spellings find only the authors of those recent lines.

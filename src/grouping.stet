@@ -516,14 +516,16 @@ fn recent_lines(state: State, number: LineNumber, at: Moment, limits: Limits) ->
     any other: LineNumber { other < number and state.is_in(other, earlier.conversation) }
   }
 
-  claim result == lines_between(state, Int(number) - limits.recent_lines, number, at)
+  claim result == lines_between(state, Int(number) - limits.recent_lines, number, at, number)
 
   first = Int(number) - limits.recent_lines
   var recent = List<Earlier>()
   for other in max(first, 1)..Int(number) {
     line = state.line(LineNumber(other))
     if at - line.at <= recent_time {
-      recent.push(Earlier { line, conversation: state.placement(LineNumber(other)).conversation })
+      placement = state.placement(LineNumber(other))
+      is_closed = placement.was_closed_before(number)
+      recent.push(Earlier { line, conversation: placement.conversation, is_closed })
     }
   }
 

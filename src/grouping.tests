@@ -1,5 +1,7 @@
 import random
 import ./line { ConversationId }
+import ./reading
+import ./resolving
 import ./samples { author_named }
 
 // Lines come 25 seconds apart.
@@ -157,6 +159,58 @@ test "a split fixes no other line if only replies follow, or if its line isn't t
   expect conversations(state) == [3, 2, 3, 4, 4] and corrected_lines(state) == [1, 4]
 }
 
+fn read_and_resolve(edit state: State, conversation: Int) {
+  id = ConversationId(conversation)
+  reading.mark_read(edit state, "dana", state.lines_in(id), Moment.epoch())
+  resolving.resolve(edit state, id, "dana", is_agent: true)
+}
+
+fn closed_lines(state: State) -> List<Int> {
+  state.placements.all()
+    .keys()
+    .filter(number => state.placement(number).closed_after is not none)
+    .map(number => Int(number))
+}
+
+test "replies and guesses that follow a moved line stay closed, and so does a line that's fixed" {
+  var state = two_problems()
+  say(edit state, "ann", "also my badge is cracked")
+  say(edit state, "cy", "mine too", reply_to: 3)
+  say(edit state, "dana", "reception prints badges")
+  for id in [1, 2] { read_and_resolve(edit state, id) }
+  move_to(edit state, 3, 2)
+  expect conversations(state) == [1, 2, 2, 2, 2] and closed_lines(state) == [1, 2, 4, 5]
+}
+
+test "resolving again doesn't change when the earlier lines were closed" {
+  var state = two_problems()
+  read_and_resolve(edit state, 1)
+  say(edit state, "ann", "Outlook is frozen")
+  read_and_resolve(edit state, 1)
+  move_to(edit state, 2, none)
+  expect conversations(state) == [1, 4, 3]
+}
+
+test "a line that a move opened again is open to the guesses after it" {
+  var state = two_problems()
+  read_and_resolve(edit state, 1)
+  say(edit state, "ann", "Outlook is frozen")
+  move_to(edit state, 1, none)
+  expect conversations(state) == [4, 2, 4]
+}
+
+test "a guess judges whether a conversation is resolved by the lines that it looks at" {
+  var state = State()
+  say(edit state, "cy", "VPN is down")
+  say(edit state, "ann", "my laptop is dead")
+  read_and_resolve(edit state, 2)
+  move_to(edit state, 1, 2)
+  look_back = each(u16(1), 2)
+  draft = draft_by(state, "ann", "Outlook is frozen")
+  _ = add_line(edit state, draft, Limits { recent_lines: look_back })
+  expect conversations(state).last() == if look_back == 1 { 3 } else { 2 }
+}
+
 // Ten problems at once, with no replies. A row is a problem, a second, an author and a text.
 const busy_morning: [u8] = embed "busy_morning.txt"
 
@@ -176,11 +230,21 @@ test "a busy morning is untangled" {
   expect misplaced == ["ordered, should arrive Friday"]
 }
 
-// The model regroups the whole channel from its first line, knowing only where agents put lines. It
-// shares the scoring with the real code, and nothing else.
-fn model_grouping(lines: [Line], corrections: Map<Int, Int>, look_back: Int) -> List<Int> {
+// The model regroups the whole channel from its first line, knowing only where agents put lines,
+// and how long the channel was when each closed line was closed. It shares the scoring with the
+// real code, and nothing else.
+fn model_grouping(
+  lines: [Line],
+  corrections: Map<Int, Int>,
+  closings: Map<Int, Int>,
+  look_back: Int,
+) -> List<Int> {
   var placed = List<Earlier>()
   for at, line in lines {
+    for number, line_count in closings {
+      if line_count == at { placed[number - 1].is_closed = true }
+    }
+
     recent = placed.last_items(look_back).filter(earlier => line.at <= earlier.line.at + 24h)
     conversation = if corrections.get(at + 1) is some(id) {
       ConversationId(id)
@@ -233,11 +297,11 @@ fn reviews_due(state: State, now: Moment) -> List<LineNumber> {
   state.reviews.all_by(it => it.due.index).through(now).keys()
 }
 
-test "regrouping in batches, among new lines and other moves, ends as regrouping everything would" (
+test "regrouping in batches, among posts, moves and resolving, ends as regrouping everything would" (
   seed: u64,
 ) {
   var rng = random.new(seed), state = State(), corrections = Map<Int, Int>()
-  var now = Moment.from_seconds(1_800_000_000)
+  var now = Moment.from_seconds(1_800_000_000), closings = Map<Int, Int>()
   limits = Limits { recent_lines: u16(1 + rng.below(6)), batch_lines: 1 + rng.below(4) }
   pauses = [0s, 5s, 5s, 30s, 30s, 2m, 1h, 13h, 0s - 10m]
   for _ in 0..60 {
@@ -254,8 +318,18 @@ test "regrouping in batches, among new lines and other moves, ends as regrouping
 
       move_line(edit state, LineNumber(number), target.map(id => ConversationId(id)), limits)
       corrections[number] = target else conversations(state)[number - 1]
+      if target != before[number - 1] { _ = closings.swap_remove(number) }
       if before.find(corrections[number]) is some(first) {
         corrections[first + 1] = target else panic("a split gets a conversation of its own")
+      }
+    }
+
+    if rng.below(5) == 0 {
+      ids = conversations(state)
+      resolved = ids[ids.size - 1 - rng.below(min(ids.size, 4))]
+      read_and_resolve(edit state, resolved)
+      for at, id in ids {
+        if id == resolved { _ = closings.get_or_insert(at + 1, ids.size) }
       }
     }
 
@@ -264,6 +338,7 @@ test "regrouping in batches, among new lines and other moves, ends as regrouping
     }
 
     expect_overrides_hold(state, corrections)
+    expect closed_lines(state) == closings.keys().sorted()
   }
 
   now += pauses[rng.below(pauses.size)]
@@ -272,8 +347,27 @@ test "regrouping in batches, among new lines and other moves, ends as regrouping
   }
 
   expect state.reviews.size() == 0
-  expected = model_grouping(state.lines.all().values(), corrections, limits.recent_lines)
+  expected = model_grouping(state.lines.all().values(), corrections, closings, limits.recent_lines)
   expect by_first_line(conversations(state)) == by_first_line(expected)
+}
+
+test "the lines that are there end up in the same places, with or without resolving" (seed: u64) {
+  var rng = random.new(seed), plain = State()
+  for second in 0..20 {
+    _ = add_line(edit plain, random_draft(edit rng, Moment.from_seconds(15 * second), second))
+    if rng.below(4) == 0 { read_and_resolve(edit plain, conversations(plain)[second]) }
+  }
+
+  var resolved = copy plain
+  for _ in 0..10 {
+    ids = conversations(plain)
+    read_and_resolve(edit resolved, ids[rng.below(20)])
+    number = 1 + rng.below(20)
+    target = if rng.below(3) > 0 { some(ids[rng.below(20)]) } else { none }
+    move_to(edit plain, number, target)
+    move_to(edit resolved, number, target)
+    expect conversations(resolved) == conversations(plain)
+  }
 }
 
 // Replies and corrections have to hold at every moment, even with reviews waiting.

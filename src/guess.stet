@@ -1,5 +1,6 @@
-// Scores a line against recent conversations. A guess depends only on the line and on where the
-// lines before it are, so it can be made again after a correction.
+// Scores a line against recent conversations. A guess depends only on the line, on where the
+// lines before it are, and on which of those were closed before it came. So it can be made again
+// after a correction.
 
 import unicode
 import ./line { Author, ConversationId, Line }
@@ -27,8 +28,9 @@ fn points_to_join(author: Author) -> Int {
 
 const follow_up_time = 20s
 
-// An earlier line, and the conversation that it's in now.
-pub data Earlier { line: Line, conversation: ConversationId }
+// An earlier line, and the conversation that it's in now. `is_closed` is false for one that was
+// closed only after the guessed line was posted.
+pub data Earlier { line: Line, conversation: ConversationId, is_closed: Bool = false }
 
 pub data Guess { conversation: ConversationId, points: Int, signals: List<Signal> }
 
@@ -39,10 +41,32 @@ pub spec fn is_among(conversation: ConversationId, recent: [Earlier]) -> Bool {
   any earlier in recent { earlier.conversation == conversation }
 }
 
+// Whether `recent[at]` is in the conversation, and is its author's latest line.
+spec fn is_latest_in(conversation: ConversationId, recent: [Earlier], at: Int) -> Bool {
+  recent.get(at) is some(latest)
+    and latest.conversation == conversation
+    and every later in at + 1..recent.size { recent[later].line.author.id != latest.line.author.id }
+}
+
+// Whether this conversation has a line that's open, or the line has a reason to reopen it.
+spec fn is_allowed(line: Line, conversation: ConversationId, recent: [Earlier]) -> Bool {
+  is_bare = line.clues.words.is_empty() and line.clues.assets.is_empty()
+  any at, earlier in recent {
+    person = earlier.line.author
+    is_mentioned = not person.is_agent and mentions(line, person)
+    is_back = is_bare and not line.author.is_agent and person.id == line.author.id
+    earlier.conversation == conversation
+      and (not earlier.is_closed
+        or (any asset in earlier.line.clues.assets { line.clues.assets.has(asset) })
+        or ((is_mentioned or is_back) and is_latest_in(conversation, recent, at)))
+  }
+}
+
 // Returns none if the line seems to start a conversation. `recent` is in the channel's order. A tie
 // goes to the conversation that was written in last.
 pub fn best(line: Line, recent: [Earlier]) -> Guess? {
   claim if result is some(guess) { is_among(guess.conversation, recent) }
+  claim if result is some(guess) { is_allowed(line, guess.conversation, recent) }
 
   candidates = group(recent)
   word_shares = shares_of_words(line, candidates)
@@ -52,10 +76,39 @@ pub fn best(line: Line, recent: [Earlier]) -> Guess? {
     guess = score(line, candidate, word_shares[at], followed_up == candidate.conversation)
     if guess.points < points_to_join(line.author) { continue }
     if leader is some(other) and other.points >= guess.points { continue }
-    leader = guess
+    if may_join(line, candidate.conversation, recent) { leader = guess }
   }
 
   leader
+}
+
+// A resolved conversation mustn't swallow the next problem, whatever its points. So it takes only a
+// line that points back to it.
+fn may_join(line: Line, conversation: ConversationId, recent: [Earlier]) -> Bool {
+  claim result == is_allowed(line, conversation, recent)
+
+  has_no_subject = line.clues.words.is_empty() and line.clues.assets.is_empty()
+  for at, earlier in recent {
+    if earlier.conversation != conversation { continue }
+    if not earlier.is_closed or shares_asset(line, earlier.line) { return true }
+
+    person = earlier.line.author
+    is_about_them = if person.id == line.author.id {
+      has_no_subject and not line.author.is_agent
+    } else {
+      not person.is_agent and mentions(line, person)
+    }
+
+    if is_about_them and not recent[at + 1..].any(later => later.line.author.id == person.id) {
+      return true
+    }
+  }
+
+  false
+}
+
+fn shares_asset(line: Line, other: Line) -> Bool {
+  other.clues.assets.any(asset => line.clues.assets.has(asset))
 }
 
 // The conversation that was written in last comes first.
@@ -88,8 +141,7 @@ fn score(line: Line, candidate: Candidate, word_share: Int, is_followed_up: Bool
         all_if(lines.any(other => other.author.is_agent and mentions(line, other.author)))
       :was_named => all_if(since_last_by(author, lines).any(other => mentions(other, author)))
       :was_asked => all_if(owes_answer(author, lines))
-      :asset =>
-        all_if(lines.any(other => other.clues.assets.any(asset => line.clues.assets.has(asset))))
+      :asset => all_if(lines.any(other => shares_asset(line, other)))
       :words => min(word_share, 300)
       :took_part => all_if(lines.any(other => other.author.id == author.id))
       :follows_up => all_if(is_followed_up)

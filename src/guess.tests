@@ -102,3 +102,51 @@ test "an agent's quick second line follows their first, and a later one takes a 
 test "a tie goes to the latest conversation, even if the clock was set back" {
   expect chosen(three_problems(), "dana", each(30, -9_000), "let me see") == 3
 }
+
+fn closed(lines: [Earlier]) -> List<Earlier> {
+  lines.map(line => Earlier { ..line, is_closed: true })
+}
+
+fn resolved_laptop() -> List<Earlier> {
+  closed([said(1, "ann", 0, "my laptop LT-4471 is dead"), said(1, "dana", 1, "is it plugged in?")])
+}
+
+test "a resolved conversation takes only a line that points back to it" {
+  recent = resolved_laptop()
+  expect chosen(recent, each("ann", "bo", "dana"), 2, "lt4471 won't start") == 1
+  expect chosen(recent, each("bo", "dana"), 2, "@ann keep the charger") == 1
+  expect chosen(recent, "ann", 2, "still broken") == 1
+}
+
+test "no points take any other line to a resolved conversation" {
+  (name, text) = each(
+    ("ann", "the printer is jammed"),
+    ("ann", "my laptop is dead again"),
+    ("ann", "and LT-9000 too"),
+    ("ann", "@dana the printer is jammed"),
+    ("ann", "the printer is jammed. Thanks, Ann"),
+    ("dana", "which model?"),
+    ("dana", "ok"),
+    ("raj", "@dana ok"),
+  )
+  line: LineText = text
+  expect chosen(resolved_laptop(), name, 2, line) is none
+  expect chosen(resolved_laptop() + [said(1, "cy", 1, "ok")], name, 2, line) == 1
+}
+
+test "an employee leads back to a resolved conversation only while their latest line is there" {
+  recent = resolved_laptop() + [said(2, "ann", -9_000, "the printer is jammed")]
+  expect chosen(recent, "dana", 2, "@ann is the laptop plugged in?") == 2
+  expect chosen(recent, "ann", 2, "still broken") is none
+}
+
+test "a reason to reopen a conversation adds no points" {
+  recent = closed([said(1, "ann", 0, "my laptop is dead")])
+  expect chosen(recent, "ann", 1_801, "still broken") is none
+}
+
+test "a resolved conversation still takes its share of a word's points" {
+  recent = three_problems()
+  line = line_by("dana", 30, "restart the laptop")
+  expect best(line, closed(recent[..2]) + recent[2..]) == best(line, recent)
+}

@@ -611,6 +611,47 @@ test "an agent who has read a conversation resolves it, which changes nothing el
   })
 }
 
+test "an employee's next problem stays out of their resolved conversation" {
+  with_server(() => {
+    (ann, _, dana) = resolved_problem()
+    _ = say_next(ann, "the printer is jammed")
+    _ = say_next(dana, "@ann which tray?")
+    expect grouping_of(ann) == [1, 1, 1, 2, 2] and is_answered(dana, 2) and is_resolved(dana, 1)
+    expect line_numbers(ann.get("/me/conversation")) == [4, 5]
+  })
+}
+
+test "a bare line, an asset number or a reply reopens a resolved conversation" {
+  way = each(0..3)
+  with_server(() => {
+    (ann, bo, dana) = resolved_problem()
+    wait(1s)
+    _ = match way {
+      0 => say(ann, "still broken")
+      1 => say(bo, "lt4471 won't start")
+      else => ann.post("/lines", `{"text":"the printer is jammed","reply_to":1}`)
+    }
+
+    expect grouping_of(ann) == [1, 1, 1, 1] and is_waiting_since(dana, 1, 4)
+  })
+}
+
+test "an agent's line reopens a resolved conversation if it mentions the employee" {
+  with_server(() => {
+    (ann, _, dana) = resolved_problem()
+    _ = say_next(dana, "@ann keep the charger")
+    expect grouping_of(ann) == [1, 1, 1, 1] and is_answered(dana, 1)
+  })
+}
+
+test "an agent's other lines leave a resolved conversation alone" {
+  with_server(() => {
+    (ann, _, dana) = resolved_problem()
+    _ = say_next(dana, "which model?")
+    expect grouping_of(ann) == [1, 1, 1, 2] and is_resolved(dana, 1)
+  })
+}
+
 test "the only employee who wrote in a conversation may resolve it" {
   with_server(() => {
     (ann, bo, dana) = (sign_up("ann"), sign_up("bo"), new_agent("dana"))

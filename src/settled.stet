@@ -1,9 +1,16 @@
 // What it means for the guesses to be up to date. This is only for claims, and none of it runs.
 part of grouping
 
-// The lines from `first` up to `end` that were written no more than a day before `at`.
-spec fn lines_between(state: State, first: Int, end: LineNumber, at: Moment) -> [Earlier] {
-  rows_between(state.lines.contents(), state.placements.contents(), first, end, at)
+// The lines from `first` up to `end` that were written no more than a day before `at`, as a guess
+// about line `guessed` sees them.
+spec fn lines_between(
+  state: State,
+  first: Int,
+  end: LineNumber,
+  at: Moment,
+  guessed: LineNumber,
+) -> [Earlier] {
+  rows_between(state.lines.contents(), state.placements.contents(), first, end, at, guessed)
 }
 
 // Where the scoring would put this line, given where the lines before it are now.
@@ -18,16 +25,22 @@ spec fn rows_between(
   first: Int,
   end: LineNumber,
   at: Moment,
+  guessed: LineNumber,
 ) -> [Earlier] {
   decreases Int(end)
   claim result.size <= max(Int(end) - first, 0)
 
   if Int(end) <= max(first, 1) { return [] }
   last = LineNumber(Int(end) - 1)
-  rest = rows_between(lines, placements, first, last, at)
+  rest = rows_between(lines, placements, first, last, at, guessed)
   (some(line), some(placement)) = (lines.get(last), placements.get(last)) else return rest
   if at - line.at > 24h { return rest }
-  rest + [Earlier { line, conversation: placement.conversation }]
+  is_closed = is_closed_before(placement, guessed)
+  rest + [Earlier { line, conversation: placement.conversation, is_closed }]
+}
+
+pub spec fn is_closed_before(placement: Placement?, guessed: LineNumber) -> Bool {
+  placement?.closed_after is some(latest) and latest < guessed
 }
 
 spec fn guess_from_rows(
@@ -38,7 +51,8 @@ spec fn guess_from_rows(
 ) -> Placement? {
   opaque
   line = try lines.get(number)
-  recent = rows_between(lines, placements, Int(number) - limits.recent_lines, number, line.at)
+  recent =
+    rows_between(lines, placements, Int(number) - limits.recent_lines, number, line.at, number)
 
   // A plain call would oblige `State.rules` to prove that the scoring never panics.
   if as_guess(line, recent) returns guessed { return guessed }
@@ -90,41 +104,57 @@ pub proof fn settles(state: State, number: LineNumber, limits: Limits) {
   }
 }
 
-// Whether the lines from `first` up to `end` are as they were, and in the same conversations.
-spec fn same_between(state: State, was: State, first: Int, end: LineNumber) -> Bool {
+// Whether the lines from `first` up to `end` are as they were, and in the same conversations, as a
+// guess about line `guessed` sees them.
+spec fn same_between(
+  state: State,
+  was: State,
+  first: Int,
+  end: LineNumber,
+  guessed: LineNumber,
+) -> Bool {
   every number: LineNumber {
     if first <= Int(number) and number < end {
       state.lines.row(number) == was.lines.row(number)
         and state.placements.row(number)?.conversation == was.placements.row(number)?.conversation
+        and is_closed_before(state.placements.row(number), guessed)
+          == is_closed_before(was.placements.row(number), guessed)
     }
   }
 }
 
-proof fn same_lines_between(state: State, was: State, first: Int, end: LineNumber, at: Moment) {
-  require same_between(state, was, first, end)
+proof fn same_lines_between(
+  state: State,
+  was: State,
+  first: Int,
+  end: LineNumber,
+  at: Moment,
+  guessed: LineNumber,
+) {
+  require same_between(state, was, first, end, guessed)
   decreases Int(end)
-  claim lines_between(state, first, end, at) == lines_between(was, first, end, at)
+  claim lines_between(state, first, end, at, guessed) == lines_between(was, first, end, at, guessed)
 
   if Int(end) > max(first, 1) {
-    same_lines_between(state, was, first, LineNumber(Int(end) - 1), at)
+    same_lines_between(state, was, first, LineNumber(Int(end) - 1), at, guessed)
   }
 }
 
 // A guess depends only on its line, and on the few before it.
 proof fn same_guess(state: State, was: State, number: LineNumber, limits: Limits) {
   require state.lines.row(number) == was.lines.row(number)
-  require same_between(state, was, Int(number) - limits.recent_lines, number)
+  require same_between(state, was, Int(number) - limits.recent_lines, number, number)
   claim guess_for(state, number, limits) == guess_for(was, number, limits)
 
   if state.lines.row(number) is some(line) {
-    same_lines_between(state, was, Int(number) - limits.recent_lines, number, line.at)
+    same_lines_between(state, was, Int(number) - limits.recent_lines, number, line.at, number)
   }
 }
 
 proof fn same_guesses(state: State, was: State, limits: Limits) {
   claim every number: LineNumber {
     if state.lines.row(number) == was.lines.row(number)
-        and same_between(state, was, Int(number) - limits.recent_lines, number) {
+        and same_between(state, was, Int(number) - limits.recent_lines, number, number) {
       guess_for(state, number, limits) == guess_for(was, number, limits)
     }
   } by {

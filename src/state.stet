@@ -33,6 +33,11 @@ pub data Placement {
   closed_after: LineNumber? = none,
 }
 
+// Whether this line is closed, and already was when line `number` was posted.
+pub fn Placement.was_closed_before(self, number: LineNumber) -> Bool {
+  @closed_after is some(latest) and latest < number
+}
+
 // Whether these differ at most in being closed.
 pub fn is_same_place(one: Placement?, other: Placement?) -> Bool {
   one?.conversation == other?.conversation and one?.basis == other?.basis
