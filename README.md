@@ -39,6 +39,7 @@ admin, and either can shut the other out. In another shell:
 | `POST /read` | member | Marks `lines`, a list of up to 1,000 numbers, as read |
 | `POST /conversations/:id/resolve` | agent, or its only employee | Closes its lines, once you've read them all, and returns its summary |
 | `GET /conversations` | agent | Every conversation, with your unread counts |
+| `PUT` or `DELETE /conversations/:id/owner` | agent | Makes you its owner, unless another agent is (409), or clears its owner |
 | `POST /lines/:number/move` | agent | Moves the line to `conversation` |
 | `POST /lines/:number/split` | agent | Moves the line to a new conversation |
 | `PUT` or `DELETE /agents/:name` | admin | Appoints or dismisses an agent |
@@ -49,7 +50,7 @@ Lines are listed oldest first, and conversations newest first. A page has `?limi
 to 200). If it has a `next`, pass that as `?after=` for more lines, or `?before=` for more
 conversations. To make a write safe to retry, send an `idempotency-key` header.
 
-A conversation's summary has a `status`:
+A conversation's summary has an `owner`, which is an agent's name or null, and a `status`:
 - `resolved` if all of its lines are closed, so a new line reopens it.
 - `waiting` if an employee's open line has no agent's line after it there. `waiting_since` is the
   earliest such line's `at`, and is otherwise null.

@@ -4,6 +4,7 @@ import error
 import server/http { Anyone, NoLimit, Request, Response, SignedIn, Staff }
 import server/members { Member, Members }
 import server/verbs { Verbs }
+import ./owners
 import ./roles
 import ./state { database }
 
@@ -43,17 +44,19 @@ fn dismiss_agent(admin: Staff<Text>, request: Request, name: Str) -> Response {
 }
 
 fn set_role(admin: Staff<Text>, request: Request, name: Str, role: Int) -> Response {
-  database.write(request, admin, (_, tx) => {
+  database.write(request, admin, (state, tx) => {
     member = error.found(named(tx.members, name))
     members.set_role(edit tx, member.id, role, members.as_staff(admin), database)
+    if not roles.is_agent(role) { owners.clear_all_of(edit state, member.id) }
     http.empty(204)
   })
 }
 
 fn shut_out(admin: Staff<Text>, request: Request, name: Str) -> Response {
-  database.write(request, admin, (_, tx) => {
+  database.write(request, admin, (state, tx) => {
     member = error.found(named(tx.members, name))
     members.disable(edit tx, member.id, over_access(admin, member), database)
+    owners.clear_all_of(edit state, member.id)
     http.empty(204)
   })
 }

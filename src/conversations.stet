@@ -5,9 +5,10 @@ import server/http { Request, Response, SignedIn }
 import server/saved_state
 import server/verbs { Verbs }
 import ./line { ConversationId }
+import ./owners
 import ./resolving
 import ./roles { Agent }
-import ./state { database }
+import ./state { Owner, database }
 import ./summaries { SummariesWanted, SummaryPage }
 import ./views { LinePage, LinesWanted }
 
@@ -17,6 +18,8 @@ pub fn add_routes(edit router: http.Router<Text>) {
   router.read("GET /me/conversations", list_own)
   router.read("GET /me/conversation", show_own)
   router.write("POST /conversations/:id/resolve", resolve)
+  router.write("PUT /conversations/:id/owner", take_on)
+  router.write("DELETE /conversations/:id/owner", clear_owner)
 }
 
 fn show(
@@ -49,5 +52,26 @@ fn resolve(caller: SignedIn<Text>, request: Request, id: ConversationId) -> Resp
   database.write(request, caller, (state, tx) => {
     resolving.resolve(edit state, id, tx.user_id, roles.is_agent(tx.role))
     http.json_of(200, summaries.summary(state, tx.user_id, id))
+  })
+}
+
+fn take_on(agent: Agent, request: Request, id: ConversationId) -> Response {
+  claim saved_state.Database.write called
+
+  database.write(request, agent.caller, (state, tx) => {
+    // The route has checked this too, but the rules' proof only knows the change's own role.
+    if not roles.is_agent(tx.role) { fail error.forbidden() }
+    member = error.found(tx.members.get(tx.user_id))
+    owners.take_on(edit state, id, Owner { id: tx.user_id, name: member.name })
+    http.empty(204)
+  })
+}
+
+fn clear_owner(agent: Agent, request: Request, id: ConversationId) -> Response {
+  claim saved_state.Database.write called
+
+  database.write(request, agent.caller, (state, _) => {
+    owners.clear(edit state, id)
+    http.empty(204)
   })
 }

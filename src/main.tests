@@ -9,8 +9,8 @@ import server/scenarios {
 }
 import ./model { Model }
 import ./scenes {
-  column, grouping_of, move_line, line_numbers, log_in, mark_read, new_agent, resolve, say, sign_up,
-  try_log_in, unread_lines,
+  clear_owner, column, grouping_of, move_line, line_numbers, log_in, mark_read, new_agent, resolve,
+  say, sign_up, take_on, try_log_in, unread_lines,
 }
 
 with scenarios
@@ -343,11 +343,11 @@ test "regrouping keeps read lines read, and unseen lines unread" {
   })
 }
 
-test "every view agrees with a plain list, through posts, reading, moves and crashes" (seed: u64) {
+test "every view agrees with a plain list, through each kind of write and crashes" (seed: u64) {
   set_time_limit(120s)
   with_server(() => {
     var rng = random.new(seed), model = Model()
-    for _ in 0..30 {
+    for _ in 0..45 {
       model.take_step(edit rng)
       model.expect_views(edit rng)
     }
@@ -737,6 +737,88 @@ test "whatever fails, all of a conversation's lines are closed or none are" {
   })
 }
 
+test "an agent takes on a conversation that has no owner, and any agent can clear that" {
+  with_server(() => {
+    (ann, _, dana) = two_problems()
+    raj = new_agent("raj")
+    for _ in 0..2 { expect take_on(dana, 2).status() == 204 }
+    expect take_on(raj, 2).status() == 409
+    expect take_on(ann, 2).status() == 403 and clear_owner(ann, 2).status() == 403
+    expect take_on(dana, 9).status() == 404 and clear_owner(dana, 9).status() == 404
+
+    kill()
+    start([])
+    expect field_of(raj, 2, "owner") == `"dana"` and field_of(raj, 1, "owner") == "null"
+    for _ in 0..2 { expect clear_owner(raj, 2).status() == 204 }
+    expect take_on(raj, 2).status() == 204
+
+    _ = mark_read(raj, [2, 4])
+    expect resolve(raj, 2).text_at("owner") == "raj"
+    _ = ann.post("/lines", `{"text":"mine too","reply_to":2}`)
+    expect is_waiting_since(raj, 2, 6) and field_of(raj, 2, "owner") == `"raj"`
+    expect dana.post("/lines/2/split", "").int_at("conversation") == 3
+    expect field_of(raj, 2, "owner") == `"raj"` and field_of(raj, 3, "owner") == "null"
+  })
+}
+
+test "dismissing or shutting out an agent clears all of their conversations for good" {
+  is_shut_out = each(false, true)
+  with_server(() => {
+    (_, _, dana) = two_problems()
+    (boss, raj) = (log_in("boss"), new_agent("raj"))
+    _ = say(sign_up("cy"), "my badge expired")
+    for (agent, id) in [(raj, 1), (raj, 2), (dana, 3)] { _ = take_on(agent, id) }
+    expect boss.put("/agents/dana", "").status() == 204
+    expect boss.delete("/disabled/dana").status() == 204
+
+    statuses = if is_shut_out {
+      (boss.put("/disabled/raj", "").status(), boss.delete("/disabled/raj").status())
+    } else {
+      (boss.delete("/agents/raj").status(), boss.put("/agents/raj", "").status())
+    }
+
+    expect statuses == (204, 204)
+    expect [1, 2, 3].map(id => field_of(dana, id, "owner")) == ["null", "null", `"dana"`]
+  })
+}
+
+test "of two agents who take a conversation at the same time, just one gets it" {
+  with_server(() => {
+    (_, _, dana) = two_problems()
+    agents = [dana, new_agent("raj")]
+    statuses = simulate(only: [], () => tasks.map_index(2, at => take_on(agents[at], 1).status()))
+    expect statuses.sorted() == [204, 409]
+    expect field_of(dana, 1, "owner") == if statuses[0] == 204 { `"dana"` } else { `"raj"` }
+  })
+}
+
+test "an agent who takes a conversation while being dismissed or shut out doesn't keep it" {
+  is_shut_out = each(false, true)
+  with_server(() => {
+    (_, _, dana) = two_problems()
+    boss = log_in("boss")
+    statuses = simulate(only: [], () => tasks.map_index(2, actor => match actor {
+      0 => take_on(dana, 1).status()
+      _ if is_shut_out => boss.put("/disabled/dana", "").status()
+      else => boss.delete("/agents/dana").status()
+    }))
+
+    expect statuses[1] == 204 and field_of(boss, 1, "owner") == "null"
+  })
+}
+
+test "a retry doesn't take or clear a conversation a second time" {
+  with_server(() => {
+    (_, _, dana) = two_problems()
+    clearing = dana.with_header("idempotency-key", "a")
+    taking = dana.with_header("idempotency-key", "b")
+    expect clear_owner(clearing, 1).status() == 204 and take_on(taking, 1).status() == 204
+    expect clear_owner(clearing, 1).status() == 204 and field_of(dana, 1, "owner") == `"dana"`
+    _ = clear_owner(dana, 1)
+    expect take_on(taking, 1).status() == 204 and field_of(dana, 1, "owner") == "null"
+  })
+}
+
 // The next two tests find each route by themselves. If they can't make a request work, send that
 // route one here.
 fn set_up_customer(name: Str) -> Customer {
@@ -748,7 +830,10 @@ fn set_up_customer(name: Str) -> Customer {
   split = agent.post("/lines/{answer.int_at("number")}/split", "")
   moved = move_line(agent, number, split.int_at("conversation"))
   _ = mark_read(agent, [answer.int_at("number")])
-  _ = resolve(agent, moved.int_at("conversation"))
+  id = moved.int_at("conversation")
+  _ = resolve(agent, id)
+  _ = clear_owner(agent, id)
+  _ = take_on(agent, id)
   (boss, leaver) = (log_in("boss"), new_agent("{name}-leaver"))
   _ = boss.put("/disabled/{name}-leaver", "")
   _ = sign_up("{name}-spare")
@@ -762,6 +847,7 @@ fn set_up_customer(name: Str) -> Customer {
       (employee, "/agents/*"),
       (employee, "/disabled/*"),
       (employee, "GET /conversations"),
+      (employee, "/conversations/:id/owner"),
       (employee, "POST /lines/:number/*"),
     ],
   }

@@ -5,7 +5,9 @@
 import json { Json }
 import random
 import server/scenarios { Reply, TestClient, kill, start, wait }
-import ./scenes { grouping_of, log_in, mark_read, move_line, new_agent, resolve, sign_up }
+import ./scenes {
+  clear_owner, grouping_of, log_in, mark_read, move_line, new_agent, resolve, sign_up, take_on,
+}
 
 data Member { name: Text, client: TestClient, is_agent: Bool }
 
@@ -22,7 +24,12 @@ data ModelLine {
   conversation: Int = 0,
 }
 
-pub type Model { members: List<Member>, lines: List<ModelLine> = [], highest_id: Int = 0 }
+pub type Model {
+  members: List<Member>,
+  lines: List<ModelLine> = [],
+  owners: Map<Int, Text> = Map(),
+  highest_id: Int = 0,
+}
 
 pub fn Model.new() -> Model {
   Model {
@@ -39,13 +46,15 @@ pub fn Model.new() -> Model {
 pub fn Model.take_step(edit self, edit rng: random.Rng) {
   member = @members[rng.below(@members.size)]
   ids_before = @lines.map(line => line.conversation)
-  match if @lines.is_empty() { 0 } else { rng.below(16) } {
+  match if @lines.is_empty() { 0 } else { rng.below(20) } {
     0..=4 => @post(member, edit rng)
     5..=6 => @read_some(member, edit rng)
     7..=9 => @correct(@members[rng.below(2)], edit rng)
     10 => wait(1h)
     11 => @shut_out_and_let_back(rng.below(@members.size))
     12..=14 => @try_resolving(member, edit rng)
+    15..=17 => @change_owner(@members[rng.below(3)], edit rng)
+    18 => @dismiss_and_appoint(@members[rng.below(2)])
     else => {
       kill()
       start([])
@@ -156,8 +165,36 @@ fn Model.try_resolving(edit self, member: Member, edit rng: random.Rng) {
   expect grouping_of(member.client) == @lines.map(line => line.conversation)
 }
 
-// This changes nothing but their session.
+fn Model.change_owner(edit self, member: Member, edit rng: random.Rng) {
+  (id, is_taking) = (@random_id(edit rng), rng.below(4) > 0)
+  reply = if is_taking { take_on(member.client, id) } else { clear_owner(member.client, id) }
+  expect reply.status()
+    == if not member.is_agent {
+      403
+    } else if @inside(id).is_empty() {
+      404
+    } else if is_taking and @owners.get(id) is some(owner) and owner != member.name {
+      409
+    } else {
+      204
+    }
+
+  if reply.status() != 204 { return }
+  if is_taking { @owners[id] = member.name } else { _ = @owners.swap_remove(id) }
+}
+
+// This changes nothing but what they own.
+fn Model.dismiss_and_appoint(edit self, agent: Member) {
+  boss = log_in("boss")
+  expect boss.delete("/agents/{agent.name}").status() == 204
+  expect boss.put("/agents/{agent.name}", "").status() == 204
+  @owners.retain((_, owner) => owner != agent.name)
+}
+
+// This changes nothing but their session, and what they own.
 fn Model.shut_out_and_let_back(edit self, at: Int) {
+  name = @members[at].name
+  @owners.retain((_, owner) => owner != name)
   edit member = @members[at]
   boss = log_in("boss")
   expect boss.put("/disabled/{member.name}", "").status() == 204
@@ -198,6 +235,7 @@ data Summary is Json {
   id: Int,
   status: Text,
   waiting_since: Moment?,
+  owner: Text?,
   line_count: Int,
   unread: Int,
   first_line: ShownLine,
@@ -258,6 +296,7 @@ fn Model.summary(self, viewer: Member, id: Int) -> Summary {
       "waiting"
     },
     waiting_since,
+    owner: @owners.get(id),
     line_count: inside.size,
     unread: inside.count(line => not line.readers.has(viewer.name)),
     first_line: inside[0].shown_to(viewer),

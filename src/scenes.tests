@@ -53,6 +53,12 @@ pub fn resolve(client: TestClient, id: Int) -> Reply {
   client.post("/conversations/{id}/resolve", "")
 }
 
+pub fn take_on(client: TestClient, id: Int) -> Reply { client.put("/conversations/{id}/owner", "") }
+
+pub fn clear_owner(client: TestClient, id: Int) -> Reply {
+  client.delete("/conversations/{id}/owner")
+}
+
 // The conversation of each line of the channel.
 pub fn grouping_of(client: TestClient) -> List<Int> {
   column(client.get("/lines"), "lines", "conversation")

@@ -68,14 +68,24 @@ pub ReviewIndexes is store.Indexes<LineNumber, Review> {
 // asked for the same.
 pub data Move { serial: Int, line: LineNumber, conversation: ConversationId }
 
-// A conversation has no row of its own. It's the lines that are placed in it, in the channel's
-// order.
+// The agent who has taken on a conversation.
+pub data Owner { id: Text, name: Text }
+
+pub data OwnerIndexes { member: store.Index<Text> }
+
+pub OwnerIndexes is store.Indexes<ConversationId, Owner> {
+  fn add_keys(edit self, _conversation: ConversationId, owner: Owner) { @member.add(owner.id) }
+}
+
+// A conversation has no row of its own, apart from its owner's. It's the lines that are placed in
+// it, in the channel's order.
 pub type State {
   pub lines: store.Table<LineNumber, Line, store.InMemory, LineIndexes> = store.Table(),
   pub placements: store.Table<LineNumber, Placement, store.InMemory, PlacementIndexes> =
     store.Table(),
   pub read_at: store.Table<(Text, LineNumber), Moment> = store.Table(),  // by member id and line
   pub reviews: store.Table<LineNumber, Review, store.InMemory, ReviewIndexes> = store.Table(),
+  pub owners: store.Table<ConversationId, Owner, store.InMemory, OwnerIndexes> = store.Table(),
   pub conversations_started: Int = 0,
   // This tells the rules which line a change was asked to move, if any.
   pub readonly last_move: Move? = none,
@@ -247,7 +257,8 @@ pub State is saved_state.Stored {
 
   fn rules(before: State, after: State, edit tx: Tx) {
     // A new table won't compile until it's listed here. Give it a rule, or write `name: _`.
-    State { lines, placements, read_at, reviews: _, conversations_started, last_move } = after
+    State { lines, placements, read_at, reviews: _, owners, conversations_started, last_move } =
+      after
 
     lines_are_fixed = lines.all_old_rows(before.lines, _ => false)
     kept_lines_are_fixed = tx.keeps_rule("a line is never edited or removed", lines_are_fixed)
@@ -405,6 +416,18 @@ pub State is saved_state.Stored {
       stays_closed,
     )
     proved require kept_stays_closed
+
+    freely_taken = owners.all_changes(before.owners, (id, old_row, new_row) => {
+      owner = new_row else return true
+      old_row is none
+        and before.has_conversation(id)
+        and owner.id == tx.user_id
+        and roles.is_agent(tx.role)
+    })
+
+    kept_freely_taken =
+      tx.keeps_rule("an owner is an agent who took a conversation that had none", freely_taken)
+    proved require kept_freely_taken
 
     // Checking this at each change would mean making every guess again, so it's only proved.
     if not tx.skips_proof {

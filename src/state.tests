@@ -245,3 +245,18 @@ test "a closed line opens just when an agent moves it to another conversation" {
     set_closed(edit state, 4, 4)
   }) == rule
 }
+
+fn set_owner(edit state: State, conversation: Int, name: Str) {
+  state.owners.put(ConversationId(conversation), Owner { id: name, name })
+}
+
+test "an owner is an agent who took a conversation that had none" {
+  rule = "an owner is an agent who took a conversation that had none"
+  var before = two_lines()
+  set_owner(edit before, 2, "dana")
+  expect broken_rule_from(before, roles.agent, state => set_owner(edit state, 1, "bo")) is none
+  expect broken_rule_from(before, roles.employee, state => set_owner(edit state, 1, "bo")) == rule
+  expect broken_rule_from(before, roles.agent, state => set_owner(edit state, 1, "dana")) == rule
+  id = each(2, 3)
+  expect broken_rule_from(before, roles.agent, state => set_owner(edit state, id, "bo")) == rule
+}

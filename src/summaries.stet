@@ -14,6 +14,7 @@ pub data Summary {
   id: ConversationId,
   status: Status,
   waiting_since: Moment?,
+  owner: Text?,
   line_count: Int,
   unread: Int,
   first_line: LineView,
@@ -23,7 +24,7 @@ pub data Summary {
 pub Summary is Json { writes_null = true }
 
 // Whether this summary counts each line of its conversation once, and as unread just if the viewer
-// hasn't read it, and has the true status and time of waiting.
+// hasn't read it, and has the true owner, status and time of waiting.
 spec fn Summary.is_true_of(self, state: State, viewer_id: Str) -> Bool {
   numbers = state.lines_in(@id)
   @line_count == numbers.size
@@ -32,6 +33,7 @@ spec fn Summary.is_true_of(self, state: State, viewer_id: Str) -> Bool {
     and numbers.last() == @last_line.number
     and @first_line.is_true_of(state, viewer_id)
     and @last_line.is_true_of(state, viewer_id)
+    and @owner == state.owners.row(@id)?.name
     and @status.is_true_of(state, @id)
     and (@waiting_since is none) == (@status is not :waiting)
     and every number: LineNumber {
@@ -47,6 +49,7 @@ pub fn summary(state: State, viewer_id: Str, id: ConversationId) -> Summary {
     id,
     status: status.of(state, id),
     waiting_since: status.first_waiting(state, id).map(number => state.line(number).at),
+    owner: state.owners.get(id)?.name,
     line_count: numbers.size,
     unread: numbers.count(number => not reading.has_read(state, viewer_id, number)),
     first_line: views.line_view(state, viewer_id, numbers[0]),
