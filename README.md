@@ -39,6 +39,7 @@ admin, and either can shut the other out. In another shell:
 | `POST /read` | member | Marks `lines`, a list of up to 1,000 numbers, as read |
 | `POST /conversations/:id/resolve` | agent, or its only employee | Closes its lines, once you've read them all, and returns its summary |
 | `GET /conversations` | agent | Every conversation, with your unread counts |
+| `GET /queue` | agent | The waiting conversations, by their earliest waiting line, oldest first |
 | `PUT` or `DELETE /conversations/:id/owner` | agent | Makes you its owner, unless another agent is (409), or clears its owner |
 | `POST /lines/:number/move` | agent | Moves the line to `conversation` |
 | `POST /lines/:number/split` | agent | Moves the line to a new conversation |
@@ -46,9 +47,10 @@ admin, and either can shut the other out. In another shell:
 | `PUT` or `DELETE /disabled/:name` | admin | Shuts a member out and ends their sessions, or lets them back |
 | `GET /healthz` | anyone | Says whether the service is ready |
 
-Lines are listed oldest first, and conversations newest first. A page has `?limit=` items (50, or up
-to 200). If it has a `next`, pass that as `?after=` for more lines, or `?before=` for more
-conversations. To make a write safe to retry, send an `idempotency-key` header.
+Lines and the queue are listed oldest first, and other lists of conversations newest first. A page
+has `?limit=` items (50, or up to 200). If it has a `next`, pass that as `?after=` for more lines or
+more of the queue, or as `?before=` for more of another list. To make a write safe to retry, send an
+`idempotency-key` header.
 
 A conversation's summary has an `owner`, which is an agent's name or null, and a `status`:
 - `resolved` if all of its lines are closed, so a new line reopens it.

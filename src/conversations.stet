@@ -6,6 +6,7 @@ import server/saved_state
 import server/verbs { Verbs }
 import ./line { ConversationId }
 import ./owners
+import ./queue
 import ./resolving
 import ./roles { Agent }
 import ./state { Owner, database }
@@ -17,6 +18,7 @@ pub fn add_routes(edit router: http.Router<Text>) {
   router.read("GET /conversations/:id", show)
   router.read("GET /me/conversations", list_own)
   router.read("GET /me/conversation", show_own)
+  router.read("GET /queue", list_waiting)
   router.write("POST /conversations/:id/resolve", resolve)
   router.write("PUT /conversations/:id/owner", take_on)
   router.write("DELETE /conversations/:id/owner", clear_owner)
@@ -44,6 +46,10 @@ fn list_all(agent: Agent, request: Request, wanted: SummariesWanted) -> SummaryP
 
 fn list_own(caller: SignedIn<Text>, request: Request, wanted: SummariesWanted) -> SummaryPage {
   database.read(request, state => summaries.page(state, caller.id, :member(caller.id), wanted))
+}
+
+fn list_waiting(agent: Agent, request: Request, wanted: LinesWanted) -> SummaryPage {
+  database.read(request, state => queue.page(state, agent.caller.id, wanted))
 }
 
 fn resolve(caller: SignedIn<Text>, request: Request, id: ConversationId) -> Response {

@@ -571,6 +571,10 @@ test "whatever fails, a member is shut out wholly or not at all" {
   })
 }
 
+fn ids_in(client: TestClient, path: Str) -> List<Int> {
+  column(client.get(path), "conversations", "id")
+}
+
 fn is_resolved(agent: TestClient, id: Int) -> Bool {
   field_of(agent, id, "status") == `"resolved"` and field_of(agent, id, "waiting_since") == "null"
 }
@@ -605,6 +609,7 @@ test "an agent who has read a conversation resolves it, which changes nothing el
     for _ in 0..2 {
       expect is_resolved(dana, 1) and unread_counts(raj.get("/conversations")) == [(1, 3)]
       expect placed_by(raj) == ["guess", "guess", "guess"] and resolve(raj, 1).status() == 409
+      expect raj.get("/queue").body == `{"conversations":[]}`
       kill()
       start([])
     }
@@ -694,6 +699,7 @@ test "only the line that's moved or split into another conversation is open agai
 
     expect dana.post("/lines/3/split", "").status() == 200 and grouping_of(bo) == [1, 1, 4, 3]
     expect is_resolved(dana, 1) and is_waiting_since(dana, 4, 3) and is_waiting_since(dana, 3, 4)
+    expect ids_in(dana, "/queue") == [4, 3]
   })
 }
 
@@ -737,9 +743,33 @@ test "whatever fails, all of a conversation's lines are closed or none are" {
   })
 }
 
+// Conversations 2, 3 and 1 are waiting, in that order.
+fn three_waiting() -> (TestClient, TestClient) {
+  (ann, bo, cy, dana) = (sign_up("ann"), sign_up("bo"), sign_up("cy"), new_agent("dana"))
+  _ = say(ann, "vpn is down")
+  _ = say(bo, "the printer is jammed")
+  _ = say(cy, "my badge expired")
+  _ = say(ann, "since nine")
+  expect ids_in(dana, "/queue") == [1, 2, 3]
+  _ = dana.post("/lines", `{"text":"try it now","reply_to":1}`)
+  expect ids_in(dana, "/queue") == [2, 3]
+  _ = say(ann, "still down")
+  (ann, dana)
+}
+
+test "the queue has those who have waited longest first, a page at a time" {
+  with_server(() => {
+    (ann, dana) = three_waiting()
+    expect ids_in(dana, "/queue") == [2, 3, 1] and ann.get("/queue").status() == 403
+    expect ids_in(dana, "/queue?limit=2") == [2, 3]
+    second = "/queue?limit=2&after={dana.get("/queue?limit=2").int_at("next")}"
+    expect ids_in(dana, second) == [1] and not dana.get(second).contains("next")
+  })
+}
+
 test "an agent takes on a conversation that has no owner, and any agent can clear that" {
   with_server(() => {
-    (ann, _, dana) = two_problems()
+    (ann, dana) = three_waiting()
     raj = new_agent("raj")
     for _ in 0..2 { expect take_on(dana, 2).status() == 204 }
     expect take_on(raj, 2).status() == 409
@@ -752,12 +782,12 @@ test "an agent takes on a conversation that has no owner, and any agent can clea
     for _ in 0..2 { expect clear_owner(raj, 2).status() == 204 }
     expect take_on(raj, 2).status() == 204
 
-    _ = mark_read(raj, [2, 4])
+    _ = mark_read(raj, [2])
     expect resolve(raj, 2).text_at("owner") == "raj"
     _ = ann.post("/lines", `{"text":"mine too","reply_to":2}`)
-    expect is_waiting_since(raj, 2, 6) and field_of(raj, 2, "owner") == `"raj"`
-    expect dana.post("/lines/2/split", "").int_at("conversation") == 3
-    expect field_of(raj, 2, "owner") == `"raj"` and field_of(raj, 3, "owner") == "null"
+    expect is_waiting_since(raj, 2, 7) and field_of(raj, 2, "owner") == `"raj"`
+    expect dana.post("/lines/7/split", "").int_at("conversation") == 4
+    expect field_of(raj, 2, "owner") == `"raj"` and field_of(raj, 4, "owner") == "null"
   })
 }
 
@@ -847,6 +877,7 @@ fn set_up_customer(name: Str) -> Customer {
       (employee, "/agents/*"),
       (employee, "/disabled/*"),
       (employee, "GET /conversations"),
+      (employee, "GET /queue"),
       (employee, "/conversations/:id/owner"),
       (employee, "POST /lines/:number/*"),
     ],

@@ -314,6 +314,15 @@ fn Model.summaries(self, viewer: Member, counts: fn(ModelLine) -> Bool) -> List<
   ids.map(id => @summary(viewer, id))
 }
 
+fn Model.queue(self, viewer: Member) -> List<Summary> {
+  var ids = List<Int>()
+  for line in @lines {
+    if @is_waiting(line) { ids.push_unique(line.conversation) }
+  }
+
+  ids.map(id => @summary(viewer, id))
+}
+
 // Compares all that one member is shown with the model, in pages of a random size.
 pub fn Model.expect_views(self, edit rng: random.Rng) {
   (viewer, limit) = (@members[rng.below(@members.size)], 1 + rng.below(6))
@@ -329,6 +338,7 @@ pub fn Model.expect_views(self, edit rng: random.Rng) {
   if viewer.is_agent {
     expect all_pages(viewer, "/conversations", "before", limit).conversations
       == @summaries(viewer, _ => true)
+    expect all_pages(viewer, "/queue", "after", limit).conversations == @queue(viewer)
   }
 
   id = 1 + rng.below(@highest_id + 1)

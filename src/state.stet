@@ -46,12 +46,14 @@ pub fn is_same_place(one: Placement?, other: Placement?) -> Bool {
 pub data PlacementIndexes {
   conversation: store.Index<ConversationId>,
   follows: store.Index<LineNumber>,
+  is_open: store.Index<Bool>,  // Closed lines are left out.
 }
 
 pub PlacementIndexes is store.Indexes<LineNumber, Placement> {
   fn add_keys(edit self, _number: LineNumber, placement: Placement) {
     @conversation.add(placement.conversation)
     if placement.basis is :reply(parent) { @follows.add(parent) }
+    if placement.closed_after is none { @is_open.add(true) }
   }
 }
 

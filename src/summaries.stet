@@ -57,7 +57,8 @@ pub fn summary(state: State, viewer_id: Str, id: ConversationId) -> Summary {
   }
 }
 
-// `next` is the `before` that asks for the following page, if there is one.
+// `next` is the `before` that asks for the following page, if there is one. In the queue, it's the
+// `after`.
 pub data SummaryPage is Json { conversations: List<Summary>, next: LineNumber? }
 
 // Whose lines decide which conversations are listed, and in what order.
@@ -105,42 +106,48 @@ spec fn are_listed_through(
   are_right and is_newest_first(numbers) and misses_none
 }
 
-// Whether this page has a summary for each of `latest_lines`, and those are the ones that were
-// asked for. It stops short only if it's full, and then `next` is where it stopped.
-spec fn SummaryPage.is_true_of(
+// Whether this page has a summary for the conversation of each of these lines. It has a `next` only
+// if it's full, and that's where it stopped.
+pub spec fn SummaryPage.summarizes(
   self,
   state: State,
   viewer_id: Str,
-  whose: Whose,
-  wanted: SummariesWanted,
-  latest_lines: [LineNumber],
+  numbers: [LineNumber],
+  limit: PageSize,
 ) -> Bool {
-  are_listed_through(state, whose, wanted.before, latest_lines, @next)
-    and latest_lines.size == @conversations.size <= wanted.limit
-    and (@next is none or (latest_lines.size == wanted.limit and @next == latest_lines.last()))
+  numbers.size == @conversations.size <= limit
+    and (@next is none or (numbers.size == limit and @next == numbers.last()))
     and every at, summary in @conversations {
-      state.is_in(latest_lines[at], summary.id) and summary.is_true_of(state, viewer_id)
+      state.is_in(numbers[at], summary.id) and summary.is_true_of(state, viewer_id)
     }
 }
 
+// A page of the conversations that these lines are in. Pass one more than `limit` if there is one.
+pub fn page_at(state: State, viewer_id: Str, found: [LineNumber], limit: PageSize) -> SummaryPage {
+  claim result.summarizes(state, viewer_id, found.first_items(limit), limit)
+  claim (result.next is none) == (found.size <= limit)
+
+  (shown, next) = views.cut_page(found, limit)
+  SummaryPage {
+    conversations: shown.map(
+      number => summary(state, viewer_id, state.placement(number).conversation)
+    ),
+    next,
+  }
+}
+
 pub fn page(state: State, viewer_id: Str, whose: Whose, wanted: SummariesWanted) -> SummaryPage {
-  claim any shown: List<LineNumber> { result.is_true_of(state, viewer_id, whose, wanted, shown) }
+  claim any shown: List<LineNumber> {
+    are_listed_through(state, whose, wanted.before, shown, result.next)
+      and result.summarizes(state, viewer_id, shown, wanted.limit)
+  }
 
   found = match whose {
     :anyone => latest_of_anyone(state, wanted)
     :member(id) => latest_of_member(state, id, wanted)
   }
 
-  (shown, next) = views.cut_page(found, wanted.limit)
-  listed = SummaryPage {
-    conversations: shown.map(
-      number => summary(state, viewer_id, state.placement(number).conversation)
-    ),
-    next,
-  }
-
-  prove listed.is_true_of(state, viewer_id, whose, wanted, shown)
-  listed
+  page_at(state, viewer_id, found, wanted.limit)
 }
 
 // Returns one more than a page's worth, if there are that many.

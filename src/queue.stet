@@ -1,0 +1,64 @@
+// The conversations that are waiting for an agent, with the one that has waited longest first.
+
+import ./line { ConversationId, LineNumber, is_oldest_first }
+import ./state { State }
+import ./status
+import ./summaries { SummaryPage }
+import ./views { LinesWanted }
+
+// A conversation is listed where its earliest waiting line is, so it's on this page or a later one
+// if that line is past the cursor.
+spec fn is_listed(state: State, after: LineNumber?, number: LineNumber) -> Bool {
+  state.placements.row(number) is some(placement)
+    and status.waits_longest(state, number, placement.conversation)
+    and if after is some(cursor) { cursor < number } else { true }
+}
+
+// Whether `numbers` are the listed lines, oldest first, with none left out but those beyond `last`.
+spec fn are_listed_through(
+  state: State,
+  after: LineNumber?,
+  numbers: [LineNumber],
+  last: LineNumber?,
+) -> Bool {
+  are_right = every number in numbers { is_listed(state, after, number) }
+  misses_none = every number: LineNumber {
+    if is_listed(state, after, number) {
+      numbers.has(number) or (last is some(end) and end < number)
+    }
+  }
+
+  are_right and is_oldest_first(numbers) and misses_none
+}
+
+pub fn page(state: State, viewer_id: Str, wanted: LinesWanted) -> SummaryPage {
+  claim any shown: List<LineNumber> {
+    are_listed_through(state, wanted.after, shown, result.next)
+      and result.summarizes(state, viewer_id, shown, wanted.limit)
+  }
+
+  summaries.page_at(state, viewer_id, longest_waiting(state, wanted), wanted.limit)
+}
+
+// Returns one more than a page's worth, if there are that many. It walks only the open lines, so
+// it never meets a resolved conversation.
+fn longest_waiting(state: State, wanted: LinesWanted) -> List<LineNumber> {
+  claim are_listed_through(
+    state,
+    wanted.after,
+    result,
+    if result.size > wanted.limit { result.last() } else { none },
+  )
+
+  var found = List<LineNumber>(), waiting_since = Map<ConversationId, LineNumber?>()
+  for row in state.placements.all_with_key(it => it.is_open, true).after(wanted.after) {
+    id = row.value().conversation
+    if waiting_since.get_or_insert_by(id, () => status.first_waiting(state, id)) == row.key() {
+      found.push(row.key())
+    }
+
+    if found.size > wanted.limit { break }
+  }
+
+  found
+}
