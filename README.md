@@ -58,6 +58,9 @@ A conversation's summary has an `owner`, which is an agent's name or null, and a
   earliest such line's `at`, and is otherwise null.
 - `answered` otherwise.
 
+`GET /conversations` takes `?status=` with one of those. It and `GET /queue` take `?owner=me` or
+`?owner=none`. Filters combine, and pages are still full.
+
 A move answers 200 once the channel is regrouped, or 202 if some guesses are still being reconsidered
 in the background. The moved line and its replies are in place either way.
 

@@ -4,6 +4,7 @@ import error
 import server/http { Request, Response, SignedIn }
 import server/saved_state
 import server/verbs { Verbs }
+import ./filters { Filter, OwnerWanted, StatusWanted }
 import ./line { ConversationId }
 import ./owners
 import ./queue
@@ -40,16 +41,29 @@ fn show_own(caller: SignedIn<Text>, request: Request, wanted: LinesWanted) -> Li
   database.read(request, state => views.own_page(state, caller.id, wanted))
 }
 
-fn list_all(agent: Agent, request: Request, wanted: SummariesWanted) -> SummaryPage {
-  database.read(request, state => summaries.page(state, agent.caller.id, :anyone, wanted))
+fn list_all(
+  agent: Agent,
+  request: Request,
+  wanted: SummariesWanted,
+  by_status: StatusWanted,
+  by_owner: OwnerWanted,
+) -> SummaryPage {
+  filter = Filter { viewer_id: agent.caller.id, status: by_status.status, owner: by_owner.owner }
+  database.read(request, state => summaries.page(state, agent.caller.id, :anyone(filter), wanted))
 }
 
 fn list_own(caller: SignedIn<Text>, request: Request, wanted: SummariesWanted) -> SummaryPage {
   database.read(request, state => summaries.page(state, caller.id, :member(caller.id), wanted))
 }
 
-fn list_waiting(agent: Agent, request: Request, wanted: LinesWanted) -> SummaryPage {
-  database.read(request, state => queue.page(state, agent.caller.id, wanted))
+fn list_waiting(
+  agent: Agent,
+  request: Request,
+  wanted: LinesWanted,
+  by_owner: OwnerWanted,
+) -> SummaryPage {
+  filter = Filter { viewer_id: agent.caller.id, owner: by_owner.owner }
+  database.read(request, state => queue.page(state, agent.caller.id, filter, wanted))
 }
 
 fn resolve(caller: SignedIn<Text>, request: Request, id: ConversationId) -> Response {

@@ -623,6 +623,7 @@ test "an employee's next problem stays out of their resolved conversation" {
     _ = say_next(dana, "@ann which tray?")
     expect grouping_of(ann) == [1, 1, 1, 2, 2] and is_answered(dana, 2) and is_resolved(dana, 1)
     expect line_numbers(ann.get("/me/conversation")) == [4, 5]
+    expect ids_in(dana, "/conversations?status=resolved") == [1]
   })
 }
 
@@ -788,6 +789,37 @@ test "an agent takes on a conversation that has no owner, and any agent can clea
     expect is_waiting_since(raj, 2, 7) and field_of(raj, 2, "owner") == `"raj"`
     expect dana.post("/lines/7/split", "").int_at("conversation") == 4
     expect field_of(raj, 2, "owner") == `"raj"` and field_of(raj, 4, "owner") == "null"
+  })
+}
+
+test "filters narrow the agents' lists, combine, and leave the pages full" {
+  with_server(() => {
+    (_, dana) = three_waiting()
+    _ = take_on(dana, 2)
+    expect ids_in(dana, "/queue?owner=me") == [2] and ids_in(dana, "/queue?owner=none") == [3, 1]
+    expect ids_in(new_agent("raj"), "/queue?owner=me") == []
+    expect ids_in(dana, "/queue?owner=none&limit=1") == [3]
+    expect not dana.get("/queue?owner=me&limit=1").contains("next")
+
+    _ = dana.post("/lines", `{"text":"see reception","reply_to":3}`)
+    expect ids_in(dana, "/conversations?status=answered") == [3]
+    expect ids_in(dana, "/conversations?status=waiting&limit=2") == [1, 2]
+    expect ids_in(dana, "/conversations?status=waiting&owner=none") == [1]
+    expect ids_in(dana, "/conversations?status=answered&owner=me") == []
+  })
+}
+
+test "a filter with any other value is refused" {
+  with_server(() => {
+    (ann, dana) = three_waiting()
+    for value in ["open", "", "dana", "nobody", "Waiting", "null"] {
+      for path in ["/conversations?status=", "/conversations?owner=", "/queue?owner="] {
+        expect dana.get("{path}{value}").status() == 400
+      }
+    }
+
+    expect ids_in(dana, "/conversations?before=") == [1, 3, 2]
+    expect ids_in(ann, "/me/conversations?status=open&owner=me") == [1]
   })
 }
 

@@ -259,10 +259,10 @@ fn ModelLine.shown_to(self, viewer: Member) -> ShownLine {
 }
 
 // Joins a list's pages. Each but the last has to be full, and a `next` never leads to an empty one.
-fn all_pages(viewer: Member, path: Str, cursor_name: Str, limit: Int) -> Page {
+fn all_pages(viewer: Member, path: Str, cursor_name: Str, limit: Int, filters: Str = "") -> Page {
   var whole = Page { next: none }, cursor = ""
   loop {
-    page = json.decode<Page>(viewer.client.get("{path}?limit={limit}{cursor}").body)
+    page = json.decode<Page>(viewer.client.get("{path}?limit={limit}{cursor}{filters}").body)
     size = page.lines.size + page.conversations.size
     expect size <= limit and (size > 0 or cursor.is_empty())
     whole.lines.extend(page.lines)
@@ -339,6 +339,7 @@ pub fn Model.expect_views(self, edit rng: random.Rng) {
     expect all_pages(viewer, "/conversations", "before", limit).conversations
       == @summaries(viewer, _ => true)
     expect all_pages(viewer, "/queue", "after", limit).conversations == @queue(viewer)
+    @expect_filtered(viewer, limit, edit rng)
   }
 
   id = 1 + rng.below(@highest_id + 1)
@@ -347,5 +348,28 @@ pub fn Model.expect_views(self, edit rng: random.Rng) {
     expect viewer.client.get("/conversations/{id}").status() == 404
   } else {
     expect all_pages(viewer, "/conversations/{id}", "after", limit).lines == inside
+  }
+}
+
+// The same for the agents' two lists, with random filters. "" stands for no filter.
+fn Model.expect_filtered(self, viewer: Member, limit: Int, edit rng: random.Rng) {
+  statuses: [Str] = ["", "waiting", "answered", "resolved"]
+  owners: [Str] = ["", "me", "none"]
+  (status, owner) = (statuses[rng.below(statuses.size)], owners[rng.below(owners.size)])
+  by_status = if status == "" { "" } else { "&status={status}" }
+  by_owner = if owner == "" { "" } else { "&owner={owner}" }
+  expect all_pages(viewer, "/queue", "after", limit, by_owner).conversations
+    == @queue(viewer).filter(summary => summary.has_owner(owner, viewer))
+  expect all_pages(viewer, "/conversations", "before", limit, by_status + by_owner).conversations
+    == @summaries(viewer, _ => true).filter(
+      summary => summary.has_owner(owner, viewer) and (status == "" or summary.status == status)
+    )
+}
+
+fn Summary.has_owner(self, filter: Str, viewer: Member) -> Bool {
+  match filter {
+    "me" => @owner == viewer.name
+    "none" => @owner is none
+    else => true
   }
 }

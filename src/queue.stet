@@ -1,5 +1,6 @@
 // The conversations that are waiting for an agent, with the one that has waited longest first.
 
+import ./filters { Filter }
 import ./line { ConversationId, LineNumber, is_oldest_first }
 import ./state { State }
 import ./status
@@ -8,22 +9,24 @@ import ./views { LinesWanted }
 
 // A conversation is listed where its earliest waiting line is, so it's on this page or a later one
 // if that line is past the cursor.
-spec fn is_listed(state: State, after: LineNumber?, number: LineNumber) -> Bool {
+spec fn is_listed(state: State, filter: Filter, after: LineNumber?, number: LineNumber) -> Bool {
   state.placements.row(number) is some(placement)
     and status.waits_longest(state, number, placement.conversation)
+    and filter.admits(state, placement.conversation)
     and if after is some(cursor) { cursor < number } else { true }
 }
 
 // Whether `numbers` are the listed lines, oldest first, with none left out but those beyond `last`.
 spec fn are_listed_through(
   state: State,
+  filter: Filter,
   after: LineNumber?,
   numbers: [LineNumber],
   last: LineNumber?,
 ) -> Bool {
-  are_right = every number in numbers { is_listed(state, after, number) }
+  are_right = every number in numbers { is_listed(state, filter, after, number) }
   misses_none = every number: LineNumber {
-    if is_listed(state, after, number) {
+    if is_listed(state, filter, after, number) {
       numbers.has(number) or (last is some(end) and end < number)
     }
   }
@@ -31,20 +34,21 @@ spec fn are_listed_through(
   are_right and is_oldest_first(numbers) and misses_none
 }
 
-pub fn page(state: State, viewer_id: Str, wanted: LinesWanted) -> SummaryPage {
+pub fn page(state: State, viewer_id: Str, filter: Filter, wanted: LinesWanted) -> SummaryPage {
   claim any shown: List<LineNumber> {
-    are_listed_through(state, wanted.after, shown, result.next)
+    are_listed_through(state, filter, wanted.after, shown, result.next)
       and result.summarizes(state, viewer_id, shown, wanted.limit)
   }
 
-  summaries.page_at(state, viewer_id, longest_waiting(state, wanted), wanted.limit)
+  summaries.page_at(state, viewer_id, longest_waiting(state, filter, wanted), wanted.limit)
 }
 
 // Returns one more than a page's worth, if there are that many. It walks only the open lines, so
 // it never meets a resolved conversation.
-fn longest_waiting(state: State, wanted: LinesWanted) -> List<LineNumber> {
+fn longest_waiting(state: State, filter: Filter, wanted: LinesWanted) -> List<LineNumber> {
   claim are_listed_through(
     state,
+    filter,
     wanted.after,
     result,
     if result.size > wanted.limit { result.last() } else { none },
@@ -53,10 +57,8 @@ fn longest_waiting(state: State, wanted: LinesWanted) -> List<LineNumber> {
   var found = List<LineNumber>(), waiting_since = Map<ConversationId, LineNumber?>()
   for row in state.placements.all_with_key(it => it.is_open, true).after(wanted.after) {
     id = row.value().conversation
-    if waiting_since.get_or_insert_by(id, () => status.first_waiting(state, id)) == row.key() {
-      found.push(row.key())
-    }
-
+    first = waiting_since.get_or_insert_by(id, () => status.first_waiting(state, id))
+    if first == row.key() and filter.passes(state, id) { found.push(row.key()) }
     if found.size > wanted.limit { break }
   }
 

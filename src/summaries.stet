@@ -2,6 +2,7 @@
 
 import json { Json }
 import server/http
+import ./filters { Filter }
 import ./line { ConversationId, LineNumber, is_newest_first }
 import ./reading
 import ./state { State }
@@ -61,12 +62,14 @@ pub fn summary(state: State, viewer_id: Str, id: ConversationId) -> Summary {
 // `after`.
 pub data SummaryPage is Json { conversations: List<Summary>, next: LineNumber? }
 
-// Whose lines decide which conversations are listed, and in what order.
-pub type Whose = anyone | member(Text)
+// Whose lines decide which conversations are listed, and in what order. That's anyone's in the
+// conversations that a filter admits, or one member's.
+pub type Whose = anyone(Filter) | member(Text)
 
 spec fn counts(state: State, whose: Whose, number: LineNumber) -> Bool {
   match whose {
-    :anyone => state.placements.row(number) is not none
+    :anyone(filter) => state.placements.row(number) is some(placement)
+      and filter.admits(state, placement.conversation)
     :member(id) => state.is_by(number, id)
   }
 }
@@ -143,7 +146,7 @@ pub fn page(state: State, viewer_id: Str, whose: Whose, wanted: SummariesWanted)
   }
 
   found = match whose {
-    :anyone => latest_of_anyone(state, wanted)
+    :anyone(filter) => latest_of_anyone(state, filter, wanted)
     :member(id) => latest_of_member(state, id, wanted)
   }
 
@@ -151,14 +154,18 @@ pub fn page(state: State, viewer_id: Str, whose: Whose, wanted: SummariesWanted)
 }
 
 // Returns one more than a page's worth, if there are that many.
-fn latest_of_anyone(state: State, wanted: SummariesWanted) -> List<LineNumber> {
-  claim is_enough_for(state, :anyone, wanted, result)
+fn latest_of_anyone(state: State, filter: Filter, wanted: SummariesWanted) -> List<LineNumber> {
+  claim is_enough_for(state, :anyone(filter), wanted, result)
 
+  whose = Whose.anyone(filter)
   var found = List<LineNumber>()
   for row in state.placements.all().before(wanted.before).reversed() {
-    invariant is_found_so_far(state, :anyone, wanted, found, _rest.rows_left())
+    invariant is_found_so_far(state, whose, wanted, found, _rest.rows_left())
 
-    if not is_followed(state, :anyone, row.key()) { found.push(row.key()) }
+    if not is_followed(state, whose, row.key()) and filter.passes(state, row.value().conversation) {
+      found.push(row.key())
+    }
+
     if found.size > wanted.limit { break }
   }
 
@@ -228,7 +235,7 @@ fn is_followed(state: State, whose: Whose, number: LineNumber) -> Bool {
     }
 
     match whose {
-      :anyone => return true
+      :anyone(_) => return true
       :member(member_id) => if state.line(row.key()).author.id == member_id { return true }
     }
   }
