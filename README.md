@@ -25,6 +25,10 @@ admin, and either can shut the other out. In another shell:
     curl --oauth2-bearer $DANA $URL/conversations     # Bo's has 1 unread, and Ann's has 0
     curl --oauth2-bearer $DANA $URL/lines/3/move --json '{"conversation": 2}'
 
+The gate leaves out one slow script, which resolves 100,000 lines and times the queue:
+
+    PROGRAM=tmp/main DATA=$(mktemp -d) URL=http://127.0.0.1:8080 stet run slow/resolved.stet
+
 ## The API
 
 | Route | Who | What it does |

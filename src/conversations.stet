@@ -20,9 +20,13 @@ pub fn add_routes(edit router: http.Router<Text>) {
   router.read("GET /me/conversations", list_own)
   router.read("GET /me/conversation", show_own)
   router.read("GET /queue", list_waiting)
-  router.write("POST /conversations/:id/resolve", resolve)
   router.write("PUT /conversations/:id/owner", take_on)
   router.write("DELETE /conversations/:id/owner", clear_owner)
+
+  // Guesses can make a conversation of any length, and all of its lines are closed in one change.
+  router.with(http.Options { cpu: 20s }, group => {
+    group.write("POST /conversations/:id/resolve", resolve)
+  })
 }
 
 fn show(

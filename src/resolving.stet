@@ -52,8 +52,8 @@ pub fn resolve(edit state: State, id: ConversationId, member_id: Str, is_agent: 
   }
 }
 
-// Whether some of these lines are an employee's, and all of those are this member's.
+// Whether every employee's line among these is this member's, and there's at least one.
 fn wrote_alone(state: State, member_id: Str, numbers: [LineNumber]) -> Bool {
-  asked = numbers.filter(number => not state.author(number).is_agent)
-  not asked.is_empty() and asked.all(number => state.author(number).id == member_id)
+  numbers.all(number => state.author(number).is_agent or state.author(number).id == member_id)
+    and numbers.any(number => not state.author(number).is_agent)
 }

@@ -1,52 +1,16 @@
-// Runs the largest requests through the built server, with real sockets and files. PROGRAM is its
-// path, and URL its address.
+// Runs the largest requests through the built server, with real sockets and files.
 
 import error
 import exec
 import json { Json }
-import settings
 import tasks
 import unix
 import web
+import ./served { Draft, Line, ids_in, post, read_through, signed_in, start }
 
-data Login is Json { name: Text, password: Text }
-data Joined is Json { token: Text }
-data Draft is Json { text: Text, reply_to: Int? = none }
-data Seen is Json { lines: List<Int> }
-data Line is Json { number: Int, text: Text }
 data Lines is Json { lines: List<Line> }
 data Summary is Json { line_count: Int, unread: Int }
 data Summaries is Json { conversations: List<Summary> }
-
-const password = "a long password"
-
-// Starts the server, and waits until it says that it's ready.
-fn start() -> exec.Child {
-  program = settings.program("PROGRAM") else panic("PROGRAM isn't set")
-  options = exec.Start {
-    output: :pipe,
-    error: :inherit,
-    settings: [
-      exec.EnvVar { name: "ADMIN_NAME", value: "boss" },
-      exec.EnvVar { name: "ADMIN_PASSWORD", value: "a long password" },
-    ],
-    overrides: exec.any_environment(),
-  }
-
-  :started(server) = exec.start(program, options) else panic("the server didn't start")
-  if Exec.stream(server, :output)?.next() is none { panic("the server didn't start") }
-  server
-}
-
-fn signed_in(path: Url, name: Str) -> web.Client {
-  url = settings.url("URL") else panic("URL isn't set")
-  var api = web.Client { site: web.site(url) }
-  token = api.post_json<Joined>(path, json.encode(Login { name, password })).token
-  api.auth = web.bearer_from_secret(copy token, url)
-  api
-}
-
-fn post(api: web.Client, draft: Draft) { _ = api.post_json<Line>("/lines", json.encode(draft)) }
 
 // The longest line that's allowed, with as many clues as a line can have.
 fn longest_text() -> Text {
@@ -95,8 +59,7 @@ fn main() {
     _ = tasks.map_index(4_800, max_tasks: 32, _ => post(api, Draft { text: "me too", reply_to: 3 }))
   }
 
-  seen = Seen { lines: List.filled_by(1_000, at => at + 1) }
-  _ = boss.post("/read", :json(json.encode(seen)))
+  read_through(boss, 1_000)
   _ = boss.post_json<Line>("/lines/2/split", "\{}")
 
   // The lines, what was read and the unfinished regrouping are all on the disk.
@@ -109,6 +72,16 @@ fn main() {
   page = ann.get_json<Lines>("/me/conversation?limit=200").lines
   if page != List.filled_by(200, at => Line { number: at + 2, text: longest_text() }) {
     panic("Ann's conversation isn't as she wrote it")
+  }
+
+  // The long conversation is resolved in one change, which is on the disk too.
+  if ids_in(boss, "/queue") != [1, 2] { panic("both conversations should be waiting") }
+  read_through(boss, 10_000)
+  _ = boss.post("/conversations/2/resolve", :json("\{}"))
+  _ = exec.stop(server, :kill, 0s)
+  server = start()
+  if ids_in(boss, "/queue") != [1] or ids_in(boss, "/conversations?status=resolved") != [2] {
+    panic("the long conversation isn't resolved")
   }
 
   // These lines take the most lookups of members, and find the most.
