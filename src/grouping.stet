@@ -33,6 +33,21 @@ spec fn corrected_to(state: State, number: LineNumber) -> ConversationId? {
   if placement.basis is :correction { placement.conversation } else { none }
 }
 
+spec fn closing_of(state: State, number: LineNumber) -> LineNumber? {
+  state.placements.row(number)?.closed_after
+}
+
+// Whether the same lines are placed, and the same ones as replies, apart from corrections.
+spec fn keeps_replies(state: State, was: State) -> Bool {
+  every number: LineNumber {
+    match (was.placements.row(number)?.basis, state.placements.row(number)?.basis) {
+      (some(:reply(parent)), some(basis)) => basis == :reply(parent) or basis is :correction
+      (some(_), some(basis)) => basis is not :reply(_)
+      (old_basis, basis) => old_basis is none and basis is none
+    }
+  }
+}
+
 // Whether each line that was placed since `was` either joined a conversation that had lines then,
 // or is in one that was started since. A new opening line is always in a new one.
 spec fn uses_new_ids(state: State, was: State) -> Bool {
@@ -111,6 +126,7 @@ pub fn move_line(
   claim stays_settled(state, old state, limits)
   claim if is_well_grouped(old state) { is_well_grouped(state) }
   claim if replies_follow(old state) { replies_follow(state) }
+  claim keeps_replies(state, old state)
   claim if succeeds and target is none {
     corrected_to(state, number) is some(id) and Int(id) > (old state).conversations_started
   }
@@ -153,6 +169,14 @@ pub fn move_line(
     if other != number and corrected_to(old state, other) is some(id) {
       corrected_to(state, other) == id
     }
+  }
+
+  // The line is open if it went to another conversation, and no other line opens or closes.
+  claim every other: LineNumber {
+    is_elsewhere =
+      state.placements.row(other)?.conversation != (old state).placements.row(other)?.conversation
+    closing_of(state, other)
+      == if other == number and is_elsewhere { none } else { closing_of(old state, other) }
   }
 
   claim if replies_follow(old state) { same_before(state, old state, number) }
@@ -240,6 +264,8 @@ pub fn review_batch(edit state: State, first: LineNumber, limits: Limits = Limit
   claim if is_well_grouped(old state) { is_well_grouped(state) }
   claim if replies_follow(old state) { replies_follow(state) }
   claim every other: LineNumber { corrected_to(state, other) == corrected_to(old state, other) }
+  claim every other: LineNumber { closing_of(state, other) == closing_of(old state, other) }
+  claim keeps_replies(state, old state)
   claim if replies_follow(old state) { same_before(state, old state, first) }
 
   // Each batch gets further: its first review is done, and it leaves new ones only for later lines.
@@ -255,10 +281,12 @@ pub fn review_batch(edit state: State, first: LineNumber, limits: Limits = Limit
     }
 
     invariant uses_new_ids(state, old state)
+    invariant keeps_replies(state, old state)
     invariant stays_settled(state, old state, limits)
     invariant if is_well_grouped(old state) { is_well_grouped(state) }
     invariant if replies_follow(old state) { replies_follow(state) }
     invariant if replies_follow(old state) { same_before(state, old state, first) }
+    invariant every other: LineNumber { closing_of(state, other) == closing_of(old state, other) }
     invariant every other: LineNumber {
       corrected_to(state, other) == corrected_to(old state, other)
     }
@@ -278,7 +306,9 @@ pub fn review_batch(edit state: State, first: LineNumber, limits: Limits = Limit
 fn new_guess(edit state: State, number: LineNumber, limits: Limits) -> Placement? {
   claim identical(state.placements, old state.placements)
   claim if result is some(placement) {
-    placement.basis.is_guess() and corrected_to(state, number) is none
+    placement.basis.is_guess()
+      and corrected_to(state, number) is none
+      and placement.closed_after == closing_of(state, number)
   }
 
   claim if result is some(placement) and placement.basis is :opening {
@@ -335,6 +365,10 @@ spec fn only_replies_went_along(
 // Returns how many lines changed conversation, and leaves a review after each.
 fn place(edit state: State, number: LineNumber, placement: Placement, limits: Limits) -> Size {
   proved require placement.basis is not :reply(_)
+  proved require if state.is_in(number, placement.conversation) {
+    placement.closed_after == closing_of(state, number)
+  }
+
   claim if replies_follow(old state) { replies_follow(state) }
   claim if replies_follow(old state) { same_before(state, old state, number) }
   claim state.placements.row(number) == placement

@@ -35,5 +35,13 @@ pub fn clear_all_of(edit state: State, member_id: Str) {
     state.owners.row(id) == if was is some(owner) and owner.id == member_id { none } else { was }
   }
 
-  for id in state.owners.all_with_key(it => it.member, member_id).keys() { state.owners.remove(id) }
+  owned = state.owners.all_with_key(it => it.member, member_id).keys()
+  for done, id in owned {
+    invariant every other: ConversationId {
+      state.owners.row(other)
+        == if owned[..done].has(other) { none } else { (old state).owners.row(other) }
+    }
+
+    state.owners.remove(id)
+  }
 }

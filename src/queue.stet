@@ -56,6 +56,21 @@ fn longest_waiting(state: State, filter: Filter, wanted: LinesWanted) -> List<Li
 
   var found = List<LineNumber>(), waiting_since = Map<ConversationId, LineNumber?>()
   for row in state.placements.all_with_key(it => it.is_open, true).after(wanted.after) {
+    invariant found.size <= wanted.limit and is_oldest_first(found)
+    invariant every number in found { is_listed(state, filter, wanted.after, number) }
+    invariant every number: LineNumber {
+      if _rest.rows_left().has(number) {
+        (if wanted.after is some(cursor) { cursor < number } else { true })
+          and every done in found { done < number }
+      } else {
+        found.has(number) or not is_listed(state, filter, wanted.after, number)
+      }
+    }
+
+    invariant every id: ConversationId {
+      if waiting_since.get(id) is some(first) { status.is_first_waiting(state, id, first) }
+    }
+
     id = row.value().conversation
     first = waiting_since.get_or_insert_by(id, () => status.first_waiting(state, id))
     if first == row.key() and filter.passes(state, id) { found.push(row.key()) }

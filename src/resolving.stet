@@ -2,6 +2,7 @@
 // itself, so regrouping can neither bring a closed line back nor hide an open one.
 
 import error
+import ./grouping { Limits }
 import ./line { ConversationId, LineNumber }
 import ./reading
 import ./state { Placement, State, is_same_place }
@@ -18,7 +19,7 @@ spec fn is_only_employee(state: State, id: ConversationId, member_id: Str) -> Bo
 
 pub fn resolve(edit state: State, id: ConversationId, member_id: Str, is_agent: Bool) {
   claim succeeds
-    == ((old state).has_conversation(id)
+    == ((any number: LineNumber { (old state).is_in(number, id) })
       and (is_agent or is_only_employee(old state, id, member_id))
       and every number: LineNumber {
         if (old state).is_in(number, id) { reading.is_read(old state, member_id, number) }
@@ -36,15 +37,48 @@ pub fn resolve(edit state: State, id: ConversationId, member_id: Str, is_agent: 
     is_same_place(state.placements.row(number), (old state).placements.row(number))
   }
 
+  // Nor does it change what a new guess about any of them would be.
+  claim grouping.keeps_guesses(state, old state, Limits {})
+
   numbers = state.lines_in(id)
   if numbers.is_empty() { fail error.not_found() }
   if not (is_agent or wrote_alone(state, member_id, numbers)) { fail error.forbidden() }
-  if not numbers.all(number => reading.has_read(state, member_id, number)) {
-    fail error.conflict("you haven't read every line of this conversation", code: "unread")
+  for number in numbers {
+    if not reading.has_read(state, member_id, number) {
+      fail error.conflict("you haven't read every line of this conversation", code: "unread")
+    }
   }
 
-  latest = LineNumber(state.lines.size())
+  close(edit state, numbers)
+  proof grouping.same_guesses(state, old state, Limits {})
+}
+
+// Whether every employee's line among these is this member's, and there's at least one.
+fn wrote_alone(state: State, member_id: Str, numbers: [LineNumber]) -> Bool {
+  claim result
+    == ((any number in numbers { not state.is_from_agent(number) }) and every number in numbers {
+      state.is_from_agent(number) or state.is_by(number, member_id)
+    })
+
+  var has_written = false
   for number in numbers {
+    author = state.author(number)
+    if author.is_agent { continue }
+    if author.id != member_id { return false }
+    has_written = true
+  }
+
+  has_written
+}
+
+// A line that's already closed is left alone, since the guesses after it go by when that happened.
+fn close(edit state: State, numbers: [LineNumber]) {
+  claim closes_just(state, old state, numbers)
+
+  latest = LineNumber(state.lines.size())
+  for done, number in numbers {
+    invariant closes_just(state, old state, numbers[..done])
+
     placement = state.placement(number)
     if placement.closed_after is none {
       state.placements.put(number, Placement { ..placement, closed_after: latest })
@@ -52,8 +86,15 @@ pub fn resolve(edit state: State, id: ConversationId, member_id: Str, is_agent: 
   }
 }
 
-// Whether every employee's line among these is this member's, and there's at least one.
-fn wrote_alone(state: State, member_id: Str, numbers: [LineNumber]) -> Bool {
-  numbers.all(number => state.author(number).is_agent or state.author(number).id == member_id)
-    and numbers.any(number => not state.author(number).is_agent)
+spec fn closes_just(state: State, was: State, numbers: [LineNumber]) -> Bool {
+  every number: LineNumber {
+    (row, old_row) = (state.placements.row(number), was.placements.row(number))
+    if numbers.has(number) and was.is_open(number) {
+      is_same_place(row, old_row)
+        and row?.closed_after is some(latest)
+        and Int(latest) == was.lines.size()
+    } else {
+      row == old_row
+    }
+  }
 }

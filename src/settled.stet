@@ -93,6 +93,15 @@ pub spec fn stays_settled(state: State, was: State, limits: Limits) -> Bool {
   }
 }
 
+// Whether guessing again about any line that was there would give the same as it would have then.
+pub spec fn keeps_guesses(state: State, was: State, limits: Limits) -> Bool {
+  every number: LineNumber {
+    if is_in_channel(was, number) {
+      guess_for(state, number, limits) == guess_for(was, number, limits)
+    }
+  }
+}
+
 // A new channel is settled, so by `stays_settled` it always is. Then with no review left, every
 // guess is up to date.
 pub proof fn settles(state: State, number: LineNumber, limits: Limits) {
@@ -151,7 +160,7 @@ proof fn same_guess(state: State, was: State, number: LineNumber, limits: Limits
   }
 }
 
-proof fn same_guesses(state: State, was: State, limits: Limits) {
+pub proof fn same_guesses(state: State, was: State, limits: Limits) {
   claim every number: LineNumber {
     if state.lines.row(number) == was.lines.row(number)
         and same_between(state, was, Int(number) - limits.recent_lines, number, number) {

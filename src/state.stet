@@ -2,10 +2,10 @@
 
 import server/saved_state { Tx }
 import server/store
-import ./grouping { Limits, stays_settled }
+import ./grouping { Limits, is_closed_before, stays_settled }
 import ./guess { Signal }
 import ./line { Author, ConversationId, Line, LineNumber, is_oldest_first }
-import ./reading { has_read, is_read }
+import ./reading { is_read }
 import ./roles
 
 pub data LineIndexes { author: store.Index<Text>, posted: store.Index<(Text, Moment)> }
@@ -392,8 +392,8 @@ pub State is saved_state.Stored {
     closed_by_reader = placements.all_changes(before.placements, (number, old_row, new_row) => {
       if old_row?.closed_after is none and new_row?.closed_after is some(latest) {
         Int(latest) == lines.size()
-          and before.lines.has(number)
-          and has_read(before, tx.user_id, number)
+          and (before.read_at.has((tx.user_id, number))
+            or before.lines.get(number)?.author.id == tx.user_id)
       } else {
         true
       }
@@ -418,6 +418,19 @@ pub State is saved_state.Stored {
       stays_closed,
     )
     proved require kept_stays_closed
+
+    // What those two mean for a line that's there: no later change makes a guess about it see one
+    // more line as closed.
+    if not tx.skips_proof {
+      proved require every guessed: LineNumber {
+        every number: LineNumber {
+          if Int(guessed) <= before.lines.size()
+              and is_closed_before(placements.row(number), guessed) {
+            is_closed_before(before.placements.row(number), guessed)
+          }
+        }
+      }
+    }
 
     freely_taken = owners.all_changes(before.owners, (id, old_row, new_row) => {
       owner = new_row else return true

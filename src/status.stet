@@ -20,6 +20,14 @@ pub spec fn waits_longest(state: State, number: LineNumber, id: ConversationId) 
     and every earlier: LineNumber { number <= earlier or not waits_in(state, earlier, id) }
 }
 
+// Whether `first` is that line, or is none and no line waits.
+pub spec fn is_first_waiting(state: State, id: ConversationId, first: LineNumber?) -> Bool {
+  match first {
+    some(number) => waits_longest(state, number, id)
+    none => every number: LineNumber { not waits_in(state, number, id) }
+  }
+}
+
 pub spec fn Status.is_true_of(self, state: State, id: ConversationId) -> Bool {
   is_waiting = any number: LineNumber { waits_in(state, number, id) }
   has_open_line = any number: LineNumber { state.is_in(number, id) and state.is_open(number) }
@@ -39,14 +47,24 @@ pub fn of(state: State, id: ConversationId) -> Status {
 
 // The line that the conversation has been waiting since, if it's waiting.
 pub fn first_waiting(state: State, id: ConversationId) -> LineNumber? {
-  claim if result is some(first) {
-    waits_longest(state, first, id)
-  } else {
-    every number: LineNumber { not waits_in(state, number, id) }
-  }
+  claim is_first_waiting(state, id, result)
 
   var first: LineNumber? = none
   for row in state.placements.all_with_key(it => it.conversation, id).reversed() {
+    // The lines that have been passed are employees', and `first` is the earliest open one.
+    invariant every number: LineNumber {
+      if state.is_in(number, id) and not _rest.rows_left().has(number) {
+        not state.is_from_agent(number)
+          and (not state.is_open(number) or (first is some(found) and found <= number))
+      }
+    }
+
+    invariant if first is some(found) {
+      waits_in(state, found, id) and every number: LineNumber {
+        if _rest.rows_left().has(number) { number < found }
+      }
+    }
+
     if state.author(row.key()).is_agent { break }
     if row.value().closed_after is none { first = row.key() }
   }

@@ -211,7 +211,7 @@ spec fn is_found_so_far<V>(
   are_right = every number in found { is_listed(state, whose, wanted.before, number) }
   misses_none = every number: LineNumber {
     if rest.has(number) {
-      counts(state, whose, number)
+      (whose is :anyone(_) or counts(state, whose, number))
         and (if wanted.before is some(cursor) { number < cursor } else { true })
         and every done in found { number < done }
     } else {
