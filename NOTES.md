@@ -41,7 +41,8 @@
   order. It moves no line, fixes no guess and marks nothing as read.
 - A closed line stays closed through regrouping. Only the line that an agent moves or splits into
   another conversation becomes open again, and not the replies that go along with it.
-- A conversation is resolved in one change, and other writes wait for it: about 2 s for 100,000 lines.
+- A conversation of any length is resolved in one change, and other writes wait for it. That's about
+  2 s for 100,000 lines.
 - "Earliest" and "oldest" go by the channel's order, even if the clock was set back.
 - Taking and clearing an owner answer 204, also when repeated, and an unknown id gets 404. The owner
   goes with the id, and stays through resolving and reopening. A new conversation has none. Owning

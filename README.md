@@ -2,7 +2,8 @@
 
 An HTTP chat service that separates one busy help channel into conversations, even when nobody
 presses reply. Employees see their own exchange, and agents get an unread count for each. When an
-agent moves a misplaced line, the guesses after it are made again.
+agent moves a misplaced line, the guesses after it are made again. Agents work from a queue of the
+conversations that are waiting, take them on and resolve them.
 
 ## Running it
 
@@ -109,11 +110,15 @@ checked at each change.
 - A line that's guessed to start a conversation gets an id that has never been used, and the id of a
   conversation that has gone never comes back.
 - The record that you've read a line is never removed, and only you can add one.
+- A line is closed only by someone who has read it. It stays closed until an agent moves or splits
+  that very line into another conversation, which always opens it.
+- Only an agent can become a conversation's owner, by their own request, and while it has none.
 
 **Proved in the same way, but not checked as it runs:**
 - Every guess is either what the scoring gives with the earlier lines where they are now, or is
   waiting for a saved review. So no review is dropped, and once none is left, every guess is up to
   date. If a release changes the scoring, that doesn't redo the guesses that were already made.
+- Once a line is posted, no later closing counts in a guess about it, even when that's made again.
 - A line that's guessed to start a conversation has no earlier line with it.
 - A line that counts as read for you always will, and nobody else's request changes which lines do.
 
@@ -129,14 +134,26 @@ checked at each change.
 - Guessing again changes a guess only if it's out of date. Each batch of reviews does its first one,
   and leaves new ones only for later lines.
 - Marking lines as read is refused only if one is missing, and otherwise marks just those.
+- Resolving is refused just if the conversation is missing, the caller is neither an agent nor its
+  only employee, or they have an unread line there. Otherwise it closes just that conversation's open
+  lines. It moves, fixes and marks no line, and changes no guess that's made again.
+- A guess chooses a resolved conversation only for one of the three reasons above. Finding the asset
+  numbers, the uncommon words and who is mentioned is only tested.
+- Taking a conversation is refused just if it's missing or another agent's, and clearing its owner
+  just if it's missing. Neither touches another's owner. Clearing all of an agent's leaves them none,
+  and touches nobody else's.
 - A page of lines has just the lines that were asked for, in order, with none skipped. Each shows its
   stored text, `reply_to` and conversation, and `is_read` is true just if you marked it or wrote it.
   Your own conversation is the one that has your latest line.
 - A page of conversations has just those that were asked for, newest first, with none skipped or
-  repeated. `line_count` and `unread` are exact, and so are the first and last lines.
+  repeated. `line_count` and `unread` are exact, and so are the first and last lines, `status`,
+  `waiting_since` and `owner`. So a conversation is shown as resolved just if all of its lines are
+  closed.
+- A page of the queue has just the waiting conversations that were asked for, by their earliest
+  waiting line, with none skipped or repeated. Every waiting conversation has one place in it.
 
-It's also proved that the handlers for posting, moving and marking as read refuse nothing before the
-store has looked for a retry.
+It's also proved that the handlers for posting, moving, marking as read, resolving and changing an
+owner refuse nothing before the store has looked for a retry.
 
 **Only tested:**
 - That each route passes its caller and its request on to those functions, and sends back their
@@ -147,5 +164,8 @@ store has looked for a retry.
 - That waiting reviews do get finished, even after a crash or a change of the clock, and that the
   result is the same as regrouping the whole channel from its start.
 - That someone who is shut out stays out until they're let back. The accounts library enforces that.
+- That dismissing or shutting out an agent clears them as an owner, and that two admins can't shut
+  each other out at once.
+- Which of 404, 403 and 409 a refusal gets, and that resolved conversations don't slow the queue.
 - Who may call each route, the daily quota, requests that overlap, crashes and disk faults, and the
   largest requests.

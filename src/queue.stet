@@ -40,7 +40,25 @@ pub fn page(state: State, viewer_id: Str, filter: Filter, wanted: LinesWanted) -
       and result.summarizes(state, viewer_id, shown, wanted.limit)
   }
 
+  // Nobody is shown who isn't waiting, and nobody is shown twice.
+  claim every later, summary in result.conversations {
+    summary.status is :waiting
+      and every earlier in 0..later { result.conversations[earlier].id != summary.id }
+  }
+
   summaries.page_at(state, viewer_id, longest_waiting(state, filter, wanted), wanted.limit)
+}
+
+// Nobody is forgotten: a conversation that's shown as waiting has just one line to be listed at.
+pub proof fn has_one_place(state: State, viewer_id: Text, id: ConversationId) {
+  claim if status.of(state, id) returns shown {
+    if status.first_waiting(state, id) returns first {
+      (shown is :waiting) == (first is not none) and every number: LineNumber {
+        (state.is_in(number, id) and is_listed(state, Filter { viewer_id }, none, number))
+          == (number == first)
+      }
+    }
+  }
 }
 
 // Returns one more than a page's worth, if there are that many. It walks only the open lines, so
