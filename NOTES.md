@@ -1,14 +1,12 @@
 # Notes
 
 ## Open questions
-- **Does a line that a move opened again count as closed for the guesses after it?** Here it doesn't,
-  even for a line that was posted while it was closed, and even once it's closed again. So splitting
-  an employee's line out of a resolved conversation can draw their next problem to it. The
-  alternative is to go by what was closed when the guessed line was posted.
-- **Can a recent speaker who is shut out still be mentioned?** Here they can, since only the search
-  among all members passes over them. So "cy can" takes the mention in "@cy can you look?" until their
-  last line is 200 lines or a day old. The alternative is to pass over them there too, but then an
-  agent's "@ann" might miss the conversation that Ann left.
+- **May an employee split off a line that an agent placed?** The ticket allows any line that they
+  wrote, but rule 4 says that it stays until an agent moves it. Here the rule wins, and they get 409.
+  The alternative is to add "or its author splits it off" to rule 4, which lets them undo a correction.
+- **May an employee split off their own explicit reply?** Rule 3 lets only an agent part a reply from
+  the line that it answers, so here they get 409 too. A second problem that was sent as a reply still
+  needs an agent. The alternative is to add the same words to rule 3.
 
 ## Rules that must always hold
 1. Every line is in exactly one conversation.
@@ -16,17 +14,20 @@
 3. My reply is in the same conversation as the line that it answers, unless an agent moved the reply.
 4. A line stays where an agent put it, until an agent moves that line again.
 5. A line that I've read never becomes unread, and only I can mark a line as read for me.
-6. Soon after a correction, every later guess is what it would be with that correction known.
-7. A move leaves the lines before it in their conversations.
+6. Soon after a correction or an employee's split, every later guess is what it would be with that
+   known.
+7. A move or a split leaves the lines before it in their conversations.
 8. A new conversation never gets an id that has been used.
-9. Splitting off a conversation's first line leaves it apart from the line that was fixed behind,
-   until an agent moves one of the two.
+9. An agent's split of a conversation's first line leaves it apart from the line that was fixed
+   behind, until an agent moves one of the two.
 10. Someone who is shut out can't read or change anything in the channel until the admin lets them
     back, even across a restart.
 11. A conversation is never resolved while it has a line that wasn't closed by someone who had read
     it, however lines are regrouped.
 12. The queue has every waiting conversation exactly once, and no other.
 13. Resolving never changes where an existing line is guessed to belong, then or later.
+14. An employee can't split off a line that someone else wrote.
+15. No guess ever moves a line that its author split off.
 
 ## Other rules
 - Every member may read the whole channel, and anyone who reaches the service may join, so it belongs
@@ -39,8 +40,11 @@
 - Resolving answers 200, also when repeated. An unknown id gets 404, a member who may not resolve it
   gets 403, and a caller with an unread line there gets 409, even if that line is closed, in that
   order. It moves no line, fixes no guess and marks nothing as read.
-- A closed line stays closed through regrouping. Only the line that an agent moves or splits into
-  another conversation becomes open again, and not the replies that go along with it.
+- A closed line stays closed through regrouping. Only the line that's moved or split into another
+  conversation becomes open again, and not the replies that go along with it.
+- A line that was opened again counts as open for every guess after it, even about a line that was
+  posted while it was closed, and even once it's closed again. So splitting an employee's line out of
+  a resolved conversation can draw their next problem to it.
 - A conversation of any length is resolved in one change, and other writes wait for it. That's about
   2 s for 100,000 lines.
 - "Earliest" and "oldest" go by the channel's order, even if the clock was set back.
@@ -52,10 +56,16 @@
 - A correction beats a reply, since people also reply to the wrong line.
 - If someone has two open questions, both conversations get the same points.
 - "@here" gets no special treatment, so it's taken for someone's name.
+- An employee's split gets 404 for an unknown line, and 403 for someone else's. If the line is already
+  the first in its conversation, it gets 200 and changes nothing, whoever placed the line and even
+  while guesses are being reconsidered. Otherwise a reply, or a line that an agent placed, gets 409.
+- A split is an agent's or an employee's by the caller's role now, whatever it was when they wrote.
 - Moving a line to a conversation also fixes that conversation's first line there, as if the agent
-  had placed it, so that no guess can part the two.
-- Splitting off a conversation's first line fixes the earliest line that doesn't go along as a reply,
-  as if the agent had placed it, so the old conversation keeps its id. A split fixes no other line.
+  had placed it, so that neither a guess nor its author can part the two. That goes for a first line
+  that its author split off too, whose `placed_by` becomes `agent`.
+- An agent's split of a conversation's first line fixes the earliest line that doesn't go along as a
+  reply, as if the agent had placed it, so the old conversation keeps its id. A split fixes no other
+  line.
 - Moving a line to the conversation that it's already in confirms it. A correction can be changed,
   but never goes back to being a guess.
 - Regrouping can change a line that a client has already fetched, so clients fetch a view afresh.
@@ -64,13 +74,15 @@
   even those from before you joined.
 - "Your" conversations are those that you've written in. Being mentioned isn't enough.
 - With no other clue, an employee's line stays in their conversation until that has been silent for
-  half an hour. So a second problem raised sooner needs an agent to split it off, unless the first
-  was resolved.
+  half an hour. So a second problem raised sooner has to be split off, by them or an agent, unless
+  the first was resolved.
 - A recent speaker can be mentioned by their name or first name. The longest match wins, so "Raj
   Patel" means only him, and "Raj" means every Raj, unless someone is called just that.
 - An @ and a member's whole name mention just that member, unless a longer match names a recent
   speaker. The @ can't come straight after a letter or a digit, and the name can't end inside a word.
   That search passes over those who are shut out.
+- A recent speaker who is shut out can still be mentioned, until their last line is 200 lines or a
+  day old.
 - An @ that matches nobody is a one-word name. Who a line mentions is settled when it's posted.
 - A name that's a common word needs an @. Your own name isn't a mention.
 - An asset number looks like `LT-4471`, `lt4471`, `#4471`, `asset 4471`, or five or more digits.
