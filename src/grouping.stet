@@ -1,4 +1,4 @@
-// Puts each line in a conversation, and regroups the channel after a correction.
+// Puts each line in a conversation, and regroups the channel after a correction or a split.
 //
 // A guess looks at a fixed number of lines before it. So when a line changes conversation, just
 // that many lines after it need a review. Any of those that change extend the review in turn.
@@ -155,7 +155,7 @@ pub fn move_line(
   claim every other: LineNumber {
     if succeeds and other != number {
       corrected_to(state, other)
-        == if target is some(id) and is_guessed_first_line(old state, other, id) {
+        == if target is some(id) and is_unfixed_first_line(old state, other, id) {
           target
         } else if target is none and (old state).leaves_behind(number, other) {
           (old state).placements.row(other)?.conversation
@@ -210,16 +210,42 @@ pub fn move_line(
   review_batch(edit state, number, limits)
 }
 
+// An employee's split of a line that they wrote. Returns false if it was already the first in its
+// conversation, and then nothing changes.
+pub fn split_own_line(
+  edit state: State,
+  number: LineNumber,
+  member_id: Str,
+  limits: Limits = Limits {},
+) -> Bool {
+  if not state.lines.has(number) { fail error.not_found() }
+  if state.author(number).id != member_id { fail error.forbidden() }
+  current = state.placement(number)
+  if state.first_line_in(current.conversation) == number { return false }
+  if not current.basis.is_guess() {
+    fail error.conflict(
+      "only an agent can split off a reply, or a line that an agent placed",
+      code: "needs_agent",
+    )
+  }
+
+  conversation = state.new_conversation()
+  state.record_move(number, conversation)
+  _ = place(edit state, number, Placement { conversation, basis: :own_split }, limits)
+  review_batch(edit state, number, limits)
+  true
+}
+
 // Whether this line is in the conversation, along with another that isn't placed as a reply.
 spec fn has_company(state: State, number: LineNumber, id: ConversationId) -> Bool {
   state.is_in(number, id)
     and any other: LineNumber { other != number and state.stands_in(other, id) }
 }
 
-spec fn is_guessed_first_line(state: State, number: LineNumber, id: ConversationId) -> Bool {
+spec fn is_unfixed_first_line(state: State, number: LineNumber, id: ConversationId) -> Bool {
   state.placements.row(number) is some(placement)
     and placement.conversation == id
-    and placement.basis is :opening | :guess(_)
+    and placement.basis is :opening | :guess(_) | :own_split
     and every earlier: LineNumber { number <= earlier or not state.is_in(earlier, id) }
 }
 
@@ -233,13 +259,14 @@ spec fn same_before(state: State, was: State, end: LineNumber) -> Bool {
 }
 
 // An agent who moves a line to a conversation means it to be with what's there. So its first line
-// stops being a guess, or a new guess could take the rest away and leave the moved line alone.
+// becomes a correction, or a new guess or its author could take the rest away and leave the moved
+// line alone.
 fn hold_first_line(edit state: State, conversation: ConversationId) {
   first = state.first_line_in(conversation)
     else fail error.conflict("that conversation has no lines", code: "no_such_conversation")
 
   placement = state.placement(first)
-  if placement.basis.is_guess() {
+  if placement.basis.is_guess() or placement.basis is :own_split {
     state.placements.put(first, Placement { ..placement, basis: :correction })
   }
 }
@@ -302,7 +329,7 @@ pub fn review_batch(edit state: State, first: LineNumber, limits: Limits = Limit
   }
 }
 
-// Returns none if a reply or an agent placed the line, or if the guess is the same as before.
+// Returns none if the line wasn't placed by a guess, or if the guess is the same as before.
 fn new_guess(edit state: State, number: LineNumber, limits: Limits) -> Placement? {
   claim identical(state.placements, old state.placements)
   claim if result is some(placement) {

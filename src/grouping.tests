@@ -159,6 +159,35 @@ test "a split fixes no other line if only replies follow, or if its line isn't t
   expect conversations(state) == [3, 2, 3, 4, 4] and corrected_lines(state) == [1, 4]
 }
 
+fn split_by(edit state: State, name: Str, number: Int) -> Bool {
+  split_own_line(edit state, LineNumber(number), name)
+}
+
+// Line 3 is Ann's second problem, which she has split off into conversation 3.
+fn second_problem() -> State {
+  var state = two_problems()
+  say(edit state, "ann", "also my badge is cracked")
+  say(edit state, "cy", "mine too", reply_to: 3)
+  say(edit state, "dana", "reception prints badges")
+  expect conversations(state) == [1, 2, 1, 1, 1]
+  expect split_by(edit state, "ann", 3)
+  state
+}
+
+test "an author's split takes replies and later guesses along, and no new guess undoes it" {
+  var state = second_problem()
+  expect conversations(state) == [1, 2, 3, 3, 3] and corrected_lines(state) == []
+  move_to(edit state, 1, 2)
+  expect conversations(state) == [2, 2, 3, 3, 3]
+}
+
+test "an author can't part their line from one that an agent has moved to it" {
+  var state = second_problem()
+  move_to(edit state, 1, 3)
+  expect split_by(edit state, "ann", 3) fails error.Error { status: 409, .. }
+  expect conversations(state) == [3, 2, 3, 3, 3] and corrected_lines(state) == [1, 3]
+}
+
 fn read_and_resolve(edit state: State, conversation: Int) {
   id = ConversationId(conversation)
   reading.mark_read(edit state, "dana", state.lines_in(id), Moment.epoch())
@@ -230,9 +259,9 @@ test "a busy morning is untangled" {
   expect misplaced == ["ordered, should arrive Friday"]
 }
 
-// The model regroups the whole channel from its first line, knowing only where agents put lines,
-// and how long the channel was when each closed line was closed. It shares the scoring with the
-// real code, and nothing else.
+// The model regroups the whole channel from its first line, knowing only where agents and authors
+// put lines, and how long the channel was when each closed line was closed. It shares the scoring
+// with the real code, and nothing else.
 fn model_grouping(
   lines: [Line],
   corrections: Map<Int, Int>,
@@ -304,11 +333,29 @@ test "regrouping in batches, among posts, moves and resolving, ends as regroupin
   var now = Moment.from_seconds(1_800_000_000), closings = Map<Int, Int>()
   limits = Limits { recent_lines: u16(1 + rng.below(6)), batch_lines: 1 + rng.below(4) }
   pauses = [0s, 5s, 5s, 30s, 30s, 2m, 1h, 13h, 0s - 10m]
-  for _ in 0..60 {
+  for _ in 0..70 {
     before = conversations(state)
-    if before.is_empty() or rng.below(4) > 0 {
+    if before.is_empty() or rng.below(3) > 0 {
       now += pauses[rng.below(pauses.size)]
       _ = add_line(edit state, random_draft(edit rng, now, before.size), limits)
+    } else if rng.below(4) == 0 {
+      number = 1 + rng.below(before.size)
+      line = state.line(LineNumber(number))
+      is_split = some(
+        split_own_line(edit state, LineNumber(number), line.author.id, limits)
+      ) catch error.Error { status: 409, .. } {
+        none
+      }
+
+      if before.find(before[number - 1]) == number - 1 {
+        expect is_split == false and conversations(state) == before
+      } else if corrections.has(number) or line.reply_to is not none {
+        expect is_split is none and conversations(state) == before
+      } else {
+        corrections[number] = conversations(state)[number - 1]
+        _ = closings.swap_remove(number)
+        expect is_split == true and not before.has(corrections[number])
+      }
     } else {
       number = 1 + rng.below(before.size)
       target = if rng.below(3) > 0 { some(before[rng.below(before.size)]) } else { none }

@@ -68,7 +68,7 @@ spec fn is_waiting(state: State, number: LineNumber) -> Bool {
 // Whether guessing again would leave this line where it is.
 spec fn is_up_to_date(state: State, number: LineNumber, limits: Limits) -> Bool {
   placement = state.placements.row(number) else return true
-  if placement.basis is :reply(_) | :correction { return true }
+  if placement.basis is :reply(_) | :correction | :own_split { return true }
   match guess_for(state, number, limits) {
     some(guessed) => is_same_place(placement, guessed)
     none => placement.basis is :opening

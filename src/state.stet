@@ -23,6 +23,7 @@ pub type Basis =
   | guess(List<Signal>)
   | reply(LineNumber)
   | correction
+  | own_split  // Its author split it off, as an employee.
 
 pub fn Basis.is_guess(self) -> Bool { self is :opening | :guess(_) }
 
@@ -66,8 +67,8 @@ pub ReviewIndexes is store.Indexes<LineNumber, Review> {
   fn add_keys(edit self, _first: LineNumber, review: Review) { @due.add(review.due) }
 }
 
-// An agent's request to put a line in a conversation. `serial` tells it from an earlier one that
-// asked for the same.
+// A request to move a line to a conversation, or split it off into one. `serial` tells it from an
+// earlier one that asked for the same.
 pub data Move { serial: Int, line: LineNumber, conversation: ConversationId }
 
 // The agent who has taken on a conversation.
@@ -348,6 +349,33 @@ pub State is saved_state.Stored {
     proved require kept_corrections_stand
 
     move = if last_move == before.last_move { none } else { last_move }
+    split_by_author = placements.all_changes(before.placements, (number, old_row, new_row) => {
+      if new_row is some(placement) and placement.basis is :own_split {
+        is_same_place(new_row, old_row)
+          or (number == move?.line
+            and before.lines.get(number)?.author.id == tx.user_id
+            and Int(placement.conversation) > before.conversations_started)
+      } else {
+        true
+      }
+    })
+
+    kept_split_by_author = tx.keeps_rule(
+      "an employee splits off only their own line, and into a new conversation",
+      split_by_author,
+    )
+    proved require kept_split_by_author
+
+    own_splits_stand = placements.all_changes(before.placements, (_, old_row, new_row) => {
+      old_row?.basis is not some(:own_split)
+        or is_same_place(new_row, old_row)
+        or new_row?.basis is some(:correction)
+    })
+
+    kept_own_splits_stand =
+      tx.keeps_rule("only a correction changes a line that its author split off", own_splits_stand)
+    proved require kept_own_splits_stand
+
     left_behind = if move is some(split)
         and Int(split.conversation) > before.conversations_started {
       before.left_behind_by(split.line)
@@ -357,7 +385,8 @@ pub State is saved_state.Stored {
 
     as_asked = placements.all_changes(before.placements, (number, old_row, new_row) => {
       if move is some(asked) and number == asked.line {
-        is_same_place(new_row, Placement { conversation: asked.conversation, basis: :correction })
+        basis: Basis = if roles.is_agent(tx.role) { :correction } else { :own_split }
+        is_same_place(new_row, Placement { conversation: asked.conversation, basis })
       } else if old_row?.basis is some(:correction) {
         is_same_place(new_row, old_row)
       } else if new_row is some(placement) and placement.basis is :correction {
@@ -414,7 +443,7 @@ pub State is saved_state.Stored {
     })
 
     kept_stays_closed = tx.keeps_rule(
-      "a closed line opens just when an agent moves it to another conversation",
+      "a closed line opens just when it's moved or split into another conversation",
       stays_closed,
     )
     proved require kept_stays_closed

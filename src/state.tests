@@ -184,6 +184,60 @@ test "only a split of a first line fixes a line behind, and only the next one, w
   }) == as_asked
 }
 
+// Line 3 is Bo's, and is guessed to be with Ann's first.
+fn with_own_line() -> State {
+  var state = two_lines()
+  state.lines.put(LineNumber(3), line_by("bo", 0, "hello"))
+  place(edit state, 3, 1, :guess([]))
+  state
+}
+
+fn split_as_author(edit state: State, number: Int) {
+  id = state.new_conversation()
+  state.record_move(LineNumber(number), id)
+  place(edit state, number, Int(id), :own_split)
+}
+
+test "an employee splits off only their own line, and into a new conversation" {
+  rule = "an employee splits off only their own line, and into a new conversation"
+  (before, role) = (with_own_line(), roles.employee)
+  expect broken_rule_from(before, role, state => split_as_author(edit state, 3)) is none
+  expect broken_rule_from(before, role, state => split_as_author(edit state, 2)) == rule
+  expect broken_rule_from(before, role, state => {
+    state.record_move(LineNumber(3), ConversationId(2))
+    place(edit state, 3, 2, :own_split)
+  }) == rule
+
+  expect broken_rule_from(before, role, state => {
+    id = state.new_conversation()
+    place(edit state, 3, Int(id), :own_split)
+  }) == rule
+
+  expect broken_rule_from(before, roles.agent, state => split_as_author(edit state, 3)) == as_asked
+}
+
+test "an employee splits off neither their reply nor their line that an agent placed" {
+  var before = two_lines()
+  put_reply(edit before, 1, :reply(LineNumber(1)))
+  expect broken_rule_from(before, roles.employee, state => split_as_author(edit state, 3))
+    == "a reply is never placed by a guess"
+
+  move_to(edit before, 3, 2)
+  expect broken_rule_from(before, roles.employee, state => split_as_author(edit state, 3))
+    == "only an agent makes or changes a correction"
+}
+
+test "only a correction changes a line that its author split off" {
+  rule = "only a correction changes a line that its author split off"
+  var before = with_own_line()
+  split_as_author(edit before, 3)
+  (role, id) = (each(roles.employee, roles.agent), each(1, 3))
+  expect broken_rule_from(before, role, state => place(edit state, 3, id, :guess([]))) == rule
+  expect broken_rule_from(before, role, state => open_with(edit state, 3)) == rule
+  expect broken_rule_from(before, role, state => set_closed(edit state, 3, 3)) is none
+  expect broken_rule_from(before, roles.agent, state => move_to(edit state, 3, id)) is none
+}
+
 test "a move leaves the lines before it where they were" {
   expect broken_rule_in_move(2, 3, :guess([]))
     == "a move leaves the lines before it where they were"
@@ -231,8 +285,8 @@ test "an employee can close a line that an agent placed" {
   expect broken_rule_from(before, roles.employee, state => set_closed(edit state, 1, 2)) is none
 }
 
-test "a closed line opens just when an agent moves it to another conversation" {
-  rule = "a closed line opens just when an agent moves it to another conversation"
+test "a closed line opens just when it's moved or split into another conversation" {
+  rule = "a closed line opens just when it's moved or split into another conversation"
   var before = four_lines()
   for number in [2, 4] { set_closed(edit before, number, 4) }
   expect broken_rule_from(before, roles.agent, state => move_to(edit state, 4, 1)) is none

@@ -12,7 +12,7 @@ pub type PageSize = Int where 1 <= it <= 200
 
 pub data LinesWanted is http.Query { after: LineNumber? = none, limit: PageSize = 50 }
 
-pub type PlacedBy = guess | reply | agent
+pub type PlacedBy = guess | reply | agent | author
 
 pub data LineView is Json {
   number: LineNumber,
@@ -41,6 +41,7 @@ pub spec fn LineView.is_true_of(self, state: State, viewer_id: Str) -> Bool {
     and @reply_to == line.reply_to
     and @conversation == placement.conversation
     and (@placed_by is :agent) == (placement.basis is :correction)
+    and (@placed_by is :author) == (placement.basis is :own_split)
     and (@placed_by is :reply) == (placement.basis is :reply(_))
     and @is_read == reading.is_read(state, viewer_id, @number)
 }
@@ -62,6 +63,7 @@ pub fn line_view(state: State, viewer_id: Str, number: LineNumber) -> LineView {
       :opening | :guess(_) => :guess
       :reply(_) => :reply
       :correction => :agent
+      :own_split => :author
     },
     signals: if placement.basis is :guess(signals) { signals } else { [] },
     is_read: reading.has_read(state, viewer_id, number),
