@@ -89,28 +89,35 @@ fn save_post(
 data Target is Json { conversation: ConversationId }
 
 fn move_line(agent: Agent, request: Request, number: LineNumber, target: Target) -> Response {
-  correct(agent, request, number, target.conversation)
-}
-
-fn split_off(agent: Agent, request: Request, number: LineNumber) -> Response {
-  correct(agent, request, number, none)
-}
-
-fn correct(
-  agent: Agent,
-  request: Request,
-  number: LineNumber,
-  target: ConversationId?,
-) -> Response {
   claim saved_state.Database.write called
 
   database.write(request, agent.caller, (state, tx) => {
     // The route has checked this too, but the rules' proof only knows the change's own role.
     if not roles.is_agent(tx.role) { fail error.forbidden() }
-    grouping.move_line(edit state, number, target)
-    status: u16 = if state.reviews.size() == 0 { 200 } else { 202 }
-    http.json_of(status, views.line_view(state, tx.user_id, number))
+    grouping.move_line(edit state, number, target.conversation)
+    moved_line(state, tx.user_id, number)
   })
+}
+
+fn split_off(caller: SignedIn<Text>, request: Request, number: LineNumber) -> Response {
+  claim saved_state.Database.write called
+
+  database.write(request, caller, (state, tx) => {
+    if roles.is_agent(tx.role) {
+      grouping.move_line(edit state, number, none)
+    } else if not grouping.split_own_line(edit state, number, tx.user_id) {
+      // Nothing changed, so any reviews that are waiting aren't this request's.
+      return http.json_of(200, views.line_view(state, tx.user_id, number))
+    }
+
+    moved_line(state, tx.user_id, number)
+  })
+}
+
+// The answer to a move or a split, which says whether guesses are still being reconsidered.
+fn moved_line(state: State, viewer_id: Str, number: LineNumber) -> Response {
+  status: u16 = if state.reviews.size() == 0 { 200 } else { 202 }
+  http.json_of(status, views.line_view(state, viewer_id, number))
 }
 
 type LineNumbers = List<LineNumber> where it.size <= 1_000

@@ -15,9 +15,9 @@ import ./conversations
 import ./roles
 import ./state { database }
 
-// Only the routes for a move or a split can make or change a correction, since `State.rules` allows
-// none without this call.
-claim never uses state.State.record_move except [channel.correct]
+// Only the routes for a move or a split can make or change a correction or an employee's split,
+// since `State.rules` allows neither without this call.
+claim never uses state.State.record_move except [channel.move_line, channel.split_off]
 
 fn add_routes(edit router: http.Router<Text>) {
   accounts.add_routes(edit router)

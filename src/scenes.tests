@@ -49,6 +49,10 @@ pub fn move_line(client: TestClient, number: Int, conversation: Int) -> Reply {
   client.post("/lines/{number}/move", json.object().put("conversation", conversation).finish())
 }
 
+pub fn split_off(client: TestClient, number: Int) -> Reply {
+  client.post("/lines/{number}/split", "")
+}
+
 pub fn resolve(client: TestClient, id: Int) -> Reply {
   client.post("/conversations/{id}/resolve", "")
 }
