@@ -347,7 +347,7 @@ test "every view agrees with a plain list, through each kind of write and crashe
   set_time_limit(120s)
   with_server(() => {
     var rng = random.new(seed), model = Model()
-    for _ in 0..45 {
+    for _ in 0..54 {
       model.take_step(edit rng)
       model.expect_views(edit rng)
     }

@@ -6,7 +6,8 @@ import json { Json }
 import random
 import server/scenarios { Reply, TestClient, kill, start, wait }
 import ./scenes {
-  clear_owner, grouping_of, log_in, mark_read, move_line, new_agent, resolve, sign_up, take_on,
+  clear_owner, grouping_of, log_in, mark_read, move_line, new_agent, resolve, sign_up, split_off,
+  take_on,
 }
 
 data Member { name: Text, client: TestClient, is_agent: Bool }
@@ -20,6 +21,7 @@ data ModelLine {
   reply_to: Int?,
   readers: Set<Text>,
   is_corrected: Bool = false,
+  is_split_by_author: Bool = false,
   is_closed: Bool = false,
   conversation: Int = 0,
 }
@@ -46,7 +48,7 @@ pub fn Model.new() -> Model {
 pub fn Model.take_step(edit self, edit rng: random.Rng) {
   member = @members[rng.below(@members.size)]
   ids_before = @lines.map(line => line.conversation)
-  match if @lines.is_empty() { 0 } else { rng.below(20) } {
+  match if @lines.is_empty() { 0 } else { rng.below(24) } {
     0..=4 => @post(member, edit rng)
     5..=6 => @read_some(member, edit rng)
     7..=9 => @correct(@members[rng.below(2)], edit rng)
@@ -55,6 +57,7 @@ pub fn Model.take_step(edit self, edit rng: random.Rng) {
     12..=14 => @try_resolving(member, edit rng)
     15..=17 => @change_owner(@members[rng.below(3)], edit rng)
     18 => @dismiss_and_appoint(@members[rng.below(2)])
+    19..=22 => @try_splitting(@members[2 + rng.below(2)], edit rng)
     else => {
       kill()
       start([])
@@ -135,6 +138,41 @@ fn Model.left_behind(self, at: Int) -> Int? {
   none
 }
 
+// An employee asks to split off a line, which is mostly their own.
+fn Model.try_splitting(edit self, employee: Member, edit rng: random.Rng) {
+  own = @lines.filter(line => line.author == employee.name).map(line => line.number)
+  number = if own.is_empty() or rng.below(4) == 0 {
+    1 + rng.below(@lines.size + 1)
+  } else {
+    own[rng.below(own.size)]
+  }
+
+  reply = split_off(employee.client, number)
+  var unmoved = @lines.size
+  if number > @lines.size {
+    expect reply.status() == 404
+  } else if not own.has(number) {
+    expect reply.status() == 403
+  } else if @inside(@lines[number - 1].conversation)[0].number == number {
+    expect reply.status() == 200
+  } else if @lines[number - 1].is_corrected or @lines[number - 1].reply_to is not none {
+    expect reply.status() == 409
+  } else {
+    expect reply.status() == 200 and reply.int_at("conversation") > @highest_id
+    edit line = @lines[number - 1]
+    line.conversation = reply.int_at("conversation")
+    line.is_split_by_author = true
+    line.is_closed = false
+    unmoved = number
+  }
+
+  if reply.status() == 200 {
+    expect json.decode<ShownLine>(reply.body) == @lines[number - 1].shown_to(employee)
+  }
+
+  expect grouping_of(employee.client)[..unmoved] == @lines[..unmoved].map(line => line.conversation)
+}
+
 // Mostly an id that has lines, and sometimes one that has gone or was never used.
 fn Model.random_id(self, edit rng: random.Rng) -> Int {
   if rng.below(5) == 0 { return 1 + rng.below(@highest_id + 1) }
@@ -206,7 +244,7 @@ fn Model.shut_out_and_let_back(edit self, at: Int) {
 fn Model.take_guesses(edit self, ids_before: [Int]) {
   ids = grouping_of(@members[0].client)
   for at in 0..@lines.size {
-    if not @lines[at].is_corrected {
+    if not (@lines[at].is_corrected or @lines[at].is_split_by_author) {
       @lines[at].conversation = if @lines[at].reply_to is some(parent) {
         @lines[parent - 1].conversation
       } else {
@@ -253,7 +291,15 @@ fn ModelLine.shown_to(self, viewer: Member) -> ShownLine {
     text: @text,
     reply_to: @reply_to,
     conversation: @conversation,
-    placed_by: if @is_corrected { "agent" } else if @reply_to is none { "guess" } else { "reply" },
+    placed_by: if @is_corrected {
+      "agent"
+    } else if @is_split_by_author {
+      "author"
+    } else if @reply_to is none {
+      "guess"
+    } else {
+      "reply"
+    },
     is_read: @readers.has(viewer.name),
   }
 }
