@@ -84,6 +84,16 @@ fn main() {
     panic("the long conversation isn't resolved")
   }
 
+  // Ann splits off the line that has all of the replies, and that's on the disk too.
+  _ = ann.post_json<Line>("/lines/3/split", "\{}")
+  _ = exec.stop(server, :kill, 0s)
+  server = start()
+  wait_for_summaries(boss, [
+    Summary { line_count: 9_998, unread: 0 },
+    Summary { line_count: 1, unread: 0 },
+    Summary { line_count: 1, unread: 0 },
+  ])
+
   // These lines take the most lookups of members, and find the most.
   for text in ["@".repeat(4_000), "@bo ".repeat(1_000)] { post(ann, Draft { text }) }
 
