@@ -10,7 +10,7 @@ import ./clues { WholeName }
 import ./guess { Earlier }
 import ./line { Author, ConversationId, Line, LineNumber, LineText }
 import ./state {
-  Placement, Review, State, is_same_place, is_well_grouped, replies_follow,
+  Basis, Placement, Review, State, is_same_place, is_well_grouped, replies_follow,
   replies_follow_except_to,
 }
 
@@ -33,8 +33,24 @@ spec fn corrected_to(state: State, number: LineNumber) -> ConversationId? {
   if placement.basis is :correction { placement.conversation } else { none }
 }
 
+// Where this line's author split it off to, if they did and no agent has placed it since.
+spec fn split_to(state: State, number: LineNumber) -> ConversationId? {
+  placement = try state.placements.row(number)
+  if placement.basis is :own_split { placement.conversation } else { none }
+}
+
 spec fn closing_of(state: State, number: LineNumber) -> LineNumber? {
   state.placements.row(number)?.closed_after
+}
+
+// Whether this line is open if it went to another conversation, and no other has opened or closed.
+spec fn opens_just(state: State, was: State, number: LineNumber) -> Bool {
+  every other: LineNumber {
+    is_elsewhere =
+      state.placements.row(other)?.conversation != was.placements.row(other)?.conversation
+    closing_of(state, other)
+      == if other == number and is_elsewhere { none } else { closing_of(was, other) }
+  }
 }
 
 // Whether the same lines are placed, and the same ones as replies, apart from corrections.
@@ -97,6 +113,7 @@ pub fn add_line(
   claim if is_well_grouped(old state) { is_well_grouped(state) }
   claim if replies_follow(old state) { replies_follow(state) }
   claim every other: LineNumber { corrected_to(state, other) == corrected_to(old state, other) }
+  claim every other: LineNumber { split_to(state, other) == split_to(old state, other) }
 
   Draft { author, at, text, reply_to } = draft
   number = LineNumber(state.lines.size() + 1)
@@ -171,14 +188,13 @@ pub fn move_line(
     }
   }
 
-  // The line is open if it went to another conversation, and no other line opens or closes.
+  // So does every author's split, unless the line has become a correction.
   claim every other: LineNumber {
-    is_elsewhere =
-      state.placements.row(other)?.conversation != (old state).placements.row(other)?.conversation
-    closing_of(state, other)
-      == if other == number and is_elsewhere { none } else { closing_of(old state, other) }
+    split_to(state, other)
+      == if corrected_to(state, other) is none { split_to(old state, other) } else { none }
   }
 
+  claim opens_just(state, old state, number)
   claim if replies_follow(old state) { same_before(state, old state, number) }
   claim if succeeds {
     state.last_move is some(move)
@@ -196,18 +212,32 @@ pub fn move_line(
 
   proof same_guesses(state, old state, limits)
   conversation = target else state.new_conversation()
+  carry_out(edit state, number, conversation, :correction, limits)
+}
+
+// Puts a line where a move or a split asks, and starts on the guesses after it.
+fn carry_out(
+  edit state: State,
+  number: LineNumber,
+  conversation: ConversationId,
+  basis: Basis,
+  limits: Limits,
+) {
+  proved require basis is :correction | :own_split
+
   state.record_move(number, conversation)
 
   // A line that goes to another conversation is open again. Those that follow it stay as they are.
   current = state.placement(number)
   closed_after = if current.conversation == conversation { current.closed_after } else { none }
-  _ = place(
-    edit state,
-    number,
-    Placement { conversation, basis: :correction, closed_after },
-    limits,
-  )
+  _ = place(edit state, number, Placement { conversation, basis, closed_after }, limits)
   review_batch(edit state, number, limits)
+}
+
+spec fn is_first_line(state: State, number: LineNumber) -> Bool {
+  state.placements.row(number) is some(placement) and every earlier: LineNumber {
+    number <= earlier or not state.is_in(earlier, placement.conversation)
+  }
 }
 
 // An employee's split of a line that they wrote. Returns false if it was already the first in its
@@ -218,6 +248,37 @@ pub fn split_own_line(
   member_id: Str,
   limits: Limits = Limits {},
 ) -> Bool {
+  claim succeeds
+    == ((old state).is_by(number, member_id)
+      and (is_first_line(old state, number)
+        or (old state).placements.row(number)?.basis is some(:opening | :guess(_))))
+  claim if succeeds { result == not is_first_line(old state, number) }
+  claim if fails or not result { identical(state, old state) }
+  claim if succeeds and result {
+    split_to(state, number) is some(id)
+      and Int(id) > (old state).conversations_started
+      and state.last_move is some(move)
+      and move != (old state).last_move
+      and (move.line, move.conversation) == (number, id)
+  }
+
+  // So asking again changes nothing.
+  claim if succeeds and is_well_grouped(old state) { is_first_line(state, number) }
+
+  // No correction is made or undone, no reply is parted, and no other line is fixed.
+  claim every other: LineNumber { corrected_to(state, other) == corrected_to(old state, other) }
+  claim keeps_replies(state, old state)
+  claim every other: LineNumber {
+    other == number or split_to(state, other) == split_to(old state, other)
+  }
+
+  claim opens_just(state, old state, number)
+  claim uses_new_ids(state, old state)
+  claim stays_settled(state, old state, limits)
+  claim if is_well_grouped(old state) { is_well_grouped(state) }
+  claim if replies_follow(old state) { replies_follow(state) }
+  claim if replies_follow(old state) { same_before(state, old state, number) }
+
   if not state.lines.has(number) { fail error.not_found() }
   if state.author(number).id != member_id { fail error.forbidden() }
   current = state.placement(number)
@@ -230,9 +291,7 @@ pub fn split_own_line(
   }
 
   conversation = state.new_conversation()
-  state.record_move(number, conversation)
-  _ = place(edit state, number, Placement { conversation, basis: :own_split }, limits)
-  review_batch(edit state, number, limits)
+  carry_out(edit state, number, conversation, :own_split, limits)
   true
 }
 
@@ -246,7 +305,7 @@ spec fn is_unfixed_first_line(state: State, number: LineNumber, id: Conversation
   state.placements.row(number) is some(placement)
     and placement.conversation == id
     and placement.basis is :opening | :guess(_) | :own_split
-    and every earlier: LineNumber { number <= earlier or not state.is_in(earlier, id) }
+    and is_first_line(state, number)
 }
 
 // Whether each line before `end` is in the conversation that it was in.
@@ -291,6 +350,7 @@ pub fn review_batch(edit state: State, first: LineNumber, limits: Limits = Limit
   claim if is_well_grouped(old state) { is_well_grouped(state) }
   claim if replies_follow(old state) { replies_follow(state) }
   claim every other: LineNumber { corrected_to(state, other) == corrected_to(old state, other) }
+  claim every other: LineNumber { split_to(state, other) == split_to(old state, other) }
   claim every other: LineNumber { closing_of(state, other) == closing_of(old state, other) }
   claim keeps_replies(state, old state)
   claim if replies_follow(old state) { same_before(state, old state, first) }
@@ -314,6 +374,7 @@ pub fn review_batch(edit state: State, first: LineNumber, limits: Limits = Limit
     invariant if replies_follow(old state) { replies_follow(state) }
     invariant if replies_follow(old state) { same_before(state, old state, first) }
     invariant every other: LineNumber { closing_of(state, other) == closing_of(old state, other) }
+    invariant every other: LineNumber { split_to(state, other) == split_to(old state, other) }
     invariant every other: LineNumber {
       corrected_to(state, other) == corrected_to(old state, other)
     }
@@ -335,6 +396,7 @@ fn new_guess(edit state: State, number: LineNumber, limits: Limits) -> Placement
   claim if result is some(placement) {
     placement.basis.is_guess()
       and corrected_to(state, number) is none
+      and split_to(state, number) is none
       and placement.closed_after == closing_of(state, number)
   }
 
