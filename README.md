@@ -2,8 +2,9 @@
 
 An HTTP chat service that separates one busy help channel into conversations, even when nobody
 presses reply. Employees see their own exchange, and agents get an unread count for each. When an
-agent moves a misplaced line, the guesses after it are made again. Agents work from a queue of the
-conversations that are waiting, take them on and resolve them.
+agent moves a misplaced line, or an employee splits off their own second problem, the guesses after
+it are made again. Agents work from a queue of the conversations that are waiting, take them on and
+resolve them.
 
 ## Running it
 
@@ -47,7 +48,7 @@ The gate leaves out one slow script, which resolves 100,000 lines and times the 
 | `GET /queue` | agent | The waiting conversations, by their earliest waiting line, oldest first |
 | `PUT` or `DELETE /conversations/:id/owner` | agent | Makes you its owner, unless another agent is (409), or clears its owner |
 | `POST /lines/:number/move` | agent | Moves the line to `conversation` |
-| `POST /lines/:number/split` | agent | Moves the line to a new conversation |
+| `POST /lines/:number/split` | agent, or the line's author | Moves the line to a new conversation |
 | `PUT` or `DELETE /agents/:name` | admin | Appoints or dismisses an agent |
 | `PUT` or `DELETE /disabled/:name` | admin | Shuts a member out and ends their sessions, or lets them back |
 | `GET /healthz` | anyone | Says whether the service is ready |
@@ -66,8 +67,12 @@ A conversation's summary has an `owner`, which is an agent's name or null, and a
 `GET /conversations` takes `?status=` with one of those. It and `GET /queue` take `?owner=me` or
 `?owner=none`. Filters combine, and pages are still full.
 
-A move answers 200 once the channel is regrouped, or 202 if some guesses are still being reconsidered
-in the background. The moved line and its replies are in place either way.
+A move or a split answers 200 once the channel is regrouped, or 202 if some guesses are still being
+reconsidered in the background. The moved line and its replies are in place either way.
+
+An employee's split of a line that's already the first in its conversation answers 200 and changes
+nothing. Otherwise, an explicit reply or a line that an agent placed gets 409 `needs_agent`, since
+only an agent may move those.
 
 ## How it guesses
 
@@ -75,7 +80,7 @@ A line is scored against the conversations in the 200 lines before it, going bac
 points come from names mentioned, uncommon words, asset numbers, timing, who owes an answer and who
 took part. The highest score wins, and if none is high enough, the line starts a conversation. The
 points are in one table, at the top of src/guess.stet. Each line says whether it was `placed_by` a
-`guess`, a `reply` or an `agent`, and a guess lists its `signals`.
+`guess`, a `reply`, an `agent` or its `author`, and a guess lists its `signals`.
 
 Replies and moves may go to a resolved conversation. It gets the same points as any other, but a
 guess can choose it only if the line:
@@ -103,15 +108,18 @@ checked at each change.
 - A reply is in the same conversation as the line that it answers, unless an agent moved the reply.
   No other line is placed as a reply.
 - A line that an agent has placed stays there until an agent moves that very line. No guess, post or
-  read can move it, and nor can a move of another line.
+  read can move it, and nor can its author's split or a move of another line.
+- An employee can split off only a line that they wrote, and only into a new conversation. It stays
+  there until an agent moves or splits that very line, so no guess ever moves it.
 - A move counts as placing only its own line, and the first line of the conversation that it goes
-  to. A split counts as placing only its own line and, if that was its conversation's first, the next
-  one there that isn't placed as a reply. The lines before the moved one stay in their conversations.
+  to. A split counts as placing only its own line and, if it's an agent's and that line was its
+  conversation's first, the next one there that isn't placed as a reply. The lines before the moved
+  one stay in their conversations.
 - A line that's guessed to start a conversation gets an id that has never been used, and the id of a
   conversation that has gone never comes back.
 - The record that you've read a line is never removed, and only you can add one.
-- A line is closed only by someone who has read it. It stays closed until an agent moves or splits
-  that very line into another conversation, which always opens it.
+- A line is closed only by someone who has read it. It stays closed until that very line is moved or
+  split into another conversation, which always opens it.
 - Only an agent can become a conversation's owner, by their own request, and while it has none.
 
 **Proved in the same way, but not checked as it runs:**
@@ -126,11 +134,15 @@ checked at each change.
 - A valid line is stored with the author, text and `reply_to` that were given, and touches no other
   line. Within the daily quota, it's refused only if it replies to a missing line or to a
   conversation that's full.
-- A move is refused only if its line or its conversation is missing. Otherwise the line goes where it
-  was sent, and a split gets an id that has never been used.
-- Splitting off a first line always fixes that next line, if there is one, in the old conversation.
-  Both count as placed by an agent, so they stay apart until one of them is moved. After any split,
-  the old conversation lives on without the line, unless only replies were with it.
+- An agent's move or split is refused only if its line or its conversation is missing. Otherwise the
+  line goes where it was sent, and a split gets an id that has never been used.
+- An agent's split of a first line always fixes that next line, if there is one, in the old
+  conversation. Both count as placed by an agent, so they stay apart until one of them is moved. After
+  any split of theirs, the old conversation lives on without the line, unless only replies were with it.
+- An employee's split is accepted just if they wrote the line, and it's either a guess or the first in
+  its conversation. If it's refused, or the line is the first, nothing changes. Otherwise the line is
+  placed by its author, as the first of a conversation whose id has never been used. So asking again
+  straight away changes nothing.
 - Guessing again changes a guess only if it's out of date. Each batch of reviews does its first one,
   and leaves new ones only for later lines.
 - Marking lines as read is refused only if one is missing, and otherwise marks just those.
@@ -152,8 +164,8 @@ checked at each change.
 - A page of the queue has just the waiting conversations that were asked for, by their earliest
   waiting line, with none skipped or repeated. Every waiting conversation has one place in it.
 
-It's also proved that the handlers for posting, moving, marking as read, resolving and changing an
-owner refuse nothing before the store has looked for a retry.
+It's also proved that the handlers for posting, moving, splitting, marking as read, resolving and
+changing an owner refuse nothing before the store has looked for a retry.
 
 **Only tested:**
 - That each route passes its caller and its request on to those functions, and sends back their
@@ -166,6 +178,7 @@ owner refuse nothing before the store has looked for a retry.
 - That someone who is shut out stays out until they're let back. The accounts library enforces that.
 - That dismissing or shutting out an agent clears them as an owner, and that two admins can't shut
   each other out at once.
-- Which of 404, 403 and 409 a refusal gets, and that resolved conversations don't slow the queue.
+- Which of 404, 403 and 409 a refusal gets, whether a move or a split gets 200 or 202, and that
+  resolved conversations don't slow the queue.
 - Who may call each route, the daily quota, requests that overlap, crashes and disk faults, and the
   largest requests.
