@@ -110,11 +110,13 @@ checked at each change.
 - A line that an agent has placed stays there until an agent moves that very line. No guess, post or
   read can move it, and nor can its author's split or a move of another line.
 - An employee can split off only a line that they wrote, and only into a new conversation. It stays
-  there until an agent moves or splits that very line, so no guess ever moves it.
-- A move counts as placing only its own line, and the first line of the conversation that it goes
-  to. A split counts as placing only its own line and, if it's an agent's and that line was its
-  conversation's first, the next one there that isn't placed as a reply. The lines before the moved
-  one stay in their conversations.
+  there until an agent moves or splits that very line, so no guess ever moves it. That doesn't cover
+  a line that was already its conversation's first. Splitting it changes nothing, so if a guess placed
+  it, a new guess can still move it.
+- A move or a split fixes its own line against new guesses, and at most one other. For a move, that's
+  the first line of the conversation that it goes to. For an agent's split of a first line, it's the
+  next line there that isn't placed as a reply.
+- A move or a split leaves the lines before it in their conversations.
 - A line that's guessed to start a conversation gets an id that has never been used, and the id of a
   conversation that has gone never comes back.
 - The record that you've read a line is never removed, and only you can add one.
@@ -124,9 +126,10 @@ checked at each change.
 
 **Proved in the same way, but not checked as it runs:**
 - Every guess is either what the scoring gives with the earlier lines where they are now, or is
-  waiting for a saved review. So no review is dropped, and once none is left, every guess is up to
-  date. If a release changes the scoring, that doesn't redo the guesses that were already made.
-- Once a line is posted, no later closing counts in a guess about it, even when that's made again.
+  waiting for a review, which makes it again. So once no review is left, every guess is up to date.
+  If a release changes the scoring, that doesn't redo the guesses that were already made.
+- Resolving a conversation has no effect on guesses about the lines that were already posted, even
+  when those guesses are made again.
 - A line that's guessed to start a conversation has no earlier line with it.
 - A line that counts as read for you always will, and nobody else's request changes which lines do.
 
@@ -136,24 +139,25 @@ checked at each change.
   conversation that's full.
 - An agent's move or split is refused only if its line or its conversation is missing. Otherwise the
   line goes where it was sent, and a split gets an id that has never been used.
-- An agent's split of a first line always fixes that next line, if there is one, in the old
-  conversation. Both count as placed by an agent, so they stay apart until one of them is moved. After
-  any split of theirs, the old conversation lives on without the line, unless only replies were with it.
-- An employee's split is accepted just if they wrote the line, and it's either a guess or the first in
-  its conversation. If it's refused, or the line is the first, nothing changes. Otherwise the line is
-  placed by its author, as the first of a conversation whose id has never been used. So asking again
-  straight away changes nothing.
-- Guessing again changes a guess only if it's out of date. Each batch of reviews does its first one,
-  and leaves new ones only for later lines.
+- After an agent's split, the old conversation lives on without the line, unless only replies were
+  with it. If the line was its first, the next one that isn't placed as a reply is always fixed there,
+  so the two stay apart until an agent moves one of them.
+- An employee's split is accepted just if they wrote the line, and it was placed by a guess or is the
+  first in its conversation. If it's refused, or the line is the first, nothing changes. Otherwise the
+  line starts a conversation whose id has never been used, so asking again straight away changes
+  nothing. That conversation needn't be in the queue, since an agent's later line can go along.
+- Guessing again changes a guess only if it's out of date, and each batch of reviews gets further
+  along the channel.
 - Marking lines as read is refused only if one is missing, and otherwise marks just those.
 - Resolving is refused just if the conversation is missing, the caller is neither an agent nor its
   only employee, or they have an unread line there. Otherwise it closes just that conversation's open
   lines. It moves, fixes and marks no line, and changes no guess that's made again.
-- A guess chooses a resolved conversation only for one of the three reasons above. Finding the asset
-  numbers, the uncommon words and who is mentioned is only tested.
+- A guess chooses a conversation that was resolved before the line was posted, and has stayed so, only
+  for one of the three reasons above. Finding the asset numbers, the uncommon words and who is
+  mentioned is only tested.
 - Taking a conversation is refused just if it's missing or another agent's, and clearing its owner
-  just if it's missing. Neither touches another's owner. Clearing all of an agent's leaves them none,
-  and touches nobody else's.
+  just if it's missing. Neither touches another conversation. Clearing an agent from all of their
+  conversations leaves them none, and touches nobody else's.
 - A page of lines has just the lines that were asked for, in order, with none skipped. Each shows its
   stored text, `reply_to` and conversation, and `is_read` is true just if you marked it or wrote it.
   Your own conversation is the one that has your latest line.
@@ -164,8 +168,12 @@ checked at each change.
 - A page of the queue has just the waiting conversations that were asked for, by their earliest
   waiting line, with none skipped or repeated. Every waiting conversation has one place in it.
 
+Each page is proved right at the moment when it's fetched. If the channel changes between two pages,
+a line or a conversation can move to a page that you've already fetched, so fetch the list afresh.
+
 It's also proved that the handlers for posting, moving, splitting, marking as read, resolving and
-changing an owner refuse nothing before the store has looked for a retry.
+changing an owner refuse nothing before the store has looked for a retry. The caller's session and
+role are checked before that, so a dismissed agent's retry is refused.
 
 **Only tested:**
 - That each route passes its caller and its request on to those functions, and sends back their
@@ -180,5 +188,6 @@ changing an owner refuse nothing before the store has looked for a retry.
   each other out at once.
 - Which of 404, 403 and 409 a refusal gets, whether a move or a split gets 200 or 202, and that
   resolved conversations don't slow the queue.
+- That a retry gets its first answer, and isn't done twice.
 - Who may call each route, the daily quota, requests that overlap, crashes and disk faults, and the
   largest requests.
