@@ -49,3 +49,69 @@ agent.
    "cannot print from office-365" share a conversation, and one place in the queue.
 9. **Paging through a list that's changing can miss a conversation.** One that gets a new line, or is
    split off, can land on a page that has already been fetched. It's there on a fresh fetch.
+
+## 2027-01-08, of 0ffdb6f
+**Three bugs found,** all in reading a line's text. This review looked where the last one didn't, over
+HTTP against the built server. It tried:
+
+- Ordinary lines against each rule on names, asset numbers and words, with namesakes, signatures,
+  emoji and other alphabets. And 10,000 random lines of odd names and marks, with no panic.
+- Data from three earlier builds (a6de386, 2fbe3f8 and 1a09da1), after a stop and after a kill. Lines,
+  marks of reading, sessions and retries were kept. After an employee's split, an older build refuses
+  the data and leaves it unharmed.
+- Appointing, dismissing and shutting out members with each ASCII punctuation mark in their name.
+- 135,000 lines from 72 members, with 1,000 splits. Lists took up to 0.2 s, and a restart 0.6 s.
+- Data behind a link, logging out of one of two sessions, and an `ADMIN_NAME` that a member has taken.
+
+### Bugs
+The worst is first. Each case starts on an empty channel, lines are under a second apart, and dana is
+an agent.
+
+1. **Giving your own name puts your problem in a namesake's conversation.**
+   - Input: Kim Park writes "my mouse is broken". Kim Lee writes "Hi, this is Kim Lee. My badge
+     expired". dana writes "@Kim Park try a new battery".
+   - Right: line 2 starts conversation 2, which waits in the queue, since NOTES.md says "Your own name
+     isn't a mention". That's what happens with "Hi. My badge expired", or if Kim Lee has just written
+     another line.
+   - Seen: line 2 joins conversation 1, with the signal `names_employee`. After dana's line that's
+     `answered` and the queue is empty, though nobody has answered Kim Lee. Her own view shows Kim
+     Park's exchange.
+   - It also happens if Kim Park's conversation was resolved, which reopens it, and when a member called
+     just "Kim" writes "my badge expired. Thanks, Kim". An agent's first line does it too: after Raj
+     Kumar's mouse and bo's printer, Raj Patel's "Raj Patel here. Which printer?" goes to the mouse.
+2. **Some everyday emoji count as an uncommon word, and hide an @ or an asset number after them.**
+   These are the ones that end in U+FE0F, such as ☹️, ❤️, ⚠️, ✔️ and ➡️. Each case goes right with 😞,
+   ✅ or 👉 in their place.
+   - Input: ann writes "my laptop is dead", and dana "is it plugged in?". dana reads and resolves it.
+     ann writes "still broken ☹️". Right: it reopens conversation 1, since README.md says so of a line
+     with no uncommon word or asset number. Seen: it starts conversation 2, and 1 stays `resolved`.
+   - Input: ann writes "my laptop is dead", bo "the printer is jammed", and dana "➡️@ann try a
+     restart". Right: it goes to ann, since NOTES.md rules out only an @ after a letter or a digit.
+     Seen: it goes to bo, who leaves the queue unanswered, and ann's view doesn't have it. So does
+     "⚠️LT-4471 is being replaced", after ann's "LT-4471 is dead".
+   - Input: ann writes "my laptop is dead ☹️", bo "the printer is jammed", and dana "try it now ✔️".
+     Right: it goes to bo, the latest, since it shares no word with either. Seen: it goes to ann, with
+     the signal `words`.
+3. **A whole name of five words also mentions someone who shares the first four.** This one is rare.
+   - Input: Maria de la Cruz Lopez writes "my mouse is broken", Maria de la Cruz Garcia "my badge
+     expired", and dana "Maria de la Cruz Lopez, try again".
+   - Right: it goes to Lopez, since NOTES.md says that the longest match wins and means only that
+     person. It does with an @, or if both names leave out "de la".
+   - Seen: it goes to Garcia, who leaves the queue unanswered.
+
+### For the owner to decide
+These follow the written rules, or fall between them. The worst is first.
+
+1. **Signing with a first name mentions everyone else who has it.** Kim Lee has written lately, and her
+   conversation is resolved. Her "vpn is down. Thanks, Kim" joins Kim Park's mouse. NOTES.md says both
+   that "Kim" means every Kim, and that your own name isn't a mention. Which should win?
+2. **An everyday word can be taken for a name.** Grant Hill writes about his mouse, and bo "I need the
+   finance drive". dana's "I will grant access to the finance drive" goes to Grant, and takes him out
+   of the queue. "Grant" isn't among the listed common words, so it needs no @.
+3. **A word of two letters is never a subject.** After ann's printer is resolved, her "my PC is broken"
+   reopens it, as "still broken" would. Neither README.md nor NOTES.md gives that limit.
+4. **A name has to be typed just as it was registered, if its member hasn't spoken.** "@Sean O’Brien",
+   with a phone's curly apostrophe, misses Sean O'Brien and goes to Sean Park. A no-break space in
+   "@Kim Lee" misses too, and so do the capitals "STRAUSS" for Strauß and "IŞIK" for Işık.
+5. **`#4471` doesn't find `LT-4471`.** NOTES.md lists both as asset numbers, but they're different
+   ones. dana's "is #4471 plugged in?" went to bo's printer, and not to ann's "LT-4471 is dead".
