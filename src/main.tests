@@ -1070,6 +1070,56 @@ test "whatever fails, an employee's split is saved with its regrouping or not at
   })
 }
 
+// Dana's line is about the laptop, but a guess takes it wherever line 2 goes.
+fn half_answered() -> (TestClient, TestClient) {
+  (ann, dana) = (sign_up("ann"), new_agent("dana"))
+  _ = say_next(ann, "my laptop is dead")
+  _ = say_next(ann, "separately, my badge expired")
+  _ = say_next(dana, "hold the power button for ten seconds")
+  (ann, dana)
+}
+
+fn read_and_resolve(agent: TestClient, id: Int) {
+  _ = mark_read(agent, line_numbers(agent.get("/conversations/{id}")))
+  expect resolve(agent, id).status() == 200
+}
+
+test "a line that its author split off waits until an agent writes there after the split" {
+  with_server(() => {
+    (ann, dana) = half_answered()
+    read_and_resolve(dana, 1)
+    expect split_off(ann, 2).status() == 200
+    for _ in 0..2 {
+      expect grouping_of(ann) == [1, 2, 2] and is_resolved(dana, 1)
+      expect is_waiting_since(dana, 2, 2) and ids_in(dana, "/queue") == [2]
+      kill()
+      start([])
+    }
+
+    expect say_next(dana, "ann, your badge is renewed").int_at("conversation") == 2
+    expect is_answered(dana, 2) and ids_in(dana, "/queue") == []
+  })
+}
+
+test "once an agent has placed a line that its author split off, an older answer counts" {
+  with_server(() => {
+    (ann, dana) = half_answered()
+    expect split_off(ann, 2).status() == 200 and ids_in(dana, "/queue") == [1, 2]
+    expect move_line(dana, 3, 2).status() == 200 and placed_by(ann) == ["guess", "agent", "agent"]
+    expect is_answered(dana, 2) and ids_in(dana, "/queue") == [1]
+  })
+}
+
+test "a line that a former agent split off waits too, though they wrote it as an agent" {
+  with_server(() => {
+    (_, dana) = half_answered()
+    boss = log_in("boss")
+    _ = boss.delete("/agents/dana")
+    expect outcome(split_off(dana, 3)) == (200, 2, "author")
+    expect is_waiting_since(boss, 2, 3) and ids_in(boss, "/queue") == [1, 2]
+  })
+}
+
 // The next two tests find each route by themselves. If they can't make a request work, send that
 // route one here.
 fn set_up_customer(name: Str) -> Customer {
