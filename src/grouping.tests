@@ -1,8 +1,11 @@
 import random
+import ./filters { Filter }
 import ./line { ConversationId }
+import ./queue
 import ./reading
 import ./resolving
 import ./samples { author_named }
+import ./views { LinesWanted }
 
 // Lines come 25 seconds apart.
 fn draft_by(state: State, name: Str, text: LineText, reply_to: Int? = none) -> Draft {
@@ -396,6 +399,34 @@ test "regrouping in batches, among posts, moves and resolving, ends as regroupin
   expect state.reviews.size() == 0
   expected = model_grouping(state.lines.all().values(), corrections, closings, limits.recent_lines)
   expect by_first_line(conversations(state)) == by_first_line(expected)
+}
+
+test "an open line that its author split off is in the queue just until an agent writes there" (
+  seed: u64,
+) {
+  var rng = random.new(seed), state = State(), line_count_at_split = Map<LineNumber, Int>()
+  for second in 0..25 {
+    _ = add_line(edit state, random_draft(edit rng, Moment.from_seconds(15 * second), second))
+    (ids, number) = (conversations(state), LineNumber(1 + rng.below(second + 1)))
+    match rng.below(6) {
+      0 => read_and_resolve(edit state, ids[rng.below(ids.size)])
+      1 => move_to(edit state, Int(number), ids[rng.below(ids.size)])
+      else => if state.placement(number).basis is :guess(_) {
+        expect split_by(edit state, state.author(number).id, Int(number))
+        line_count_at_split[number] = ids.size
+      }
+    }
+
+    waiting = queue.page(state, "dana", Filter { viewer_id: "dana" }, LinesWanted {}).conversations
+    for split, line_count in line_count_at_split {
+      placement = state.placement(split)
+      if placement.basis is :correction or placement.closed_after is not none { continue }
+      is_answered = state.lines_in(placement.conversation)
+        .any(other => Int(other) > line_count and state.author(other).is_agent)
+      since = waiting.first_where(summary => summary.id == placement.conversation)?.waiting_since
+      expect (since == state.line(split).at) == not is_answered
+    }
+  }
 }
 
 test "the lines that are there end up in the same places, with or without resolving" (seed: u64) {

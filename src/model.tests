@@ -22,6 +22,7 @@ data ModelLine {
   readers: Set<Text>,
   is_corrected: Bool = false,
   is_split_by_author: Bool = false,
+  is_older_than_split_of: Set<Int> = Set(),  // the lines that were split off since this was posted
   is_closed: Bool = false,
   conversation: Int = 0,
 }
@@ -163,6 +164,7 @@ fn Model.try_splitting(edit self, employee: Member, edit rng: random.Rng) {
     line.conversation = reply.int_at("conversation")
     line.is_split_by_author = true
     line.is_closed = false
+    for edit older in @lines { older.is_older_than_split_of.add(number) }
     unmoved = number
   }
 
@@ -321,12 +323,16 @@ fn all_pages(viewer: Member, path: Str, cursor_name: Str, limit: Int, filters: S
 
 fn Model.inside(self, id: Int) -> List<ModelLine> { @lines.filter(line => line.conversation == id) }
 
-// Whether this is an employee's open line, with no agent's line after it in its conversation.
+// An employee's open line waits for an agent's line after it in its conversation. An open line
+// that's placed by its author waits for one that was posted after the split.
 fn Model.is_waiting(self, line: ModelLine) -> Bool {
-  not line.is_from_agent
-    and not line.is_closed
-    and not @inside(line.conversation)
-      .any(other => other.is_from_agent and other.number > line.number)
+  if line.is_closed { return false }
+  answers = @inside(line.conversation).filter(other => other.is_from_agent)
+  if line.is_split_by_author and not line.is_corrected {
+    answers.all(answer => answer.is_older_than_split_of.has(line.number))
+  } else {
+    not line.is_from_agent and answers.all(answer => answer.number < line.number)
+  }
 }
 
 fn Model.summary(self, viewer: Member, id: Int) -> Summary {

@@ -7,6 +7,7 @@ import ./guess { Signal }
 import ./line { Author, ConversationId, Line, LineNumber, is_oldest_first }
 import ./reading { is_read }
 import ./roles
+import ./status { waits_in }
 
 pub data LineIndexes { author: store.Index<Text>, posted: store.Index<(Text, Moment)> }
 
@@ -457,6 +458,17 @@ pub State is saved_state.Stored {
               and is_closed_before(placements.row(number), guessed) {
             is_closed_before(before.placements.row(number), guessed)
           }
+        }
+      }
+    }
+
+    // Whichever lines go along with it, a line that its author has just split off is waiting.
+    if not tx.skips_proof {
+      proved require every number: LineNumber {
+        if placements.row(number) is some(placement)
+            and placement.basis is :own_split
+            and before.placements.row(number)?.basis is not some(:own_split) {
+          waits_in(after, number, placement.conversation)
         }
       }
     }
