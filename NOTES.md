@@ -28,6 +28,8 @@
 13. Resolving never changes where an existing line is guessed to belong, then or later.
 14. An employee can't split off a line that someone else wrote.
 15. No guess ever moves a line that its author split off.
+16. An open line that its author split off keeps its conversation in the queue until an agent writes
+    there after the split, or an agent's correction places it.
 
 ## Other rules
 - Every member may read the whole channel, and anyone who reaches the service may join, so it belongs
@@ -60,6 +62,9 @@
   the first in its conversation, it gets 200 and changes nothing, whoever placed the line and even
   while guesses are being reconsidered. Otherwise a reply, or a line that an agent placed, gets 409.
 - A split is an agent's or an employee's by the caller's role now, whatever it was when they wrote.
+  So a line that a dismissed agent splits off waits too, even if they wrote it as an agent.
+- An employee's split that was stored without its time, by an older release, is answered by any
+  agent's line after it.
 - Moving a line to a conversation also fixes that conversation's first line there, as if the agent
   had placed it, so that neither a guess nor its author can part the two. That goes for a first line
   that its author split off too, whose `placed_by` becomes `agent`.

@@ -60,7 +60,8 @@ more of the queue, or as `?before=` for more of another list. To make a write sa
 
 A conversation's summary has an `owner`, which is an agent's name or null, and a `status`:
 - `resolved` if all of its lines are closed, so a new line reopens it.
-- `waiting` if an employee's open line has no agent's line after it there. `waiting_since` is the
+- `waiting` if an employee's open line has no agent's line after it there, or an open line that's
+  placed by its `author` has none there that was posted after the split. `waiting_since` is the
   earliest such line's `at`, and is otherwise null.
 - `answered` otherwise.
 
@@ -131,6 +132,8 @@ checked at each change.
 - Resolving a conversation has no effect on guesses about the lines that were already posted, even
   when those guesses are made again.
 - A line that's guessed to start a conversation has no earlier line with it.
+- A line that its author has just split off is waiting, whichever lines went along. While it's open
+  and placed by its author, only an agent's line there that was posted after the split ends that.
 - A line that counts as read for you always will, and nobody else's request changes which lines do.
 
 **Proved of the functions that the routes call:**
@@ -145,7 +148,7 @@ checked at each change.
 - An employee's split is accepted just if they wrote the line, and it was placed by a guess or is the
   first in its conversation. If it's refused, or the line is the first, nothing changes. Otherwise the
   line starts a conversation whose id has never been used, so asking again straight away changes
-  nothing. That conversation needn't be in the queue, since an agent's later line can go along.
+  nothing.
 - Guessing again changes a guess only if it's out of date, and each batch of reviews gets further
   along the channel.
 - Marking lines as read is refused only if one is missing, and otherwise marks just those.

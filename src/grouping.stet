@@ -33,10 +33,11 @@ spec fn corrected_to(state: State, number: LineNumber) -> ConversationId? {
   if placement.basis is :correction { placement.conversation } else { none }
 }
 
-// Where this line's author split it off to, if they did and no agent has placed it since.
-spec fn split_to(state: State, number: LineNumber) -> ConversationId? {
+// Where this line's author split it off to, and after which line, if they did and no agent has
+// placed it since.
+spec fn split_to(state: State, number: LineNumber) -> (ConversationId, LineNumber?)? {
   placement = try state.placements.row(number)
-  if placement.basis is :own_split { placement.conversation } else { none }
+  if placement.basis is :own_split { (placement.conversation, placement.split_after) } else { none }
 }
 
 spec fn closing_of(state: State, number: LineNumber) -> LineNumber? {
@@ -230,7 +231,13 @@ fn carry_out(
   // A line that goes to another conversation is open again. Those that follow it stay as they are.
   current = state.placement(number)
   closed_after = if current.conversation == conversation { current.closed_after } else { none }
-  _ = place(edit state, number, Placement { conversation, basis, closed_after }, limits)
+  split_after = if basis is :own_split { some(LineNumber(state.lines.size())) } else { none }
+  _ = place(
+    edit state,
+    number,
+    Placement { conversation, basis, closed_after, split_after },
+    limits,
+  )
   review_batch(edit state, number, limits)
 }
 
@@ -255,7 +262,8 @@ pub fn split_own_line(
   claim if succeeds { result == not is_first_line(old state, number) }
   claim if fails or not result { identical(state, old state) }
   claim if succeeds and result {
-    split_to(state, number) is some(id)
+    split_to(state, number) is some((id, some(latest)))
+      and Int(latest) == state.lines.size()
       and Int(id) > (old state).conversations_started
       and state.last_move is some(move)
       and move != (old state).last_move
@@ -326,7 +334,7 @@ fn hold_first_line(edit state: State, conversation: ConversationId) {
 
   placement = state.placement(first)
   if placement.basis.is_guess() or placement.basis is :own_split {
-    state.placements.put(first, Placement { ..placement, basis: :correction })
+    state.placements.put(first, Placement { ..placement, basis: :correction, split_after: none })
   }
 }
 
@@ -334,7 +342,11 @@ fn hold_first_line(edit state: State, conversation: ConversationId) {
 // a guess, or a new guess could take the rest along.
 fn hold_line_behind(edit state: State, number: LineNumber) {
   next = state.left_behind_by(number) else return
-  state.placements.put(next, Placement { ..state.placement(next), basis: :correction })
+  state.placements.put(next, Placement {
+    ..state.placement(next),
+    basis: :correction,
+    split_after: none,
+  })
 }
 
 spec fn same_reviews_before(state: State, was: State, end: LineNumber) -> Bool {

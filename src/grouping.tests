@@ -5,6 +5,7 @@ import ./queue
 import ./reading
 import ./resolving
 import ./samples { author_named }
+import ./status
 import ./views { LinesWanted }
 
 // Lines come 25 seconds apart.
@@ -189,6 +190,13 @@ test "an author can't part their line from one that an agent has moved to it" {
   move_to(edit state, 1, 3)
   expect split_by(edit state, "ann", 3) fails error.Error { status: 409, .. }
   expect conversations(state) == [3, 2, 3, 3, 3] and corrected_lines(state) == [1, 3]
+}
+
+test "a split that was stored without its time is answered by any agent's line after it" {
+  var state = second_problem()
+  expect status.of(state, ConversationId(3)) is :waiting
+  _ = state.placements.update(LineNumber(3), row => { row.split_after = none })
+  expect status.of(state, ConversationId(3)) is :answered
 }
 
 fn read_and_resolve(edit state: State, conversation: Int) {

@@ -33,7 +33,10 @@ pub data Placement {
   basis: Basis,
   // The channel's latest line at the time when this one was closed. It's none while this is open.
   closed_after: LineNumber? = none,
-}
+  // The channel's latest line at the time when its author split this one off. Splits that were
+  // stored before this field was added have none.
+  split_after: LineNumber? = none,
+} where split_after is none or basis is :own_split
 
 // Whether this line is closed, and already was when line `number` was posted.
 pub fn Placement.was_closed_before(self, number: LineNumber) -> Bool {
@@ -42,19 +45,23 @@ pub fn Placement.was_closed_before(self, number: LineNumber) -> Bool {
 
 // Whether these differ at most in being closed.
 pub fn is_same_place(one: Placement?, other: Placement?) -> Bool {
-  one?.conversation == other?.conversation and one?.basis == other?.basis
+  one?.conversation == other?.conversation
+    and one?.basis == other?.basis
+    and one?.split_after == other?.split_after
 }
 
 pub data PlacementIndexes {
   conversation: store.Index<ConversationId>,
   follows: store.Index<LineNumber>,
-  is_open: store.Index<Bool>,  // Closed lines are left out.
+  split_into: store.Index<ConversationId>,  // This has just the lines with a `split_after`.
+  is_open: store.Index<Bool>,               // Closed lines are left out.
 }
 
 pub PlacementIndexes is store.Indexes<LineNumber, Placement> {
   fn add_keys(edit self, _number: LineNumber, placement: Placement) {
     @conversation.add(placement.conversation)
     if placement.basis is :reply(parent) { @follows.add(parent) }
+    if placement.split_after is not none { @split_into.add(placement.conversation) }
     if placement.closed_after is none { @is_open.add(true) }
   }
 }
@@ -245,6 +252,15 @@ pub spec fn is_well_grouped(state: State) -> Bool {
 
 pub proof fn is_well_grouped_at_first() { claim is_well_grouped(State {}) }
 
+// No line has a higher number than the count of lines.
+spec fn is_numbered(state: State) -> Bool {
+  every number: LineNumber {
+    state.lines.row(number) is none or Int(number) <= state.lines.size()
+  }
+}
+
+pub proof fn is_numbered_at_first() { claim is_numbered(State {}) }
+
 // The part of `replies_follow` that a change to one line can break.
 fn State.is_with_parent_and_replies(self, number: LineNumber, placement: Placement) -> Bool {
   conversation = placement.conversation
@@ -387,7 +403,8 @@ pub State is saved_state.Stored {
     as_asked = placements.all_changes(before.placements, (number, old_row, new_row) => {
       if move is some(asked) and number == asked.line {
         basis: Basis = if roles.is_agent(tx.role) { :correction } else { :own_split }
-        is_same_place(new_row, Placement { conversation: asked.conversation, basis })
+        split_after = if basis is :own_split { some(LineNumber(lines.size())) } else { none }
+        is_same_place(new_row, Placement { conversation: asked.conversation, basis, split_after })
       } else if old_row?.basis is some(:correction) {
         is_same_place(new_row, old_row)
       } else if new_row is some(placement) and placement.basis is :correction {
@@ -464,8 +481,11 @@ pub State is saved_state.Stored {
 
     // Whichever lines go along with it, a line that its author has just split off is waiting.
     if not tx.skips_proof {
+      proved require if is_numbered(before) { is_numbered(after) }
       proved require every number: LineNumber {
-        if placements.row(number) is some(placement)
+        if is_numbered(before)
+            and ids_are_counted(before)
+            and placements.row(number) is some(placement)
             and placement.basis is :own_split
             and before.placements.row(number)?.basis is not some(:own_split) {
           waits_in(after, number, placement.conversation)

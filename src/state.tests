@@ -7,6 +7,7 @@ fn place(edit state: State, number: Int, conversation: Int, basis: Basis) {
   state.placements.put(LineNumber(number), Placement {
     conversation: ConversationId(conversation),
     basis,
+    split_after: if basis is :own_split { LineNumber(state.lines.size()) } else { none },
   })
 }
 
@@ -236,6 +237,24 @@ test "only a correction changes a line that its author split off" {
   expect broken_rule_from(before, role, state => open_with(edit state, 3)) == rule
   expect broken_rule_from(before, role, state => set_closed(edit state, 3, 3)) is none
   expect broken_rule_from(before, roles.agent, state => move_to(edit state, 3, id)) is none
+}
+
+fn set_split_after(edit state: State, number: Int, latest: Int?) {
+  split_after = latest.map(line => LineNumber(line))
+  _ = state.placements.update(LineNumber(number), row => { row.split_after = split_after })
+}
+
+test "an employee's split is as of the latest line, and stays so" {
+  var before = with_own_line()
+  latest = each(none, some(2), some(4))
+  expect broken_rule_from(before, roles.employee, state => {
+    split_as_author(edit state, 3)
+    set_split_after(edit state, 3, latest)
+  }) == as_asked
+
+  split_as_author(edit before, 3)
+  expect broken_rule_from(before, roles.employee, state => set_split_after(edit state, 3, latest))
+    == "an employee splits off only their own line, and into a new conversation"
 }
 
 test "a move leaves the lines before it where they were" {

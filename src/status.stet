@@ -8,10 +8,21 @@ import ./state { State }
 pub type Status = waiting | answered | resolved
 pub Status is Json
 
-// Whether this is an employee's open line in the conversation, with no agent's line after it there.
+// An agent's line answers itself and those before it, except one that its author split off later.
+spec fn answers(state: State, other: LineNumber, number: LineNumber) -> Bool {
+  state.is_from_agent(other)
+    and number <= other
+    and if state.placements.row(number)?.split_after is some(latest) {
+      latest < other
+    } else {
+      true
+    }
+}
+
+// Whether this is an open line in the conversation, and no line there answers it.
 pub spec fn waits_in(state: State, number: LineNumber, id: ConversationId) -> Bool {
   state.is_in(number, id) and state.is_open(number) and every other: LineNumber {
-    if number <= other and state.is_in(other, id) { not state.is_from_agent(other) }
+    if state.is_in(other, id) { not answers(state, other, number) }
   }
 }
 
@@ -65,9 +76,44 @@ pub fn first_waiting(state: State, id: ConversationId) -> LineNumber? {
       }
     }
 
-    if state.author(row.key()).is_agent { break }
+    if state.author(row.key()).is_agent {
+      return first_split_since(state, id, row.key()) else first
+    }
+
     if row.value().closed_after is none { first = row.key() }
   }
 
   first
+}
+
+// Whether this is an open line up to `answer`, which its author split off after that was posted.
+spec fn is_split_since(
+  state: State,
+  number: LineNumber,
+  id: ConversationId,
+  answer: LineNumber,
+) -> Bool {
+  state.is_in(number, id)
+    and state.is_open(number)
+    and state.placements.row(number)?.split_after is some(latest)
+    and number <= answer <= latest
+}
+
+fn first_split_since(state: State, id: ConversationId, answer: LineNumber) -> LineNumber? {
+  claim if result is some(first) { is_split_since(state, first, id, answer) }
+  claim every number: LineNumber {
+    if is_split_since(state, number, id, answer) { result is some(first) and first <= number }
+  }
+
+  for row in state.placements.all_with_key(it => it.split_into, id) {
+    invariant every number: LineNumber {
+      if is_split_since(state, number, id, answer) { _rest.rows_left().has(number) }
+    }
+
+    placement = row.value()
+    is_since = placement.split_after is some(latest) and row.key() <= answer <= latest
+    if is_since and placement.closed_after is none { return row.key() }
+  }
+
+  none
 }
