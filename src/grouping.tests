@@ -231,12 +231,13 @@ test "resolving again doesn't change when the earlier lines were closed" {
   expect conversations(state) == [1, 4, 3]
 }
 
-test "a line that a move opened again is open to the guesses after it" {
+test "a line that a move opened again is open only to the lines that are posted since" {
   var state = two_problems()
   read_and_resolve(edit state, 1)
   say(edit state, "ann", "Outlook is frozen")
   move_to(edit state, 1, none)
-  expect conversations(state) == [4, 2, 4]
+  say(edit state, "dana", "does the laptop boot?")
+  expect conversations(state) == [4, 2, 3, 4]
 }
 
 test "a guess judges whether a conversation is resolved by the lines that it looks at" {

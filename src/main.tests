@@ -1120,6 +1120,42 @@ test "a line that a former agent split off waits too, though they wrote it as an
   })
 }
 
+// Ann's laptop and badge were resolved together, and Dana has taken on her printer since.
+fn newer_problem() -> (TestClient, TestClient) {
+  (ann, dana) = second_problem()
+  read_and_resolve(dana, 1)
+  _ = say_next(ann, "the printer is jammed")
+  expect take_on(dana, 2).status() == 204
+  _ = say_next(dana, "ann, which printer?")
+  (ann, dana)
+}
+
+test "splitting off an old line leaves a newer problem where it was" {
+  is_by_agent = each(false, true)
+  with_server(() => {
+    (ann, dana) = newer_problem()
+    expect split_off(if is_by_agent { dana } else { ann }, 3).status() == 200
+    expect grouping_of(ann) == [1, 1, 3, 2, 2] and ids_in(dana, "/queue") == [3]
+    expect is_answered(dana, 2) and field_of(dana, 2, "owner") == `"dana"`
+  })
+}
+
+test "a guess that's made again sees a line as it was, though it has opened and closed since" {
+  with_server(() => {
+    (ann, dana) = newer_problem()
+    _ = split_off(ann, 3)
+    expect say_next(dana, "which badge?").int_at("conversation") == 3
+    read_and_resolve(dana, 3)
+
+    kill()
+    start([])
+    expect move_line(dana, 1, 1).status() == 200 and grouping_of(ann) == [1, 1, 3, 2, 2, 3]
+
+    // Confirming a line has no guess made again, but this does.
+    expect split_off(dana, 2).status() == 200 and grouping_of(ann) == [1, 4, 3, 2, 2, 3]
+  })
+}
+
 // The next two tests find each route by themselves. If they can't make a request work, send that
 // route one here.
 fn set_up_customer(name: Str) -> Customer {
