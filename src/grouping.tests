@@ -272,18 +272,18 @@ test "a busy morning is untangled" {
 }
 
 // The model regroups the whole channel from its first line, knowing only where agents and authors
-// put lines, and how long the channel was when each closed line was closed. It shares the scoring
-// with the real code, and nothing else.
+// put lines, and which lines were closed as each one was posted. It shares the scoring with the
+// real code, and nothing else.
 fn model_grouping(
   lines: [Line],
   corrections: Map<Int, Int>,
-  closings: Map<Int, Int>,
+  closed_at_each_post: [Set<Int>],
   look_back: Int,
 ) -> List<Int> {
   var placed = List<Earlier>()
   for at, line in lines {
-    for number, line_count in closings {
-      if line_count == at { placed[number - 1].is_closed = true }
+    for other in 0..at {
+      placed[other].is_closed = closed_at_each_post[at].has(other + 1)
     }
 
     recent = placed.last_items(look_back).filter(earlier => line.at <= earlier.line.at + 24h)
@@ -342,7 +342,8 @@ test "regrouping in batches, among posts, moves and resolving, ends as regroupin
   seed: u64,
 ) {
   var rng = random.new(seed), state = State(), corrections = Map<Int, Int>()
-  var now = Moment.from_seconds(1_800_000_000), closings = Map<Int, Int>()
+  var now = Moment.from_seconds(1_800_000_000), closed = Set<Int>()
+  var closed_at_each_post = List<Set<Int>>()
   limits = Limits { recent_lines: u16(1 + rng.below(6)), batch_lines: 1 + rng.below(4) }
   pauses = [0s, 5s, 5s, 30s, 30s, 2m, 1h, 13h, 0s - 10m]
   for _ in 0..70 {
@@ -350,6 +351,7 @@ test "regrouping in batches, among posts, moves and resolving, ends as regroupin
     if before.is_empty() or rng.below(3) > 0 {
       now += pauses[rng.below(pauses.size)]
       _ = add_line(edit state, random_draft(edit rng, now, before.size), limits)
+      closed_at_each_post.push(closed)
     } else if rng.below(4) == 0 {
       number = 1 + rng.below(before.size)
       line = state.line(LineNumber(number))
@@ -365,7 +367,7 @@ test "regrouping in batches, among posts, moves and resolving, ends as regroupin
         expect is_split is none and conversations(state) == before
       } else {
         corrections[number] = conversations(state)[number - 1]
-        _ = closings.swap_remove(number)
+        _ = closed.swap_remove(number)
         expect is_split == true and not before.has(corrections[number])
       }
     } else {
@@ -377,7 +379,7 @@ test "regrouping in batches, among posts, moves and resolving, ends as regroupin
 
       move_line(edit state, LineNumber(number), target.map(id => ConversationId(id)), limits)
       corrections[number] = target else conversations(state)[number - 1]
-      if target != before[number - 1] { _ = closings.swap_remove(number) }
+      if target != before[number - 1] { _ = closed.swap_remove(number) }
       if before.find(corrections[number]) is some(first) {
         corrections[first + 1] = target else panic("a split gets a conversation of its own")
       }
@@ -388,7 +390,7 @@ test "regrouping in batches, among posts, moves and resolving, ends as regroupin
       resolved = ids[ids.size - 1 - rng.below(min(ids.size, 4))]
       read_and_resolve(edit state, resolved)
       for at, id in ids {
-        if id == resolved { _ = closings.get_or_insert(at + 1, ids.size) }
+        if id == resolved { closed.add(at + 1) }
       }
     }
 
@@ -397,7 +399,7 @@ test "regrouping in batches, among posts, moves and resolving, ends as regroupin
     }
 
     expect_overrides_hold(state, corrections)
-    expect closed_lines(state) == closings.keys().sorted()
+    expect closed_lines(state) == closed.keys().sorted()
   }
 
   now += pauses[rng.below(pauses.size)]
@@ -406,7 +408,12 @@ test "regrouping in batches, among posts, moves and resolving, ends as regroupin
   }
 
   expect state.reviews.size() == 0
-  expected = model_grouping(state.lines.all().values(), corrections, closings, limits.recent_lines)
+  expected = model_grouping(
+    state.lines.all().values(),
+    corrections,
+    closed_at_each_post,
+    limits.recent_lines,
+  )
   expect by_first_line(conversations(state)) == by_first_line(expected)
 }
 

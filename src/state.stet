@@ -261,6 +261,20 @@ spec fn is_numbered(state: State) -> Bool {
 
 pub proof fn is_numbered_at_first() { claim is_numbered(State {}) }
 
+// To a guess about any line that's still to come, just the lines that are closed now count as
+// closed.
+spec fn next_guess_sees_present(state: State) -> Bool {
+  every guessed: LineNumber {
+    every number: LineNumber {
+      if state.lines.size() < Int(guessed) and state.placements.row(number) is some(placement) {
+        is_closed_before(placement, guessed) == not state.is_open(number)
+      }
+    }
+  }
+}
+
+pub proof fn first_guess_sees_present() { claim next_guess_sees_present(State {}) }
+
 // The part of `replies_follow` that a change to one line can break.
 fn State.is_with_parent_and_replies(self, number: LineNumber, placement: Placement) -> Bool {
   conversation = placement.conversation
@@ -466,14 +480,15 @@ pub State is saved_state.Stored {
     )
     proved require kept_stays_closed
 
-    // What those two mean for a line that's there: no later change makes a guess about it see one
-    // more line as closed.
+    // A guess about a new line sees the others as open or closed just as they are, and no later
+    // change makes it see one of them otherwise.
     if not tx.skips_proof {
+      proved require if next_guess_sees_present(before) { next_guess_sees_present(after) }
       proved require every guessed: LineNumber {
         every number: LineNumber {
-          if Int(guessed) <= before.lines.size()
-              and is_closed_before(placements.row(number), guessed) {
-            is_closed_before(before.placements.row(number), guessed)
+          if Int(guessed) <= before.lines.size() {
+            is_closed_before(placements.row(number), guessed)
+              == is_closed_before(before.placements.row(number), guessed)
           }
         }
       }
