@@ -30,6 +30,8 @@
 15. No guess ever moves a line that its author split off.
 16. An open line that its author split off keeps its conversation in the queue until an agent writes
     there after the split, or an agent's correction places it.
+17. Neither resolving nor reopening changes whether a line counts as closed for a guess about a line
+    that was already posted.
 
 ## Other rules
 - Every member may read the whole channel, and anyone who reaches the service may join, so it belongs
@@ -44,9 +46,8 @@
   order. It moves no line, fixes no guess and marks nothing as read.
 - A closed line stays closed through regrouping. Only the line that's moved or split into another
   conversation becomes open again, and not the replies that go along with it.
-- A line that was opened again counts as open for every guess after it, even about a line that was
-  posted while it was closed, and even once it's closed again. So splitting an employee's line out of
-  a resolved conversation can draw their next problem to it.
+- If an older release opened a line again, it kept no record of when the line had been closed. So
+  guesses about the lines from that time count it as open.
 - A conversation of any length is resolved in one change, and other writes wait for it. That's about
   2 s for 100,000 lines.
 - "Earliest" and "oldest" go by the channel's order, even if the clock was set back.

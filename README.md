@@ -91,8 +91,9 @@ guess can choose it only if the line:
 
 The last is for "still broken", and a guess can't tell that from a late "thanks". So a late "thanks"
 reopens the conversation too, and someone has to resolve it again. All of this is judged by the lines
-that the guess looks at. A conversation counts as resolved only if those of its lines were closed
-before the guessed line was posted, also when the guess is made again.
+that the guess looks at. Each of those counts as open or closed just as it was when the guessed line
+was posted, also when the guess is made again. A conversation counts as resolved if all of its lines
+among them were closed.
 
 An @ followed by a member's whole name, as they registered it but in any case of letters, mentions
 them whether or not they've spoken, unless they're shut out. A name without an @, a first name alone
@@ -129,8 +130,9 @@ checked at each change.
 - Every guess is either what the scoring gives with the earlier lines where they are now, or is
   waiting for a review, which makes it again. So once no review is left, every guess is up to date.
   If a release changes the scoring, that doesn't redo the guesses that were already made.
-- Resolving a conversation has no effect on guesses about the lines that were already posted, even
-  when those guesses are made again.
+- A guess counts each earlier line as open or closed just as it was when the guessed line was posted,
+  however often it has been opened or closed since. So resolving has no effect on guesses about the
+  lines that were already posted, even when those guesses are made again.
 - A line that's guessed to start a conversation has no earlier line with it.
 - A line that its author has just split off is waiting, whichever lines went along. While it's open
   and placed by its author, only an agent's line there that was posted after the split ends that.
@@ -155,9 +157,8 @@ checked at each change.
 - Resolving is refused just if the conversation is missing, the caller is neither an agent nor its
   only employee, or they have an unread line there. Otherwise it closes just that conversation's open
   lines. It moves, fixes and marks no line, and changes no guess that's made again.
-- A guess chooses a conversation that was resolved before the line was posted, and has stayed so, only
-  for one of the three reasons above. Finding the asset numbers, the uncommon words and who is
-  mentioned is only tested.
+- A guess chooses a conversation that counts as resolved only for one of the three reasons above.
+  Finding the asset numbers, the uncommon words and who is mentioned is only tested.
 - Taking a conversation is refused just if it's missing or another agent's, and clearing its owner
   just if it's missing. Neither touches another conversation. Clearing an agent from all of their
   conversations leaves them none, and touches nobody else's.

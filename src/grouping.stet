@@ -10,7 +10,7 @@ import ./clues { WholeName }
 import ./guess { Earlier }
 import ./line { Author, ConversationId, Line, LineNumber, LineText }
 import ./state {
-  Basis, Placement, Review, State, is_same_place, is_well_grouped, replies_follow,
+  Basis, Closing, Placement, Review, State, is_same_place, is_well_grouped, replies_follow,
   replies_follow_except_to,
 }
 
@@ -40,8 +40,24 @@ spec fn split_to(state: State, number: LineNumber) -> (ConversationId, LineNumbe
   if placement.basis is :own_split { (placement.conversation, placement.split_after) } else { none }
 }
 
-spec fn closing_of(state: State, number: LineNumber) -> LineNumber? {
-  state.placements.row(number)?.closed_after
+spec fn closings_in(placement: Placement?) -> (LineNumber?, List<Closing>?) {
+  (placement?.closed_after, placement?.past_closings)
+}
+
+spec fn closing_of(state: State, number: LineNumber) -> (LineNumber?, List<Closing>?) {
+  closings_in(state.placements.row(number))
+}
+
+// Whether this line is open, and the guesses about the lines that are there see it as they did.
+spec fn is_reopened(state: State, was: State, number: LineNumber) -> Bool {
+  (row, old_row) = (state.placements.row(number), was.placements.row(number))
+  state.is_open(number) and every guessed: LineNumber {
+    if Int(guessed) <= was.lines.size() {
+      is_closed_at(row, guessed) == is_closed_at(old_row, guessed)
+    } else {
+      is_in_past_closing(row, guessed) == is_in_past_closing(old_row, guessed)
+    }
+  }
 }
 
 // Whether this line is open if it went to another conversation, and no other has opened or closed.
@@ -49,8 +65,11 @@ spec fn opens_just(state: State, was: State, number: LineNumber) -> Bool {
   every other: LineNumber {
     is_elsewhere =
       state.placements.row(other)?.conversation != was.placements.row(other)?.conversation
-    closing_of(state, other)
-      == if other == number and is_elsewhere { none } else { closing_of(was, other) }
+    if other == number and is_elsewhere {
+      is_reopened(state, was, other)
+    } else {
+      closing_of(state, other) == closing_of(was, other)
+    }
   }
 }
 
@@ -228,16 +247,13 @@ fn carry_out(
 
   state.record_move(number, conversation)
 
+  (current, latest) = (state.placement(number), LineNumber(state.lines.size()))
+  split_after = if basis is :own_split { some(latest) } else { none }
+  var placement = Placement { ..current, conversation, basis, split_after }
+
   // A line that goes to another conversation is open again. Those that follow it stay as they are.
-  current = state.placement(number)
-  closed_after = if current.conversation == conversation { current.closed_after } else { none }
-  split_after = if basis is :own_split { some(LineNumber(state.lines.size())) } else { none }
-  _ = place(
-    edit state,
-    number,
-    Placement { conversation, basis, closed_after, split_after },
-    limits,
-  )
+  if current.conversation != conversation { placement.reopen(latest) }
+  _ = place(edit state, number, placement, limits)
   review_batch(edit state, number, limits)
 }
 
@@ -409,7 +425,7 @@ fn new_guess(edit state: State, number: LineNumber, limits: Limits) -> Placement
     placement.basis.is_guess()
       and corrected_to(state, number) is none
       and split_to(state, number) is none
-      and placement.closed_after == closing_of(state, number)
+      and closings_in(placement) == closing_of(state, number)
   }
 
   claim if result is some(placement) and placement.basis is :opening {
@@ -444,7 +460,7 @@ fn new_guess(edit state: State, number: LineNumber, limits: Limits) -> Placement
     none => if current.basis is :opening { return none } else { as_opening(edit state) }
   }
 
-  Placement { ..guessed, closed_after: current.closed_after }
+  Placement { ..current, conversation: guessed.conversation, basis: guessed.basis }
 }
 
 // Whether every line but this one is as it was, or is a reply that has gone to `conversation`.
@@ -467,7 +483,7 @@ spec fn only_replies_went_along(
 fn place(edit state: State, number: LineNumber, placement: Placement, limits: Limits) -> Size {
   proved require placement.basis is not :reply(_)
   proved require if state.is_in(number, placement.conversation) {
-    placement.closed_after == closing_of(state, number)
+    closings_in(placement) == closing_of(state, number)
   }
 
   claim if replies_follow(old state) { replies_follow(state) }
@@ -659,7 +675,7 @@ fn recent_lines(state: State, number: LineNumber, at: Moment, limits: Limits) ->
     line = state.line(LineNumber(other))
     if at - line.at <= recent_time {
       placement = state.placement(LineNumber(other))
-      is_closed = placement.was_closed_before(number)
+      is_closed = placement.was_closed_at(number)
       recent.push(Earlier { line, conversation: placement.conversation, is_closed })
     }
   }

@@ -1,5 +1,5 @@
 // Scores a line against recent conversations. A guess depends only on the line, on where the
-// lines before it are, and on which of those were closed before it came. So it can be made again
+// lines before it are, and on which of those were closed when it came. So it can be made again
 // after a correction.
 
 import unicode
@@ -28,8 +28,8 @@ fn points_to_join(author: Author) -> Int {
 
 const follow_up_time = 20s
 
-// An earlier line, and the conversation that it's in now. `is_closed` is false for one that was
-// closed only after the guessed line was posted.
+// An earlier line, and the conversation that it's in now. `is_closed` is as it was when the guessed
+// line was posted.
 pub data Earlier { line: Line, conversation: ConversationId, is_closed: Bool = false }
 
 pub data Guess { conversation: ConversationId, points: Int, signals: List<Signal> }

@@ -91,6 +91,7 @@ spec fn closes_just(state: State, was: State, numbers: [LineNumber]) -> Bool {
     (row, old_row) = (state.placements.row(number), was.placements.row(number))
     if numbers.has(number) and was.is_open(number) {
       is_same_place(row, old_row)
+        and row?.past_closings == old_row?.past_closings
         and row?.closed_after is some(latest)
         and Int(latest) == was.lines.size()
     } else {

@@ -35,12 +35,18 @@ spec fn rows_between(
   rest = rows_between(lines, placements, first, last, at, guessed)
   (some(line), some(placement)) = (lines.get(last), placements.get(last)) else return rest
   if at - line.at > 24h { return rest }
-  is_closed = is_closed_before(placement, guessed)
+  is_closed = is_closed_at(placement, guessed)
   rest + [Earlier { line, conversation: placement.conversation, is_closed }]
 }
 
-pub spec fn is_closed_before(placement: Placement?, guessed: LineNumber) -> Bool {
-  placement?.closed_after is some(latest) and latest < guessed
+pub spec fn is_closed_at(placement: Placement?, guessed: LineNumber) -> Bool {
+  (placement?.closed_after is some(latest) and latest < guessed)
+    or is_in_past_closing(placement, guessed)
+}
+
+pub spec fn is_in_past_closing(placement: Placement?, guessed: LineNumber) -> Bool {
+  placement is some(row)
+    and any closing in row.past_closings { closing.after < guessed and guessed <= closing.through }
 }
 
 spec fn guess_from_rows(
@@ -126,8 +132,8 @@ spec fn same_between(
     if first <= Int(number) and number < end {
       state.lines.row(number) == was.lines.row(number)
         and state.placements.row(number)?.conversation == was.placements.row(number)?.conversation
-        and is_closed_before(state.placements.row(number), guessed)
-          == is_closed_before(was.placements.row(number), guessed)
+        and is_closed_at(state.placements.row(number), guessed)
+          == is_closed_at(was.placements.row(number), guessed)
     }
   }
 }

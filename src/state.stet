@@ -2,7 +2,7 @@
 
 import server/saved_state { Tx }
 import server/store
-import ./grouping { Limits, is_closed_before, stays_settled }
+import ./grouping { Limits, is_closed_at, is_in_past_closing, stays_settled }
 import ./guess { Signal }
 import ./line { Author, ConversationId, Line, LineNumber, is_oldest_first }
 import ./reading { is_read }
@@ -28,22 +28,39 @@ pub type Basis =
 
 pub fn Basis.is_guess(self) -> Bool { self is :opening | :guess(_) }
 
+// A time when a line was closed, given as the lines that were posted meanwhile.
+pub data Closing { after: LineNumber, through: LineNumber }
+
 pub data Placement {
   conversation: ConversationId,
   basis: Basis,
   // The channel's latest line at the time when this one was closed. It's none while this is open.
   closed_after: LineNumber? = none,
+  // When it was closed before that, for the guesses about the lines that were posted then.
+  past_closings: List<Closing> = [],
   // The channel's latest line at the time when its author split this one off. Splits that were
   // stored before this field was added have none.
   split_after: LineNumber? = none,
 } where split_after is none or basis is :own_split
 
-// Whether this line is closed, and already was when line `number` was posted.
-pub fn Placement.was_closed_before(self, number: LineNumber) -> Bool {
-  @closed_after is some(latest) and latest < number
+// Whether this line was closed when line `number` was posted.
+pub fn Placement.was_closed_at(self, number: LineNumber) -> Bool {
+  claim result == is_closed_at(self, number)
+
+  (@closed_after is some(latest) and latest < number)
+    or @past_closings.any(closing => closing.after < number <= closing.through)
 }
 
-// Whether these differ at most in being closed.
+// Opens this line for those that come after `latest`.
+pub fn Placement.reopen(edit self, latest: LineNumber) {
+  if @closed_after is some(after) and after < latest {
+    @past_closings.push(Closing { after, through: latest })
+  }
+
+  @closed_after = none
+}
+
+// Whether these differ at most in when they were closed.
 pub fn is_same_place(one: Placement?, other: Placement?) -> Bool {
   one?.conversation == other?.conversation
     and one?.basis == other?.basis
@@ -267,7 +284,8 @@ spec fn next_guess_sees_present(state: State) -> Bool {
   every guessed: LineNumber {
     every number: LineNumber {
       if state.lines.size() < Int(guessed) and state.placements.row(number) is some(placement) {
-        is_closed_before(placement, guessed) == not state.is_open(number)
+        not is_in_past_closing(placement, guessed)
+          and is_closed_at(placement, guessed) == not state.is_open(number)
       }
     }
   }
@@ -487,8 +505,8 @@ pub State is saved_state.Stored {
       proved require every guessed: LineNumber {
         every number: LineNumber {
           if Int(guessed) <= before.lines.size() {
-            is_closed_before(placements.row(number), guessed)
-              == is_closed_before(before.placements.row(number), guessed)
+            is_closed_at(placements.row(number), guessed)
+              == is_closed_at(before.placements.row(number), guessed)
           }
         }
       }
