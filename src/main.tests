@@ -1156,6 +1156,40 @@ test "a guess that's made again sees a line as it was, though it has opened and 
   })
 }
 
+test "giving your own name doesn't put your problem in a namesake's conversation" {
+  (name, text) = each(
+    ("Kim Lee", "Hi, this is Kim Lee. My badge expired"),
+    ("Kim Lee", "vpn is down. Thanks, Kim"),
+    ("Kim", "vpn is down. Thanks, Kim"),
+  )
+  with_server(() => {
+    (park, kim, dana) = (sign_up("Kim Park"), sign_up(name), new_agent("dana"))
+    _ = say(park, "my mouse is broken")
+    _ = say(kim, text)
+    _ = say(dana, "@Kim Park try a new battery")
+    expect grouping_of(dana) == [1, 2, 1] and ids_in(dana, "/queue") == [2]
+  })
+}
+
+test "a namesake is reached by their whole name or an @" {
+  text = each("same here, Kim Park", "@Kim same here")
+  with_server(() => {
+    _ = say(sign_up("Kim Park"), "my mouse is broken")
+    expect say(sign_up("Kim Lee"), text).int_at("conversation") == 1
+  })
+}
+
+test "an agent who gives their own name doesn't answer a namesake" {
+  with_server(() => {
+    raj = sign_up("Raj Patel")
+    expect log_in("boss").put("/agents/Raj%20Patel", "").status() == 204
+    _ = say(sign_up("Raj Kumar"), "my mouse is broken")
+    _ = say(sign_up("bo"), "the printer is jammed")
+    _ = say(raj, "Raj Patel here. Which printer?")
+    expect grouping_of(raj) == [1, 2, 2] and ids_in(raj, "/queue") == [1]
+  })
+}
+
 // The next two tests find each route by themselves. If they can't make a request work, send that
 // route one here.
 fn set_up_customer(name: Str) -> Customer {
