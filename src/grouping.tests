@@ -252,6 +252,38 @@ test "a guess judges whether a conversation is resolved by the lines that it loo
   expect conversations(state).last() == if look_back == 1 { 3 } else { 2 }
 }
 
+// Someone whose first name others are likely to share, and that name.
+fn random_namesake(edit rng: random.Rng) -> (Author, Text) {
+  firsts: [Str] = ["Kim", "Zoë", "Mary-Jane"]
+  rests: [Str] = [
+    "", " Lee", ".Lee", " Park", " Lee Jones", " Kim", " O'Neil", " (IT)", " de la Cruz",
+  ]
+  first = firsts[rng.below(firsts.size)]
+  name = first + rests[rng.below(rests.size)]
+  (Author { id: name, name, is_agent: rng.below(4) == 0 }, first)
+}
+
+test "among namesakes, each line is placed the same if its author gives their name" (seed: u64) {
+  var rng = random.new(seed), plain = State(), signed = State()
+  texts: [Str] = ["still broken", "is it on?", "LT-4471", "printer toner", "VPN", "@Kim hello"]
+  for step in 0..12 {
+    (author, first_name) = random_namesake(edit rng)
+    names = [author.name, first_name, unicode.upper(author.name)]
+    (name, text) = (names[rng.below(names.size)], texts[rng.below(texts.size)])
+    ways = ["Hi, this is {name}. So {text}", "{name} here, {text}", "{text}. Thanks, {name}"]
+    draft = Draft { author, at: Moment.from_seconds(100 * step), text }
+    number = add_line(edit plain, draft)
+    _ = add_line(edit signed, Draft { ..draft, text: ways[rng.below(ways.size)] })
+    expect signed.placement(number) == plain.placement(number)
+    expect signed.line(number).clues == plain.line(number).clues
+    if rng.below(4) == 0 {
+      id = conversations(plain)[step]
+      read_and_resolve(edit plain, id)
+      read_and_resolve(edit signed, id)
+    }
+  }
+}
+
 // Ten problems at once, with no replies. A row is a problem, a second, an author and a text.
 const busy_morning: [u8] = embed "busy_morning.txt"
 
