@@ -32,6 +32,7 @@
     there after the split, or an agent's correction places it.
 17. Neither resolving nor reopening changes whether a line counts as closed for a guess about a line
     that was already posted.
+18. My own name, without an @, never mentions anyone else.
 
 ## Other rules
 - Every member may read the whole channel, and anyone who reaches the service may join, so it belongs
@@ -90,7 +91,9 @@
 - A recent speaker who is shut out can still be mentioned, until their last line is 200 lines or a
   day old.
 - An @ that matches nobody is a one-word name. Who a line mentions is settled when it's posted.
-- A name that's a common word needs an @. Your own name isn't a mention.
+- A name that's a common word needs an @, and nobody mentions themselves, even with one.
+- Your own name is still yours with spaces for its punctuation, so ann.lee's "Ann Lee" mentions nobody,
+  even if an Ann Lee has spoken.
 - An asset number looks like `LT-4471`, `lt4471`, `#4471`, `asset 4471`, or five or more digits.
 - The common words and the question words are English. Only a line's first 32 names, 32 asset numbers
   and 32 uncommon words count.

@@ -99,6 +99,10 @@ An @ followed by a member's whole name, as they registered it but in any case of
 them whether or not they've spoken, unless they're shut out. A name without an @, a first name alone
 and other spellings find only the authors of those recent lines.
 
+Without an @, your own whole name or first name mentions nobody and isn't an uncommon word, so it's
+safe to introduce yourself or sign a line. To reach a namesake, use their whole name or an @: Kim Lee
+can write "Kim Park" or "@Kim". Someone who is called just "Kim" needs the @.
+
 ## What's proved, and what's tested
 
 The proofs take the store's library on trust, and don't rule out a request that panics and gets 500.

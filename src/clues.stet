@@ -23,9 +23,14 @@ const common_words = Set.of(common_word_list.utf8_lossy().words().map(word => Te
 
 // `speakers` are the name keys of those who wrote recently, who can be mentioned without an @.
 // `whole_names` are those that `find_whole_names` found in this text.
-pub fn find(text: Str, speakers: Set<Text>, whole_names: [WholeName] = []) -> Clues {
+pub fn find(
+  text: Str,
+  author_name: Str,
+  speakers: Set<Text>,
+  whole_names: [WholeName] = [],
+) -> Clues {
   (words, name_starts) = split_at_names(text, whole_names)
-  (names, name_positions) = mentioned_names(words, name_starts, speakers)
+  (names, name_positions) = mentioned_names(words, name_starts, author_name, speakers)
   var assets = Set<Text>(), stems = Set<Text>()
   for at, word in words {
     if word.starts_with("@") or name_positions.has(at) { continue }
@@ -128,22 +133,23 @@ fn split_at_names(text: Str, whole_names: [WholeName]) -> (List<Text>, Map<Int, 
 fn mentioned_names(
   words: [Text],
   name_starts: Map<Int, Text>,
+  author_name: Str,
   speakers: Set<Text>,
 ) -> (List<Text>, Set<Int>) {
-  by_phrase = speakers_by_phrase(speakers)
+  phrases = Phrases { own: ways_to_sign(author_name), speakers: speakers_by_phrase(speakers) }
   var names = Set<Text>(), positions = Set<Int>()
   for at, word in words {
     if name_starts.get(at) is some(whole_name) {
       // Another way to write a speaker's name wins only if it's longer.
       word_count = split_words(whole_name).size
-      if word_count >= longest_name(words[at..], by_phrase).1 {
+      if word_count >= phrases.longest_name(words[at..]).1 {
         names.add(unicode.name_key(whole_name))
         for position in at..at + word_count { positions.add(position) }
       }
     }
 
     if positions.has(at) { continue }
-    (people, size) = longest_name(words[at..], by_phrase)
+    (people, size) = phrases.longest_name(words[at..])
     names.extend(people)
     for position in at..at + size { positions.add(position) }
 
@@ -154,12 +160,18 @@ fn mentioned_names(
   (names.keys(), positions)
 }
 
-// Returns the speakers that these words begin by naming, and how many words that takes. A name
-// that's also a common word, such as Will, only counts after an @.
-fn longest_name(words: [Text], by_phrase: Map<Text, List<Text>>) -> (List<Text>, Size) {
+// The ways to write a line's own author's name, and the recent speakers' names.
+type Phrases { own: Set<Text>, speakers: Map<Text, List<Text>> }
+
+// Returns the speakers that these words begin by naming, and how many words that takes. Without an
+// @, the author's own name means nobody, and a name that's a common word, such as Will, isn't one.
+fn Phrases.longest_name(self, words: [Text]) -> (List<Text>, Size) {
+  has_sign = words[0].starts_with("@")
   for size in reverse 1..=min(words.size, max_name_words) {
-    if by_phrase.get(words[..size].join(" ").trim_prefix("@")) is some(people)
-        and (words[0].starts_with("@") or not words[..size].all(word => is_common(word))) {
+    phrase = words[..size].join(" ")
+    if not has_sign and @own.has(phrase) { return ([], size) }
+    if @speakers.get(phrase.trim_prefix("@")) is some(people)
+        and (has_sign or not words[..size].all(word => is_common(word))) {
       return (people, size)
     }
   }
@@ -191,6 +203,11 @@ fn ways_to_write(name: Str) -> Set<Text> {
   }
 
   phrases
+}
+
+// "mary-jane.lee" may also sign as "Mary-Jane", which isn't among the ways that others find her.
+fn ways_to_sign(name: Str) -> Set<Text> {
+  ways_to_write(name).union(ways_to_write(name.replace(".", " ").replace("_", " ")))
 }
 
 // Reads "lt-4471" and "lt4471" as "lt4471", and "#4471" and "asset 4471" as "4471". A number with

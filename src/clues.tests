@@ -1,6 +1,6 @@
 fn in_line(text: Str) -> Clues {
   speakers: List<Text> = ["bo", "will", "zoë", "ann.lee", "raj", "raj patel"]
-  find(text, Set.of(speakers))
+  find(text, "cy", Set.of(speakers))
 }
 
 test "a recent speaker is mentioned with or without an @, and anyone else with one" {
@@ -13,16 +13,16 @@ test "a recent speaker is mentioned with or without an @, and anyone else with o
 test "a first name is a mention, unless it's someone else's whole name" {
   expect in_line(each("thanks Ann", "thanks ann.lee.")).names == ["ann.lee"]
   expect in_line("thanks Raj").names == ["raj"]
-  expect find("thanks Mary-Jane", Set.of([Text("mary-jane lee")])).names == ["mary-jane lee"]
+  expect find("thanks Mary-Jane", "cy", Set.of([Text("mary-jane lee")])).names == ["mary-jane lee"]
 }
 
 test "a whole name means that person alone, and an initial means nobody" {
   speakers = Set.of([Text("raj patel"), "raj singh", "ann.lee", "ann.wu", "c.jones", "_bob"])
-  expect find(each("@Raj Patel try again", "Raj Patel's?"), speakers).names == ["raj patel"]
-  expect find("Ann Lee, try again", speakers) == Clues { names: ["ann.lee"] }
-  expect find("@_bob try again", speakers).names.has("_bob")
-  expect find("is the C: drive full?", speakers).names == []
-  expect find("Raj, try again", speakers).names == ["raj patel", "raj singh"]
+  expect find(each("@Raj Patel try again", "Raj Patel's?"), "cy", speakers).names == ["raj patel"]
+  expect find("Ann Lee, try again", "cy", speakers) == Clues { names: ["ann.lee"] }
+  expect find("@_bob try again", "cy", speakers).names.has("_bob")
+  expect find("is the C: drive full?", "cy", speakers).names == []
+  expect find("Raj, try again", "cy", speakers).names == ["raj patel", "raj singh"]
 }
 
 test "whoever else has spoken, a speaker's whole name mentions just them" (choices: List<u8>) {
@@ -31,13 +31,32 @@ test "whoever else has spoken, a speaker's whole name mentions just them" (choic
   speakers = Set.of(choices.map(choice => firsts[Int(choice) % 4] + rests[Int(choice) / 4 % 8]))
   for speaker in speakers {
     for sign in ["", "@"] {
-      expect find("ok {sign}{speaker}, try again", speakers) == Clues { names: [speaker] }
+      expect find("ok {sign}{speaker}, try again", "cy", speakers) == Clues { names: [speaker] }
     }
   }
 }
 
+fn among_kims(author_name: Str, text: Str) -> Clues {
+  speakers: List<Text> = ["kim", "kim park", "kim.lee", "kim lee jones", "lee"]
+  find(text, author_name, Set.of(speakers))
+}
+
+test "your own name is no clue, even if it's someone else's whole name" {
+  expect among_kims("Kim Lee", each("Kim", "Kim Lee", "KIM LEE's", "it's Kim Lee.")) == Clues {}
+  expect among_kims("kim_lee", each("Kim", "Kim Lee", "kim_lee")) == Clues {}
+  expect among_kims("Will Lee", "Will Lee here") == Clues {}
+  expect among_kims("Mary-Jane.Lee", each("Thanks, Mary-Jane", "Mary-Jane Lee")) == Clues {}
+}
+
+test "a longer match or an @ beats your own name" {
+  expect among_kims("Kim Lee", "Kim Park") == Clues { names: ["kim park"] }
+  expect among_kims("Kim Lee", "Kim Lee Jones") == Clues { names: ["kim lee jones"] }
+  expect among_kims("Kim Lee", "@Kim") == Clues { names: ["kim"] }
+  expect among_kims("Park", "Kim Park") == Clues { names: ["kim park"] }
+}
+
 fn with_members(text: Str, speakers: Set<Text>, members: [Text]) -> Clues {
-  find(text, speakers, find_whole_names(text, name => members.has(unicode.name_key(name))))
+  find(text, "cy", speakers, find_whole_names(text, name => members.has(unicode.name_key(name))))
 }
 
 // Kim Park, ann.lee and kim.lee.jones have spoken, and the other members haven't.
@@ -83,7 +102,7 @@ test "a name that's a common word needs an @" {
 
 test "a name or a word that only resembles a common word still counts" {
   name = each("sam", "tim", "don", "anders")
-  expect find("{name}, try again", Set.of([Text(name)])).names == [Text(name)]
+  expect find("{name}, try again", "cy", Set.of([Text(name)])).names == [Text(name)]
   expect in_line(each("Notes is down", "the theme is wrong")).words.size == 1
 }
 
@@ -147,7 +166,7 @@ test "a long line keeps only its first clues" {
 }
 
 test "no text gives an empty clue" (text: Text, speakers: Set<Text>) {
-  clues = find(text, speakers)
+  clues = find(text, "cy", speakers)
   expect (clues.names + clues.assets + clues.words).all(clue => not clue.is_empty())
 }
 

@@ -139,7 +139,14 @@ pub fn add_line(
   number = LineNumber(state.lines.size() + 1)
   recent = recent_lines(state, number, at, limits)
   speakers = Set.of(recent.map(earlier => unicode.name_key(earlier.line.author.name)))
-  line = Line { author, at, text, reply_to, clues: clues.find(text, speakers, whole_names) }
+  line = Line {
+    author,
+    at,
+    text,
+    reply_to,
+    clues: clues.find(text, author.name, speakers, whole_names),
+  }
+
   placement = if reply_to is some(parent) {
     as_reply(state, number, parent, limits)
   } else {
