@@ -145,6 +145,52 @@ fn punctuation(choices: [u8]) -> Text {
   choices.map(choice => marks[Int(choice) % marks.size]).join("")
 }
 
+// Each of Unicode's emoji characters, alone and with either variation selector, and some sequences.
+// The digits, # and * are emoji only as keycaps.
+fn all_emoji() -> List<Text> {
+  var emoji: List<Text> = ["👍🏽", "❤️‍🔥", "🏳️‍⚧️", "🤷🏻‍♀️", "🇳🇿", "🏴\u{e0067}\u{e0062}\u{e007f}", "1️⃣2️⃣"]
+  ranges = unicode.property_ranges("Emoji") else panic("Emoji is a property")
+  for range in ranges.chunks(2) {
+    for code in range[0]..=range[1] {
+      c = Char.of(u32(code)) else panic("an emoji is a character")
+      keycap = if code < 128 { "\u{20e3}" } else { "" }
+      for selector in ["", "\u{fe0e}", "\u{fe0f}"] { emoji.push("{c}{selector}{keycap}") }
+    }
+  }
+
+  emoji
+}
+
+test "no emoji is a clue, or hides one on either side of it" {
+  parts: [Str] = [
+    "", "@Kim Lee", "LT-4471", "printer", "#4472", "4473", "Kim Park", "@lou", "@ann’s", "on?", "",
+  ]
+  expected = Clues {
+    names: ["kim lee", "kim park", "lou", "ann"],
+    assets: ["lt4471", "4472"],
+    words: ["print", "4473"],
+    is_question: true,
+  }
+
+  for emoji in all_emoji() {
+    expect (emoji, among_members(emoji)) == (emoji, Clues {})
+    expect (emoji, among_members(parts.join(emoji))) == (emoji, expected)
+  }
+}
+
+test "no emoji in a speaker's name hides their first name" {
+  for emoji in all_emoji() {
+    name = unicode.name_key("{emoji}Kim{emoji}.Lee")
+    expect find("Kim, try again", "cy", Set.of([name])) == Clues { names: [name] }
+  }
+}
+
+test "accents and other marks on letters belong to their words" {
+  word = each("cafe\u{301}x", "q\u{323}\u{307}ux", "प्रिंटर", "เครื่อง", "葛\u{e0100}城")
+  expect in_line("☹️{word}☹️").words == [unicode.name_key(word)]
+  expect among_members("q\u{323}@Kim Lee").names == []
+}
+
 test "only uncommon words are kept, each once and as its stem" {
   expect in_line("Hi Ann, the printers aren't printing... please help").words == ["print"]
   expect in_line("Wi-Fi updates").words == in_line("wifi updating").words
