@@ -95,6 +95,8 @@
 - Your own name is still yours with spaces for its punctuation, so ann.lee's "Ann Lee" mentions nobody,
   even if an Ann Lee has spoken.
 - An asset number looks like `LT-4471`, `lt4471`, `#4471`, `asset 4471`, or five or more digits.
+- An emoji parts words as a symbol does, and is no clue, even a keycap with a digit or a #. Accents and
+  other marks on letters belong to their words.
 - The common words and the question words are English. Only a line's first 32 names, 32 asset numbers
   and 32 uncommon words count.
 - A line counts as an agent's if its author was one when they wrote it, and otherwise as an

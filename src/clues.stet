@@ -50,15 +50,31 @@ pub fn find(
 }
 
 fn is_word_char(c: Char) -> Bool {
+  // Unicode counts the two selectors that end an emoji as marks, and the emoji ℹ as a letter.
+  if c is '\u{fe0e}' | '\u{fe0f}' | 'ℹ' { return false }
   unicode.is_letter(c)
     or unicode.is_digit(c)
     or unicode.category(c) is :nonspacing_mark | :spacing_mark
 }
 
+const keycap = "\u{20e3}"
+
+// Takes the digit or the # out of each emoji such as 1️⃣, and leaves its empty keycap.
+fn blank_keycaps(text: Str) -> Text {
+  if not text.contains(keycap) { return text }
+  unicode.graphemes(text)
+    .map(shown => if shown[0] is '0'..='9' | '#' and shown.contains(keycap) {
+      keycap
+    } else {
+      shown
+    })
+    .join("")
+}
+
 // Returns the words in lower case. Each keeps a leading @ or #, and punctuation inside it, as in
 // "wi-fi" or "ann.lee", but loses a final "'s".
 fn split_words(text: Str) -> List<Text> {
-  plain = unicode.name_key(text)
+  plain = unicode.name_key(blank_keycaps(text))
     .replace("’", "'")
     .replace("..", " ")
     .replace("--", " ")
@@ -110,7 +126,8 @@ fn longest_whole_name(text: Str, is_member: fn(Str) -> Bool) -> Str? {
 // "ann's" and "ann.", but not in "anna" or "ann.lee".
 fn is_word_end(text: Str, end: Size) -> Bool {
   words = split_words(text[..end])
-  split_words(text.first_bytes(end + 8)).first_items(words.size) == words
+  next = unicode.first_graphemes(text[end..], 8)
+  split_words(text[..end + next.size]).first_items(words.size) == words
 }
 
 // Returns the line's words, and each whole name by the position of its first word.
@@ -195,7 +212,7 @@ fn speakers_by_phrase(speakers: Set<Text>) -> Map<Text, List<Text>> {
 
 // "ann.lee" also answers to "ann lee" and "ann", but "a.lee" doesn't answer to an initial.
 fn ways_to_write(name: Str) -> Set<Text> {
-  parts = unicode.split_where(name, c => not is_word_char(c)).join(" ")
+  parts = unicode.split_where(blank_keycaps(name), c => not is_word_char(c)).join(" ")
   var phrases = Set<Text>()
   for words in [split_words(name), split_words(parts)] {
     phrases.add(words.first_items(max_name_words).join(" "))
@@ -256,7 +273,7 @@ fn stem(word: Str) -> Text {
 
 // The ? inside a link doesn't count.
 fn has_question_mark(text: Str) -> Bool {
-  unicode.words(text)
+  unicode.words(blank_keycaps(text))
     .any(word => unicode.split_suffix_where(word, c => not is_word_char(c)).1.contains("?"))
 }
 
