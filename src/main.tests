@@ -1222,6 +1222,16 @@ test "a bare line with an emoji still reopens a resolved conversation" {
   })
 }
 
+test "a long whole name doesn't find someone whose name starts the same way" {
+  with_server(() => {
+    dana = new_agent("dana")
+    _ = say(sign_up("Maria de la Cruz Lopez"), "my mouse is broken")
+    _ = say(sign_up("Maria de la Cruz Garcia"), "my badge expired")
+    _ = say(dana, "Maria de la Cruz Lopez, try again")
+    expect grouping_of(dana) == [1, 2, 1] and ids_in(dana, "/queue") == [2]
+  })
+}
+
 // The next two tests find each route by themselves. If they can't make a request work, send that
 // route one here.
 fn set_up_customer(name: Str) -> Customer {
