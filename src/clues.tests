@@ -1,3 +1,5 @@
+import random
+
 fn in_line(text: Str) -> Clues {
   speakers: List<Text> = ["bo", "will", "zoë", "ann.lee", "raj", "raj patel"]
   find(text, "cy", Set.of(speakers))
@@ -32,6 +34,32 @@ test "whoever else has spoken, a speaker's whole name mentions just them" (choic
   for speaker in speakers {
     for sign in ["", "@"] {
       expect find("ok {sign}{speaker}, try again", "cy", speakers) == Clues { names: [speaker] }
+    }
+  }
+}
+
+// Names of up to 64 bytes, which is all that sign-up allows, that share long starts.
+fn random_long_names(edit rng: random.Rng) -> Set<Text> {
+  parts: [Str] = ["b", "de", "la", "cruz", "y", "é"]
+  trunk = List.filled_by(32, _ => parts[if rng.below(3) > 0 { 0 } else { rng.below(parts.size) }])
+  names = List.filled_by(8, _ => {
+    start = trunk[..rng.below(trunk.size)].join(" ")
+    "jo {start} {parts[rng.below(parts.size)]}".words().list().join(" ")
+  })
+
+  Set.of(names.filter(name => name.size <= 64))
+}
+
+test "a whole name of any length means just its speaker, or nobody if it's the author's" (
+  seed: u64,
+) {
+  var rng = random.new(seed)
+  speakers = random_long_names(edit rng)
+  for author in speakers.keys() + ["cy"] {
+    for name in speakers {
+      expected = if name == author { Clues {} } else { Clues { names: [name] } }
+      expect find("ok {name}, try again", author, speakers) == expected
+      expect find("ok @{name}, try again", author, speakers) == Clues { names: [name] }
     }
   }
 }
