@@ -84,7 +84,9 @@
   half an hour. So a second problem raised sooner has to be split off, by them or an agent, unless
   the first was resolved.
 - A recent speaker can be mentioned by their name or first name. The longest match wins, so "Raj
-  Patel" means only him, and "Raj" means every Raj, unless someone is called just that.
+  Patel" means only him, and "Raj" means every Raj, unless someone is called just that. A name
+  may have any number of words, and part of one counts only as the first name. Without an @, names
+  are compared by their words, so an emoji or a pair of brackets doesn't tell two apart.
 - An @ and a member's whole name mention just that member, unless a longer match names a recent
   speaker. The @ can't come straight after a letter or a digit, and the name can't end inside a word.
   That search passes over those who are shut out.

@@ -12,9 +12,6 @@ pub data Clues {
 // A pasted log has hundreds of words, and every later guess would have to compare them all.
 const max_of_each_kind = 32
 
-// A speaker with a longer name is known by this many of its words.
-const max_name_words = 4
-
 // server/members allows a name 64 bytes, and writing it in another case adds no characters.
 const max_name_chars = 64
 
@@ -153,7 +150,7 @@ fn mentioned_names(
   author_name: Str,
   speakers: Set<Text>,
 ) -> (List<Text>, Set<Int>) {
-  phrases = Phrases { own: ways_to_sign(author_name), speakers: speakers_by_phrase(speakers) }
+  phrases = Phrases(author_name, speakers)
   var names = Set<Text>(), positions = Set<Int>()
   for at, word in words {
     if name_starts.get(at) is some(whole_name) {
@@ -178,13 +175,20 @@ fn mentioned_names(
 }
 
 // The ways to write a line's own author's name, and the recent speakers' names.
-type Phrases { own: Set<Text>, speakers: Map<Text, List<Text>> }
+type Phrases { own: Set<Text>, speakers: Map<Text, List<Text>>, max_words: Int }
+
+fn Phrases.new(author_name: Str, speakers: Set<Text>) -> Phrases {
+  (own, by_phrase) = (ways_to_sign(author_name), speakers_by_phrase(speakers))
+  var max_words = 0
+  for phrase in own.keys() + by_phrase.keys() { max_words = max(max_words, phrase.words().count()) }
+  Phrases { own, speakers: by_phrase, max_words }
+}
 
 // Returns the speakers that these words begin by naming, and how many words that takes. Without an
 // @, the author's own name means nobody, and a name that's a common word, such as Will, isn't one.
 fn Phrases.longest_name(self, words: [Text]) -> (List<Text>, Size) {
   has_sign = words[0].starts_with("@")
-  for size in reverse 1..=min(words.size, max_name_words) {
+  for size in reverse 1..=min(words.size, @max_words) {
     phrase = words[..size].join(" ")
     if not has_sign and @own.has(phrase) { return ([], size) }
     if @speakers.get(phrase.trim_prefix("@")) is some(people)
@@ -215,7 +219,7 @@ fn ways_to_write(name: Str) -> Set<Text> {
   parts = unicode.split_where(blank_keycaps(name), c => not is_word_char(c)).join(" ")
   var phrases = Set<Text>()
   for words in [split_words(name), split_words(parts)] {
-    phrases.add(words.first_items(max_name_words).join(" "))
+    phrases.add(words.join(" "))
     if words.first() is some(first) and first.size > 1 { phrases.add(first) }
   }
 

@@ -97,6 +97,10 @@ fn main() {
   // These lines take the most lookups of members, and find the most.
   for text in ["@".repeat(4_000), "@bo ".repeat(1_000)] { post(ann, Draft { text }) }
 
+  // A name of the most words has the most phrases looked up, for each word of a line.
+  wordy = signed_in("/join", "a ".repeat(31) + "z")
+  for text in ["hello", "a ".repeat(2_000), "@bo1️⃣".repeat(400)] { post(wordy, Draft { text }) }
+
   di = signed_in("/join", "di")
   check_quota(di, ann)
   _ = exec.stop(server, :kill, 0s)
