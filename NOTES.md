@@ -1,12 +1,7 @@
 # Notes
 
 ## Open questions
-- **May an employee split off a line that an agent placed?** The ticket allows any line that they
-  wrote, but rule 4 says that it stays until an agent moves it. Here the rule wins, and they get 409.
-  The alternative is to add "or its author splits it off" to rule 4, which lets them undo a correction.
-- **May an employee split off their own explicit reply?** Rule 3 lets only an agent part a reply from
-  the line that it answers, so here they get 409 too. A second problem that was sent as a reply still
-  needs an agent. The alternative is to add the same words to rule 3.
+None.
 
 ## Rules that must always hold
 1. Every line is in exactly one conversation.
@@ -36,7 +31,7 @@
 
 ## Other rules
 - Every member may read the whole channel, and anyone who reaches the service may join, so it belongs
-  on the company's network.
+  on the company's network. A name may look like someone else's, as with a Cyrillic letter in it.
 - Shutting someone out ends all of their sessions at once (401), and their right password gets 403.
   Their name stays taken, and their lines, corrections and marks of reading stay as they are. Once
   let back, they log in afresh, with the role that they had.
@@ -62,7 +57,8 @@
 - "@here" gets no special treatment, so it's taken for someone's name.
 - An employee's split gets 404 for an unknown line, and 403 for someone else's. If the line is already
   the first in its conversation, it gets 200 and changes nothing, whoever placed the line and even
-  while guesses are being reconsidered. Otherwise a reply, or a line that an agent placed, gets 409.
+  while guesses are being reconsidered. Otherwise a reply, or a line that an agent placed, gets 409,
+  so a second problem that was sent as a reply needs an agent.
 - A split is an agent's or an employee's by the caller's role now, whatever it was when they wrote.
   So a line that a dismissed agent splits off waits too, even if they wrote it as an agent.
 - An employee's split that was stored without its time, by an older release, is answered by any
@@ -89,14 +85,18 @@
   are compared by their words, so an emoji or a pair of brackets doesn't tell two apart.
 - An @ and a member's whole name mention just that member, unless a longer match names a recent
   speaker. The @ can't come straight after a letter or a digit, and the name can't end inside a word.
-  That search passes over those who are shut out.
+  That search passes over those who are shut out. It doesn't take a curly apostrophe for a straight
+  one, a no-break space for a space, or "STRAUSS" for "Strauß".
 - A recent speaker who is shut out can still be mentioned, until their last line is 200 lines or a
   day old.
 - An @ that matches nobody is a one-word name. Who a line mentions is settled when it's posted.
-- A name that's a common word needs an @, and nobody mentions themselves, even with one.
+- A name that's a listed common word needs an @. Any other needs none, so "grant access" mentions a
+  Grant. Nobody mentions themselves, even with an @.
 - Your own name is still yours with spaces for its punctuation, so ann.lee's "Ann Lee" mentions nobody,
   even if an Ann Lee has spoken.
-- An asset number looks like `LT-4471`, `lt4471`, `#4471`, `asset 4471`, or five or more digits.
+- An asset number looks like `LT-4471`, `lt4471`, `#4471`, `asset 4471`, or five or more digits. So
+  `Office-365` is one, and `#4471` is a different one from `LT-4471`.
+- A word of under three bytes, such as "PC", is never an uncommon word.
 - An emoji parts words as a symbol does, and is no clue, even a keycap with a digit or a #. Accents and
   other marks on letters belong to their words.
 - The common words and the question words are English. Only a line's first 32 names, 32 asset numbers

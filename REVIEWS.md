@@ -1,4 +1,6 @@
 # Reviews
+The second review's three bugs and its first gap, and the first review's gaps 1 and 2, have since been
+fixed. The owner settled the other gaps as the program answers them.
 
 ## 2027-01-08, of 1b8c0ea
 **No bug found.** All of this was tried over HTTP, against the built server.
