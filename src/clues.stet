@@ -59,13 +59,13 @@ const keycap = "\u{20e3}"
 // Takes the digit or the # out of each emoji such as 1️⃣, and leaves its empty keycap.
 fn blank_keycaps(text: Str) -> Text {
   if not text.contains(keycap) { return text }
-  unicode.graphemes(text)
-    .map(shown => if shown[0] is '0'..='9' | '#' and shown.contains(keycap) {
-      keycap
-    } else {
-      shown
-    })
-    .join("")
+  var blanked = ""
+  for grapheme in unicode.graphemes(text) {
+    is_key = grapheme[0] is '0'..='9' | '#' and grapheme.contains(keycap)
+    blanked.add(if is_key { keycap } else { grapheme })
+  }
+
+  blanked
 }
 
 // Returns the words in lower case. Each keeps a leading @ or #, and punctuation inside it, as in

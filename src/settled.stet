@@ -39,6 +39,7 @@ spec fn rows_between(
   rest + [Earlier { line, conversation: placement.conversation, is_closed }]
 }
 
+// Whether this placement's line was closed when line `guessed` was posted.
 pub spec fn is_closed_at(placement: Placement?, guessed: LineNumber) -> Bool {
   (placement?.closed_after is some(latest) and latest < guessed)
     or is_in_past_closing(placement, guessed)

@@ -10,13 +10,8 @@ pub Status is Json
 
 // An agent's line answers itself and those before it, except one that its author split off later.
 spec fn answers(state: State, other: LineNumber, number: LineNumber) -> Bool {
-  state.is_from_agent(other)
-    and number <= other
-    and if state.placements.row(number)?.split_after is some(latest) {
-      latest < other
-    } else {
-      true
-    }
+  is_too_early = state.placements.row(number)?.split_after is some(latest) and other <= latest
+  state.is_from_agent(other) and number <= other and not is_too_early
 }
 
 // Whether this is an open line in the conversation, and no line there answers it.
