@@ -101,10 +101,6 @@ fn first_split_since(state: State, id: ConversationId, answer: LineNumber) -> Li
   }
 
   for row in state.placements.all_with_key(it => it.split_into, id) {
-    invariant every number: LineNumber {
-      if is_split_since(state, number, id, answer) { _rest.rows_left().has(number) }
-    }
-
     placement = row.value()
     is_since = placement.split_after is some(latest) and row.key() <= answer <= latest
     if is_since and placement.closed_after is none { return row.key() }
