@@ -1,4 +1,5 @@
 import random
+import ./chance { pick }
 
 fn in_line(text: Str) -> Clues {
   speakers: List<Text> = ["bo", "will", "zoë", "ann.lee", "raj", "raj patel"]
@@ -41,10 +42,10 @@ test "whoever else has spoken, a speaker's whole name mentions just them" (choic
 // Names of up to 64 bytes, which is all that sign-up allows, that share long starts.
 fn random_long_names(edit rng: random.Rng) -> Set<Text> {
   parts: [Str] = ["b", "de", "la", "cruz", "y", "é"]
-  trunk = List.filled_by(32, _ => parts[if rng.below(3) > 0 { 0 } else { rng.below(parts.size) }])
+  trunk = List.filled_by(32, _ => if rng.below(3) > 0 { parts[0] } else { pick(edit rng, parts) })
   names = List.filled_by(8, _ => {
     start = trunk[..rng.below(trunk.size)].join(" ")
-    "jo {start} {parts[rng.below(parts.size)]}".words().list().join(" ")
+    "jo {start} {pick(edit rng, parts)}".words().list().join(" ")
   })
 
   Set.of(names.filter(name => name.size <= 64))

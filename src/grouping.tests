@@ -1,4 +1,5 @@
 import random
+import ./chance { pick }
 import ./filters { Filter }
 import ./line { ConversationId }
 import ./queue
@@ -258,8 +259,8 @@ fn random_namesake(edit rng: random.Rng) -> (Author, Text) {
   rests: [Str] = [
     "", " Lee", ".Lee", " Park", " Lee Jones", " Kim", " O'Neil", " (IT)", " de la Cruz",
   ]
-  first = firsts[rng.below(firsts.size)]
-  name = first + rests[rng.below(rests.size)]
+  first = pick(edit rng, firsts)
+  name = first + pick(edit rng, rests)
   (Author { id: name, name, is_agent: rng.below(4) == 0 }, first)
 }
 
@@ -269,11 +270,11 @@ test "among namesakes, each line is placed the same if its author gives their na
   for step in 0..12 {
     (author, first_name) = random_namesake(edit rng)
     names = [author.name, first_name, unicode.upper(author.name)]
-    (name, text) = (names[rng.below(names.size)], texts[rng.below(texts.size)])
+    (name, text) = (pick(edit rng, names), pick(edit rng, texts))
     ways = ["Hi, this is {name}. So {text}", "{name} here, {text}", "{text}. Thanks, {name}"]
     draft = Draft { author, at: Moment.from_seconds(100 * step), text }
     number = add_line(edit plain, draft)
-    _ = add_line(edit signed, Draft { ..draft, text: ways[rng.below(ways.size)] })
+    _ = add_line(edit signed, Draft { ..draft, text: pick(edit rng, ways) })
     expect signed.placement(number) == plain.placement(number)
     expect signed.line(number).clues == plain.line(number).clues
     if rng.below(4) == 0 {
@@ -358,9 +359,9 @@ fn random_draft(edit rng: random.Rng, now: Moment, line_count: Int) -> Draft {
   texts: [Str] = ["ok", "is it on?", "LT-4471", "printer toner", "VPN", "@ann hello", "Bo, why?"]
   is_reply = line_count > 0 and rng.below(4) == 0
   Draft {
-    author: author_named(names[rng.below(names.size)]),
+    author: author_named(pick(edit rng, names)),
     at: now,
-    text: texts[rng.below(texts.size)],
+    text: pick(edit rng, texts),
     reply_to: if is_reply { LineNumber(1 + rng.below(line_count)) } else { none },
   }
 }
@@ -381,7 +382,7 @@ test "regrouping in batches, among posts, moves and resolving, ends as regroupin
   for _ in 0..70 {
     before = conversations(state)
     if before.is_empty() or rng.below(3) > 0 {
-      now += pauses[rng.below(pauses.size)]
+      now += pick(edit rng, pauses)
       _ = add_line(edit state, random_draft(edit rng, now, before.size), limits)
       closed_at_each_post.push(closed)
     } else if rng.below(4) == 0 {
@@ -404,7 +405,7 @@ test "regrouping in batches, among posts, moves and resolving, ends as regroupin
       }
     } else {
       number = 1 + rng.below(before.size)
-      target = if rng.below(3) > 0 { some(before[rng.below(before.size)]) } else { none }
+      target = if rng.below(3) > 0 { some(pick(edit rng, before)) } else { none }
       if target is none and model_left_behind(state, corrections, number) is some(behind) {
         corrections[behind] = before[number - 1]
       }
@@ -419,7 +420,7 @@ test "regrouping in batches, among posts, moves and resolving, ends as regroupin
 
     if rng.below(5) == 0 {
       ids = conversations(state)
-      resolved = ids[ids.size - 1 - rng.below(min(ids.size, 4))]
+      resolved = pick(edit rng, ids.last_items(4))
       read_and_resolve(edit state, resolved)
       for at, id in ids {
         if id == resolved { closed.add(at + 1) }
@@ -434,7 +435,7 @@ test "regrouping in batches, among posts, moves and resolving, ends as regroupin
     expect closed_lines(state) == closed.keys().sorted()
   }
 
-  now += pauses[rng.below(pauses.size)]
+  now += pick(edit rng, pauses)
   while rng.choice(reviews_due(state, now)) is some(first) {
     review_batch(edit state, first, limits)
   }
@@ -457,8 +458,8 @@ test "an open line that its author split off is in the queue just until an agent
     _ = add_line(edit state, random_draft(edit rng, Moment.from_seconds(15 * second), second))
     (ids, number) = (conversations(state), LineNumber(1 + rng.below(second + 1)))
     match rng.below(6) {
-      0 => read_and_resolve(edit state, ids[rng.below(ids.size)])
-      1 => move_to(edit state, Int(number), ids[rng.below(ids.size)])
+      0 => read_and_resolve(edit state, pick(edit rng, ids))
+      1 => move_to(edit state, Int(number), pick(edit rng, ids))
       else => if state.placement(number).basis is :guess(_) {
         expect split_by(edit state, state.author(number).id, Int(number))
         line_count_at_split[number] = ids.size
@@ -487,9 +488,9 @@ test "the lines that are there end up in the same places, with or without resolv
   var resolved = copy plain
   for _ in 0..10 {
     ids = conversations(plain)
-    read_and_resolve(edit resolved, ids[rng.below(20)])
+    read_and_resolve(edit resolved, pick(edit rng, ids))
     number = 1 + rng.below(20)
-    target = if rng.below(3) > 0 { some(ids[rng.below(20)]) } else { none }
+    target = if rng.below(3) > 0 { some(pick(edit rng, ids)) } else { none }
     move_to(edit plain, number, target)
     move_to(edit resolved, number, target)
     expect conversations(resolved) == conversations(plain)

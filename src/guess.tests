@@ -1,4 +1,5 @@
 import random
+import ./chance { pick }
 import ./line { LineText }
 import ./samples { line_by }
 
@@ -77,7 +78,7 @@ test "every guess is the same if people sign their lines" (seed: u64) {
   texts: [Str] = ["ok", "is it on?", "LT-4471", "printer toner", "@ann hello", "Dana, why?"]
   var rng = random.new(seed), plain = List<Earlier>(), signed = List<Earlier>(), second = 0
   for _ in 0..20 {
-    (name, text) = (names[rng.below(names.size)], texts[rng.below(texts.size)])
+    (name, text) = (pick(edit rng, names), pick(edit rng, texts))
     conversation = rng.below(4)
     second += rng.below(1_000)
     plain_line = said(conversation, name, second, text)

@@ -1,16 +1,16 @@
-import json
 import random
 import tasks
 import unicode
 import server/access_test { Customer }
 import server/request_search
+import ./chance { pick }
 import server/scenarios {
   Reply, TestClient, anonymous, as_user, becomes_true, kill, move_clock, start, wait,
 }
 import ./model { Model }
 import ./scenes {
-  clear_owner, column, grouping_of, move_line, line_numbers, log_in, mark_read, new_agent, resolve,
-  say, sign_up, split_off, take_on, try_log_in, unread_lines,
+  clear_owner, column, crash_and_restart, reply_to, grouping_of, move_line, line_numbers, log_in,
+  mark_read, new_agent, resolve, say, sign_up, split_off, take_on, try_log_in, unread_lines,
 }
 
 with scenarios
@@ -24,8 +24,7 @@ test "lines are numbered in order, once for each idempotency key, across a crash
       expect say(ann.with_header("idempotency-key", "k"), "a").int_at("number") == 1
     }
 
-    kill()
-    start([])
+    crash_and_restart()
     second = say(ann, "b")
     expect second.status() == 201 and second.int_at("number") == 2
     expect second.text_at("author") == "ann" and second.text_at("text") == "b"
@@ -66,9 +65,9 @@ test "a posted line says which conversation it went to, and why" {
     expect guessed.int_at("conversation") == 1 and guessed.text_at("placed_by") == "guess"
     expect guessed.json_at("signals") == `["names_employee","asset","unanswered","timing"]`
 
-    reply = ann.post("/lines", `{"text":"yes","reply_to":2}`)
+    reply = reply_to(ann, 2, "yes")
     expect reply.int_at("conversation") == 2 and reply.text_at("placed_by") == "reply"
-    expect ann.post("/lines", `{"text":"yes","reply_to":5}`).status() == 400
+    expect reply_to(ann, 5, "yes").status() == 400
   })
 }
 
@@ -119,8 +118,8 @@ fn random_names(edit rng: random.Rng) -> List<Text> {
     "", " Lee", ".Lee", ", Lee", " Leeds", " Lee-Wu", " Lee Jones", " O'Neil", " (HR)",
     "@example.com", " de la Cruz", " de la Cruz Díaz",
   ]
-  first = firsts[rng.below(firsts.size)]
-  Set.of(List.filled_by(5, _ => first + rests[rng.below(rests.size)])).keys()
+  first = pick(edit rng, firsts)
+  Set.of(List.filled_by(5, _ => first + pick(edit rng, rests))).keys()
 }
 
 test "an @ and a whole name call in just that member, whoever has spoken" (seed: u64) {
@@ -134,11 +133,11 @@ test "an @ and a whole name call in just that member, whoever has spoken" (seed:
       if rng.below(2) == 0 { _ = say(person, "hello") }
     }
 
-    called = names[rng.below(names.size)]
+    called = pick(edit rng, names)
     cases = [called, unicode.lower(called), unicode.upper(called)]
     endings: [Str] = ["", " please", ", please", ".", "...please", "'s turn", ")"]
-    text = "ok @{cases[rng.below(cases.size)]}{endings[rng.below(endings.size)]}"
-    _ = bo.post("/lines", json.object().put("text", text).put("reply_to", 1).finish())
+    text = "ok @{pick(edit rng, cases)}{pick(edit rng, endings)}"
+    _ = reply_to(bo, 1, text)
 
     // By now, only the mention can lead anyone to Bo's conversation.
     wait(2h)
@@ -156,8 +155,7 @@ test "a line is unread for each member until they mark it, unless they wrote it"
     expect mark_read(bo, [1, 4]).status() == 400
     expect mark_read(bo, List.filled(1_001, 1)).status() == 400
 
-    kill()
-    start([])
+    crash_and_restart()
     expect (unread_lines(ann), unread_lines(bo), unread_lines(cy)) == ([3], [1], [1, 2, 3])
   })
 }
@@ -272,7 +270,7 @@ test "an agent moves a line or splits it off, and its unread count goes with it"
     expect unread_counts(dana.get("/conversations")) == [(2, 1), (1, 0)]
 
     _ = mark_read(dana, [5])
-    expect dana.post("/lines/5/split", "").int_at("conversation") == 3
+    expect split_off(dana, 5).int_at("conversation") == 3
     expect unread_counts(dana.get("/conversations")) == [(3, 0), (2, 0), (1, 0)]
     expect grouping_of(ann) == [1, 2, 1, 2, 3]
   })
@@ -287,7 +285,7 @@ test "splitting off a first line leaves the next one behind, with the conversati
   with_server(() => {
     (ann, dana) = (sign_up("ann"), new_agent("dana"))
     for text in ["my laptop is dead", "also the printer is jammed"] { _ = say(ann, text) }
-    expect dana.post("/lines/1/split", "").status() == 200
+    expect split_off(dana, 1).status() == 200
     expect grouping_of(ann) == [2, 1] and placed_by(ann) == ["agent", "agent"]
   })
 }
@@ -296,12 +294,12 @@ test "a first line that's split off takes its replies along, and later lines are
   with_server(() => {
     (ann, dana) = (sign_up("ann"), new_agent("dana"))
     _ = say(ann, "my laptop is dead")
-    _ = dana.post("/lines", `{"text":"is it plugged in?","reply_to":1}`)
+    _ = reply_to(dana, 1, "is it plugged in?")
     _ = say(ann, "also the printer is jammed")
     _ = say(dana, "which printer?")
     expect grouping_of(ann) == [1, 1, 1, 1]
 
-    expect dana.post("/lines/1/split", "").status() == 200
+    expect split_off(dana, 1).status() == 200
     expect grouping_of(ann) == [2, 2, 1, 1]
     expect placed_by(ann) == ["agent", "reply", "agent", "guess"]
   })
@@ -359,7 +357,7 @@ test "a long regrouping finishes in the background, after a crash and a change o
   with_server(() => {
     (ann, dana) = (sign_up("ann"), new_agent("dana"))
     for _ in 0..400 { _ = say(ann, "hello") }
-    expect dana.post("/lines/2/split", "").status() == 202
+    expect split_off(dana, 2).status() == 202
 
     kill()
     move_clock(each(0s, 0s - 2h))
@@ -378,7 +376,7 @@ test "moves, a reply and reading at the same time end the same way in any order"
     statuses = simulate(only: [], () => tasks.map_index(4, actor => match actor {
       0 => move_line(dana, 3, 2).status()
       1 => move_line(raj, 5, 1).status()
-      2 => ann.post("/lines", `{"text":"it is","reply_to":3}`).status()
+      2 => reply_to(ann, 3, "it is").status()
       else => mark_read(raj, [3, 5]).status()
     }))
 
@@ -459,8 +457,7 @@ test "a member who is shut out stays out across a restart, until the admin lets 
     for _ in 0..2 { expect boss.put("/disabled/ann", "").status() == 204 }
     expect sessions.all(is_signed_out) and try_log_in("ann").status() == 403
 
-    kill()
-    start([])
+    crash_and_restart()
     expect dana.delete("/disabled/ann").status() == 403
     expect sessions.all(is_signed_out) and try_log_in("ann").status() == 403
     expect anonymous().post("/login", "name=ann&password=a+wrong+one", :form).status() == 401
@@ -610,8 +607,7 @@ test "an agent who has read a conversation resolves it, which changes nothing el
       expect is_resolved(dana, 1) and unread_counts(raj.get("/conversations")) == [(1, 3)]
       expect placed_by(raj) == ["guess", "guess", "guess"] and resolve(raj, 1).status() == 409
       expect raj.get("/queue").body == `{"conversations":[]}`
-      kill()
-      start([])
+      crash_and_restart()
     }
   })
 }
@@ -635,7 +631,7 @@ test "a bare line, an asset number or a reply reopens a resolved conversation" {
     _ = match way {
       0 => say(ann, "still broken")
       1 => say(bo, "lt4471 won't start")
-      else => ann.post("/lines", `{"text":"the printer is jammed","reply_to":1}`)
+      else => reply_to(ann, 1, "the printer is jammed")
     }
 
     expect grouping_of(ann) == [1, 1, 1, 1] and is_waiting_since(dana, 1, 4)
@@ -666,10 +662,10 @@ test "the only employee who wrote in a conversation may resolve it" {
     expect resolve(bo, 9).status() == 404 and resolve(bo, 2).status() == 403
     expect resolve(ann, 2).status() == 200
 
-    expect dana.post("/lines/1/split", "").status() == 200
+    expect split_off(dana, 1).status() == 200
     expect grouping_of(ann) == [3, 2, 2] and is_resolved(dana, 2)
 
-    _ = bo.post("/lines", `{"text":"mine too","reply_to":2}`)
+    _ = reply_to(bo, 2, "mine too")
     expect resolve(ann, 2).status() == 403
     _ = mark_read(ann, [4])
     expect resolve(ann, 2).status() == 403 and is_waiting_since(dana, 2, 4)
@@ -683,7 +679,7 @@ test "a line that was written as an agent gives its author no right to resolve, 
     _ = log_in("boss").delete("/agents/dana")
     expect resolve(dana, 1).status() == 403
 
-    _ = ann.post("/lines", `{"text":"thanks","reply_to":1}`)
+    _ = reply_to(ann, 1, "thanks")
     expect resolve(ann, 1).status() == 409
     _ = mark_read(ann, [1])
     expect resolve(ann, 1).status() == 200
@@ -696,9 +692,9 @@ test "only the line that's moved or split into another conversation is open agai
     expect move_line(dana, 3, 1).status() == 200 and is_resolved(dana, 1)
     expect say_next(bo, "the printer is jammed").int_at("conversation") == 2
     expect move_line(dana, 4, 1).status() == 200 and is_waiting_since(dana, 1, 4)
-    expect dana.post("/lines/4/split", "").status() == 200 and is_resolved(dana, 1)
+    expect split_off(dana, 4).status() == 200 and is_resolved(dana, 1)
 
-    expect dana.post("/lines/3/split", "").status() == 200 and grouping_of(bo) == [1, 1, 4, 3]
+    expect split_off(dana, 3).status() == 200 and grouping_of(bo) == [1, 1, 4, 3]
     expect is_resolved(dana, 1) and is_waiting_since(dana, 4, 3) and is_waiting_since(dana, 3, 4)
     expect ids_in(dana, "/queue") == [4, 3]
   })
@@ -712,8 +708,7 @@ test "a retry of a resolve doesn't close what has come since" {
     _ = say_next(ann, "still broken")
     _ = mark_read(dana, [4])
 
-    kill()
-    start([])
+    crash_and_restart()
     expect resolve(retrying, 1).body == first.body and is_waiting_since(dana, 1, 4)
   })
 }
@@ -752,7 +747,7 @@ fn three_waiting() -> (TestClient, TestClient) {
   _ = say(cy, "my badge expired")
   _ = say(ann, "since nine")
   expect ids_in(dana, "/queue") == [1, 2, 3]
-  _ = dana.post("/lines", `{"text":"try it now","reply_to":1}`)
+  _ = reply_to(dana, 1, "try it now")
   expect ids_in(dana, "/queue") == [2, 3]
   _ = say(ann, "still down")
   (ann, dana)
@@ -777,17 +772,16 @@ test "an agent takes on a conversation that has no owner, and any agent can clea
     expect take_on(ann, 2).status() == 403 and clear_owner(ann, 2).status() == 403
     expect take_on(dana, 9).status() == 404 and clear_owner(dana, 9).status() == 404
 
-    kill()
-    start([])
+    crash_and_restart()
     expect field_of(raj, 2, "owner") == `"dana"` and field_of(raj, 1, "owner") == "null"
     for _ in 0..2 { expect clear_owner(raj, 2).status() == 204 }
     expect take_on(raj, 2).status() == 204
 
     _ = mark_read(raj, [2])
     expect resolve(raj, 2).text_at("owner") == "raj"
-    _ = ann.post("/lines", `{"text":"mine too","reply_to":2}`)
+    _ = reply_to(ann, 2, "mine too")
     expect is_waiting_since(raj, 2, 7) and field_of(raj, 2, "owner") == `"raj"`
-    expect dana.post("/lines/7/split", "").int_at("conversation") == 4
+    expect split_off(dana, 7).int_at("conversation") == 4
     expect field_of(raj, 2, "owner") == `"raj"` and field_of(raj, 4, "owner") == "null"
   })
 }
@@ -801,7 +795,7 @@ test "filters narrow the agents' lists, combine, and leave the pages full" {
     expect ids_in(dana, "/queue?owner=none&limit=1") == [3]
     expect not dana.get("/queue?owner=me&limit=1").contains("next")
 
-    _ = dana.post("/lines", `{"text":"see reception","reply_to":3}`)
+    _ = reply_to(dana, 3, "see reception")
     expect ids_in(dana, "/conversations?status=answered") == [3]
     expect ids_in(dana, "/conversations?status=waiting&limit=2") == [1, 2]
     expect ids_in(dana, "/conversations?status=waiting&owner=none") == [1]
@@ -910,8 +904,7 @@ test "an employee splits off their second problem, and doing it again is harmles
       expect is_answered(dana, 1) and ids_in(dana, "/queue") == [2]
       again = split_off(ann, 3)
       expect again.status() == 200 and again.body == first.body
-      kill()
-      start([])
+      crash_and_restart()
     }
   })
 }
@@ -920,7 +913,7 @@ test "an employee's split takes its replies along, and later lines are guessed a
   with_server(() => {
     (ann, dana) = second_problem()
     _ = say_next(dana, "which badge?")
-    _ = ann.post("/lines", `{"text":"the blue one","reply_to":3}`)
+    _ = reply_to(ann, 3, "the blue one")
     expect split_off(ann, 3).status() == 200 and grouping_of(ann) == [1, 1, 2, 2, 2]
     expect placed_by(ann) == ["guess", "guess", "author", "guess", "reply"]
   })
@@ -984,7 +977,7 @@ test "an agent can move a line that its author split off, and the author can't u
 test "only an agent parts a reply from the line that it answers" {
   with_server(() => {
     (ann, dana) = second_problem()
-    _ = ann.post("/lines", `{"text":"the printer is jammed too","reply_to":2}`)
+    _ = reply_to(ann, 2, "the printer is jammed too")
     expect split_off(ann, 4).status() == 409 and grouping_of(ann) == [1, 1, 1, 1]
     for client in [dana, ann] { expect outcome(split_off(client, 4)) == (200, 2, "agent") }
   })
@@ -1011,8 +1004,7 @@ test "a retry of an employee's split gets its first answer, even if that changed
     first = split_off(retrying, 3)
     _ = move_line(dana, 3, 1)
 
-    kill()
-    start([])
+    crash_and_restart()
     expect outcome(first) == (200, 2, "author") and split_off(retrying, 3).body == first.body
     expect grouping_of(ann) == [1, 1, 1]
   })
@@ -1026,8 +1018,7 @@ test "an employee's long split answers 202, while one that changes nothing still
     expect outcome(split_off(ann, 2)) == (202, 2, "author")
     expect outcome(split_off(ann, 2)) == (200, 2, "author")
 
-    kill()
-    start([])
+    crash_and_restart()
     expect becomes_true(
       1m,
       () => column(ann.get("/me/conversations"), "conversations", "line_count") == [399, 1],
@@ -1039,7 +1030,7 @@ test "two presses and a reply at the same time make one new conversation" {
   with_server(() => {
     (ann, dana) = second_problem()
     statuses = simulate(only: [], () => tasks.map_index(3, actor => match actor {
-      0 => dana.post("/lines", `{"text":"which badge?","reply_to":3}`).status()
+      0 => reply_to(dana, 3, "which badge?").status()
       else => split_off(ann, 3).status()
     }))
 
@@ -1092,8 +1083,7 @@ test "a line that its author split off waits until an agent writes there after t
     for _ in 0..2 {
       expect grouping_of(ann) == [1, 2, 2] and is_resolved(dana, 1)
       expect is_waiting_since(dana, 2, 2) and ids_in(dana, "/queue") == [2]
-      kill()
-      start([])
+      crash_and_restart()
     }
 
     expect say_next(dana, "ann, your badge is renewed").int_at("conversation") == 2
@@ -1147,8 +1137,7 @@ test "a guess that's made again sees a line as it was, though it has opened and 
     expect say_next(dana, "which badge?").int_at("conversation") == 3
     read_and_resolve(dana, 3)
 
-    kill()
-    start([])
+    crash_and_restart()
     expect move_line(dana, 1, 1).status() == 200 and grouping_of(ann) == [1, 1, 3, 2, 2, 3]
 
     // Confirming a line has no guess made again, but this does.
@@ -1237,10 +1226,10 @@ test "a long whole name doesn't find someone whose name starts the same way" {
 fn set_up_customer(name: Str) -> Customer {
   (agent, employee) = (new_agent("{name}-agent"), sign_up(name))
   number = say(employee, "{name} can't print").int_at("number")
-  _ = agent.post("/lines", json.object().put("text", "why?").put("reply_to", number).finish())
+  _ = reply_to(agent, number, "why?")
   answer = say(employee, "it's jammed")
   _ = mark_read(agent, [number])
-  split = agent.post("/lines/{answer.int_at("number")}/split", "")
+  split = split_off(agent, answer.int_at("number"))
   moved = move_line(agent, number, split.int_at("conversation"))
   _ = mark_read(agent, [answer.int_at("number")])
   id = moved.int_at("conversation")

@@ -4,10 +4,11 @@
 
 import json { Json }
 import random
-import server/scenarios { Reply, TestClient, kill, start, wait }
+import server/scenarios { Reply, TestClient, wait }
+import ./chance { pick }
 import ./scenes {
-  clear_owner, grouping_of, log_in, mark_read, move_line, new_agent, resolve, sign_up, split_off,
-  take_on,
+  clear_owner, crash_and_restart, grouping_of, log_in, mark_read, move_line, new_agent, resolve,
+  sign_up, split_off, take_on,
 }
 
 data Member { name: Text, client: TestClient, is_agent: Bool }
@@ -47,22 +48,20 @@ pub fn Model.new() -> Model {
 
 // Does one random thing on both the server and the model.
 pub fn Model.take_step(edit self, edit rng: random.Rng) {
-  member = @members[rng.below(@members.size)]
+  member = pick(edit rng, @members)
+  (agents, employees) = (@members[..2], @members[2..])
   ids_before = @lines.map(line => line.conversation)
   match if @lines.is_empty() { 0 } else { rng.below(24) } {
     0..=4 => @post(member, edit rng)
     5..=6 => @read_some(member, edit rng)
-    7..=9 => @correct(@members[rng.below(2)], edit rng)
+    7..=9 => @correct(pick(edit rng, agents), edit rng)
     10 => wait(1h)
     11 => @shut_out_and_let_back(rng.below(@members.size))
     12..=14 => @try_resolving(member, edit rng)
-    15..=17 => @change_owner(@members[rng.below(3)], edit rng)
-    18 => @dismiss_and_appoint(@members[rng.below(2)])
-    19..=22 => @try_splitting(@members[2 + rng.below(2)], edit rng)
-    else => {
-      kill()
-      start([])
-    }
+    15..=17 => @change_owner(pick(edit rng, @members[..3]), edit rng)
+    18 => @dismiss_and_appoint(pick(edit rng, agents))
+    19..=22 => @try_splitting(pick(edit rng, employees), edit rng)
+    else => crash_and_restart()
   }
 
   @take_guesses(ids_before)
@@ -72,7 +71,7 @@ data Draft is Json { text: Text, reply_to: Int? }
 
 fn Model.post(edit self, member: Member, edit rng: random.Rng) {
   texts: [Str] = ["ok", " Is it on? ", "LT-4471", "printer\ntoner", "@ann \"VPN\" café", "Bo, why?"]
-  (number, text) = (@lines.size + 1, texts[rng.below(texts.size)])
+  (number, text) = (@lines.size + 1, pick(edit rng, texts))
   reply_to = if number > 1 and rng.below(4) == 0 { some(1 + rng.below(@lines.size)) } else { none }
   wait(1s)  // so that no two lines have the same time
   reply = member.client.post("/lines", json.encode(Draft { text, reply_to }))
@@ -106,10 +105,10 @@ fn Model.correct(edit self, agent: Member, edit rng: random.Rng) {
   source = @lines[at].conversation
   if rng.below(3) == 0 {
     if @left_behind(at) is some(behind) { @lines[behind].is_corrected = true }
-    @lines[at].conversation = agent.client.post("/lines/{at + 1}/split", "").int_at("conversation")
+    @lines[at].conversation = split_off(agent.client, at + 1).int_at("conversation")
     expect @lines[at].conversation > @highest_id
   } else {
-    target = @lines[rng.below(@lines.size)].conversation
+    target = pick(edit rng, @lines).conversation
     expect move_line(agent.client, at + 1, target).status() == 200
     if edit @lines.first_where(line => line.conversation == target) is some(first) {
       first.is_corrected = true
@@ -145,7 +144,7 @@ fn Model.try_splitting(edit self, employee: Member, edit rng: random.Rng) {
   number = if own.is_empty() or rng.below(4) == 0 {
     1 + rng.below(@lines.size + 1)
   } else {
-    own[rng.below(own.size)]
+    pick(edit rng, own)
   }
 
   reply = split_off(employee.client, number)
@@ -178,7 +177,7 @@ fn Model.try_splitting(edit self, employee: Member, edit rng: random.Rng) {
 // Mostly an id that has lines, and sometimes one that has gone or was never used.
 fn Model.random_id(self, edit rng: random.Rng) -> Int {
   if rng.below(5) == 0 { return 1 + rng.below(@highest_id + 1) }
-  @lines[rng.below(@lines.size)].conversation
+  pick(edit rng, @lines).conversation
 }
 
 fn Model.try_resolving(edit self, member: Member, edit rng: random.Rng) {
@@ -377,7 +376,7 @@ fn Model.queue(self, viewer: Member) -> List<Summary> {
 
 // Compares all that one member is shown with the model, in pages of a random size.
 pub fn Model.expect_views(self, edit rng: random.Rng) {
-  (viewer, limit) = (@members[rng.below(@members.size)], 1 + rng.below(6))
+  (viewer, limit) = (pick(edit rng, @members), 1 + rng.below(6))
   lines = @lines.map(line => line.shown_to(viewer))
   expect all_pages(viewer, "/lines", "after", limit).lines == lines
 
@@ -407,7 +406,7 @@ pub fn Model.expect_views(self, edit rng: random.Rng) {
 fn Model.expect_filtered(self, viewer: Member, limit: Int, edit rng: random.Rng) {
   statuses: [Str] = ["", "waiting", "answered", "resolved"]
   owners: [Str] = ["", "me", "none"]
-  (status, owner) = (statuses[rng.below(statuses.size)], owners[rng.below(owners.size)])
+  (status, owner) = (pick(edit rng, statuses), pick(edit rng, owners))
   by_status = if status == "" { "" } else { "&status={status}" }
   by_owner = if owner == "" { "" } else { "&owner={owner}" }
   expect all_pages(viewer, "/queue", "after", limit, by_owner).conversations

@@ -1,11 +1,16 @@
 // Helpers for the tests that run the real server on a simulated network, disk and clock.
 
 import json
-import server/scenarios { Reply, TestClient, anonymous, as_user }
+import server/scenarios { Reply, TestClient, anonymous, as_user, kill, start }
 
 const password = "a long password"
 
 pub const settings: [Str] = ["ADMIN_NAME=boss", "ADMIN_PASSWORD={password}"]
+
+pub fn crash_and_restart() {
+  kill()
+  start([])
+}
 
 pub fn sign_up(name: Str) -> TestClient {
   as_user(name).with_login(anonymous().post("/join", credentials(name)))
@@ -27,6 +32,10 @@ pub fn credentials(name: Str) -> Text {
 
 pub fn say(client: TestClient, text: Str) -> Reply {
   client.post("/lines", json.object().put("text", text).finish())
+}
+
+pub fn reply_to(client: TestClient, number: Int, text: Str) -> Reply {
+  client.post("/lines", json.object().put("text", text).put("reply_to", number).finish())
 }
 
 // Returns one number from each item of a list in the reply.
