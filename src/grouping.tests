@@ -29,7 +29,7 @@ fn conversations(state: State) -> List<Int> {
   state.placements.all().map(row => Int(row.value().conversation))
 }
 
-fn two_problems() -> State {
+fn laptop_and_printer() -> State {
   var state = State()
   say(edit state, "ann", "my laptop LT-4471 won't boot")
   say(edit state, "bo", "the printer is jammed")
@@ -37,7 +37,7 @@ fn two_problems() -> State {
 }
 
 test "a reply overrides every clue, and later guesses take it into account" {
-  var state = two_problems()
+  var state = laptop_and_printer()
   say(edit state, "dana", "@ann LT-4471 won't boot? Try new toner", reply_to: 2)
   say(edit state, "cy", "VPN is down")
   say(edit state, "raj", "toner is in the cupboard")
@@ -45,7 +45,7 @@ test "a reply overrides every clue, and later guesses take it into account" {
 }
 
 test "a reply needs an earlier line, in a conversation that has room" {
-  var state = two_problems()
+  var state = laptop_and_printer()
   expect say(edit state, "bo", "hello", reply_to: each(-1, 0, 3)) fails error.Error {
     status: 400,
     ..,
@@ -57,7 +57,7 @@ test "a reply needs an earlier line, in a conversation that has room" {
 }
 
 test "a guess looks back 200 lines" {
-  var state = two_problems()
+  var state = laptop_and_printer()
   between = each(199, 200)
   for _ in 1..between { say(edit state, "bo", "hello") }
   say(edit state, "cy", "LT-4471 is mine")
@@ -65,7 +65,7 @@ test "a guess looks back 200 lines" {
 }
 
 test "a guess looks back a day" {
-  var state = two_problems()
+  var state = laptop_and_printer()
   age = each(24h, 24h + 1ms)
   draft = Draft { ..draft_by(state, "cy", "LT-4471 is mine"), at: Moment.epoch() + age }
   _ = add_line(edit state, draft)
@@ -77,7 +77,7 @@ fn move_to(edit state: State, number: Int, target: Int?) {
 }
 
 test "replies follow a moved line, unless an agent has placed them" {
-  var state = two_problems()
+  var state = laptop_and_printer()
   for parent in [1, 3, 4, 5] { say(edit state, "cy", "mine too", reply_to: parent) }
   move_to(edit state, 5, none)
   expect conversations(state) == [1, 2, 1, 1, 3, 3]
@@ -86,7 +86,7 @@ test "replies follow a moved line, unless an agent has placed them" {
 }
 
 test "a correction regroups the guesses after it, and none before it" {
-  var state = two_problems()
+  var state = laptop_and_printer()
   say(edit state, "ann", "also my badge is cracked")
   say(edit state, "dana", "reception prints badges")
   say(edit state, "raj", "reception opens at nine")
@@ -99,14 +99,14 @@ test "a correction regroups the guesses after it, and none before it" {
 }
 
 test "a conversation that a correction has nothing to do with keeps its id" {
-  var state = two_problems()
+  var state = laptop_and_printer()
   say(edit state, "bo", "it's beeping too")
   move_to(edit state, 1, none)
   expect conversations(state) == [3, 2, 2]
 }
 
 test "a line that only fitted because of a misplaced one starts its own conversation" {
-  var state = two_problems()
+  var state = laptop_and_printer()
   say(edit state, "dana", "is it plugged in?", reply_to: 1)
   _ = add_line(edit state, Draft {
     ..draft_by(state, "ann", "VPN is down"),
@@ -120,7 +120,7 @@ test "a line that only fitted because of a misplaced one starts its own conversa
 }
 
 test "no guess takes a conversation away from the line that an agent moved to it" {
-  var state = two_problems()
+  var state = laptop_and_printer()
   say(edit state, "ann", "Outlook is frozen")
   say(edit state, "dana", "@cy can you take this", reply_to: 3)
   say(edit state, "cy", "VPN is down")
@@ -140,7 +140,7 @@ fn corrected_lines(state: State) -> List<Int> {
 }
 
 test "a split fixes the line after a chain of replies, and no other if an agent already had" {
-  var state = two_problems()
+  var state = laptop_and_printer()
   for parent in [1, 3] { say(edit state, "cy", "mine too", reply_to: parent) }
   is_placed_reply = each(false, true)
   say(
@@ -157,7 +157,7 @@ test "a split fixes the line after a chain of replies, and no other if an agent 
 }
 
 test "a split fixes no other line if only replies follow, or if its line isn't the first" {
-  var state = two_problems()
+  var state = laptop_and_printer()
   say(edit state, "cy", "mine too", reply_to: 1)
   for _ in 0..2 { say(edit state, "bo", "it's beeping too") }
   for number in [1, 4] { move_to(edit state, number, none) }
@@ -169,8 +169,8 @@ fn split_by(edit state: State, name: Str, number: Int) -> Bool {
 }
 
 // Line 3 is Ann's second problem, which she has split off into conversation 3.
-fn second_problem() -> State {
-  var state = two_problems()
+fn badge_split_off() -> State {
+  var state = laptop_and_printer()
   say(edit state, "ann", "also my badge is cracked")
   say(edit state, "cy", "mine too", reply_to: 3)
   say(edit state, "dana", "reception prints badges")
@@ -180,21 +180,21 @@ fn second_problem() -> State {
 }
 
 test "an author's split takes replies and later guesses along, and no new guess undoes it" {
-  var state = second_problem()
+  var state = badge_split_off()
   expect conversations(state) == [1, 2, 3, 3, 3] and corrected_lines(state) == []
   move_to(edit state, 1, 2)
   expect conversations(state) == [2, 2, 3, 3, 3]
 }
 
 test "an author can't part their line from one that an agent has moved to it" {
-  var state = second_problem()
+  var state = badge_split_off()
   move_to(edit state, 1, 3)
   expect split_by(edit state, "ann", 3) fails error.Error { status: 409, .. }
   expect conversations(state) == [3, 2, 3, 3, 3] and corrected_lines(state) == [1, 3]
 }
 
 test "a split that was stored without its time is answered by any agent's line after it" {
-  var state = second_problem()
+  var state = badge_split_off()
   expect status.of(state, ConversationId(3)) is :waiting
   _ = state.placements.update(LineNumber(3), row => { row.split_after = none })
   expect status.of(state, ConversationId(3)) is :answered
@@ -214,7 +214,7 @@ fn closed_lines(state: State) -> List<Int> {
 }
 
 test "replies and guesses that follow a moved line stay closed, and so does a line that's fixed" {
-  var state = two_problems()
+  var state = laptop_and_printer()
   say(edit state, "ann", "also my badge is cracked")
   say(edit state, "cy", "mine too", reply_to: 3)
   say(edit state, "dana", "reception prints badges")
@@ -224,7 +224,7 @@ test "replies and guesses that follow a moved line stay closed, and so does a li
 }
 
 test "resolving again doesn't change when the earlier lines were closed" {
-  var state = two_problems()
+  var state = laptop_and_printer()
   read_and_resolve(edit state, 1)
   say(edit state, "ann", "Outlook is frozen")
   read_and_resolve(edit state, 1)
@@ -233,7 +233,7 @@ test "resolving again doesn't change when the earlier lines were closed" {
 }
 
 test "a line that a move opened again is open only to the lines that are posted since" {
-  var state = two_problems()
+  var state = laptop_and_printer()
   read_and_resolve(edit state, 1)
   say(edit state, "ann", "Outlook is frozen")
   move_to(edit state, 1, none)

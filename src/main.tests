@@ -161,7 +161,7 @@ test "a line is unread for each member until they mark it, unless they wrote it"
 }
 
 // Ann's conversation is number 1, with lines 1, 3 and 5. Bo's is number 2, with lines 2 and 4.
-fn two_problems() -> (TestClient, TestClient, TestClient) {
+fn two_exchanges() -> (TestClient, TestClient, TestClient) {
   (ann, bo, dana) = (sign_up("ann"), sign_up("bo"), new_agent("dana"))
   _ = say(ann, "my laptop LT-4471 won't boot")
   _ = say(bo, "the printer is jammed")
@@ -173,7 +173,7 @@ fn two_problems() -> (TestClient, TestClient, TestClient) {
 
 test "each employee sees their own exchange, though nobody replied" {
   with_server(() => {
-    (ann, bo, _) = two_problems()
+    (ann, bo, _) = two_exchanges()
     expect line_numbers(ann.get("/me/conversation")) == [1, 3, 5]
     expect line_numbers(bo.get("/me/conversation")) == [2, 4]
     expect line_numbers(sign_up("cy").get("/me/conversation")) == []
@@ -192,7 +192,7 @@ fn unread_counts(page: Reply) -> List<(Int, Int)> {
 
 test "an employee's earlier conversations stay in their list" {
   with_server(() => {
-    (ann, _, _) = two_problems()
+    (ann, _, _) = two_exchanges()
     wait(2h)
     _ = say(ann, "Outlook is frozen")
     expect line_numbers(ann.get("/me/conversation")) == [6]
@@ -205,7 +205,7 @@ test "an employee's earlier conversations stay in their list" {
 
 test "each agent has an unread count for each conversation" {
   with_server(() => {
-    (ann, _, dana) = two_problems()
+    (ann, _, dana) = two_exchanges()
     expect unread_counts(dana.get("/conversations")) == [(1, 2), (2, 2)]
     _ = mark_read(dana, [2, 4, 5])
     expect unread_counts(dana.get("/conversations")) == [(1, 1), (2, 0)]
@@ -263,7 +263,7 @@ test "a conversation waits since the earliest line that no agent has written aft
 
 test "an agent moves a line or splits it off, and its unread count goes with it" {
   with_server(() => {
-    (ann, _, dana) = two_problems()
+    (ann, _, dana) = two_exchanges()
     _ = mark_read(dana, [1, 2, 4])
     moved = move_line(dana, 5, 2)
     expect moved.int_at("conversation") == 2 and moved.text_at("placed_by") == "agent"
@@ -320,7 +320,7 @@ test "moving a first line leaves nothing fixed behind" {
 
 test "a move needs an agent, a line and a conversation" {
   with_server(() => {
-    (ann, _, dana) = two_problems()
+    (ann, _, dana) = two_exchanges()
     expect move_line(ann, 5, 2).status() == 403 and split_off(ann, 4).status() == 403
     expect move_line(dana, 6, 2).status() == 404
     expect move_line(dana, 5, 3).status() == 409
@@ -330,7 +330,7 @@ test "a move needs an agent, a line and a conversation" {
 
 test "regrouping keeps read lines read, and unseen lines unread" {
   with_server(() => {
-    (ann, bo, dana) = two_problems()
+    (ann, bo, dana) = two_exchanges()
     _ = mark_read(dana, [1, 4])
     _ = mark_read(ann, [3])
     expect move_line(dana, 1, 2).status() == 200
@@ -371,7 +371,7 @@ test "a long regrouping finishes in the background, after a crash and a change o
 
 test "moves, a reply and reading at the same time end the same way in any order" {
   with_server(() => {
-    (ann, _, dana) = two_problems()
+    (ann, _, dana) = two_exchanges()
     raj = new_agent("raj")
     statuses = simulate(only: [], () => tasks.map_index(4, actor => match actor {
       0 => move_line(dana, 3, 2).status()
@@ -388,7 +388,7 @@ test "moves, a reply and reading at the same time end the same way in any order"
 
 test "whatever fails, a correction is saved with its regrouping or not at all" {
   with_server(() => {
-    (_, _, dana) = two_problems()
+    (_, _, dana) = two_exchanges()
     _ = mark_read(dana, [1, 4])
     reply = simulate(() => move_line(dana, 1, 2))
     saved = grouping_of(dana)
@@ -576,26 +576,38 @@ fn is_resolved(agent: TestClient, id: Int) -> Bool {
   field_of(agent, id, "status") == `"resolved"` and field_of(agent, id, "waiting_since") == "null"
 }
 
-// Conversation 1 has three lines, and Dana has read them.
-fn finished_problem() -> (TestClient, TestClient, TestClient) {
-  (ann, bo, dana) = (sign_up("ann"), sign_up("bo"), new_agent("dana"))
-  _ = say_next(ann, "my laptop LT-4471 is dead")
-  _ = say_next(dana, "is it plugged in?")
-  _ = say_next(ann, "that was it, thanks")
-  expect resolve(dana, 1).status() == 409
-  _ = mark_read(dana, [1, 3])
-  (ann, bo, dana)
+// Posts lines by Ann and Dana, which are all guessed to be in conversation 1.
+fn exchange(lines: [(Str, Str)]) -> (TestClient, TestClient) {
+  (ann, dana) = (sign_up("ann"), new_agent("dana"))
+  for (name, text) in lines {
+    reply = say_next(if name == "ann" { ann } else { dana }, text)
+    expect outcome(reply) == (201, 1, "guess")
+  }
+
+  (ann, dana)
 }
 
-fn resolved_problem() -> (TestClient, TestClient, TestClient) {
-  (ann, bo, dana) = finished_problem()
+// Dana has read all three lines.
+fn finished_problem() -> (TestClient, TestClient) {
+  (ann, dana) = exchange([
+    ("ann", "my laptop LT-4471 is dead"),
+    ("dana", "is it plugged in?"),
+    ("ann", "that was it, thanks"),
+  ])
+  expect resolve(dana, 1).status() == 409
+  _ = mark_read(dana, [1, 3])
+  (ann, dana)
+}
+
+fn resolved_problem() -> (TestClient, TestClient) {
+  (ann, dana) = finished_problem()
   expect resolve(dana, 1).status() == 200
-  (ann, bo, dana)
+  (ann, dana)
 }
 
 test "an agent who has read a conversation resolves it, which changes nothing else" {
   with_server(() => {
-    (_, _, dana) = finished_problem()
+    (_, dana) = finished_problem()
     raj = new_agent("raj")
     for _ in 0..2 {
       reply = resolve(dana, 1)
@@ -614,7 +626,7 @@ test "an agent who has read a conversation resolves it, which changes nothing el
 
 test "an employee's next problem stays out of their resolved conversation" {
   with_server(() => {
-    (ann, _, dana) = resolved_problem()
+    (ann, dana) = resolved_problem()
     _ = say_next(ann, "the printer is jammed")
     _ = say_next(dana, "@ann which tray?")
     expect grouping_of(ann) == [1, 1, 1, 2, 2] and is_answered(dana, 2) and is_resolved(dana, 1)
@@ -626,7 +638,8 @@ test "an employee's next problem stays out of their resolved conversation" {
 test "a bare line, an asset number or a reply reopens a resolved conversation" {
   way = each(0..3)
   with_server(() => {
-    (ann, bo, dana) = resolved_problem()
+    (ann, dana) = resolved_problem()
+    bo = sign_up("bo")
     wait(1s)
     _ = match way {
       0 => say(ann, "still broken")
@@ -640,7 +653,7 @@ test "a bare line, an asset number or a reply reopens a resolved conversation" {
 
 test "an agent's line reopens a resolved conversation if it mentions the employee" {
   with_server(() => {
-    (ann, _, dana) = resolved_problem()
+    (ann, dana) = resolved_problem()
     _ = say_next(dana, "@ann keep the charger")
     expect grouping_of(ann) == [1, 1, 1, 1] and is_answered(dana, 1)
   })
@@ -648,7 +661,7 @@ test "an agent's line reopens a resolved conversation if it mentions the employe
 
 test "an agent's other lines leave a resolved conversation alone" {
   with_server(() => {
-    (ann, _, dana) = resolved_problem()
+    (ann, dana) = resolved_problem()
     _ = say_next(dana, "which model?")
     expect grouping_of(ann) == [1, 1, 1, 2] and is_resolved(dana, 1)
   })
@@ -688,7 +701,8 @@ test "a line that was written as an agent gives its author no right to resolve, 
 
 test "only the line that's moved or split into another conversation is open again" {
   with_server(() => {
-    (_, bo, dana) = resolved_problem()
+    (_, dana) = resolved_problem()
+    bo = sign_up("bo")
     expect move_line(dana, 3, 1).status() == 200 and is_resolved(dana, 1)
     expect say_next(bo, "the printer is jammed").int_at("conversation") == 2
     expect move_line(dana, 4, 1).status() == 200 and is_waiting_since(dana, 1, 4)
@@ -702,7 +716,7 @@ test "only the line that's moved or split into another conversation is open agai
 
 test "a retry of a resolve doesn't close what has come since" {
   with_server(() => {
-    (ann, _, dana) = finished_problem()
+    (ann, dana) = finished_problem()
     retrying = dana.with_header("idempotency-key", "k")
     first = resolve(retrying, 1)
     _ = say_next(ann, "still broken")
@@ -716,8 +730,8 @@ test "a retry of a resolve doesn't close what has come since" {
 test "a line that's posted or moved in while an agent resolves is never closed unread" {
   is_moved = each(false, true)
   with_server(() => {
-    (ann, bo, dana) = finished_problem()
-    raj = new_agent("raj")
+    (ann, dana) = finished_problem()
+    (bo, raj) = (sign_up("bo"), new_agent("raj"))
     if is_moved { _ = say_next(bo, "the printer is jammed") }
     replies = simulate(only: [], () => tasks.map_index(2, actor => match actor {
       0 => resolve(dana, 1)
@@ -731,7 +745,7 @@ test "a line that's posted or moved in while an agent resolves is never closed u
 
 test "whatever fails, all of a conversation's lines are closed or none are" {
   with_server(() => {
-    (_, _, dana) = finished_problem()
+    (_, dana) = finished_problem()
     reply = simulate(() => resolve(dana, 1))
     if not is_resolved(dana, 1) {
       expect reply.end is not :status(200) and is_waiting_since(dana, 1, 3)
@@ -820,7 +834,7 @@ test "a filter with any other value is refused" {
 test "dismissing or shutting out an agent clears all of their conversations for good" {
   is_shut_out = each(false, true)
   with_server(() => {
-    (_, _, dana) = two_problems()
+    (_, _, dana) = two_exchanges()
     (boss, raj) = (log_in("boss"), new_agent("raj"))
     _ = say(sign_up("cy"), "my badge expired")
     for (agent, id) in [(raj, 1), (raj, 2), (dana, 3)] { _ = take_on(agent, id) }
@@ -840,7 +854,7 @@ test "dismissing or shutting out an agent clears all of their conversations for 
 
 test "of two agents who take a conversation at the same time, just one gets it" {
   with_server(() => {
-    (_, _, dana) = two_problems()
+    (_, _, dana) = two_exchanges()
     agents = [dana, new_agent("raj")]
     statuses = simulate(only: [], () => tasks.map_index(2, at => take_on(agents[at], 1).status()))
     expect statuses.sorted() == [204, 409]
@@ -851,7 +865,7 @@ test "of two agents who take a conversation at the same time, just one gets it" 
 test "an agent who takes a conversation while being dismissed or shut out doesn't keep it" {
   is_shut_out = each(false, true)
   with_server(() => {
-    (_, _, dana) = two_problems()
+    (_, _, dana) = two_exchanges()
     boss = log_in("boss")
     statuses = simulate(only: [], () => tasks.map_index(2, actor => match actor {
       0 => take_on(dana, 1).status()
@@ -865,7 +879,7 @@ test "an agent who takes a conversation while being dismissed or shut out doesn'
 
 test "a retry doesn't take or clear a conversation a second time" {
   with_server(() => {
-    (_, _, dana) = two_problems()
+    (_, _, dana) = two_exchanges()
     clearing = dana.with_header("idempotency-key", "a")
     taking = dana.with_header("idempotency-key", "b")
     expect clear_owner(clearing, 1).status() == 204 and take_on(taking, 1).status() == 204
@@ -875,14 +889,13 @@ test "a retry doesn't take or clear a conversation a second time" {
   })
 }
 
-// All three lines are guessed into conversation 1, though the last is a second problem.
-fn second_problem() -> (TestClient, TestClient) {
-  (ann, dana) = (sign_up("ann"), new_agent("dana"))
-  _ = say_next(ann, "my laptop is dead")
-  _ = say_next(dana, "is it plugged in?")
-  _ = say_next(ann, "separately, my badge expired")
-  expect is_unsplit(ann)
-  (ann, dana)
+// The last line is a second problem.
+fn answer_then_badge() -> (TestClient, TestClient) {
+  exchange([
+    ("ann", "my laptop is dead"),
+    ("dana", "is it plugged in?"),
+    ("ann", "separately, my badge expired"),
+  ])
 }
 
 fn is_unsplit(client: TestClient) -> Bool {
@@ -896,7 +909,7 @@ fn outcome(reply: Reply) -> (Int, Int, Text) {
 
 test "an employee splits off their second problem, and doing it again is harmless" {
   with_server(() => {
-    (ann, dana) = second_problem()
+    (ann, dana) = answer_then_badge()
     first = split_off(ann, 3)
     expect outcome(first) == (200, 2, "author")
     for _ in 0..2 {
@@ -911,7 +924,7 @@ test "an employee splits off their second problem, and doing it again is harmles
 
 test "an employee's split takes its replies along, and later lines are guessed again" {
   with_server(() => {
-    (ann, dana) = second_problem()
+    (ann, dana) = answer_then_badge()
     _ = say_next(dana, "which badge?")
     _ = reply_to(ann, 3, "the blue one")
     expect split_off(ann, 3).status() == 200 and grouping_of(ann) == [1, 1, 2, 2, 2]
@@ -921,7 +934,7 @@ test "an employee's split takes its replies along, and later lines are guessed a
 
 test "an employee splits off only a line that they wrote, and moves none" {
   with_server(() => {
-    (ann, _) = second_problem()
+    (ann, _) = answer_then_badge()
     bo = sign_up("bo")
     expect split_off(bo, 3).status() == 403 and split_off(bo, 1).status() == 403
     expect split_off(ann, 2).status() == 403 and move_line(ann, 3, 1).status() == 403
@@ -932,14 +945,14 @@ test "an employee splits off only a line that they wrote, and moves none" {
 
 test "an employee's split of a first line changes nothing" {
   with_server(() => {
-    (ann, _) = second_problem()
+    (ann, _) = answer_then_badge()
     expect outcome(split_off(ann, 1)) == (200, 1, "guess") and is_unsplit(ann)
   })
 }
 
 test "a line that's split out of a resolved conversation waits, with no owner, and stays read" {
   with_server(() => {
-    (ann, dana) = second_problem()
+    (ann, dana) = answer_then_badge()
     _ = take_on(dana, 1)
     _ = mark_read(dana, [1, 3])
     expect resolve(dana, 1).status() == 200
@@ -954,7 +967,7 @@ test "a line that's split out of a resolved conversation waits, with no owner, a
 
 test "an agent's split of their own line is still a correction, and leaves the author's alone" {
   with_server(() => {
-    (ann, dana) = second_problem()
+    (ann, dana) = answer_then_badge()
     _ = split_off(ann, 3)
     expect outcome(split_off(dana, 2)) == (200, 3, "agent")
     expect grouping_of(ann) == [1, 3, 2] and placed_by(ann) == ["guess", "agent", "author"]
@@ -963,7 +976,7 @@ test "an agent's split of their own line is still a correction, and leaves the a
 
 test "an agent can move a line that its author split off, and the author can't undo that" {
   with_server(() => {
-    (ann, dana) = second_problem()
+    (ann, dana) = answer_then_badge()
     _ = split_off(ann, 3)
     expect outcome(move_line(dana, 3, 1)) == (200, 1, "agent")
     expect ann.get("/conversations/2").status() == 404
@@ -976,7 +989,7 @@ test "an agent can move a line that its author split off, and the author can't u
 
 test "only an agent parts a reply from the line that it answers" {
   with_server(() => {
-    (ann, dana) = second_problem()
+    (ann, dana) = answer_then_badge()
     _ = reply_to(ann, 2, "the printer is jammed too")
     expect split_off(ann, 4).status() == 409 and grouping_of(ann) == [1, 1, 1, 1]
     for client in [dana, ann] { expect outcome(split_off(client, 4)) == (200, 2, "agent") }
@@ -985,7 +998,7 @@ test "only an agent parts a reply from the line that it answers" {
 
 test "a split goes by the caller's role now, and not when they wrote the line" {
   with_server(() => {
-    (ann, dana) = second_problem()
+    (ann, dana) = answer_then_badge()
     boss = log_in("boss")
     _ = boss.delete("/agents/dana")
     _ = boss.put("/agents/ann", "")
@@ -998,7 +1011,7 @@ test "a split goes by the caller's role now, and not when they wrote the line" {
 test "a retry of an employee's split gets its first answer, even if that changed nothing" {
   is_first = each(false, true)
   with_server(() => {
-    (ann, dana) = second_problem()
+    (ann, dana) = answer_then_badge()
     if is_first { _ = split_off(ann, 3) }
     retrying = ann.with_header("idempotency-key", "k")
     first = split_off(retrying, 3)
@@ -1028,7 +1041,7 @@ test "an employee's long split answers 202, while one that changes nothing still
 
 test "two presses and a reply at the same time make one new conversation" {
   with_server(() => {
-    (ann, dana) = second_problem()
+    (ann, dana) = answer_then_badge()
     statuses = simulate(only: [], () => tasks.map_index(3, actor => match actor {
       0 => reply_to(dana, 3, "which badge?").status()
       else => split_off(ann, 3).status()
@@ -1040,7 +1053,7 @@ test "two presses and a reply at the same time make one new conversation" {
 
 test "an agent's move wins over its author's split at the same time" {
   with_server(() => {
-    (ann, dana) = second_problem()
+    (ann, dana) = answer_then_badge()
     statuses = simulate(only: [], () => tasks.map_index(2, actor => match actor {
       0 => move_line(dana, 3, 1).status()
       else => split_off(ann, 3).status()
@@ -1053,7 +1066,7 @@ test "an agent's move wins over its author's split at the same time" {
 
 test "whatever fails, an employee's split is saved with its regrouping or not at all" {
   with_server(() => {
-    (ann, dana) = second_problem()
+    (ann, dana) = answer_then_badge()
     _ = say_next(dana, "which badge?")
     reply = simulate(() => split_off(ann, 3))
     saved = grouping_of(ann)
@@ -1062,12 +1075,12 @@ test "whatever fails, an employee's split is saved with its regrouping or not at
 }
 
 // Dana's line is about the laptop, but a guess takes it wherever line 2 goes.
-fn half_answered() -> (TestClient, TestClient) {
-  (ann, dana) = (sign_up("ann"), new_agent("dana"))
-  _ = say_next(ann, "my laptop is dead")
-  _ = say_next(ann, "separately, my badge expired")
-  _ = say_next(dana, "hold the power button for ten seconds")
-  (ann, dana)
+fn badge_then_answer() -> (TestClient, TestClient) {
+  exchange([
+    ("ann", "my laptop is dead"),
+    ("ann", "separately, my badge expired"),
+    ("dana", "hold the power button for ten seconds"),
+  ])
 }
 
 fn read_and_resolve(agent: TestClient, id: Int) {
@@ -1077,7 +1090,7 @@ fn read_and_resolve(agent: TestClient, id: Int) {
 
 test "a line that its author split off waits until an agent writes there after the split" {
   with_server(() => {
-    (ann, dana) = half_answered()
+    (ann, dana) = badge_then_answer()
     read_and_resolve(dana, 1)
     expect split_off(ann, 2).status() == 200
     for _ in 0..2 {
@@ -1093,7 +1106,7 @@ test "a line that its author split off waits until an agent writes there after t
 
 test "once an agent has placed a line that its author split off, an older answer counts" {
   with_server(() => {
-    (ann, dana) = half_answered()
+    (ann, dana) = badge_then_answer()
     expect split_off(ann, 2).status() == 200 and ids_in(dana, "/queue") == [1, 2]
     expect move_line(dana, 3, 2).status() == 200 and placed_by(ann) == ["guess", "agent", "agent"]
     expect is_answered(dana, 2) and ids_in(dana, "/queue") == [1]
@@ -1102,7 +1115,7 @@ test "once an agent has placed a line that its author split off, an older answer
 
 test "a line that a former agent split off waits too, though they wrote it as an agent" {
   with_server(() => {
-    (_, dana) = half_answered()
+    (_, dana) = badge_then_answer()
     boss = log_in("boss")
     _ = boss.delete("/agents/dana")
     expect outcome(split_off(dana, 3)) == (200, 2, "author")
@@ -1112,7 +1125,7 @@ test "a line that a former agent split off waits too, though they wrote it as an
 
 // Ann's laptop and badge were resolved together, and Dana has taken on her printer since.
 fn newer_problem() -> (TestClient, TestClient) {
-  (ann, dana) = second_problem()
+  (ann, dana) = answer_then_badge()
   read_and_resolve(dana, 1)
   _ = say_next(ann, "the printer is jammed")
   expect take_on(dana, 2).status() == 204
