@@ -6,9 +6,10 @@ import json { Json }
 import random
 import server/scenarios { Reply, TestClient, wait }
 import ./chance { pick }
-import ./scenes {
-  clear_owner, crash_and_restart, grouping_of, log_in, mark_read, move_line, new_agent, resolve,
-  sign_up, split_off, take_on,
+import ./scenes/shown { grouping_of }
+import ./scenes/steps {
+  clear_owner, crash_and_restart, log_in, mark_read, move_line, new_agent, resolve, sign_up,
+  split_off, take_on,
 }
 
 data Member { name: Text, client: TestClient, is_agent: Bool }

@@ -1,11 +1,16 @@
-// Helpers for the tests that run the real server on a simulated network, disk and clock.
+// What the people in a scene can do. A scene runs the real server on a simulated network, disk and
+// clock.
 
 import json
-import server/scenarios { Reply, TestClient, anonymous, as_user, kill, start }
+import server/scenarios { Reply, TestClient, anonymous, as_user, kill, start, wait }
+import ../main
+import ./shown { line_numbers }
 
 const password = "a long password"
 
-pub const settings: [Str] = ["ADMIN_NAME=boss", "ADMIN_PASSWORD={password}"]
+pub fn with_server(scene: fn()) {
+  scenarios.run(main.main, settings: ["ADMIN_NAME=boss", "ADMIN_PASSWORD={password}"], scene)
+}
 
 pub fn crash_and_restart() {
   kill()
@@ -34,24 +39,22 @@ pub fn say(client: TestClient, text: Str) -> Reply {
   client.post("/lines", json.object().put("text", text).finish())
 }
 
+// Posts a line a second after the last, so that their times can be told apart.
+pub fn say_next(client: TestClient, text: Str) -> Reply {
+  wait(1s)
+  say(client, text)
+}
+
+pub fn say_once(client: TestClient, key: Int) -> Reply {
+  say(client.with_header("idempotency-key", "key-{key}"), "line {key}")
+}
+
 pub fn reply_to(client: TestClient, number: Int, text: Str) -> Reply {
   client.post("/lines", json.object().put("text", text).put("reply_to", number).finish())
 }
 
-// Returns one number from each item of a list in the reply.
-pub fn column(reply: Reply, list: Str, field: Str) -> List<Int> {
-  List.filled_by(reply.int_at("{list}.size"), index => reply.int_at("{list}.{index}.{field}"))
-}
-
-pub fn line_numbers(page: Reply) -> List<Int> { column(page, "lines", "number") }
-
 pub fn mark_read(client: TestClient, numbers: List<Int>) -> Reply {
   client.post("/read", json.object().put("lines", numbers).finish())
-}
-
-pub fn unread_lines(client: TestClient) -> List<Int> {
-  page = client.get("/lines")
-  line_numbers(page).filter(number => page.json_at("lines.{number - 1}.is_read") == "false")
 }
 
 pub fn move_line(client: TestClient, number: Int, conversation: Int) -> Reply {
@@ -66,13 +69,13 @@ pub fn resolve(client: TestClient, id: Int) -> Reply {
   client.post("/conversations/{id}/resolve", "")
 }
 
+pub fn read_and_resolve(agent: TestClient, id: Int) {
+  _ = mark_read(agent, line_numbers(agent.get("/conversations/{id}")))
+  expect resolve(agent, id).status() == 200
+}
+
 pub fn take_on(client: TestClient, id: Int) -> Reply { client.put("/conversations/{id}/owner", "") }
 
 pub fn clear_owner(client: TestClient, id: Int) -> Reply {
   client.delete("/conversations/{id}/owner")
-}
-
-// The conversation of each line of the channel.
-pub fn grouping_of(client: TestClient) -> List<Int> {
-  column(client.get("/lines"), "lines", "conversation")
 }
