@@ -160,3 +160,12 @@ test "whatever fails, a member is shut out wholly or not at all" {
     expect access == (401, 403) or (access == (200, 200) and reply.end is not :status(204))
   })
 }
+
+test "logging out ends just that session, and the health check needs none" {
+  with_server(() => {
+    (first, second) = (sign_up("ann"), log_in("ann"))
+    expect first.post("/logout", "").status() == 204
+    expect first.get("/lines").status() == 401 and second.get("/lines").status() == 200
+    expect anonymous().get("/healthz").status() == 200
+  })
+}

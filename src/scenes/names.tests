@@ -4,7 +4,7 @@ import random
 import unicode
 import server/scenarios { TestClient, wait }
 import ../chance { pick }
-import ./shown { grouping_of, ids_in, line_numbers }
+import ./shown { grouping_of, has_signal, ids_in, line_numbers }
 import ./steps { log_in, new_agent, reply_to, say, sign_up, with_server }
 
 with scenarios
@@ -126,5 +126,56 @@ test "a long whole name doesn't find someone whose name starts the same way" {
     _ = say(sign_up("Maria de la Cruz Garcia"), "my badge expired")
     _ = say(dana, "Maria de la Cruz Lopez, try again")
     expect grouping_of(dana) == [1, 2, 1] and ids_in(dana, "/queue") == [2]
+  })
+}
+
+test "the start of two long names mentions both, and the line's other clues decide" {
+  (text, conversation) =
+    each(("Maria de la Cruz, try again", 2), ("Maria de la Cruz, try another mouse", 1))
+  with_server(() => {
+    _ = say(sign_up("Maria de la Cruz Lopez"), "my mouse is broken")
+    _ = say(sign_up("Maria de la Cruz Garcia"), "my badge expired")
+    _ = say(sign_up("bo"), "the printer is jammed")
+    reply = say(new_agent("dana"), text)
+    expect reply.int_at("conversation") == conversation and has_signal(reply, "names_employee")
+  })
+}
+
+test "a recent speaker who is shut out can still be mentioned" {
+  with_server(() => {
+    _ = say(sign_up("ann"), "my laptop is dead")
+    _ = say(sign_up("bo"), "the printer is jammed")
+    expect log_in("boss").put("/disabled/ann", "").status() == 204
+    reply = say(new_agent("dana"), "@ann try a restart")
+    expect reply.int_at("conversation") == 1 and has_signal(reply, "names_employee")
+  })
+}
+
+test "an @ and a first name miss a speaker if a silent member is called just that" {
+  has_raj = each(false, true)
+  with_server(() => {
+    if has_raj { _ = sign_up("Raj") }
+    _ = say(sign_up("Raj Patel"), "my mouse is broken")
+    _ = say(sign_up("bo"), "the printer is jammed")
+    reply = say(new_agent("dana"), "@Raj try a restart")
+    expect reply.int_at("conversation") == if has_raj { 2 } else { 1 }
+    expect has_signal(reply, "names_employee") == not has_raj
+  })
+}
+
+test "an everyday word mentions a speaker who has it as their name" {
+  with_server(() => {
+    _ = say(sign_up("Grant Hill"), "my mouse is broken")
+    _ = say(sign_up("bo"), "I need the finance drive")
+    reply = say(new_agent("dana"), "I will grant access to the finance drive")
+    expect reply.int_at("conversation") == 1
+  })
+}
+
+test "punctuation between two words doesn't keep them from being a name" {
+  with_server(() => {
+    _ = say(sign_up("Will Kim"), "my mouse is broken")
+    reply = say(sign_up("Kim Lee"), "if you will. Kim Lee")
+    expect reply.int_at("conversation") == 1 and has_signal(reply, "names_employee")
   })
 }

@@ -219,3 +219,14 @@ test "a line that a former agent split off waits too, though they wrote it as an
     expect is_waiting_since(boss, 2, 3) and ids_in(boss, "/queue") == [1, 2]
   })
 }
+
+test "an employee who has read what went along with their split can resolve it" {
+  with_server(() => {
+    (ann, dana) = badge_then_answer()
+    expect split_off(ann, 2).status() == 200 and grouping_of(ann) == [1, 2, 2]
+    expect resolve(ann, 2).status() == 409
+    _ = mark_read(ann, [3])
+    expect resolve(ann, 2).status() == 200
+    expect placed_by(ann)[1] == "author" and is_resolved(dana, 2) and ids_in(dana, "/queue") == [1]
+  })
+}

@@ -29,6 +29,8 @@ pub fn outcome(reply: Reply) -> (Int, Int, Text) {
   (reply.status(), reply.int_at("conversation"), reply.text_at("placed_by"))
 }
 
+pub fn has_signal(line: Reply, signal: Str) -> Bool { line.json_at("signals").contains(signal) }
+
 pub fn ids_in(client: TestClient, path: Str) -> List<Int> {
   column(client.get(path), "conversations", "id")
 }
