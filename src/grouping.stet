@@ -6,13 +6,12 @@ part settled
 
 import error
 import unicode
+import ./closings { counts_as_closed, is_reopening }
 import ./clues { WholeName }
 import ./guess { Earlier }
 import ./line { Author, ConversationId, Line, LineNumber, LineText }
-import ./state {
-  Basis, Closing, Placement, Review, State, is_same_place, is_well_grouped, replies_follow,
-  replies_follow_except_to,
-}
+import ./placement { Basis, Place, Placement }
+import ./state { Review, State, is_well_grouped, replies_follow, replies_follow_except_to }
 
 // Tests pass smaller limits than these.
 pub data Limits {
@@ -29,46 +28,25 @@ const recent_time = 24h
 
 // Where an agent put this line, if one did.
 spec fn corrected_to(state: State, number: LineNumber) -> ConversationId? {
-  placement = try state.placements.row(number)
-  if placement.basis is :correction { placement.conversation } else { none }
+  place = try state.place_of(number)
+  if place.basis is :correction { place.conversation } else { none }
 }
 
 // Where this line's author split it off to, and after which line, if they did and no agent has
 // placed it since.
 spec fn split_to(state: State, number: LineNumber) -> (ConversationId, LineNumber?)? {
-  placement = try state.placements.row(number)
-  if placement.basis is :own_split { (placement.conversation, placement.split_after) } else { none }
-}
-
-spec fn closings_in(placement: Placement?) -> (LineNumber?, List<Closing>?) {
-  (placement?.closed_after, placement?.past_closings)
-}
-
-spec fn closing_of(state: State, number: LineNumber) -> (LineNumber?, List<Closing>?) {
-  closings_in(state.placements.row(number))
-}
-
-// Whether this line is open, and the guesses about the lines that are there see it as they did.
-spec fn is_reopened(state: State, was: State, number: LineNumber) -> Bool {
-  (row, old_row) = (state.placements.row(number), was.placements.row(number))
-  state.is_open(number) and every guessed: LineNumber {
-    if Int(guessed) <= was.lines.size() {
-      is_closed_at(row, guessed) == is_closed_at(old_row, guessed)
-    } else {
-      is_in_past_closing(row, guessed) == is_in_past_closing(old_row, guessed)
-    }
-  }
+  place = try state.place_of(number)
+  if place.basis is :own_split(latest) { (place.conversation, latest) } else { none }
 }
 
 // Whether this line is open if it went to another conversation, and no other has opened or closed.
 spec fn opens_just(state: State, was: State, number: LineNumber) -> Bool {
   every other: LineNumber {
-    is_elsewhere =
-      state.placements.row(other)?.conversation != was.placements.row(other)?.conversation
+    is_elsewhere = state.conversation_of(other) != was.conversation_of(other)
     if other == number and is_elsewhere {
-      is_reopened(state, was, other)
+      is_reopening(state.closings_of(other), was.closings_of(other), was.lines.size())
     } else {
-      closing_of(state, other) == closing_of(was, other)
+      state.closings_of(other) == was.closings_of(other)
     }
   }
 }
@@ -76,7 +54,7 @@ spec fn opens_just(state: State, was: State, number: LineNumber) -> Bool {
 // Whether the same lines are placed, and the same ones as replies, apart from corrections.
 spec fn keeps_replies(state: State, was: State) -> Bool {
   every number: LineNumber {
-    match (was.placements.row(number)?.basis, state.placements.row(number)?.basis) {
+    match (was.basis_of(number), state.basis_of(number)) {
       (some(:reply(parent)), some(basis)) => basis == :reply(parent) or basis is :correction
       (some(_), some(basis)) => basis is not :reply(_)
       (old_basis, basis) => old_basis is none and basis is none
@@ -88,11 +66,10 @@ spec fn keeps_replies(state: State, was: State) -> Bool {
 // or is in one that was started since. A new opening line is always in a new one.
 spec fn uses_new_ids(state: State, was: State) -> Bool {
   was.conversations_started <= state.conversations_started and every number: LineNumber {
-    if state.placements.row(number) is some(placement)
-        and not is_same_place(placement, was.placements.row(number)) {
-      id = placement.conversation
+    if state.place_of(number) is some(place) and place != was.place_of(number) {
+      id = place.conversation
       was.conversations_started < Int(id) <= state.conversations_started
-        or (placement.basis is not :opening and any other: LineNumber { was.is_in(other, id) })
+        or (place.basis is not :opening and any other: LineNumber { was.is_in(other, id) })
     }
   }
 }
@@ -103,7 +80,7 @@ pub data Draft { author: Author, at: Moment, text: LineText, reply_to: LineNumbe
 spec fn takes_replies(state: State, parent: LineNumber, limits: Limits) -> Bool {
   Int(parent) <= state.lines.size()
     and state.placements.row(parent) is some(answered)
-    and state.placements.count_by(it => it.conversation, answered.conversation)
+    and state.placements.count_by(it => it.conversation, answered.place.conversation)
       < limits.conversation_lines
 }
 
@@ -147,14 +124,14 @@ pub fn add_line(
     clues: clues.find(text, author.name, speakers, whole_names),
   }
 
-  placement = if reply_to is some(parent) {
+  place = if reply_to is some(parent) {
     as_reply(state, number, parent, limits)
   } else {
     as_guess(line, recent) else as_opening(edit state)
   }
 
   state.lines.insert(number, line)
-  state.placements.insert(number, placement)
+  state.placements.insert(number, Placement { place })
   proof same_guesses(state, old state, limits)
   number
 }
@@ -202,7 +179,7 @@ pub fn move_line(
         == if target is some(id) and is_unfixed_first_line(old state, other, id) {
           target
         } else if target is none and (old state).leaves_behind(number, other) {
-          (old state).placements.row(other)?.conversation
+          (old state).conversation_of(other)
         } else {
           corrected_to(old state, other)
         }
@@ -239,34 +216,30 @@ pub fn move_line(
 
   proof same_guesses(state, old state, limits)
   conversation = target else state.new_conversation()
-  carry_out(edit state, number, conversation, :correction, limits)
+  carry_out(edit state, number, Place { conversation, basis: :correction }, limits)
 }
 
 // Puts a line where a move or a split asks, and starts on the guesses after it.
-fn carry_out(
-  edit state: State,
-  number: LineNumber,
-  conversation: ConversationId,
-  basis: Basis,
-  limits: Limits,
-) {
-  proved require basis is :correction | :own_split
+fn carry_out(edit state: State, number: LineNumber, place: Place, limits: Limits) {
+  proved require place.basis is :correction | :own_split(_)
 
-  state.record_move(number, conversation)
-
-  (current, latest) = (state.placement(number), LineNumber(state.lines.size()))
-  split_after = if basis is :own_split { some(latest) } else { none }
-  var placement = Placement { ..current, conversation, basis, split_after }
+  state.record_move(number, place.conversation)
 
   // A line that goes to another conversation is open again. Those that follow it stay as they are.
-  if current.conversation != conversation { placement.reopen(latest) }
-  _ = place(edit state, number, placement, limits)
+  var placement = state.placement(number)
+  if placement.place.conversation != place.conversation {
+    placement.closings.reopen(state.latest_line())
+    state.placements.put(number, placement)
+  }
+
+  proof same_guesses(state, old state, limits)
+  _ = relocate(edit state, number, place, limits)
   review_batch(edit state, number, limits)
 }
 
 spec fn is_first_line(state: State, number: LineNumber) -> Bool {
   state.placements.row(number) is some(placement) and every earlier: LineNumber {
-    number <= earlier or not state.is_in(earlier, placement.conversation)
+    number <= earlier or not state.is_in(earlier, placement.place.conversation)
   }
 }
 
@@ -281,7 +254,7 @@ pub fn split_own_line(
   claim succeeds
     == ((old state).is_by(number, member_id)
       and (is_first_line(old state, number)
-        or (old state).placements.row(number)?.basis is some(:opening | :guess(_))))
+        or (old state).basis_of(number) is some(:opening | :guess(_))))
   claim if succeeds { result == not is_first_line(old state, number) }
   claim if fails or not result { identical(state, old state) }
   claim if succeeds and result {
@@ -312,7 +285,7 @@ pub fn split_own_line(
 
   if not state.lines.has(number) { fail error.not_found() }
   if state.author(number).id != member_id { fail error.forbidden() }
-  current = state.placement(number)
+  current = state.placement(number).place
   if state.first_line_in(current.conversation) == number { return false }
   if not current.basis.is_guess() {
     fail error.conflict(
@@ -321,8 +294,8 @@ pub fn split_own_line(
     )
   }
 
-  conversation = state.new_conversation()
-  carry_out(edit state, number, conversation, :own_split, limits)
+  place = Place { conversation: state.new_conversation(), basis: :own_split(state.latest_line()) }
+  carry_out(edit state, number, place, limits)
   true
 }
 
@@ -334,17 +307,15 @@ spec fn has_company(state: State, number: LineNumber, id: ConversationId) -> Boo
 
 spec fn is_unfixed_first_line(state: State, number: LineNumber, id: ConversationId) -> Bool {
   state.placements.row(number) is some(placement)
-    and placement.conversation == id
-    and placement.basis is :opening | :guess(_) | :own_split
+    and placement.place.conversation == id
+    and placement.place.basis is :opening | :guess(_) | :own_split(_)
     and is_first_line(state, number)
 }
 
 // Whether each line before `end` is in the conversation that it was in.
 spec fn same_before(state: State, was: State, end: LineNumber) -> Bool {
   every number: LineNumber {
-    if number < end {
-      state.placements.row(number)?.conversation == was.placements.row(number)?.conversation
-    }
+    if number < end { state.conversation_of(number) == was.conversation_of(number) }
   }
 }
 
@@ -355,21 +326,20 @@ fn hold_first_line(edit state: State, conversation: ConversationId) {
   first = state.first_line_in(conversation)
     else fail error.conflict("that conversation has no lines", code: "no_such_conversation")
 
-  placement = state.placement(first)
-  if placement.basis.is_guess() or placement.basis is :own_split {
-    state.placements.put(first, Placement { ..placement, basis: :correction, split_after: none })
+  if state.placement(first).place.basis is :opening | :guess(_) | :own_split(_) {
+    fix_in_place(edit state, first)
   }
 }
 
 // An agent who splits off a first line means to part it from the rest. So the next line stops being
 // a guess, or a new guess could take the rest along.
 fn hold_line_behind(edit state: State, number: LineNumber) {
-  next = state.left_behind_by(number) else return
-  state.placements.put(next, Placement {
-    ..state.placement(next),
-    basis: :correction,
-    split_after: none,
-  })
+  if state.left_behind_by(number) is some(next) { fix_in_place(edit state, next) }
+}
+
+// Keeps a line where it is, as if an agent had put it there.
+fn fix_in_place(edit state: State, number: LineNumber) {
+  state.set_place(number, Place { ..state.placement(number).place, basis: :correction })
 }
 
 spec fn same_reviews_before(state: State, was: State, end: LineNumber) -> Bool {
@@ -386,7 +356,7 @@ pub fn review_batch(edit state: State, first: LineNumber, limits: Limits = Limit
   claim if replies_follow(old state) { replies_follow(state) }
   claim every other: LineNumber { corrected_to(state, other) == corrected_to(old state, other) }
   claim every other: LineNumber { split_to(state, other) == split_to(old state, other) }
-  claim every other: LineNumber { closing_of(state, other) == closing_of(old state, other) }
+  claim every other: LineNumber { state.closings_of(other) == (old state).closings_of(other) }
   claim keeps_replies(state, old state)
   claim if replies_follow(old state) { same_before(state, old state, first) }
 
@@ -408,7 +378,7 @@ pub fn review_batch(edit state: State, first: LineNumber, limits: Limits = Limit
     invariant if is_well_grouped(old state) { is_well_grouped(state) }
     invariant if replies_follow(old state) { replies_follow(state) }
     invariant if replies_follow(old state) { same_before(state, old state, first) }
-    invariant every other: LineNumber { closing_of(state, other) == closing_of(old state, other) }
+    invariant every other: LineNumber { state.closings_of(other) == (old state).closings_of(other) }
     invariant every other: LineNumber { split_to(state, other) == split_to(old state, other) }
     invariant every other: LineNumber {
       corrected_to(state, other) == corrected_to(old state, other)
@@ -419,55 +389,50 @@ pub fn review_batch(edit state: State, first: LineNumber, limits: Limits = Limit
     state.reviews.remove(number)
     review_after(edit state, number, review.through)
     work += 1
-    if new_guess(edit state, number, limits) is some(placement) {
-      work += place(edit state, number, placement, limits)
+    if new_guess(edit state, number, limits) is some(place) {
+      work += relocate(edit state, number, place, limits)
     }
   }
 }
 
 // Returns none if the line wasn't placed by a guess, or if the guess is the same as before.
-fn new_guess(edit state: State, number: LineNumber, limits: Limits) -> Placement? {
+fn new_guess(edit state: State, number: LineNumber, limits: Limits) -> Place? {
   claim identical(state.placements, old state.placements)
-  claim if result is some(placement) {
-    placement.basis.is_guess()
+  claim if result is some(place) {
+    place.basis.is_guess()
       and corrected_to(state, number) is none
       and split_to(state, number) is none
-      and closings_in(placement) == closing_of(state, number)
   }
 
-  claim if result is some(placement) and placement.basis is :opening {
-    Int(placement.conversation)
-      == state.conversations_started
-      == (old state).conversations_started + 1
+  claim if result is some(place) and place.basis is :opening {
+    Int(place.conversation) == state.conversations_started == (old state).conversations_started + 1
   } else {
     state.conversations_started == (old state).conversations_started
   }
 
-  claim if result is some(placement) and placement.basis is not :opening {
+  claim if result is some(place) and place.basis is not :opening {
     any earlier: LineNumber {
-      earlier < number and state.is_in(earlier, placement.conversation)
+      earlier < number and state.is_in(earlier, place.conversation)
     }
   }
 
   // So a line that still starts a conversation keeps that conversation's id.
   claim (result is none) == is_up_to_date(old state, number, limits)
-  claim if result is some(placement) {
+  claim if result is some(place) {
     match guess_for(state, number, limits) {
-      some(guessed) => is_same_place(placement, guessed)
-      none => placement.basis is :opening
+      some(guessed) => place == guessed
+      none => place.basis is :opening
     }
   }
 
-  current = state.placement(number)
+  current = state.placement(number).place
   if not current.basis.is_guess() { return none }
 
   line = state.line(number)
-  guessed = match as_guess(line, recent_lines(state, number, line.at, limits)) {
-    some(placement) => if is_same_place(placement, current) { return none } else { placement }
-    none => if current.basis is :opening { return none } else { as_opening(edit state) }
+  match as_guess(line, recent_lines(state, number, line.at, limits)) {
+    some(place) => if place == current { none } else { place }
+    none => if current.basis is :opening { none } else { as_opening(edit state) }
   }
-
-  Placement { ..current, conversation: guessed.conversation, basis: guessed.basis }
 }
 
 // Whether every line but this one is as it was, or is a reply that has gone to `conversation`.
@@ -480,23 +445,19 @@ spec fn only_replies_went_along(
   every other: LineNumber {
     other == number
       or state.placements.row(other) == was.placements.row(other)
-      or (was.placements.row(other) is some(reply)
-        and reply.basis is :reply(_)
-        and state.placements.row(other) == Placement { ..reply, conversation })
+      or (was.basis_of(other) is some(:reply(_))
+        and state.placements.row(other) == taken_along(was, other, conversation))
   }
 }
 
 // Returns how many lines changed conversation, and leaves a review after each.
-fn place(edit state: State, number: LineNumber, placement: Placement, limits: Limits) -> Size {
-  proved require placement.basis is not :reply(_)
-  proved require if state.is_in(number, placement.conversation) {
-    closings_in(placement) == closing_of(state, number)
-  }
-
+fn relocate(edit state: State, number: LineNumber, place: Place, limits: Limits) -> Size {
+  proved require place.basis is not :reply(_)
   claim if replies_follow(old state) { replies_follow(state) }
   claim if replies_follow(old state) { same_before(state, old state, number) }
-  claim state.placements.row(number) == placement
-  claim only_replies_went_along(state, old state, number, placement.conversation)
+  claim state.place_of(number) == place
+  claim state.closings_of(number) == (old state).closings_of(number)
+  claim only_replies_went_along(state, old state, number, place.conversation)
   claim if replies_follow(old state) {
     every other: LineNumber {
       if other <= number { state.reviews.row(other) == (old state).reviews.row(other) }
@@ -511,7 +472,7 @@ fn place(edit state: State, number: LineNumber, placement: Placement, limits: Li
     }
   }
 
-  moved = place_with_replies(edit state, number, placement)
+  moved = place_with_replies(edit state, number, place)
   for done, changed in moved {
     invariant if replies_follow(old state) {
       every other: LineNumber {
@@ -551,37 +512,30 @@ fn review_after(edit state: State, number: LineNumber, through: LineNumber) {
 
 // Places a line, and takes along its replies, their replies, and so on. Returns the lines that
 // changed conversation.
-fn place_with_replies(
-  edit state: State,
-  number: LineNumber,
-  placement: Placement,
-) -> List<LineNumber> {
-  proved require placement.basis is not :reply(_)
+fn place_with_replies(edit state: State, number: LineNumber, place: Place) -> List<LineNumber> {
+  proved require place.basis is not :reply(_)
   claim if replies_follow(old state) { replies_follow(state) }
   claim if replies_follow(old state) { same_before(state, old state, number) }
-  claim state.placements.row(number) == placement
-  claim only_replies_went_along(state, old state, number, placement.conversation)
+  claim state.place_of(number) == place
+  claim state.closings_of(number) == (old state).closings_of(number)
+  claim only_replies_went_along(state, old state, number, place.conversation)
   claim if replies_follow(old state) {
     every changed in result { number <= changed }
   }
 
   claim every other: LineNumber {
-    result.has(other)
-      or state.placements.row(other)?.conversation
-        == (old state).placements.row(other)?.conversation
+    result.has(other) or state.conversation_of(other) == (old state).conversation_of(other)
   }
 
-  conversation = placement.conversation
-  stays = state.placement(number).conversation == conversation
-  state.placements.put(number, placement)
+  conversation = place.conversation
+  stays = state.placement(number).place.conversation == conversation
+  state.set_place(number, place)
   if stays { return [] }
 
   var parents: List<LineNumber> = [number], moved = List<LineNumber>()
   while parents.pop() is some(parent) {
     invariant if replies_follow(old state) { replies_follow_except_to(state, parents) }
-    invariant every waiting in parents {
-      state.placements.row(waiting)?.conversation == conversation
-    }
+    invariant every waiting in parents { state.conversation_of(waiting) == conversation }
 
     invariant if replies_follow(old state) {
       same_before(state, old state, number) and every waiting in parents { number <= waiting }
@@ -591,7 +545,8 @@ fn place_with_replies(
       every changed in moved { number <= changed }
     }
 
-    invariant state.placements.row(number) == placement
+    invariant state.place_of(number) == place
+    invariant state.closings_of(number) == (old state).closings_of(number)
     invariant only_replies_went_along(state, old state, number, conversation)
     invariant every other: LineNumber {
       moved.has(other)
@@ -607,7 +562,8 @@ fn place_with_replies(
 }
 
 spec fn taken_along(state: State, number: LineNumber, conversation: ConversationId) -> Placement? {
-  Placement { ..try state.placements.row(number), conversation }
+  row = try state.placements.row(number)
+  Placement { ..row, place: Place { ..row.place, conversation } }
 }
 
 fn move_direct_replies(
@@ -616,7 +572,7 @@ fn move_direct_replies(
   conversation: ConversationId,
 ) -> List<LineNumber> {
   claim every other: LineNumber {
-    result.has(other) == ((old state).placements.row(other)?.basis == :reply(parent))
+    result.has(other) == ((old state).basis_of(other) == :reply(parent))
   }
 
   claim every other: LineNumber {
@@ -639,33 +595,33 @@ fn move_direct_replies(
         }
     }
 
-    state.placements.put(reply, Placement { ..state.placement(reply), conversation })
+    state.set_place(reply, Place { conversation, basis: :reply(parent) })
   }
 
   replies
 }
 
-fn as_opening(edit state: State) -> Placement {
-  Placement { conversation: state.new_conversation(), basis: :opening }
+fn as_opening(edit state: State) -> Place {
+  Place { conversation: state.new_conversation(), basis: :opening }
 }
 
-fn as_reply(state: State, number: LineNumber, parent: LineNumber, limits: Limits) -> Placement {
+fn as_reply(state: State, number: LineNumber, parent: LineNumber, limits: Limits) -> Place {
   answered = if parent < number { state.placements.get(parent) } else { none }
-  conversation = error.check_field("reply_to", answered, "isn't an earlier line").conversation
+  conversation = error.check_field("reply_to", answered, "isn't an earlier line").place.conversation
   if state.placements.count_by(it => it.conversation, conversation) >= limits.conversation_lines {
     fail error.conflict("this conversation is too long for more replies", code: "too_long")
   }
 
-  Placement { conversation, basis: :reply(parent) }
+  Place { conversation, basis: :reply(parent) }
 }
 
-fn as_guess(line: Line, recent: [Earlier]) -> Placement? {
-  claim if result is some(placement) {
-    placement.basis is :guess(_) and guess.is_among(placement.conversation, recent)
+fn as_guess(line: Line, recent: [Earlier]) -> Place? {
+  claim if result is some(place) {
+    place.basis is :guess(_) and guess.is_among(place.conversation, recent)
   }
 
   best = try guess.best(line, recent)
-  Placement { conversation: best.conversation, basis: :guess(best.signals) }
+  Place { conversation: best.conversation, basis: :guess(best.signals) }
 }
 
 // The lines that a guess about this one looks at.
@@ -682,8 +638,8 @@ fn recent_lines(state: State, number: LineNumber, at: Moment, limits: Limits) ->
     line = state.line(LineNumber(other))
     if at - line.at <= recent_time {
       placement = state.placement(LineNumber(other))
-      is_closed = placement.was_closed_at(number)
-      recent.push(Earlier { line, conversation: placement.conversation, is_closed })
+      is_closed = placement.closings.was_closed_at(number)
+      recent.push(Earlier { line, conversation: placement.place.conversation, is_closed })
     }
   }
 

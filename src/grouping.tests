@@ -26,7 +26,7 @@ fn say(edit state: State, name: Str, text: LineText, reply_to: Int? = none) {
 }
 
 fn conversations(state: State) -> List<Int> {
-  state.placements.all().map(row => Int(row.value().conversation))
+  state.placements.all().map(row => Int(row.value().place.conversation))
 }
 
 fn laptop_and_printer() -> State {
@@ -124,7 +124,8 @@ test "no guess takes a conversation away from the line that an agent moved to it
   say(edit state, "ann", "Outlook is frozen")
   say(edit state, "dana", "@cy can you take this", reply_to: 3)
   say(edit state, "cy", "VPN is down")
-  state.placements.put(LineNumber(5), as_opening(edit state))
+  opening = as_opening(edit state)
+  state.set_place(LineNumber(5), opening)
   expect conversations(state) == [1, 2, 1, 1, 3]
 
   // A new guess would put line 5 with line 4, which names its author.
@@ -135,7 +136,7 @@ test "no guess takes a conversation away from the line that an agent moved to it
 fn corrected_lines(state: State) -> List<Int> {
   state.placements.all()
     .keys()
-    .filter(number => state.placement(number).basis is :correction)
+    .filter(number => state.placement(number).place.basis is :correction)
     .map(number => Int(number))
 }
 
@@ -196,7 +197,7 @@ test "an author can't part their line from one that an agent has moved to it" {
 test "a split that was stored without its time is answered by any agent's line after it" {
   var state = badge_split_off()
   expect status.of(state, ConversationId(3)) is :waiting
-  _ = state.placements.update(LineNumber(3), row => { row.split_after = none })
+  state.set_place(LineNumber(3), Place { conversation: ConversationId(3), basis: :own_split(none) })
   expect status.of(state, ConversationId(3)) is :answered
 }
 
@@ -209,7 +210,7 @@ fn read_and_resolve(edit state: State, conversation: Int) {
 fn closed_lines(state: State) -> List<Int> {
   state.placements.all()
     .keys()
-    .filter(number => state.placement(number).closed_after is not none)
+    .filter(number => not state.placement(number).closings.is_open())
     .map(number => Int(number))
 }
 
@@ -294,7 +295,7 @@ test "a busy morning is untangled" {
     [problem, second, name, text] = row.split('|').list() else panic("a row has four parts")
     at = Moment.from_seconds(second.to_int() else panic("a second is a number"))
     number = add_line(edit state, Draft { author: author_named(name), at, text })
-    conversation = state.placement(number).conversation
+    conversation = state.placement(number).place.conversation
     if opened.get_or_insert(problem, conversation) != conversation { misplaced.push(text) }
   }
 
@@ -460,7 +461,7 @@ test "an open line that its author split off is in the queue just until an agent
     match rng.below(6) {
       0 => read_and_resolve(edit state, pick(edit rng, ids))
       1 => move_to(edit state, Int(number), pick(edit rng, ids))
-      else => if state.placement(number).basis is :guess(_) {
+      else => if state.placement(number).place.basis is :guess(_) {
         expect split_by(edit state, state.author(number).id, Int(number))
         line_count_at_split[number] = ids.size
       }
@@ -469,10 +470,11 @@ test "an open line that its author split off is in the queue just until an agent
     waiting = queue.page(state, "dana", Filter { viewer_id: "dana" }, LinesWanted {}).conversations
     for split, line_count in line_count_at_split {
       placement = state.placement(split)
-      if placement.basis is :correction or placement.closed_after is not none { continue }
-      is_answered = state.lines_in(placement.conversation)
+      if placement.place.basis is :correction or not placement.closings.is_open() { continue }
+      is_answered = state.lines_in(placement.place.conversation)
         .any(other => Int(other) > line_count and state.author(other).is_agent)
-      since = waiting.first_where(summary => summary.id == placement.conversation)?.waiting_since
+      since =
+        waiting.first_where(summary => summary.id == placement.place.conversation)?.waiting_since
       expect (since == state.line(split).at) == not is_answered
     }
   }

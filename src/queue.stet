@@ -11,8 +11,8 @@ import ./views { LinesWanted }
 // if that line is past the cursor.
 spec fn is_listed(state: State, filter: Filter, after: LineNumber?, number: LineNumber) -> Bool {
   state.placements.row(number) is some(placement)
-    and status.waits_longest(state, number, placement.conversation)
-    and filter.admits(state, placement.conversation)
+    and status.waits_longest(state, number, placement.place.conversation)
+    and filter.admits(state, placement.place.conversation)
     and if after is some(cursor) { cursor < number } else { true }
 }
 
@@ -89,7 +89,7 @@ fn longest_waiting(state: State, filter: Filter, wanted: LinesWanted) -> List<Li
       if waiting_since.get(id) is some(first) { status.is_first_waiting(state, id, first) }
     }
 
-    id = row.value().conversation
+    id = row.value().place.conversation
     first = waiting_since.get_or_insert_by(id, () => status.first_waiting(state, id))
     if first == row.key() and filter.passes(state, id) { found.push(row.key()) }
     if found.size > wanted.limit { break }

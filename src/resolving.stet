@@ -5,7 +5,7 @@ import error
 import ./grouping { Limits }
 import ./line { ConversationId, LineNumber }
 import ./reading
-import ./state { Placement, State, is_same_place }
+import ./state { State }
 
 // Whether this member has an employee's line in the conversation, and nobody else has.
 spec fn is_only_employee(state: State, id: ConversationId, member_id: Str) -> Bool {
@@ -33,9 +33,7 @@ pub fn resolve(edit state: State, id: ConversationId, member_id: Str, is_agent: 
   }
 
   claim identical(state.read_at, old state.read_at)
-  claim every number: LineNumber {
-    is_same_place(state.placements.row(number), (old state).placements.row(number))
-  }
+  claim every number: LineNumber { state.place_of(number) == (old state).place_of(number) }
 
   // Nor does it change what a new guess about any of them would be.
   claim grouping.keeps_guesses(state, old state, Limits {})
@@ -75,13 +73,14 @@ fn wrote_alone(state: State, member_id: Str, numbers: [LineNumber]) -> Bool {
 fn close(edit state: State, numbers: [LineNumber]) {
   claim closes_just(state, old state, numbers)
 
-  latest = LineNumber(state.lines.size())
+  latest = state.latest_line()
   for done, number in numbers {
     invariant closes_just(state, old state, numbers[..done])
 
-    placement = state.placement(number)
-    if placement.closed_after is none {
-      state.placements.put(number, Placement { ..placement, closed_after: latest })
+    var placement = state.placement(number)
+    if placement.closings.is_open() {
+      placement.closings.close(latest)
+      state.placements.put(number, placement)
     }
   }
 }
@@ -90,9 +89,9 @@ spec fn closes_just(state: State, was: State, numbers: [LineNumber]) -> Bool {
   every number: LineNumber {
     (row, old_row) = (state.placements.row(number), was.placements.row(number))
     if numbers.has(number) and was.is_open(number) {
-      is_same_place(row, old_row)
-        and row?.past_closings == old_row?.past_closings
-        and row?.closed_after is some(latest)
+      row?.place == old_row?.place
+        and row?.closings.past == old_row?.closings.past
+        and row?.closings.closed_after is some(latest)
         and Int(latest) == was.lines.size()
     } else {
       row == old_row

@@ -14,7 +14,7 @@ spec fn lines_between(
 }
 
 // Where the scoring would put this line, given where the lines before it are now.
-spec fn guess_for(state: State, number: LineNumber, limits: Limits) -> Placement? {
+spec fn guess_for(state: State, number: LineNumber, limits: Limits) -> Place? {
   guess_from_rows(state.lines.contents(), state.placements.contents(), number, limits)
 }
 
@@ -35,19 +35,8 @@ spec fn rows_between(
   rest = rows_between(lines, placements, first, last, at, guessed)
   (some(line), some(placement)) = (lines.get(last), placements.get(last)) else return rest
   if at - line.at > 24h { return rest }
-  is_closed = is_closed_at(placement, guessed)
-  rest + [Earlier { line, conversation: placement.conversation, is_closed }]
-}
-
-// Whether this placement's line was closed when line `guessed` was posted.
-pub spec fn is_closed_at(placement: Placement?, guessed: LineNumber) -> Bool {
-  (placement?.closed_after is some(latest) and latest < guessed)
-    or is_in_past_closing(placement, guessed)
-}
-
-pub spec fn is_in_past_closing(placement: Placement?, guessed: LineNumber) -> Bool {
-  placement is some(row)
-    and any closing in row.past_closings { closing.after < guessed and guessed <= closing.through }
+  is_closed = counts_as_closed(placement.closings, guessed)
+  rest + [Earlier { line, conversation: placement.place.conversation, is_closed }]
 }
 
 spec fn guess_from_rows(
@@ -55,7 +44,7 @@ spec fn guess_from_rows(
   placements: SpecMap<LineNumber, Placement>,
   number: LineNumber,
   limits: Limits,
-) -> Placement? {
+) -> Place? {
   opaque
   line = try lines.get(number)
   recent =
@@ -74,11 +63,11 @@ spec fn is_waiting(state: State, number: LineNumber) -> Bool {
 
 // Whether guessing again would leave this line where it is.
 spec fn is_up_to_date(state: State, number: LineNumber, limits: Limits) -> Bool {
-  placement = state.placements.row(number) else return true
-  if placement.basis is :reply(_) | :correction | :own_split { return true }
+  place = state.place_of(number) else return true
+  if place.basis is :reply(_) | :correction | :own_split(_) { return true }
   match guess_for(state, number, limits) {
-    some(guessed) => is_same_place(placement, guessed)
-    none => placement.basis is :opening
+    some(guessed) => place == guessed
+    none => place.basis is :opening
   }
 }
 
@@ -132,9 +121,9 @@ spec fn same_between(
   every number: LineNumber {
     if first <= Int(number) and number < end {
       state.lines.row(number) == was.lines.row(number)
-        and state.placements.row(number)?.conversation == was.placements.row(number)?.conversation
-        and is_closed_at(state.placements.row(number), guessed)
-          == is_closed_at(was.placements.row(number), guessed)
+        and state.conversation_of(number) == was.conversation_of(number)
+        and counts_as_closed(state.closings_of(number), guessed)
+          == counts_as_closed(was.closings_of(number), guessed)
     }
   }
 }

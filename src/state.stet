@@ -2,9 +2,10 @@
 
 import server/saved_state { Tx }
 import server/store
-import ./grouping { Limits, is_closed_at, is_in_past_closing, stays_settled }
-import ./guess { Signal }
+import ./closings { Closings, counts_as_closed, shows_present }
+import ./grouping { Limits, stays_settled }
 import ./line { Author, ConversationId, Line, LineNumber, is_oldest_first }
+import ./placement { Basis, Place, Placement, PlacementIndexes }
 import ./reading { is_read }
 import ./roles
 import ./status { waits_in }
@@ -15,71 +16,6 @@ pub LineIndexes is store.Indexes<LineNumber, Line> {
   fn add_keys(edit self, _number: LineNumber, line: Line) {
     @author.add(line.author.id)
     @posted.add((line.author.id, line.at))
-  }
-}
-
-// Why a line is in its conversation.
-pub type Basis =
-  | opening  // It was guessed to start one.
-  | guess(List<Signal>)
-  | reply(LineNumber)
-  | correction
-  | own_split  // Its author split it off, as an employee.
-
-pub fn Basis.is_guess(self) -> Bool { self is :opening | :guess(_) }
-
-// A time when a line was closed, given as the lines that were posted meanwhile.
-pub data Closing { after: LineNumber, through: LineNumber }
-
-pub data Placement {
-  conversation: ConversationId,
-  basis: Basis,
-  // The channel's latest line at the time when this one was closed. It's none while this is open.
-  closed_after: LineNumber? = none,
-  // When it was closed before that, for the guesses about the lines that were posted then.
-  past_closings: List<Closing> = [],
-  // The channel's latest line at the time when its author split this one off. Splits that were
-  // stored before this field was added have none.
-  split_after: LineNumber? = none,
-} where split_after is none or basis is :own_split
-
-// Whether this line was closed when line `number` was posted.
-pub fn Placement.was_closed_at(self, number: LineNumber) -> Bool {
-  claim result == is_closed_at(self, number)
-
-  (@closed_after is some(latest) and latest < number)
-    or @past_closings.any(closing => closing.after < number <= closing.through)
-}
-
-// Opens this line for those that come after `latest`.
-pub fn Placement.reopen(edit self, latest: LineNumber) {
-  if @closed_after is some(after) and after < latest {
-    @past_closings.push(Closing { after, through: latest })
-  }
-
-  @closed_after = none
-}
-
-// Whether these differ at most in when they were closed.
-pub fn is_same_place(one: Placement?, other: Placement?) -> Bool {
-  one?.conversation == other?.conversation
-    and one?.basis == other?.basis
-    and one?.split_after == other?.split_after
-}
-
-pub data PlacementIndexes {
-  conversation: store.Index<ConversationId>,
-  follows: store.Index<LineNumber>,
-  split_into: store.Index<ConversationId>,  // This has just the lines with a `split_after`.
-  is_open: store.Index<Bool>,               // Closed lines are left out.
-}
-
-pub PlacementIndexes is store.Indexes<LineNumber, Placement> {
-  fn add_keys(edit self, _number: LineNumber, placement: Placement) {
-    @conversation.add(placement.conversation)
-    if placement.basis is :reply(parent) { @follows.add(parent) }
-    if placement.split_after is not none { @split_into.add(placement.conversation) }
-    if placement.closed_after is none { @is_open.add(true) }
   }
 }
 
@@ -140,6 +76,18 @@ pub fn State.author(self, number: LineNumber) -> Author {
   @lines.read(number, line => line.author) else panic("a line is never removed")
 }
 
+pub spec fn State.place_of(self, number: LineNumber) -> Place? { @placements.row(number)?.place }
+
+pub spec fn State.conversation_of(self, number: LineNumber) -> ConversationId? {
+  @place_of(number)?.conversation
+}
+
+pub spec fn State.basis_of(self, number: LineNumber) -> Basis? { @place_of(number)?.basis }
+
+pub spec fn State.closings_of(self, number: LineNumber) -> Closings? {
+  @placements.row(number)?.closings
+}
+
 pub spec fn State.is_from_agent(self, number: LineNumber) -> Bool {
   @lines.row(number) is some(line) and line.author.is_agent
 }
@@ -149,11 +97,11 @@ pub spec fn State.is_by(self, number: LineNumber, member_id: Str) -> Bool {
 }
 
 pub spec fn State.is_in(self, number: LineNumber, id: ConversationId) -> Bool {
-  @placements.row(number) is some(placement) and placement.conversation == id
+  @placements.row(number) is some(placement) and placement.place.conversation == id
 }
 
 pub spec fn State.is_open(self, number: LineNumber) -> Bool {
-  @placements.row(number) is some(placement) and placement.closed_after is none
+  @placements.row(number) is some(placement) and placement.closings.closed_after is none
 }
 
 pub fn State.has_conversation(self, id: ConversationId) -> Bool {
@@ -181,13 +129,13 @@ pub fn State.first_line_in(self, id: ConversationId) -> LineNumber? {
 
 // Whether this line is in the conversation, and isn't there as a reply.
 pub spec fn State.stands_in(self, number: LineNumber, id: ConversationId) -> Bool {
-  @is_in(number, id) and @placements.row(number)?.basis is not some(:reply(_))
+  @is_in(number, id) and @basis_of(number) is not some(:reply(_))
 }
 
 // Whether `first` begins its conversation, and `next` is the earliest line there that wouldn't go
 // along with it. Any lines between them are replies to it, or to each other.
 pub spec fn State.leaves_behind(self, first: LineNumber, next: LineNumber) -> Bool {
-  id = @placements.row(first)?.conversation else return false
+  id = @conversation_of(first) else return false
   first < next and @stands_in(next, id) and every other: LineNumber {
     if other < first {
       not @is_in(other, id)
@@ -202,23 +150,31 @@ pub fn State.left_behind_by(self, number: LineNumber) -> LineNumber? {
   claim every next: LineNumber { (result == next) == @leaves_behind(number, next) }
 
   // With none, either the line isn't the first, or only replies follow it.
-  claim if result is none and @placements.row(number)?.conversation is some(own) {
+  claim if result is none and @conversation_of(number) is some(own) {
     (any earlier: LineNumber { earlier < number and @is_in(earlier, own) })
       or every later: LineNumber { later <= number or not @stands_in(later, own) }
   }
 
-  id = try @placements.get(number)?.conversation
+  id = try @placements.get(number)?.place.conversation
   if @first_line_in(id) != number { return none }
   for row in @placements.all_with_key(it => it.conversation, id).after(number) {
     invariant every other: LineNumber {
       if number < other and @stands_in(other, id) { _rest.rows_left().has(other) }
     }
 
-    if row.value().basis is not :reply(_) { return row.key() }
+    if row.value().place.basis is not :reply(_) { return row.key() }
   }
 
   none
 }
+
+// Gives a line another place. That never opens or closes it.
+pub fn State.set_place(edit self, number: LineNumber, place: Place) {
+  @placements.put(number, Placement { ..@placement(number), place })
+}
+
+// The time of a closing or a split that happens now.
+pub fn State.latest_line(self) -> LineNumber { LineNumber(@lines.size()) }
 
 pub fn State.record_move(edit self, line: LineNumber, conversation: ConversationId) {
   @last_move = Move { serial: (@last_move?.serial else 0) + 1, line, conversation }
@@ -235,10 +191,10 @@ pub spec fn replies_follow(state: State) -> Bool { replies_follow_except_to(stat
 
 pub spec fn replies_follow_except_to(state: State, parents: [LineNumber]) -> Bool {
   every number: LineNumber {
-    if state.placements.row(number) is some(reply) and reply.basis is :reply(parent) {
+    if state.placements.row(number) is some(reply) and reply.place.basis is :reply(parent) {
       parent < number
         and state.placements.row(parent) is some(answered)
-        and (answered.conversation == reply.conversation or parents.has(parent))
+        and (answered.place.conversation == reply.place.conversation or parents.has(parent))
     }
   }
 }
@@ -247,7 +203,7 @@ pub spec fn replies_follow_except_to(state: State, parents: [LineNumber]) -> Boo
 pub spec fn ids_are_counted(state: State) -> Bool {
   every number: LineNumber {
     if state.placements.row(number) is some(placement) {
-      Int(placement.conversation) <= state.conversations_started
+      Int(placement.place.conversation) <= state.conversations_started
     }
   }
 }
@@ -255,9 +211,9 @@ pub spec fn ids_are_counted(state: State) -> Bool {
 // A line that was guessed to start a conversation has no earlier line with it.
 pub spec fn openings_lead(state: State) -> Bool {
   every number: LineNumber {
-    if state.placements.row(number) is some(placement) and placement.basis is :opening {
+    if state.placements.row(number) is some(placement) and placement.place.basis is :opening {
       every earlier: LineNumber {
-        number <= earlier or not state.is_in(earlier, placement.conversation)
+        number <= earlier or not state.is_in(earlier, placement.place.conversation)
       }
     }
   }
@@ -284,8 +240,7 @@ spec fn next_guess_sees_present(state: State) -> Bool {
   every guessed: LineNumber {
     every number: LineNumber {
       if state.lines.size() < Int(guessed) and state.placements.row(number) is some(placement) {
-        not is_in_past_closing(placement, guessed)
-          and is_closed_at(placement, guessed) == not state.is_open(number)
+        shows_present(placement.closings, guessed)
       }
     }
   }
@@ -295,13 +250,14 @@ pub proof fn first_guess_sees_present() { claim next_guess_sees_present(State {}
 
 // The part of `replies_follow` that a change to one line can break.
 fn State.is_with_parent_and_replies(self, number: LineNumber, placement: Placement) -> Bool {
-  conversation = placement.conversation
-  if placement.basis is :reply(parent) and @placements.get(parent)?.conversation != conversation {
+  conversation = placement.place.conversation
+  if placement.place.basis is :reply(parent)
+      and @placements.get(parent)?.place.conversation != conversation {
     return false
   }
 
   replies = @placements.all_with_key(it => it.follows, number).values()
-  replies.all(reply => reply.conversation == conversation)
+  replies.all(reply => reply.place.conversation == conversation)
 }
 
 pub State is saved_state.Stored {
@@ -338,9 +294,10 @@ pub State is saved_state.Stored {
     proved require kept_is_placed
 
     replies_win = placements.all_changes(before.placements, (number, old_row, new_row) => {
-      match (old_row?.basis, lines.get(number)?.reply_to) {
-        (none, some(parent)) => new_row?.basis == :reply(parent)
-        (some(:reply(_)), _) => new_row?.basis == old_row?.basis or new_row?.basis == :correction
+      match (old_row?.place.basis, lines.get(number)?.reply_to) {
+        (none, some(parent)) => new_row?.place.basis == :reply(parent)
+        (some(:reply(_)), _) =>
+          new_row?.place.basis == old_row?.place.basis or new_row?.place.basis == :correction
         else => true
       }
     })
@@ -349,8 +306,8 @@ pub State is saved_state.Stored {
     proved require kept_replies_win
 
     replies_are_real = placements.all_changes(before.placements, (number, old_row, new_row) => {
-      some(:reply(parent)) = new_row?.basis else return true
-      old_row?.basis == :reply(parent) or lines.get(number)?.reply_to == parent
+      some(:reply(parent)) = new_row?.place.basis else return true
+      old_row?.place.basis == :reply(parent) or lines.get(number)?.reply_to == parent
     })
 
     kept_replies_are_real = tx.keeps_rule("only a reply is placed as one", replies_are_real)
@@ -373,10 +330,12 @@ pub State is saved_state.Stored {
 
     ids_are_new = placements.all_changes(before.placements, (_, old_row, new_row) => {
       placement = new_row else return true
-      is_new = before.conversations_started < Int(placement.conversation) <= conversations_started
+      is_new =
+        before.conversations_started < Int(placement.place.conversation) <= conversations_started
       is_new
-        or is_same_place(new_row, old_row)
-        or (placement.basis is not :opening and before.has_conversation(placement.conversation))
+        or new_row?.place == old_row?.place
+        or (placement.place.basis is not :opening
+          and before.has_conversation(placement.place.conversation))
     })
 
     kept_ids_are_new = tx.keeps_rule("a new conversation has an id of its own", ids_are_new)
@@ -386,10 +345,10 @@ pub State is saved_state.Stored {
     }
 
     corrections_stand = placements.all_changes(before.placements, (_, old_row, new_row) => {
-      if new_row?.basis is some(:correction) {
-        roles.is_agent(tx.role) or is_same_place(new_row, old_row)
+      if new_row?.place.basis is some(:correction) {
+        roles.is_agent(tx.role) or new_row?.place == old_row?.place
       } else {
-        old_row?.basis is not some(:correction)
+        old_row?.place.basis is not some(:correction)
       }
     })
 
@@ -399,11 +358,11 @@ pub State is saved_state.Stored {
 
     move = if last_move == before.last_move { none } else { last_move }
     split_by_author = placements.all_changes(before.placements, (number, old_row, new_row) => {
-      if new_row is some(placement) and placement.basis is :own_split {
-        is_same_place(new_row, old_row)
+      if new_row is some(placement) and placement.place.basis is :own_split(_) {
+        new_row?.place == old_row?.place
           or (number == move?.line
             and before.lines.get(number)?.author.id == tx.user_id
-            and Int(placement.conversation) > before.conversations_started)
+            and Int(placement.place.conversation) > before.conversations_started)
       } else {
         true
       }
@@ -416,9 +375,9 @@ pub State is saved_state.Stored {
     proved require kept_split_by_author
 
     own_splits_stand = placements.all_changes(before.placements, (_, old_row, new_row) => {
-      old_row?.basis is not some(:own_split)
-        or is_same_place(new_row, old_row)
-        or new_row?.basis is some(:correction)
+      old_row?.place.basis is not some(:own_split(_))
+        or new_row?.place == old_row?.place
+        or new_row?.place.basis is some(:correction)
     })
 
     kept_own_splits_stand =
@@ -434,16 +393,20 @@ pub State is saved_state.Stored {
 
     as_asked = placements.all_changes(before.placements, (number, old_row, new_row) => {
       if move is some(asked) and number == asked.line {
-        basis: Basis = if roles.is_agent(tx.role) { :correction } else { :own_split }
-        split_after = if basis is :own_split { some(LineNumber(lines.size())) } else { none }
-        is_same_place(new_row, Placement { conversation: asked.conversation, basis, split_after })
-      } else if old_row?.basis is some(:correction) {
-        is_same_place(new_row, old_row)
-      } else if new_row is some(placement) and placement.basis is :correction {
-        is_target_first = placement.conversation == move?.conversation
-          and before.first_line_in(placement.conversation) == number
+        basis: Basis = if roles.is_agent(tx.role) {
+          :correction
+        } else {
+          :own_split(LineNumber(lines.size()))
+        }
+
+        new_row?.place == Place { conversation: asked.conversation, basis }
+      } else if old_row?.place.basis is some(:correction) {
+        new_row?.place == old_row?.place
+      } else if new_row is some(placement) and placement.place.basis is :correction {
+        is_target_first = placement.place.conversation == move?.conversation
+          and before.first_line_in(placement.place.conversation) == number
         is_target_first
-          or (number == left_behind and placement.conversation == old_row?.conversation)
+          or (number == left_behind and placement.place.conversation == old_row?.place.conversation)
       } else {
         true
       }
@@ -457,7 +420,7 @@ pub State is saved_state.Stored {
 
     earlier_lines_stay = placements.all_changes(before.placements, (number, old_row, new_row) => {
       if move is some(asked) and number < asked.line {
-        new_row?.conversation == old_row?.conversation
+        new_row?.place.conversation == old_row?.place.conversation
       } else {
         true
       }
@@ -469,7 +432,7 @@ pub State is saved_state.Stored {
     }
 
     closed_by_reader = placements.all_changes(before.placements, (number, old_row, new_row) => {
-      if old_row?.closed_after is none and new_row?.closed_after is some(latest) {
+      if old_row?.closings.closed_after is none and new_row?.closings.closed_after is some(latest) {
         Int(latest) == lines.size()
           and (before.read_at.has((tx.user_id, number))
             or before.lines.get(number)?.author.id == tx.user_id)
@@ -485,10 +448,11 @@ pub State is saved_state.Stored {
     proved require kept_closed_by_reader
 
     stays_closed = placements.all_changes(before.placements, (number, old_row, new_row) => {
-      if number == move?.line and new_row?.conversation != old_row?.conversation {
-        new_row?.closed_after is none
+      if number == move?.line and new_row?.place.conversation != old_row?.place.conversation {
+        new_row?.closings.closed_after is none
       } else {
-        old_row?.closed_after is none or new_row?.closed_after == old_row?.closed_after
+        old_row?.closings.closed_after is none
+          or new_row?.closings.closed_after == old_row?.closings.closed_after
       }
     })
 
@@ -505,8 +469,8 @@ pub State is saved_state.Stored {
       proved require every guessed: LineNumber {
         every number: LineNumber {
           if Int(guessed) <= before.lines.size() {
-            is_closed_at(placements.row(number), guessed)
-              == is_closed_at(before.placements.row(number), guessed)
+            counts_as_closed(after.closings_of(number), guessed)
+              == counts_as_closed(before.closings_of(number), guessed)
           }
         }
       }
@@ -519,9 +483,9 @@ pub State is saved_state.Stored {
         if is_numbered(before)
             and ids_are_counted(before)
             and placements.row(number) is some(placement)
-            and placement.basis is :own_split
-            and before.placements.row(number)?.basis is not some(:own_split) {
-          waits_in(after, number, placement.conversation)
+            and placement.place.basis is :own_split(_)
+            and before.basis_of(number) is not some(:own_split(_)) {
+          waits_in(after, number, placement.place.conversation)
         }
       }
     }

@@ -3,12 +3,9 @@
 
 import ./samples { line_by }
 
-fn place(edit state: State, number: Int, conversation: Int, basis: Basis) {
-  state.placements.put(LineNumber(number), Placement {
-    conversation: ConversationId(conversation),
-    basis,
-    split_after: if basis is :own_split { LineNumber(state.lines.size()) } else { none },
-  })
+fn put_place(edit state: State, number: Int, conversation: Int, basis: Basis) {
+  place = Place { conversation: ConversationId(conversation), basis }
+  state.placements.put(LineNumber(number), Placement { place })
 }
 
 fn put_line(edit state: State, number: Int, name: Str) {
@@ -18,7 +15,7 @@ fn put_line(edit state: State, number: Int, name: Str) {
 
 fn open_with(edit state: State, number: Int) {
   conversation = state.new_conversation()
-  place(edit state, number, Int(conversation), :opening)
+  put_place(edit state, number, Int(conversation), :opening)
 }
 
 // Returns the rule that Bo breaks by this edit. Ann has written two lines, and he has read the
@@ -63,7 +60,7 @@ test "every line is in exactly one conversation" {
   rule = "every line is in exactly one conversation"
   expect broken_rule(state => state.lines.put(LineNumber(3), line_by("bo", 0, "hello"))) == rule
   expect broken_rule(state => state.placements.remove(LineNumber(1))) == rule
-  expect broken_rule(state => place(edit state, 3, 1, :opening)) == rule
+  expect broken_rule(state => put_place(edit state, 3, 1, :opening)) == rule
 }
 
 test "a line that was read stays read" {
@@ -80,7 +77,7 @@ test "a member marks lines as read only for themselves" {
 // Adds line 3, which answers line 1.
 fn put_reply(edit state: State, conversation: Int, basis: Basis) {
   state.lines.put(LineNumber(3), Line { ..line_by("bo", 0, "hello"), reply_to: LineNumber(1) })
-  place(edit state, 3, conversation, basis)
+  put_place(edit state, 3, conversation, basis)
 }
 
 test "a reply stays with the line that it answers" {
@@ -92,7 +89,7 @@ test "a reply stays with the line that it answers" {
 
   var before = two_lines()
   put_reply(edit before, 1, follows)
-  expect broken_rule_from(before, roles.agent, state => place(edit state, 3, 1, :guess([])))
+  expect broken_rule_from(before, roles.agent, state => put_place(edit state, 3, 1, :guess([])))
     == "a reply is never placed by a guess"
   expect broken_rule_from(before, roles.agent, state => move_to(edit state, 1, 2)) == rule
   expect broken_rule_from(before, roles.agent, state => move_to(edit state, 3, 2)) is none
@@ -100,26 +97,27 @@ test "a reply stays with the line that it answers" {
 
 test "only a reply is placed as one" {
   (rule, follows) = ("only a reply is placed as one", Basis.reply(LineNumber(1)))
-  expect broken_rule(state => place(edit state, 2, 1, follows)) == rule
+  expect broken_rule(state => put_place(edit state, 2, 1, follows)) == rule
   expect broken_rule(state => {
     put_line(edit state, 3, "bo")
-    place(edit state, 3, 1, follows)
+    put_place(edit state, 3, 1, follows)
   }) == rule
 }
 
 fn move_to(edit state: State, number: Int, conversation: Int) {
   state.record_move(LineNumber(number), ConversationId(conversation))
-  place(edit state, number, conversation, :correction)
+  put_place(edit state, number, conversation, :correction)
 }
 
 test "only an agent makes or changes a correction, and it never goes back to a guess" {
   rule = "only an agent makes or changes a correction"
   var before = two_lines()
-  place(edit before, 1, 1, :correction)
+  put_place(edit before, 1, 1, :correction)
   number = each(1, 2)
   expect broken_rule_from(before, roles.employee, state => move_to(edit state, number, 2)) == rule
   expect broken_rule_from(before, roles.agent, state => move_to(edit state, number, 2)) is none
-  expect broken_rule_from(before, roles.agent, state => place(edit state, 1, 1, :guess([]))) == rule
+  expect broken_rule_from(before, roles.agent, state => put_place(edit state, 1, 1, :guess([])))
+    == rule
   expect broken_rule_from(before, roles.agent, state => open_with(edit state, 1)) == rule
 }
 
@@ -128,7 +126,7 @@ test "only an agent makes or changes a correction, and it never goes back to a g
 fn four_lines() -> State {
   var state = two_lines()
   for number in 3..=4 { put_line(edit state, number, "ann") }
-  place(edit state, 2, 1, :guess([]))
+  put_place(edit state, 2, 1, :guess([]))
   move_to(edit state, 3, 3)
   state
 }
@@ -137,7 +135,7 @@ fn four_lines() -> State {
 fn broken_rule_in_move(number: Int, conversation: Int, basis: Basis) -> Text? {
   broken_rule_from(four_lines(), roles.agent, state => {
     move_to(edit state, 4, 1)
-    place(edit state, number, conversation, basis)
+    put_place(edit state, number, conversation, basis)
   })
 }
 
@@ -149,7 +147,7 @@ test "an agent who isn't moving a line can't make or change a correction" {
   expect broken_rule_from(
     four_lines(),
     roles.agent,
-    state => place(edit state, number, 1, :correction),
+    state => put_place(edit state, number, 1, :correction),
   ) == as_asked
 }
 
@@ -166,11 +164,11 @@ test "a move corrects only its line and its target's first line" {
 // and 4 are in conversation 1, and the new one is number 5.
 fn broken_rule_in_split(number: Int, fixed: Int, conversation: Int) -> Text? {
   var before = four_lines()
-  place(edit before, 4, 1, :guess([]))
+  put_place(edit before, 4, 1, :guess([]))
   broken_rule_from(before, roles.agent, state => {
     id = state.new_conversation()
     move_to(edit state, number, Int(id))
-    place(edit state, fixed, conversation, :correction)
+    put_place(edit state, fixed, conversation, :correction)
   })
 }
 
@@ -181,7 +179,7 @@ test "only a split of a first line fixes a line behind, and only the next one, w
   expect broken_rule_in_split(2, fixed: each(1, 4), conversation: 1) == as_asked
   expect broken_rule_from(four_lines(), roles.agent, state => {
     move_to(edit state, 1, 3)
-    place(edit state, 2, 1, :correction)
+    put_place(edit state, 2, 1, :correction)
   }) == as_asked
 }
 
@@ -189,14 +187,14 @@ test "only a split of a first line fixes a line behind, and only the next one, w
 fn with_own_line() -> State {
   var state = two_lines()
   state.lines.put(LineNumber(3), line_by("bo", 0, "hello"))
-  place(edit state, 3, 1, :guess([]))
+  put_place(edit state, 3, 1, :guess([]))
   state
 }
 
 fn split_as_author(edit state: State, number: Int) {
   id = state.new_conversation()
   state.record_move(LineNumber(number), id)
-  place(edit state, number, Int(id), :own_split)
+  put_place(edit state, number, Int(id), :own_split(state.latest_line()))
 }
 
 test "an employee splits off only their own line, and into a new conversation" {
@@ -206,12 +204,12 @@ test "an employee splits off only their own line, and into a new conversation" {
   expect broken_rule_from(before, role, state => split_as_author(edit state, 2)) == rule
   expect broken_rule_from(before, role, state => {
     state.record_move(LineNumber(3), ConversationId(2))
-    place(edit state, 3, 2, :own_split)
+    put_place(edit state, 3, 2, :own_split(state.latest_line()))
   }) == rule
 
   expect broken_rule_from(before, role, state => {
     id = state.new_conversation()
-    place(edit state, 3, Int(id), :own_split)
+    put_place(edit state, 3, Int(id), :own_split(state.latest_line()))
   }) == rule
 
   expect broken_rule_from(before, roles.agent, state => split_as_author(edit state, 3)) == as_asked
@@ -233,7 +231,7 @@ test "only a correction changes a line that its author split off" {
   var before = with_own_line()
   split_as_author(edit before, 3)
   (role, id) = (each(roles.employee, roles.agent), each(1, 3))
-  expect broken_rule_from(before, role, state => place(edit state, 3, id, :guess([]))) == rule
+  expect broken_rule_from(before, role, state => put_place(edit state, 3, id, :guess([]))) == rule
   expect broken_rule_from(before, role, state => open_with(edit state, 3)) == rule
   expect broken_rule_from(before, role, state => set_closed(edit state, 3, 3)) is none
   expect broken_rule_from(before, roles.agent, state => move_to(edit state, 3, id)) is none
@@ -241,7 +239,9 @@ test "only a correction changes a line that its author split off" {
 
 fn set_split_after(edit state: State, number: Int, latest: Int?) {
   split_after = latest.map(line => LineNumber(line))
-  _ = state.placements.update(LineNumber(number), row => { row.split_after = split_after })
+  _ = state.placements.update(LineNumber(number), row => {
+    row.place.basis = :own_split(split_after)
+  })
 }
 
 test "an employee's split is as of the latest line, and stays so" {
@@ -267,9 +267,10 @@ test "a new conversation has an id of its own" {
   (rule, before) = ("a new conversation has an id of its own", four_lines())
   id = each(2, 5)
   expect broken_rule_from(before, roles.agent, state => move_to(edit state, 4, id)) == rule
-  expect broken_rule_from(before, roles.agent, state => place(edit state, 4, id, :guess([])))
+  expect broken_rule_from(before, roles.agent, state => put_place(edit state, 4, id, :guess([])))
     == rule
-  expect broken_rule_from(before, roles.agent, state => place(edit state, 4, 1, :opening)) == rule
+  expect broken_rule_from(before, roles.agent, state => put_place(edit state, 4, 1, :opening))
+    == rule
   expect broken_rule_from(before, roles.agent, state => {
     conversation = state.new_conversation()
     move_to(edit state, 4, Int(conversation))
@@ -283,7 +284,9 @@ test "the count of conversations never goes down" {
 
 fn set_closed(edit state: State, number: Int, latest: Int?) {
   closed_after = latest.map(line => LineNumber(line))
-  _ = state.placements.update(LineNumber(number), row => { row.closed_after = closed_after })
+  _ = state.placements.update(LineNumber(number), row => {
+    row.closings.closed_after = closed_after
+  })
 }
 
 test "a line is closed by someone who has read it, and as of the latest line" {
@@ -310,7 +313,8 @@ test "a closed line opens just when it's moved or split into another conversatio
   for number in [2, 4] { set_closed(edit before, number, 4) }
   expect broken_rule_from(before, roles.agent, state => move_to(edit state, 4, 1)) is none
   expect broken_rule_from(before, roles.agent, state => move_to(edit state, 4, 4)) == rule
-  expect broken_rule_from(before, roles.agent, state => place(edit state, 4, 1, :guess([]))) == rule
+  expect broken_rule_from(before, roles.agent, state => put_place(edit state, 4, 1, :guess([])))
+    == rule
   latest = each(none, some(3))
   expect broken_rule_from(before, roles.agent, state => set_closed(edit state, 2, latest)) == rule
   expect broken_rule_from(before, roles.agent, state => {

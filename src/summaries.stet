@@ -69,7 +69,7 @@ pub type Whose = anyone(Filter) | member(Text)
 spec fn counts(state: State, whose: Whose, number: LineNumber) -> Bool {
   match whose {
     :anyone(filter) => state.placements.row(number) is some(placement)
-      and filter.admits(state, placement.conversation)
+      and filter.admits(state, placement.place.conversation)
     :member(id) => state.is_by(number, id)
   }
 }
@@ -79,7 +79,7 @@ spec fn is_latest(state: State, whose: Whose, number: LineNumber) -> Bool {
   counts(state, whose, number)
     and state.placements.row(number) is some(placement)
     and every later: LineNumber {
-      if number < later and state.is_in(later, placement.conversation) {
+      if number < later and state.is_in(later, placement.place.conversation) {
         not counts(state, whose, later)
       }
     }
@@ -133,7 +133,7 @@ pub fn page_at(state: State, viewer_id: Str, found: [LineNumber], limit: PageSiz
   (shown, next) = views.cut_page(found, limit)
   SummaryPage {
     conversations: shown.map(
-      number => summary(state, viewer_id, state.placement(number).conversation)
+      number => summary(state, viewer_id, state.placement(number).place.conversation)
     ),
     next,
   }
@@ -162,7 +162,8 @@ fn latest_of_anyone(state: State, filter: Filter, wanted: SummariesWanted) -> Li
   for row in state.placements.all().before(wanted.before).reversed() {
     invariant is_found_so_far(state, whose, wanted, found, _rest.rows_left())
 
-    if not is_followed(state, whose, row.key()) and filter.passes(state, row.value().conversation) {
+    if not is_followed(state, whose, row.key())
+        and filter.passes(state, row.value().place.conversation) {
       found.push(row.key())
     }
 
@@ -226,7 +227,7 @@ spec fn is_found_so_far<V>(
 fn is_followed(state: State, whose: Whose, number: LineNumber) -> Bool {
   claim if counts(state, whose, number) { result == not is_latest(state, whose, number) }
 
-  id = state.placement(number).conversation
+  id = state.placement(number).place.conversation
   for row in state.placements.all_with_key(it => it.conversation, id).after(number) {
     invariant every later: LineNumber {
       if number < later and state.is_in(later, id) and counts(state, whose, later) {
