@@ -11,7 +11,9 @@ import ./clues { WholeName }
 import ./guess { Earlier }
 import ./line { Author, ConversationId, Line, LineNumber, LineText }
 import ./placement { Basis, Place, Placement }
-import ./state { Review, State, is_well_grouped, replies_follow, replies_follow_except_to }
+import ./rules/ids { is_well_grouped }
+import ./rules/replies { replies_follow, replies_follow_except_to }
+import ./state { Review, State }
 
 // Tests pass smaller limits than these.
 pub data Limits {

@@ -1,5 +1,5 @@
 // A chat service that separates one busy help channel into conversations. NOTES.md has the rules
-// that must always hold, and `State.rules` in state.stet enforces those that are about stored data.
+// that must always hold, and the modules in rules/ enforce those that are about stored data.
 
 import cores
 import settings
@@ -16,7 +16,7 @@ import ./roles
 import ./state { database }
 
 // Only the routes for a move or a split can make or change a correction or an employee's split,
-// since `State.rules` allows neither without this call.
+// since the rules allow neither without this call.
 claim never uses state.State.record_move except [channel.move_line, channel.split_off]
 
 fn add_routes(edit router: http.Router<Text>) {

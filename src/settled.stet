@@ -50,7 +50,7 @@ spec fn guess_from_rows(
   recent =
     rows_between(lines, placements, Int(number) - limits.recent_lines, number, line.at, number)
 
-  // A plain call would oblige `State.rules` to prove that the scoring never panics.
+  // A plain call would oblige the rules to prove that the scoring never panics.
   if as_guess(line, recent) returns guessed { return guessed }
   none
 }
