@@ -1,6 +1,42 @@
 // The words for what a change did and left alone. This is only for claims, and none of it runs.
 part of grouping
 
+// What every change to the grouping keeps true, for the sake of `State.rules`.
+spec fn stays_sound(state: State, was: State, limits: Limits) -> Bool {
+  uses_new_ids(state, was)
+    and stays_settled(state, was, limits)
+    and (if is_well_grouped(was) { is_well_grouped(state) } else { true })
+    and (if replies_follow(was) { replies_follow(state) } else { true })
+}
+
+// A sound change that adds no line, and leaves the lines before `first` in their conversations.
+spec fn regroups_from(state: State, was: State, first: LineNumber, limits: Limits) -> Bool {
+  stays_sound(state, was, limits)
+    and keeps_replies(state, was)
+    and (if replies_follow(was) { same_before(state, was, first) } else { true })
+}
+
+// Whether the change recorded a request to put this line where it is now.
+spec fn records_move(state: State, was: State, number: LineNumber) -> Bool {
+  state.last_move is some(move)
+    and move != was.last_move
+    and move.line == number
+    and state.is_in(number, move.conversation)
+}
+
+// Whether no correction and no author's split was made, changed or undone.
+spec fn keeps_fixed_lines(state: State, was: State) -> Bool {
+  every number: LineNumber {
+    corrected_to(state, number) == corrected_to(was, number)
+      and split_to(state, number) == split_to(was, number)
+  }
+}
+
+// Whether no line was opened or closed.
+spec fn keeps_closings(state: State, was: State) -> Bool {
+  every number: LineNumber { state.closings_of(number) == was.closings_of(number) }
+}
+
 // Where an agent put this line, if one did.
 spec fn corrected_to(state: State, number: LineNumber) -> ConversationId? {
   place = try state.place_of(number)

@@ -8,11 +8,6 @@ pub fn move_line(
   target: ConversationId?,
   limits: Limits = Limits {},
 ) {
-  claim uses_new_ids(state, old state)
-  claim stays_settled(state, old state, limits)
-  claim if is_well_grouped(old state) { is_well_grouped(state) }
-  claim if replies_follow(old state) { replies_follow(state) }
-  claim keeps_replies(state, old state)
   claim if succeeds and target is none {
     corrected_to(state, number) is some(id) and Int(id) > (old state).conversations_started
   }
@@ -64,13 +59,8 @@ pub fn move_line(
   }
 
   claim opens_just(state, old state, number)
-  claim if replies_follow(old state) { same_before(state, old state, number) }
-  claim if succeeds {
-    state.last_move is some(move)
-      and move != (old state).last_move
-      and move.line == number
-      and corrected_to(state, number) == move.conversation
-  }
+  claim regroups_from(state, old state, number, limits)
+  claim if succeeds { records_move(state, old state, number) }
 
   if not state.lines.has(number) { fail error.not_found() }
   if target is some(existing) {

@@ -19,27 +19,20 @@ pub fn split_own_line(
     split_to(state, number) is some((id, some(latest)))
       and Int(latest) == state.lines.size()
       and Int(id) > (old state).conversations_started
-      and state.last_move is some(move)
-      and move != (old state).last_move
-      and (move.line, move.conversation) == (number, id)
+      and records_move(state, old state, number)
   }
 
   // So asking again changes nothing.
   claim if succeeds and is_well_grouped(old state) { is_first_line(state, number) }
 
-  // No correction is made or undone, no reply is parted, and no other line is fixed.
+  // No correction is made or undone, and no other line is fixed.
   claim every other: LineNumber { corrected_to(state, other) == corrected_to(old state, other) }
-  claim keeps_replies(state, old state)
   claim every other: LineNumber {
     other == number or split_to(state, other) == split_to(old state, other)
   }
 
   claim opens_just(state, old state, number)
-  claim uses_new_ids(state, old state)
-  claim stays_settled(state, old state, limits)
-  claim if is_well_grouped(old state) { is_well_grouped(state) }
-  claim if replies_follow(old state) { replies_follow(state) }
-  claim if replies_follow(old state) { same_before(state, old state, number) }
+  claim regroups_from(state, old state, number, limits)
 
   if not state.lines.has(number) { fail error.not_found() }
   if state.author(number).id != member_id { fail error.forbidden() }

@@ -24,12 +24,8 @@ pub fn add_line(
       and state.placements.differs_only_at((old state).placements, result)
   }
 
-  claim uses_new_ids(state, old state)
-  claim stays_settled(state, old state, limits)
-  claim if is_well_grouped(old state) { is_well_grouped(state) }
-  claim if replies_follow(old state) { replies_follow(state) }
-  claim every other: LineNumber { corrected_to(state, other) == corrected_to(old state, other) }
-  claim every other: LineNumber { split_to(state, other) == split_to(old state, other) }
+  claim keeps_fixed_lines(state, old state)
+  claim stays_sound(state, old state, limits)
 
   Draft { author, at, text, reply_to } = draft
   number = LineNumber(state.lines.size() + 1)

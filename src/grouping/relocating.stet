@@ -33,10 +33,10 @@ fn relocate(edit state: State, number: LineNumber, place: Place, limits: Limits)
     }
   }
 
-  // A line whose guess may have changed is waiting, and so is one that was before.
+  // A line whose guess may have changed has a review to come, and so does one that had before.
   claim every other: LineNumber {
-    if is_in_channel(state, other) and not is_waiting(state, other) {
-      not is_waiting(old state, other)
+    if is_in_channel(state, other) and not awaits_review(state, other) {
+      not awaits_review(old state, other)
         and guess_for(state, other, limits) == guess_for(old state, other, limits)
     }
   }
@@ -50,8 +50,8 @@ fn relocate(edit state: State, number: LineNumber, place: Place, limits: Limits)
     }
 
     invariant every other: LineNumber {
-      if is_in_channel(state, other) and not is_waiting(state, other) {
-        not is_waiting(old state, other) and every earlier in moved[..done] {
+      if is_in_channel(state, other) and not awaits_review(state, other) {
+        not awaits_review(old state, other) and every earlier in moved[..done] {
           not (Int(earlier) < Int(other) <= Int(earlier) + limits.recent_lines)
         }
       }
@@ -89,10 +89,10 @@ fn place_with_replies(edit state: State, number: LineNumber, place: Place) -> Li
   var parents: List<LineNumber> = [number], moved = List<LineNumber>()
   while parents.pop() is some(parent) {
     invariant if replies_follow(old state) { replies_follow_except_to(state, parents) }
-    invariant every waiting in parents { state.conversation_of(waiting) == conversation }
+    invariant every pending in parents { state.conversation_of(pending) == conversation }
 
     invariant if replies_follow(old state) {
-      same_before(state, old state, number) and every waiting in parents { number <= waiting }
+      same_before(state, old state, number) and every pending in parents { number <= pending }
     }
 
     invariant if replies_follow(old state) {

@@ -3,15 +3,8 @@ part of grouping
 
 // Does one change's worth of the reviews that start at `first` or later. The rest stay saved.
 pub fn review_batch(edit state: State, first: LineNumber, limits: Limits = Limits {}) {
-  claim uses_new_ids(state, old state)
-  claim stays_settled(state, old state, limits)
-  claim if is_well_grouped(old state) { is_well_grouped(state) }
-  claim if replies_follow(old state) { replies_follow(state) }
-  claim every other: LineNumber { corrected_to(state, other) == corrected_to(old state, other) }
-  claim every other: LineNumber { split_to(state, other) == split_to(old state, other) }
-  claim every other: LineNumber { state.closings_of(other) == (old state).closings_of(other) }
-  claim keeps_replies(state, old state)
-  claim if replies_follow(old state) { same_before(state, old state, first) }
+  claim regroups_from(state, old state, first, limits)
+  claim keeps_fixed_lines(state, old state) and keeps_closings(state, old state)
 
   // Each batch gets further: its first review is done, and it leaves new ones only for later lines.
   claim if replies_follow(old state) and limits.batch_lines > 0 {
@@ -25,17 +18,8 @@ pub fn review_batch(edit state: State, first: LineNumber, limits: Limits = Limit
         and same_reviews_before(state, old state, first)
     }
 
-    invariant uses_new_ids(state, old state)
-    invariant keeps_replies(state, old state)
-    invariant stays_settled(state, old state, limits)
-    invariant if is_well_grouped(old state) { is_well_grouped(state) }
-    invariant if replies_follow(old state) { replies_follow(state) }
-    invariant if replies_follow(old state) { same_before(state, old state, first) }
-    invariant every other: LineNumber { state.closings_of(other) == (old state).closings_of(other) }
-    invariant every other: LineNumber { split_to(state, other) == split_to(old state, other) }
-    invariant every other: LineNumber {
-      corrected_to(state, other) == corrected_to(old state, other)
-    }
+    invariant regroups_from(state, old state, first, limits)
+    invariant keeps_fixed_lines(state, old state) and keeps_closings(state, old state)
 
     [(number, review)] = state.reviews.all().from(first).limit(1).to_list() else return
     prove first <= number  // The proof is much slower without this.
@@ -90,8 +74,9 @@ fn new_guess(edit state: State, number: LineNumber, limits: Limits) -> Place? {
 
 fn review_after(edit state: State, number: LineNumber, through: LineNumber) {
   claim every other: LineNumber {
-    if is_waiting(old state, other) or (number < other <= through and is_in_channel(state, other)) {
-      is_waiting(state, other)
+    if awaits_review(old state, other)
+        or (number < other <= through and is_in_channel(state, other)) {
+      awaits_review(state, other)
     }
   }
 

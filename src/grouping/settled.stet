@@ -55,7 +55,8 @@ spec fn guess_from_rows(
   none
 }
 
-spec fn is_waiting(state: State, number: LineNumber) -> Bool {
+// Whether a saved review has yet to make this line's guess again.
+spec fn awaits_review(state: State, number: LineNumber) -> Bool {
   any first: LineNumber {
     state.reviews.row(first) is some(review) and first <= number <= review.through
   }
@@ -77,7 +78,7 @@ spec fn is_in_channel(state: State, number: LineNumber) -> Bool {
 
 spec fn is_settled(state: State, number: LineNumber, limits: Limits) -> Bool {
   not is_in_channel(state, number)
-    or is_waiting(state, number)
+    or awaits_review(state, number)
     or is_up_to_date(state, number, limits)
 }
 
