@@ -104,7 +104,7 @@ fn split_off(caller: SignedIn<Text>, request: Request, number: LineNumber) -> Re
 
   database.write(request, caller, (state, tx) => {
     if roles.is_agent(tx.role) {
-      grouping.move_line(edit state, number, none)
+      grouping.split_line(edit state, number)
     } else if not grouping.split_own_line(edit state, number, tx.user_id) {
       // Nothing changed, so any reviews that are waiting aren't this request's.
       return http.json_of(200, views.line_view(state, tx.user_id, number))

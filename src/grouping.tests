@@ -72,14 +72,24 @@ test "a guess looks back a day" {
   expect conversations(state).last() == if age == 24h { 1 } else { 3 }
 }
 
-fn move_to(edit state: State, number: Int, target: Int?) {
-  move_line(edit state, LineNumber(number), target.map(id => ConversationId(id)))
+fn move_to(edit state: State, number: Int, target: Int) {
+  move_line(edit state, LineNumber(number), ConversationId(target))
+}
+
+fn split_by_agent(edit state: State, number: Int) { split_line(edit state, LineNumber(number)) }
+
+// For the random tests, where no `target` stands for a split.
+fn move_or_split(edit state: State, number: Int, target: Int?, limits: Limits = Limits {}) {
+  match target {
+    some(id) => move_line(edit state, LineNumber(number), ConversationId(id), limits)
+    none => split_line(edit state, LineNumber(number), limits)
+  }
 }
 
 test "replies follow a moved line, unless an agent has placed them" {
   var state = laptop_and_printer()
   for parent in [1, 3, 4, 5] { say(edit state, "cy", "mine too", reply_to: parent) }
-  move_to(edit state, 5, none)
+  split_by_agent(edit state, 5)
   expect conversations(state) == [1, 2, 1, 1, 3, 3]
   move_to(edit state, 1, 2)
   expect conversations(state) == [2, 2, 2, 2, 3, 3]
@@ -94,14 +104,14 @@ test "a correction regroups the guesses after it, and none before it" {
   say(edit state, "raj", "LT-4471 needs a battery")
   expect conversations(state) == [1, 2, 1, 1, 1, 1, 1]
 
-  move_to(edit state, 3, none)
+  split_by_agent(edit state, 3)
   expect conversations(state) == [1, 2, 3, 3, 3, 3, 1]
 }
 
 test "a conversation that a correction has nothing to do with keeps its id" {
   var state = laptop_and_printer()
   say(edit state, "bo", "it's beeping too")
-  move_to(edit state, 1, none)
+  split_by_agent(edit state, 1)
   expect conversations(state) == [3, 2, 2]
 }
 
@@ -153,7 +163,7 @@ test "a split fixes the line after a chain of replies, and no other if an agent 
   say(edit state, "ann", "the badge is new")
   if is_placed_reply { move_to(edit state, 5, 1) }
 
-  move_to(edit state, 1, none)
+  split_by_agent(edit state, 1)
   expect conversations(state) == [3, 2, 3, 3, 1, 1] and corrected_lines(state) == [1, 5]
 }
 
@@ -161,7 +171,7 @@ test "a split fixes no other line if only replies follow, or if its line isn't t
   var state = laptop_and_printer()
   say(edit state, "cy", "mine too", reply_to: 1)
   for _ in 0..2 { say(edit state, "bo", "it's beeping too") }
-  for number in [1, 4] { move_to(edit state, number, none) }
+  for number in [1, 4] { split_by_agent(edit state, number) }
   expect conversations(state) == [3, 2, 3, 4, 4] and corrected_lines(state) == [1, 4]
 }
 
@@ -229,7 +239,7 @@ test "resolving again doesn't change when the earlier lines were closed" {
   read_and_resolve(edit state, 1)
   say(edit state, "ann", "Outlook is frozen")
   read_and_resolve(edit state, 1)
-  move_to(edit state, 2, none)
+  split_by_agent(edit state, 2)
   expect conversations(state) == [1, 4, 3]
 }
 
@@ -237,7 +247,7 @@ test "a line that a move opened again is open only to the lines that are posted 
   var state = laptop_and_printer()
   read_and_resolve(edit state, 1)
   say(edit state, "ann", "Outlook is frozen")
-  move_to(edit state, 1, none)
+  split_by_agent(edit state, 1)
   say(edit state, "dana", "does the laptop boot?")
   expect conversations(state) == [4, 2, 3, 4]
 }
@@ -411,7 +421,7 @@ test "regrouping in batches, among posts, moves and resolving, ends as regroupin
         corrections[behind] = before[number - 1]
       }
 
-      move_line(edit state, LineNumber(number), target.map(id => ConversationId(id)), limits)
+      move_or_split(edit state, number, target, limits)
       corrections[number] = target else conversations(state)[number - 1]
       if target != before[number - 1] { _ = closed.swap_remove(number) }
       if before.find(corrections[number]) is some(first) {
@@ -493,8 +503,8 @@ test "the lines that are there end up in the same places, with or without resolv
     read_and_resolve(edit resolved, pick(edit rng, ids))
     number = 1 + rng.below(20)
     target = if rng.below(3) > 0 { some(pick(edit rng, ids)) } else { none }
-    move_to(edit plain, number, target)
-    move_to(edit resolved, number, target)
+    move_or_split(edit plain, number, target)
+    move_or_split(edit resolved, number, target)
     expect conversations(resolved) == conversations(plain)
   }
 }

@@ -3,7 +3,7 @@ part of grouping
 
 // What every change to the grouping keeps true, for the sake of `State.rules`.
 spec fn stays_sound(state: State, was: State, limits: Limits) -> Bool {
-  uses_new_ids(state, was)
+  uses_new_ids(state, was, besides: none)
     and stays_settled(state, was, limits)
     and (if is_well_grouped(was) { is_well_grouped(state) } else { true })
     and (if replies_follow(was) { replies_follow(state) } else { true })
@@ -26,10 +26,13 @@ spec fn records_move(state: State, was: State, number: LineNumber) -> Bool {
 
 // Whether no correction and no author's split was made, changed or undone.
 spec fn keeps_fixed_lines(state: State, was: State) -> Bool {
-  every number: LineNumber {
-    corrected_to(state, number) == corrected_to(was, number)
-      and split_to(state, number) == split_to(was, number)
-  }
+  every number: LineNumber { is_fixed_alike(state, was, number) }
+}
+
+// The same for one line.
+spec fn is_fixed_alike(state: State, was: State, number: LineNumber) -> Bool {
+  corrected_to(state, number) == corrected_to(was, number)
+    and split_to(state, number) == split_to(was, number)
 }
 
 // Whether no line was opened or closed.
@@ -80,13 +83,15 @@ spec fn keeps_replies(state: State, was: State) -> Bool {
 }
 
 // Whether each line that was placed since `was` either joined a conversation that had lines then,
-// or is in one that was started since. A new opening line is always in a new one.
-spec fn uses_new_ids(state: State, was: State) -> Bool {
+// or is in one that was started since. A new opening line is always in a new one. `besides` may be
+// joined even if it had no lines.
+spec fn uses_new_ids(state: State, was: State, besides: ConversationId?) -> Bool {
   was.conversations_started <= state.conversations_started and every number: LineNumber {
     if state.place_of(number) is some(place) and place != was.place_of(number) {
       id = place.conversation
       was.conversations_started < Int(id) <= state.conversations_started
-        or (place.basis is not :opening and any other: LineNumber { was.is_in(other, id) })
+        or (place.basis is not :opening
+          and (id == besides or any other: LineNumber { was.is_in(other, id) }))
     }
   }
 }

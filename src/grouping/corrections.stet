@@ -1,44 +1,69 @@
 // An agent's move or split.
 part of grouping
 
-// An agent's correction. With no `target`, the line starts a conversation.
+// An agent who moves a line to a conversation means it to be with what's there. So the first line
+// there becomes a correction too, or a new guess or its author could take the rest away and leave
+// the moved line alone.
 pub fn move_line(
   edit state: State,
   number: LineNumber,
-  target: ConversationId?,
+  target: ConversationId,
   limits: Limits = Limits {},
 ) {
-  claim if succeeds and target is none {
-    corrected_to(state, number) is some(id) and Int(id) > (old state).conversations_started
-  }
-
+  claim succeeds == ((old state).lines.has(number) and (old state).has_conversation(target))
   claim if succeeds {
-    corrected_to(state, number) is some(id) and (target is none or target == id)
+    corrected_to(state, number) == target and records_move(state, old state, number)
   }
 
-  claim succeeds
-    == ((old state).lines.has(number)
-      and if target is some(id) { (old state).has_conversation(id) } else { true })
+  // The only other new correction is the target's first line.
+  claim every other: LineNumber {
+    if succeeds and other != number {
+      corrected_to(state, other)
+        == if is_unfixed_first_line(old state, other, target) {
+          some(target)
+        } else {
+          corrected_to(old state, other)
+        }
+    }
+  }
+
+  claim corrects(state, old state, number, limits)
+
+  if not state.lines.has(number) { fail error.not_found() }
+  first = state.first_line_in(target)
+    else fail error.conflict("that conversation has no lines", code: "no_such_conversation")
+
+  if state.placement(first).place.basis is :opening | :guess(_) | :own_split(_) {
+    fix_in_place(edit state, first)
+  }
+
+  proof same_guesses(state, old state, limits)
+  carry_out(edit state, number, Place { conversation: target, basis: :correction }, limits)
+}
+
+// An agent who splits off a first line means to part it from the rest. So the next line becomes a
+// correction too, or a new guess could take the rest along.
+pub fn split_line(edit state: State, number: LineNumber, limits: Limits = Limits {}) {
+  claim succeeds == (old state).lines.has(number)
+  claim if succeeds {
+    corrected_to(state, number) is some(id)
+      and Int(id) > (old state).conversations_started
+      and records_move(state, old state, number)
+  }
 
   // A split parts something: unless only replies were with the line, its old conversation lives on
   // without it.
   claim every id: ConversationId {
-    if succeeds
-        and target is none
-        and is_well_grouped(old state)
-        and has_company(old state, number, id) {
+    if succeeds and is_well_grouped(old state) and has_company(old state, number, id) {
       state.has_conversation(id) and not state.is_in(number, id)
     }
   }
 
-  // Every other correction stands, and the only new one is the target's first line, or the line
-  // that a split leaves behind.
+  // The only other new correction is the line that's left behind.
   claim every other: LineNumber {
     if succeeds and other != number {
       corrected_to(state, other)
-        == if target is some(id) and is_unfixed_first_line(old state, other, id) {
-          target
-        } else if target is none and (old state).leaves_behind(number, other) {
+        == if (old state).leaves_behind(number, other) {
           (old state).conversation_of(other)
         } else {
           corrected_to(old state, other)
@@ -46,50 +71,13 @@ pub fn move_line(
     }
   }
 
-  claim every other: LineNumber {
-    if other != number and corrected_to(old state, other) is some(id) {
-      corrected_to(state, other) == id
-    }
-  }
-
-  // So does every author's split, unless the line has become a correction.
-  claim every other: LineNumber {
-    split_to(state, other)
-      == if corrected_to(state, other) is none { split_to(old state, other) } else { none }
-  }
-
-  claim opens_just(state, old state, number)
-  claim regroups_from(state, old state, number, limits)
-  claim if succeeds { records_move(state, old state, number) }
+  claim corrects(state, old state, number, limits)
 
   if not state.lines.has(number) { fail error.not_found() }
-  if target is some(existing) {
-    hold_first_line(edit state, existing)
-  } else {
-    hold_line_behind(edit state, number)
-  }
-
-  proof same_guesses(state, old state, limits)
-  conversation = target else state.new_conversation()
-  carry_out(edit state, number, Place { conversation, basis: :correction }, limits)
-}
-
-// An agent who moves a line to a conversation means it to be with what's there. So its first line
-// becomes a correction, or a new guess or its author could take the rest away and leave the moved
-// line alone.
-fn hold_first_line(edit state: State, conversation: ConversationId) {
-  first = state.first_line_in(conversation)
-    else fail error.conflict("that conversation has no lines", code: "no_such_conversation")
-
-  if state.placement(first).place.basis is :opening | :guess(_) | :own_split(_) {
-    fix_in_place(edit state, first)
-  }
-}
-
-// An agent who splits off a first line means to part it from the rest. So the next line stops being
-// a guess, or a new guess could take the rest along.
-fn hold_line_behind(edit state: State, number: LineNumber) {
   if state.left_behind_by(number) is some(next) { fix_in_place(edit state, next) }
+  proof same_guesses(state, old state, limits)
+  place = Place { conversation: state.new_conversation(), basis: :correction }
+  carry_out(edit state, number, place, limits)
 }
 
 // Keeps a line where it is, as if an agent had put it there.
@@ -98,6 +86,24 @@ fn fix_in_place(edit state: State, number: LineNumber) {
 }
 
 // The rest is for claims.
+
+// What an agent's move and split of this line have in common. Every other correction stands, and so
+// does every author's split, unless its line has become a correction.
+spec fn corrects(state: State, was: State, number: LineNumber, limits: Limits) -> Bool {
+  corrections_stand = every other: LineNumber {
+    if other != number and corrected_to(was, other) is some(id) { corrected_to(state, other) == id }
+  }
+
+  own_splits_stand = every other: LineNumber {
+    split_to(state, other)
+      == if corrected_to(state, other) is none { split_to(was, other) } else { none }
+  }
+
+  corrections_stand
+    and own_splits_stand
+    and opens_just(state, was, number)
+    and regroups_from(state, was, number, limits)
+}
 
 // Whether this line is in the conversation, along with another that isn't placed as a reply.
 spec fn has_company(state: State, number: LineNumber, id: ConversationId) -> Bool {

@@ -27,10 +27,7 @@ pub fn split_own_line(
 
   // No correction is made or undone, and no other line is fixed.
   claim every other: LineNumber { corrected_to(state, other) == corrected_to(old state, other) }
-  claim every other: LineNumber {
-    other == number or split_to(state, other) == split_to(old state, other)
-  }
-
+  claim every other: LineNumber { other == number or is_fixed_alike(state, old state, other) }
   claim opens_just(state, old state, number)
   claim regroups_from(state, old state, number, limits)
 

@@ -3,7 +3,22 @@ part of grouping
 
 // Puts a line where a move or a split asks, and starts on the guesses after it.
 fn carry_out(edit state: State, number: LineNumber, place: Place, limits: Limits) {
-  proved require place.basis is :correction | :own_split(_)
+  proved require place.basis is :correction
+    or (place.basis is :own_split(_) and state.basis_of(number) is not some(:reply(_)))
+
+  claim state.place_of(number) == place and records_move(state, old state, number)
+  claim every other: LineNumber { other == number or is_fixed_alike(state, old state, other) }
+  claim opens_just(state, old state, number) and keeps_replies(state, old state)
+  claim stays_settled(state, old state, limits)
+  claim if replies_follow(old state) {
+    replies_follow(state) and same_before(state, old state, number)
+  }
+
+  // The caller chose the conversation, so the ids are only as sound as that choice.
+  claim uses_new_ids(state, old state, besides: place.conversation)
+  claim if is_well_grouped(old state) and can_take_any_line(old state, place.conversation) {
+    is_well_grouped(state)
+  }
 
   state.record_move(number, place.conversation)
 
@@ -151,6 +166,13 @@ fn move_direct_replies(
 }
 
 // The rest is for claims.
+
+// Whether this id has been counted, and no line there was guessed to be its first.
+spec fn can_take_any_line(state: State, id: ConversationId) -> Bool {
+  Int(id) <= state.conversations_started and every number: LineNumber {
+    not (state.is_in(number, id) and state.basis_of(number) is some(:opening))
+  }
+}
 
 // Whether every line but this one is as it was, or is a reply that has gone to `conversation`.
 spec fn only_replies_went_along(
