@@ -24,8 +24,8 @@ pub fn find(
   speakers: Set<Text>,
   whole_names: [WholeName] = [],
 ) -> Clues {
-  (words, name_starts) = split_at_names(text, whole_names)
-  (names, name_positions) = mentioned_names(words, name_starts, author_name, speakers)
+  (words, members) = split_at_names(text, whole_names)
+  (names, name_positions) = mentioned_names(words, members, Phrases(author_name, speakers))
   var assets = Set<Text>(), stems = Set<Text>()
   for at, word in words {
     if word.starts_with("@") or name_positions.has(at) { continue }

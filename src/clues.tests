@@ -114,6 +114,11 @@ test "nothing less than an @ and their whole name mentions a member who hasn't s
   expect not among_members(text).names.has("kim lee")
 }
 
+test "a whole name is found unless its last word goes on within eight characters" {
+  expect among_members("@Kim Lee{"_".repeat(7)}x").names != ["kim lee"]
+  expect among_members("@Kim Lee{"_".repeat(8)}x").names == ["kim lee"]
+}
+
 test "an @ that matches nobody is a name of one word" {
   expect among_members("@Lou Grant @here") == Clues { names: ["lou", "here"], words: ["grant"] }
 }

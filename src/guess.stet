@@ -164,13 +164,15 @@ fn all_if(holds: Bool) -> Int {
 // The percentage of the points for timing that's left after a silence.
 fn freshness(seconds: Int) -> Int { 25 * [60, 180, 600, 1_800].count(limit => seconds <= limit) }
 
-// Someone who signs a line or introduces themselves hasn't mentioned anyone.
+// Nobody mentions themselves. The clues leave out a signature, but they still have the author's own
+// name if it came after an @, as in Kim Lee's "@Kim", or if an older release stored them.
 fn mentions(line: Line, person: Author) -> Bool {
   not line.clues.names.is_empty()
     and person.id != line.author.id
     and line.clues.names.has(unicode.name_key(person.name))
 }
 
+// For the same reason, this passes over the author.
 fn mentions_anyone(line: Line) -> Bool {
   line.clues.names.any(name => name != unicode.name_key(line.author.name))
 }

@@ -73,6 +73,14 @@ test "giving your own name mentions nobody" {
   expect chosen(recent, "ann", 9_000, "no") == 1
 }
 
+test "nobody mentions themselves with an @ either, though their name is then among the clues" {
+  expect line_by("ann", 0, "@ann").clues.names == ["ann"]
+  expect chosen(three_problems(), "ann", 9_000, "Outlook is frozen @ann") is none
+
+  recent = three_problems() + [said(1, "dana", 30, "@dana here, is the light on?")]
+  expect chosen(recent, "ann", 9_000, "no") == 1
+}
+
 test "every guess is the same if people sign their lines" (seed: u64) {
   names: [Str] = ["ann", "bo", "cy", "dana", "raj"]
   texts: [Str] = ["ok", "is it on?", "LT-4471", "printer toner", "@ann hello", "Dana, why?"]

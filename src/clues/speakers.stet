@@ -12,20 +12,20 @@ fn Phrases.new(author_name: Str, speakers: Set<Text>) -> Phrases {
   Phrases { own, speakers: by_phrase, max_words }
 }
 
-// Returns the speakers that these words begin by naming, and how many words that takes. Without an
+// Returns the speakers that these words begin by naming, or else a match of no words. Without an
 // @, the author's own name means nobody, and a name that's a common word, such as Will, isn't one.
-fn Phrases.longest_name(self, words: [Text]) -> (List<Text>, Size) {
+fn Phrases.longest_name(self, words: [Text]) -> Match {
   has_sign = words[0].starts_with("@")
   for size in reverse 1..=min(words.size, @max_words) {
     phrase = words[..size].join(" ")
-    if not has_sign and @own.has(phrase) { return ([], size) }
+    if not has_sign and @own.has(phrase) { return Match { people: [], word_count: size } }
     if @speakers.get(phrase.trim_prefix("@")) is some(people)
         and (has_sign or not words[..size].all(word => is_common(word))) {
-      return (people, size)
+      return Match { people, word_count: size }
     }
   }
 
-  ([], 0)
+  Match { people: [], word_count: 0 }
 }
 
 // Who each phrase can mean. If someone is called just "ann", that means her, and not "ann.lee" too.

@@ -5,6 +5,11 @@ part of clues
 // server/members allows a name 64 bytes, and writing it in another case adds no characters.
 const max_name_chars = 64
 
+// How many characters after a name can show that its last word goes on. That takes two in
+// "ann.lee", and the rest allow for a run of punctuation, as in "ann___lee". The search
+// stops there because splitting the whole line again for each of its @s would be too slow.
+const look_ahead = 8
+
 // A member's whole name, as it's written after the @ that's `offset` bytes into a line.
 pub data WholeName { offset: Int, name: Text }
 
@@ -38,22 +43,24 @@ fn longest_whole_name(text: Str, is_member: fn(Str) -> Bool) -> Str? {
 // "ann's" and "ann.", but not in "anna" or "ann.lee".
 fn is_word_end(text: Str, end: Size) -> Bool {
   words = split_words(text[..end])
-  next = unicode.first_graphemes(text[end..], 8)
+  next = unicode.first_graphemes(text[end..], look_ahead)
   split_words(text[..end + next.size]).first_items(words.size) == words
 }
 
-// Returns the line's words, and each whole name by the position of its first word.
-fn split_at_names(text: Str, whole_names: [WholeName]) -> (List<Text>, Map<Int, Text>) {
-  var words = List<Text>(), name_starts = Map<Int, Text>(), done = 0
+// Returns the line's words, and each whole name by the position of its first word. From here on,
+// nothing goes by bytes.
+fn split_at_names(text: Str, whole_names: [WholeName]) -> (List<Text>, Map<Int, Match>) {
+  var words = List<Text>(), members = Map<Int, Match>(), done = 0
   for whole in whole_names {
     words.append(split_words(text[done..whole.offset]))
     done = whole.offset
-    name_starts[words.size] = whole.name
+    (key, word_count) = (unicode.name_key(whole.name), split_words(whole.name).size)
+    members[words.size] = Match { people: [key], word_count }
 
     // A name that's all symbols still needs a position of its own.
-    if split_words(whole.name).is_empty() { words.push("@{unicode.name_key(whole.name)}") }
+    if word_count == 0 { words.push("@{key}") }
   }
 
   words.append(split_words(text[done..]))
-  (words, name_starts)
+  (words, members)
 }
