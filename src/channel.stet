@@ -11,11 +11,12 @@ import ./accounts
 import ./clues { WholeName }
 import ./grouping { Draft }
 import ./line { Author, ConversationId, Line, LineNumber, LineText }
+import ./paging { PageAfter }
 import ./quota
 import ./reading
 import ./roles { Agent }
 import ./state { State, database }
-import ./views { LinePage, LineView, LinesWanted }
+import ./views { LinePage, LineView }
 
 pub fn add_routes(edit router: http.Router<Text>) {
   router.read("GET /lines", list)
@@ -34,7 +35,7 @@ pub fn add_routes(edit router: http.Router<Text>) {
   })
 }
 
-fn list(caller: SignedIn<Text>, request: Request, wanted: LinesWanted) -> LinePage {
+fn list(caller: SignedIn<Text>, request: Request, wanted: PageAfter) -> LinePage {
   database.read(request, state => views.line_page(state, caller.id, none, wanted))
 }
 

@@ -7,12 +7,13 @@ import server/verbs { Verbs }
 import ./filters { Filter, OwnerWanted, StatusWanted }
 import ./line { ConversationId }
 import ./owners
+import ./paging { PageAfter, PageBefore }
 import ./queue
 import ./resolving
 import ./roles { Agent }
 import ./state { Owner, database }
-import ./summaries { SummariesWanted, SummaryPage }
-import ./views { LinePage, LinesWanted }
+import ./summaries { SummaryPage }
+import ./views { LinePage }
 
 pub fn add_routes(edit router: http.Router<Text>) {
   router.read("GET /conversations", list_all)
@@ -33,7 +34,7 @@ fn show(
   caller: SignedIn<Text>,
   request: Request,
   id: ConversationId,
-  wanted: LinesWanted,
+  wanted: PageAfter,
 ) -> LinePage {
   database.read(request, state => {
     if not state.has_conversation(id) { fail error.not_found() }
@@ -41,14 +42,14 @@ fn show(
   })
 }
 
-fn show_own(caller: SignedIn<Text>, request: Request, wanted: LinesWanted) -> LinePage {
+fn show_own(caller: SignedIn<Text>, request: Request, wanted: PageAfter) -> LinePage {
   database.read(request, state => views.own_page(state, caller.id, wanted))
 }
 
 fn list_all(
   agent: Agent,
   request: Request,
-  wanted: SummariesWanted,
+  wanted: PageBefore,
   by_status: StatusWanted,
   by_owner: OwnerWanted,
 ) -> SummaryPage {
@@ -56,14 +57,14 @@ fn list_all(
   database.read(request, state => summaries.page(state, agent.caller.id, :anyone(filter), wanted))
 }
 
-fn list_own(caller: SignedIn<Text>, request: Request, wanted: SummariesWanted) -> SummaryPage {
+fn list_own(caller: SignedIn<Text>, request: Request, wanted: PageBefore) -> SummaryPage {
   database.read(request, state => summaries.page(state, caller.id, :member(caller.id), wanted))
 }
 
 fn list_waiting(
   agent: Agent,
   request: Request,
-  wanted: LinesWanted,
+  wanted: PageAfter,
   by_owner: OwnerWanted,
 ) -> SummaryPage {
   filter = Filter { viewer_id: agent.caller.id, owner: by_owner.owner }

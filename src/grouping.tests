@@ -2,12 +2,12 @@ import random
 import ./chance { pick }
 import ./filters { Filter }
 import ./line { ConversationId }
+import ./paging { PageAfter }
 import ./queue
 import ./reading
 import ./resolving
 import ./samples { author_named }
 import ./status
-import ./views { LinesWanted }
 
 // Lines come 25 seconds apart.
 fn draft_by(state: State, name: Str, text: LineText, reply_to: Int? = none) -> Draft {
@@ -477,7 +477,7 @@ test "an open line that its author split off is in the queue just until an agent
       }
     }
 
-    waiting = queue.page(state, "dana", Filter { viewer_id: "dana" }, LinesWanted {}).conversations
+    waiting = queue.page(state, "dana", Filter { viewer_id: "dana" }, PageAfter {}).conversations
     for split, line_count in line_count_at_split {
       placement = state.placement(split)
       if placement.place.basis is :correction or not placement.closings.is_open() { continue }

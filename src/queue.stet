@@ -2,10 +2,10 @@
 
 import ./filters { Filter }
 import ./line { ConversationId, LineNumber, is_oldest_first }
+import ./paging { PageAfter }
 import ./state { State }
 import ./status
 import ./summaries { SummaryPage }
-import ./views { LinesWanted }
 
 // A conversation is listed where its earliest waiting line is, so it's on this page or a later one
 // if that line is past the cursor.
@@ -34,9 +34,9 @@ spec fn are_listed_through(
   are_right and is_oldest_first(numbers) and misses_none
 }
 
-pub fn page(state: State, viewer_id: Str, filter: Filter, wanted: LinesWanted) -> SummaryPage {
+pub fn page(state: State, viewer_id: Str, filter: Filter, wanted: PageAfter) -> SummaryPage {
   claim any shown: List<LineNumber> {
-    are_listed_through(state, filter, wanted.after, shown, result.next)
+    are_listed_through(state, filter, wanted.after, shown, result.stopped_at)
       and result.summarizes(state, viewer_id, shown, wanted.limit)
   }
 
@@ -63,7 +63,7 @@ pub proof fn has_one_place(state: State, viewer_id: Text, id: ConversationId) {
 
 // Returns one more than a page's worth, if there are that many. It walks only the open lines, so
 // it never meets a resolved conversation.
-fn longest_waiting(state: State, filter: Filter, wanted: LinesWanted) -> List<LineNumber> {
+fn longest_waiting(state: State, filter: Filter, wanted: PageAfter) -> List<LineNumber> {
   claim are_listed_through(
     state,
     filter,

@@ -1,15 +1,13 @@
 // The lists of conversations, each with its unread count and its status.
 
 import json { Json }
-import server/http
 import ./filters { Filter }
 import ./line { ConversationId, LineNumber, is_newest_first }
+import ./paging { PageBefore, PageSize }
 import ./reading
 import ./state { State }
 import ./status { Status }
-import ./views { LineView, PageSize }
-
-pub data SummariesWanted is http.Query { before: LineNumber? = none, limit: PageSize = 50 }
+import ./views { LineView }
 
 pub data Summary {
   id: ConversationId,
@@ -58,9 +56,10 @@ pub fn summary(state: State, viewer_id: Str, id: ConversationId) -> Summary {
   }
 }
 
-// `next` is the `before` that asks for the following page, if there is one. In the queue, it's the
-// `after`.
-pub data SummaryPage is Json { conversations: List<Summary>, next: LineNumber? }
+// `stopped_at` is the line at which this page's last conversation is listed, if another page
+// follows.
+pub data SummaryPage { conversations: List<Summary>, stopped_at: LineNumber? }
+pub SummaryPage is Json { stopped_at as "next" }
 
 // Whose lines decide which conversations are listed, and in what order. That's anyone's in the
 // conversations that a filter admits, or one member's.
@@ -109,8 +108,8 @@ spec fn are_listed_through(
   are_right and is_newest_first(numbers) and misses_none
 }
 
-// Whether this page has a summary for the conversation of each of these lines. It has a `next` only
-// if it's full, and that's where it stopped.
+// Whether this page has a summary for the conversation of each of these lines. It says where it
+// stopped only if it's full.
 pub spec fn SummaryPage.summarizes(
   self,
   state: State,
@@ -119,7 +118,7 @@ pub spec fn SummaryPage.summarizes(
   limit: PageSize,
 ) -> Bool {
   numbers.size == @conversations.size <= limit
-    and (@next is none or (numbers.size == limit and @next == numbers.last()))
+    and (@stopped_at is none or (numbers.size == limit and @stopped_at == numbers.last()))
     and every at, summary in @conversations {
       state.is_in(numbers[at], summary.id) and summary.is_true_of(state, viewer_id)
     }
@@ -128,20 +127,20 @@ pub spec fn SummaryPage.summarizes(
 // A page of the conversations that these lines are in. Pass one more than `limit` if there is one.
 pub fn page_at(state: State, viewer_id: Str, found: [LineNumber], limit: PageSize) -> SummaryPage {
   claim result.summarizes(state, viewer_id, found.first_items(limit), limit)
-  claim (result.next is none) == (found.size <= limit)
+  claim (result.stopped_at is none) == (found.size <= limit)
 
-  (shown, next) = views.cut_page(found, limit)
+  (shown, stopped_at) = paging.cut(found, limit)
   SummaryPage {
     conversations: shown.map(
       number => summary(state, viewer_id, state.placement(number).place.conversation)
     ),
-    next,
+    stopped_at,
   }
 }
 
-pub fn page(state: State, viewer_id: Str, whose: Whose, wanted: SummariesWanted) -> SummaryPage {
+pub fn page(state: State, viewer_id: Str, whose: Whose, wanted: PageBefore) -> SummaryPage {
   claim any shown: List<LineNumber> {
-    are_listed_through(state, whose, wanted.before, shown, result.next)
+    are_listed_through(state, whose, wanted.before, shown, result.stopped_at)
       and result.summarizes(state, viewer_id, shown, wanted.limit)
   }
 
@@ -154,7 +153,7 @@ pub fn page(state: State, viewer_id: Str, whose: Whose, wanted: SummariesWanted)
 }
 
 // Returns one more than a page's worth, if there are that many.
-fn latest_of_anyone(state: State, filter: Filter, wanted: SummariesWanted) -> List<LineNumber> {
+fn latest_of_anyone(state: State, filter: Filter, wanted: PageBefore) -> List<LineNumber> {
   claim is_enough_for(state, :anyone(filter), wanted, result)
 
   whose = Whose.anyone(filter)
@@ -174,7 +173,7 @@ fn latest_of_anyone(state: State, filter: Filter, wanted: SummariesWanted) -> Li
 }
 
 // The same, going by one member's lines alone.
-fn latest_of_member(state: State, id: Str, wanted: SummariesWanted) -> List<LineNumber> {
+fn latest_of_member(state: State, id: Str, wanted: PageBefore) -> List<LineNumber> {
   claim is_enough_for(state, :member(id), wanted, result)
 
   whose = Whose.member(id)
@@ -191,12 +190,7 @@ fn latest_of_member(state: State, id: Str, wanted: SummariesWanted) -> List<Line
   found
 }
 
-spec fn is_enough_for(
-  state: State,
-  whose: Whose,
-  wanted: SummariesWanted,
-  found: [LineNumber],
-) -> Bool {
+spec fn is_enough_for(state: State, whose: Whose, wanted: PageBefore, found: [LineNumber]) -> Bool {
   last = if found.size > wanted.limit { found.last() } else { none }
   are_listed_through(state, whose, wanted.before, found, last)
 }
@@ -205,7 +199,7 @@ spec fn is_enough_for(
 spec fn is_found_so_far<V>(
   state: State,
   whose: Whose,
-  wanted: SummariesWanted,
+  wanted: PageBefore,
   found: [LineNumber],
   rest: SpecMap<LineNumber, V>,
 ) -> Bool {

@@ -2,15 +2,11 @@
 // sent by accident.
 
 import json { Json }
-import server/http
 import ./guess { Signal }
 import ./line { ConversationId, LineNumber, is_oldest_first }
+import ./paging { PageAfter }
 import ./reading
 import ./state { State }
-
-pub type PageSize = Int where 1 <= it <= 200
-
-pub data LinesWanted is http.Query { after: LineNumber? = none, limit: PageSize = 50 }
 
 pub type PlacedBy = guess | reply | agent | author
 
@@ -27,8 +23,9 @@ pub data LineView is Json {
   is_read: Bool,
 }
 
-// `next` is the `after` that asks for the following page, if there is one.
-pub data LinePage is Json { lines: List<LineView>, next: LineNumber? }
+// `stopped_at` is this page's last line, if another page follows.
+pub data LinePage { lines: List<LineView>, stopped_at: LineNumber? }
+pub LinePage is Json { stopped_at as "next" }
 
 // Whether this view shows its line as it's stored, and as read just if the viewer has read it.
 pub spec fn LineView.is_true_of(self, state: State, viewer_id: Str) -> Bool {
@@ -70,12 +67,6 @@ pub fn line_view(state: State, viewer_id: Str, number: LineNumber) -> LineView {
   }
 }
 
-// Returns a page's numbers and its `next`. Pass one more number than `limit` if there is one, to
-// show that another page follows.
-pub fn cut_page(numbers: [LineNumber], limit: PageSize) -> ([LineNumber], LineNumber?) {
-  if numbers.size > limit { (numbers[..limit], numbers[limit - 1]) } else { (numbers, none) }
-}
-
 // Whether the line is in the conversation `only`, or with none in the channel, and past the cursor.
 pub spec fn is_listed(
   state: State,
@@ -88,13 +79,13 @@ pub spec fn is_listed(
 }
 
 // Whether this page has the listed lines and no others, in the channel's order. It stops short of
-// the last one only if it's full, and then `next` is where it stopped.
+// the last one only if it's full, and then says where.
 pub spec fn LinePage.is_true_of(
   self,
   state: State,
   viewer_id: Str,
   only: ConversationId?,
-  wanted: LinesWanted,
+  wanted: PageAfter,
 ) -> Bool {
   are_right = every view in @lines {
     is_listed(state, only, wanted.after, view.number) and view.is_true_of(state, viewer_id)
@@ -106,11 +97,11 @@ pub spec fn LinePage.is_true_of(
 
   misses_none = every number: LineNumber {
     if is_listed(state, only, wanted.after, number) {
-      (@next is some(last) and last < number) or any view in @lines { view.number == number }
+      (@stopped_at is some(last) and last < number) or any view in @lines { view.number == number }
     }
   }
 
-  ends_right = if @next is some(last) {
+  ends_right = if @stopped_at is some(last) {
     @lines.size == wanted.limit and @lines[wanted.limit - 1].number == last
   } else {
     @lines.size <= wanted.limit
@@ -124,13 +115,13 @@ pub fn line_page(
   state: State,
   viewer_id: Str,
   only: ConversationId?,
-  wanted: LinesWanted,
+  wanted: PageAfter,
 ) -> LinePage {
   claim result.is_true_of(state, viewer_id, only, wanted)
 
   numbers = first_listed(state, only, wanted.after, wanted.limit + 1)
-  (shown, next) = cut_page(numbers, wanted.limit)
-  LinePage { lines: shown.map(number => line_view(state, viewer_id, number)), next }
+  (shown, stopped_at) = paging.cut(numbers, wanted.limit)
+  LinePage { lines: shown.map(number => line_view(state, viewer_id, number)), stopped_at }
 }
 
 fn first_listed(
@@ -157,7 +148,7 @@ fn first_listed(
 }
 
 // A page of the conversation that has this member's latest line.
-pub fn own_page(state: State, member_id: Str, wanted: LinesWanted) -> LinePage {
+pub fn own_page(state: State, member_id: Str, wanted: PageAfter) -> LinePage {
   claim every latest: LineNumber {
     if state.is_by(latest, member_id)
         and every number: LineNumber { number <= latest or not state.is_by(number, member_id) } {
@@ -169,7 +160,7 @@ pub fn own_page(state: State, member_id: Str, wanted: LinesWanted) -> LinePage {
   claim result.lines.is_empty() or any number: LineNumber { state.is_by(number, member_id) }
 
   [latest] = state.lines.all_with_key(it => it.author, member_id).reversed().limit(1).keys()
-    else return LinePage { lines: [], next: none }
+    else return LinePage { lines: [], stopped_at: none }
 
   line_page(state, member_id, state.placement(latest).place.conversation, wanted)
 }
