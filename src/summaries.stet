@@ -87,7 +87,7 @@ spec fn is_latest(state: State, whose: Whose, number: LineNumber) -> Bool {
 // A conversation is listed where that line is, so it's on this page or a later one if the line is
 // before the cursor.
 spec fn is_listed(state: State, whose: Whose, before: LineNumber?, number: LineNumber) -> Bool {
-  is_latest(state, whose, number) and if before is some(cursor) { number < cursor } else { true }
+  is_latest(state, whose, number) and is_before(number, before)
 }
 
 // Whether `numbers` are the listed lines, newest first, with none left out but those beyond `last`.
@@ -144,77 +144,96 @@ pub fn page(state: State, viewer_id: Str, whose: Whose, wanted: PageBefore) -> S
       and result.summarizes(state, viewer_id, shown, wanted.limit)
   }
 
-  found = match whose {
-    :anyone(filter) => latest_of_anyone(state, filter, wanted)
-    :member(id) => latest_of_member(state, id, wanted)
-  }
-
-  page_at(state, viewer_id, found, wanted.limit)
+  page_at(state, viewer_id, latest_lines(state, whose, wanted), wanted.limit)
 }
 
-// Returns one more than a page's worth, if there are that many.
-fn latest_of_anyone(state: State, filter: Filter, wanted: PageBefore) -> List<LineNumber> {
-  claim is_enough_for(state, :anyone(filter), wanted, result)
+// The listed lines, newest first. Returns one more than a page's worth, if there are that many.
+fn latest_lines(state: State, whose: Whose, wanted: PageBefore) -> List<LineNumber> {
+  claim are_listed_through(
+    state,
+    whose,
+    wanted.before,
+    result,
+    if result.size > wanted.limit { result.last() } else { none },
+  )
 
-  whose = Whose.anyone(filter)
-  var found = List<LineNumber>()
-  for row in state.placements.all().before(wanted.before).reversed() {
-    invariant is_found_so_far(state, whose, wanted, found, _rest.rows_left())
+  var found = List<LineNumber>(), cursor = wanted.before
+  loop {
+    invariant found.size <= wanted.limit
+      and is_found_down_to(state, whose, wanted.before, found, cursor)
 
-    if not is_followed(state, whose, row.key())
-        and filter.passes(state, row.value().place.conversation) {
-      found.push(row.key())
+    batch = lines_before(state, whose, cursor)
+    for done, number in batch {
+      invariant found.size <= wanted.limit
+        and is_found_down_to(state, whose, wanted.before, found, batch[..done].last() else cursor)
+
+      if not is_followed(state, whose, number) and passes(state, whose, number) {
+        found.push(number)
+      }
+
+      if found.size > wanted.limit { return found }
     }
 
-    if found.size > wanted.limit { break }
+    cursor = batch.last() else return found
+  }
+}
+
+// How many lines are fetched at a time. Any number gives the same pages.
+const batch_size = 64
+
+// The next few lines that could count, newest first.
+fn lines_before(state: State, whose: Whose, cursor: LineNumber?) -> List<LineNumber> {
+  claim is_newest_first(result)
+  claim every number in result {
+    is_before(number, cursor) and (whose is :anyone(_) or counts(state, whose, number))
   }
 
-  found
-}
-
-// The same, going by one member's lines alone.
-fn latest_of_member(state: State, id: Str, wanted: PageBefore) -> List<LineNumber> {
-  claim is_enough_for(state, :member(id), wanted, result)
-
-  whose = Whose.member(id)
-  var found = List<LineNumber>()
-  for row in state.lines.all_with_key(it => it.author, id).before(wanted.before).reversed() {
-    invariant is_found_so_far(state, whose, wanted, found, _rest.rows_left())
-
-    prove state.is_by(row.key(), id)
-    prove if wanted.before is some(cursor) { row.key() < cursor }
-    if not is_followed(state, whose, row.key()) { found.push(row.key()) }
-    if found.size > wanted.limit { break }
+  claim every number: LineNumber {
+    if counts(state, whose, number) and is_before(number, cursor) {
+      result.has(number) or (result.last() is some(last) and number < last)
+    }
   }
 
-  found
+  match whose {
+    :anyone(_) => state.placements.all().before(cursor).reversed().limit(batch_size).keys()
+    :member(id) => state.lines
+      .all_with_key(it => it.author, id)
+      .before(cursor)
+      .reversed()
+      .limit(batch_size)
+      .keys()
+  }
 }
 
-spec fn is_enough_for(state: State, whose: Whose, wanted: PageBefore, found: [LineNumber]) -> Bool {
-  last = if found.size > wanted.limit { found.last() } else { none }
-  are_listed_through(state, whose, wanted.before, found, last)
+fn passes(state: State, whose: Whose, number: LineNumber) -> Bool {
+  match whose {
+    :anyone(filter) => filter.passes(state, state.placement(number).place.conversation)
+    :member(_) => true
+  }
 }
 
-// Whether `found` has the listed lines that a backward walk has passed, with `rest` still to come.
-spec fn is_found_so_far<V>(
+spec fn is_before(number: LineNumber, cursor: LineNumber?) -> Bool {
+  if cursor is some(end) { number < end } else { true }
+}
+
+// Whether `found` has just the listed lines that aren't before `cursor`, newest first.
+spec fn is_found_down_to(
   state: State,
   whose: Whose,
-  wanted: PageBefore,
+  before: LineNumber?,
   found: [LineNumber],
-  rest: SpecMap<LineNumber, V>,
+  cursor: LineNumber?,
 ) -> Bool {
-  are_right = every number in found { is_listed(state, whose, wanted.before, number) }
-  misses_none = every number: LineNumber {
-    if rest.has(number) {
-      (whose is :anyone(_) or counts(state, whose, number))
-        and (if wanted.before is some(cursor) { number < cursor } else { true })
-        and every done in found { number < done }
-    } else {
-      found.has(number) or not is_listed(state, whose, wanted.before, number)
-    }
+  are_right = every number in found {
+    is_listed(state, whose, before, number) and not is_before(number, cursor)
   }
 
-  found.size <= wanted.limit and are_right and is_newest_first(found) and misses_none
+  misses_none = every number: LineNumber {
+    if is_listed(state, whose, before, number) { found.has(number) or is_before(number, cursor) }
+  }
+
+  is_on_page = if before is some(start) { cursor is some(end) and end <= start } else { true }
+  are_right and is_newest_first(found) and misses_none and is_on_page
 }
 
 // Whether a line that counts comes after this one in its conversation.
