@@ -53,12 +53,12 @@ fn list_all(
   by_status: StatusWanted,
   by_owner: OwnerWanted,
 ) -> SummaryPage {
-  filter = Filter { viewer_id: agent.caller.id, status: by_status.status, owner: by_owner.owner }
+  filter = Filter { status: by_status.status, owner: by_owner.owner }
   database.read(request, state => summaries.page(state, agent.caller.id, :anyone(filter), wanted))
 }
 
 fn list_own(caller: SignedIn<Text>, request: Request, wanted: PageBefore) -> SummaryPage {
-  database.read(request, state => summaries.page(state, caller.id, :member(caller.id), wanted))
+  database.read(request, state => summaries.page(state, caller.id, :viewer, wanted))
 }
 
 fn list_waiting(
@@ -67,7 +67,7 @@ fn list_waiting(
   wanted: PageAfter,
   by_owner: OwnerWanted,
 ) -> SummaryPage {
-  filter = Filter { viewer_id: agent.caller.id, owner: by_owner.owner }
+  filter = Filter { owner: by_owner.owner }
   database.read(request, state => queue.page(state, agent.caller.id, filter, wanted))
 }
 

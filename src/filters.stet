@@ -16,21 +16,21 @@ pub OwnerWanted is http.Query { null_is_none = false }
 pub type Owned = me | nobody
 pub Owned is http.Query { nobody as "none" }
 
-pub data Filter { viewer_id: Text, status: Status? = none, owner: Owned? = none }
+pub data Filter { status: Status? = none, owner: Owned? = none }
 
-pub spec fn Filter.admits(self, state: State, id: ConversationId) -> Bool {
+pub spec fn Filter.admits(self, state: State, viewer_id: Str, id: ConversationId) -> Bool {
   owner = state.owners.row(id)
   (if @status is some(wanted) { wanted.is_true_of(state, id) } else { true })
-    and (if @owner is some(:me) { owner?.id == @viewer_id } else { true })
+    and (if @owner is some(:me) { owner?.id == viewer_id } else { true })
     and (if @owner is some(:nobody) { owner is none } else { true })
 }
 
-pub fn Filter.passes(self, state: State, id: ConversationId) -> Bool {
-  claim result == @admits(state, id)
+pub fn Filter.passes(self, state: State, viewer_id: Str, id: ConversationId) -> Bool {
+  claim result == @admits(state, viewer_id, id)
 
   has_owner_wanted = match @owner {
     none => true
-    some(:me) => state.owners.get(id)?.id == @viewer_id
+    some(:me) => state.owners.get(id)?.id == viewer_id
     some(:nobody) => not state.owners.has(id)
   }
 

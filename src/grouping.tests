@@ -477,7 +477,7 @@ test "an open line that its author split off is in the queue just until an agent
       }
     }
 
-    waiting = queue.page(state, "dana", Filter { viewer_id: "dana" }, PageAfter {}).conversations
+    waiting = queue.page(state, "dana", Filter {}, PageAfter {}).conversations
     for split, line_count in line_count_at_split {
       placement = state.placement(split)
       if placement.place.basis is :correction or not placement.closings.is_open() { continue }

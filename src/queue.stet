@@ -9,24 +9,31 @@ import ./summaries { SummaryPage }
 
 // A conversation is listed where its earliest waiting line is, so it's on this page or a later one
 // if that line is past the cursor.
-spec fn is_listed(state: State, filter: Filter, after: LineNumber?, number: LineNumber) -> Bool {
+spec fn is_listed(
+  state: State,
+  viewer_id: Str,
+  filter: Filter,
+  after: LineNumber?,
+  number: LineNumber,
+) -> Bool {
   state.placements.row(number) is some(placement)
     and status.waits_longest(state, number, placement.place.conversation)
-    and filter.admits(state, placement.place.conversation)
+    and filter.admits(state, viewer_id, placement.place.conversation)
     and if after is some(cursor) { cursor < number } else { true }
 }
 
 // Whether `numbers` are the listed lines, oldest first, with none left out but those beyond `last`.
 spec fn are_listed_through(
   state: State,
+  viewer_id: Str,
   filter: Filter,
   after: LineNumber?,
   numbers: [LineNumber],
   last: LineNumber?,
 ) -> Bool {
-  are_right = every number in numbers { is_listed(state, filter, after, number) }
+  are_right = every number in numbers { is_listed(state, viewer_id, filter, after, number) }
   misses_none = every number: LineNumber {
-    if is_listed(state, filter, after, number) {
+    if is_listed(state, viewer_id, filter, after, number) {
       numbers.has(number) or (last is some(end) and end < number)
     }
   }
@@ -36,7 +43,7 @@ spec fn are_listed_through(
 
 pub fn page(state: State, viewer_id: Str, filter: Filter, wanted: PageAfter) -> SummaryPage {
   claim any shown: List<LineNumber> {
-    are_listed_through(state, filter, wanted.after, shown, result.stopped_at)
+    are_listed_through(state, viewer_id, filter, wanted.after, shown, result.stopped_at)
       and result.summarizes(state, viewer_id, shown, wanted.limit)
   }
 
@@ -46,7 +53,12 @@ pub fn page(state: State, viewer_id: Str, filter: Filter, wanted: PageAfter) -> 
       and every earlier in 0..later { result.conversations[earlier].id != summary.id }
   }
 
-  summaries.page_at(state, viewer_id, longest_waiting(state, filter, wanted), wanted.limit)
+  summaries.page_at(
+    state,
+    viewer_id,
+    longest_waiting(state, viewer_id, filter, wanted),
+    wanted.limit,
+  )
 }
 
 // Nobody is forgotten: a conversation that's shown as waiting has just one line to be listed at.
@@ -54,7 +66,7 @@ pub proof fn has_one_place(state: State, viewer_id: Text, id: ConversationId) {
   claim if status.of(state, id) returns shown {
     if status.first_waiting(state, id) returns first {
       (shown is :waiting) == (first is not none) and every number: LineNumber {
-        (state.is_in(number, id) and is_listed(state, Filter { viewer_id }, none, number))
+        (state.is_in(number, id) and is_listed(state, viewer_id, Filter {}, none, number))
           == (number == first)
       }
     }
@@ -63,9 +75,15 @@ pub proof fn has_one_place(state: State, viewer_id: Text, id: ConversationId) {
 
 // Returns one more than a page's worth, if there are that many. It walks only the open lines, so
 // it never meets a resolved conversation.
-fn longest_waiting(state: State, filter: Filter, wanted: PageAfter) -> List<LineNumber> {
+fn longest_waiting(
+  state: State,
+  viewer_id: Str,
+  filter: Filter,
+  wanted: PageAfter,
+) -> List<LineNumber> {
   claim are_listed_through(
     state,
+    viewer_id,
     filter,
     wanted.after,
     result,
@@ -75,13 +93,13 @@ fn longest_waiting(state: State, filter: Filter, wanted: PageAfter) -> List<Line
   var found = List<LineNumber>(), waiting_since = Map<ConversationId, LineNumber?>()
   for row in state.placements.all_with_key(it => it.is_open, true).after(wanted.after) {
     invariant found.size <= wanted.limit and is_oldest_first(found)
-    invariant every number in found { is_listed(state, filter, wanted.after, number) }
+    invariant every number in found { is_listed(state, viewer_id, filter, wanted.after, number) }
     invariant every number: LineNumber {
       if _rest.rows_left().has(number) {
         (if wanted.after is some(cursor) { cursor < number } else { true })
           and every done in found { done < number }
       } else {
-        found.has(number) or not is_listed(state, filter, wanted.after, number)
+        found.has(number) or not is_listed(state, viewer_id, filter, wanted.after, number)
       }
     }
 
@@ -91,7 +109,7 @@ fn longest_waiting(state: State, filter: Filter, wanted: PageAfter) -> List<Line
 
     id = row.value().place.conversation
     first = waiting_since.get_or_insert_by(id, () => status.first_waiting(state, id))
-    if first == row.key() and filter.passes(state, id) { found.push(row.key()) }
+    if first == row.key() and filter.passes(state, viewer_id, id) { found.push(row.key()) }
     if found.size > wanted.limit { break }
   }
 

@@ -62,45 +62,48 @@ pub data SummaryPage { conversations: List<Summary>, stopped_at: LineNumber? }
 pub SummaryPage is Json { stopped_at as "next" }
 
 // Whose lines decide which conversations are listed, and in what order. That's anyone's in the
-// conversations that a filter admits, or one member's.
-pub type Whose = anyone(Filter) | member(Text)
+// conversations that a filter admits, or the viewer's own.
+pub type Whose = anyone(Filter) | viewer
 
-spec fn counts(state: State, whose: Whose, number: LineNumber) -> Bool {
-  match whose {
+// One list, as one member sees it.
+data Listing { viewer_id: Text, whose: Whose }
+
+spec fn counts(state: State, listing: Listing, number: LineNumber) -> Bool {
+  match listing.whose {
     :anyone(filter) => state.placements.row(number) is some(placement)
-      and filter.admits(state, placement.place.conversation)
-    :member(id) => state.is_by(number, id)
+      and filter.admits(state, listing.viewer_id, placement.place.conversation)
+    :viewer => state.is_by(number, listing.viewer_id)
   }
 }
 
 // Whether this is the latest line that counts in its conversation.
-spec fn is_latest(state: State, whose: Whose, number: LineNumber) -> Bool {
-  counts(state, whose, number)
+spec fn is_latest(state: State, listing: Listing, number: LineNumber) -> Bool {
+  counts(state, listing, number)
     and state.placements.row(number) is some(placement)
     and every later: LineNumber {
       if number < later and state.is_in(later, placement.place.conversation) {
-        not counts(state, whose, later)
+        not counts(state, listing, later)
       }
     }
 }
 
 // A conversation is listed where that line is, so it's on this page or a later one if the line is
 // before the cursor.
-spec fn is_listed(state: State, whose: Whose, before: LineNumber?, number: LineNumber) -> Bool {
-  is_latest(state, whose, number) and is_before(number, before)
+spec fn is_listed(state: State, listing: Listing, before: LineNumber?, number: LineNumber) -> Bool {
+  is_latest(state, listing, number) and is_before(number, before)
 }
 
 // Whether `numbers` are the listed lines, newest first, with none left out but those beyond `last`.
 spec fn are_listed_through(
   state: State,
-  whose: Whose,
+  listing: Listing,
   before: LineNumber?,
   numbers: [LineNumber],
   last: LineNumber?,
 ) -> Bool {
-  are_right = every number in numbers { is_listed(state, whose, before, number) }
+  are_right = every number in numbers { is_listed(state, listing, before, number) }
   misses_none = every number: LineNumber {
-    if is_listed(state, whose, before, number) {
+    if is_listed(state, listing, before, number) {
       numbers.has(number) or (last is some(end) and number < end)
     }
   }
@@ -140,18 +143,19 @@ pub fn page_at(state: State, viewer_id: Str, found: [LineNumber], limit: PageSiz
 
 pub fn page(state: State, viewer_id: Str, whose: Whose, wanted: PageBefore) -> SummaryPage {
   claim any shown: List<LineNumber> {
-    are_listed_through(state, whose, wanted.before, shown, result.stopped_at)
+    are_listed_through(state, Listing { viewer_id, whose }, wanted.before, shown, result.stopped_at)
       and result.summarizes(state, viewer_id, shown, wanted.limit)
   }
 
-  page_at(state, viewer_id, latest_lines(state, whose, wanted), wanted.limit)
+  found = latest_lines(state, Listing { viewer_id, whose }, wanted)
+  page_at(state, viewer_id, found, wanted.limit)
 }
 
 // The listed lines, newest first. Returns one more than a page's worth, if there are that many.
-fn latest_lines(state: State, whose: Whose, wanted: PageBefore) -> List<LineNumber> {
+fn latest_lines(state: State, listing: Listing, wanted: PageBefore) -> List<LineNumber> {
   claim are_listed_through(
     state,
-    whose,
+    listing,
     wanted.before,
     result,
     if result.size > wanted.limit { result.last() } else { none },
@@ -160,14 +164,14 @@ fn latest_lines(state: State, whose: Whose, wanted: PageBefore) -> List<LineNumb
   var found = List<LineNumber>(), cursor = wanted.before
   loop {
     invariant found.size <= wanted.limit
-      and is_found_down_to(state, whose, wanted.before, found, cursor)
+      and is_found_down_to(state, listing, wanted.before, found, cursor)
 
-    batch = lines_before(state, whose, cursor)
+    batch = lines_before(state, listing, cursor)
     for done, number in batch {
       invariant found.size <= wanted.limit
-        and is_found_down_to(state, whose, wanted.before, found, batch[..done].last() else cursor)
+        and is_found_down_to(state, listing, wanted.before, found, batch[..done].last() else cursor)
 
-      if not is_followed(state, whose, number) and passes(state, whose, number) {
+      if not is_followed(state, listing, number) and passes(state, listing, number) {
         found.push(number)
       }
 
@@ -182,22 +186,22 @@ fn latest_lines(state: State, whose: Whose, wanted: PageBefore) -> List<LineNumb
 const batch_size = 64
 
 // The next few lines that could count, newest first.
-fn lines_before(state: State, whose: Whose, cursor: LineNumber?) -> List<LineNumber> {
+fn lines_before(state: State, listing: Listing, cursor: LineNumber?) -> List<LineNumber> {
   claim is_newest_first(result)
   claim every number in result {
-    is_before(number, cursor) and (whose is :anyone(_) or counts(state, whose, number))
+    is_before(number, cursor) and (listing.whose is :anyone(_) or counts(state, listing, number))
   }
 
   claim every number: LineNumber {
-    if counts(state, whose, number) and is_before(number, cursor) {
+    if counts(state, listing, number) and is_before(number, cursor) {
       result.has(number) or (result.last() is some(last) and number < last)
     }
   }
 
-  match whose {
+  match listing.whose {
     :anyone(_) => state.placements.all().before(cursor).reversed().limit(batch_size).keys()
-    :member(id) => state.lines
-      .all_with_key(it => it.author, id)
+    :viewer => state.lines
+      .all_with_key(it => it.author, listing.viewer_id)
       .before(cursor)
       .reversed()
       .limit(batch_size)
@@ -205,10 +209,11 @@ fn lines_before(state: State, whose: Whose, cursor: LineNumber?) -> List<LineNum
   }
 }
 
-fn passes(state: State, whose: Whose, number: LineNumber) -> Bool {
-  match whose {
-    :anyone(filter) => filter.passes(state, state.placement(number).place.conversation)
-    :member(_) => true
+fn passes(state: State, listing: Listing, number: LineNumber) -> Bool {
+  match listing.whose {
+    :anyone(filter) =>
+      filter.passes(state, listing.viewer_id, state.placement(number).place.conversation)
+    :viewer => true
   }
 }
 
@@ -219,17 +224,17 @@ spec fn is_before(number: LineNumber, cursor: LineNumber?) -> Bool {
 // Whether `found` has just the listed lines that aren't before `cursor`, newest first.
 spec fn is_found_down_to(
   state: State,
-  whose: Whose,
+  listing: Listing,
   before: LineNumber?,
   found: [LineNumber],
   cursor: LineNumber?,
 ) -> Bool {
   are_right = every number in found {
-    is_listed(state, whose, before, number) and not is_before(number, cursor)
+    is_listed(state, listing, before, number) and not is_before(number, cursor)
   }
 
   misses_none = every number: LineNumber {
-    if is_listed(state, whose, before, number) { found.has(number) or is_before(number, cursor) }
+    if is_listed(state, listing, before, number) { found.has(number) or is_before(number, cursor) }
   }
 
   is_on_page = if before is some(start) { cursor is some(end) and end <= start } else { true }
@@ -237,20 +242,20 @@ spec fn is_found_down_to(
 }
 
 // Whether a line that counts comes after this one in its conversation.
-fn is_followed(state: State, whose: Whose, number: LineNumber) -> Bool {
-  claim if counts(state, whose, number) { result == not is_latest(state, whose, number) }
+fn is_followed(state: State, listing: Listing, number: LineNumber) -> Bool {
+  claim if counts(state, listing, number) { result == not is_latest(state, listing, number) }
 
   id = state.placement(number).place.conversation
   for row in state.placements.all_with_key(it => it.conversation, id).after(number) {
     invariant every later: LineNumber {
-      if number < later and state.is_in(later, id) and counts(state, whose, later) {
+      if number < later and state.is_in(later, id) and counts(state, listing, later) {
         _rest.rows_left().has(later)
       }
     }
 
-    match whose {
+    match listing.whose {
       :anyone(_) => return true
-      :member(member_id) => if state.line(row.key()).author.id == member_id { return true }
+      :viewer => if state.author(row.key()).id == listing.viewer_id { return true }
     }
   }
 
