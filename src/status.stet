@@ -43,7 +43,15 @@ pub spec fn Status.is_true_of(self, state: State, id: ConversationId) -> Bool {
 pub fn of(state: State, id: ConversationId) -> Status {
   claim result.is_true_of(state, id)
 
-  if first_waiting(state, id) is not none { return :waiting }
+  given(state, id, first_waiting(state, id))
+}
+
+// The same, for a caller who has already found the first waiting line.
+pub fn given(state: State, id: ConversationId, first: LineNumber?) -> Status {
+  proved require is_first_waiting(state, id, first)
+  claim result.is_true_of(state, id)
+
+  if first is not none { return :waiting }
   for row in state.placements.all_with_key(it => it.conversation, id).reversed() {
     if row.value().closings.is_open() { return :answered }
   }

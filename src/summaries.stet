@@ -44,10 +44,11 @@ pub fn summary(state: State, viewer_id: Str, id: ConversationId) -> Summary {
   claim result.id == id and result.is_true_of(state, viewer_id)
 
   numbers = state.lines_in(id)
+  first_waiting = status.first_waiting(state, id)
   Summary {
     id,
-    status: status.of(state, id),
-    waiting_since: status.first_waiting(state, id).map(number => state.line(number).at),
+    status: status.given(state, id, first_waiting),
+    waiting_since: first_waiting.map(number => state.line(number).at),
     owner: state.owners.get(id)?.name,
     line_count: numbers.size,
     unread: numbers.count(number => not reading.has_read(state, viewer_id, number)),
