@@ -200,13 +200,24 @@ fn lines_before(state: State, listing: Listing, cursor: LineNumber?) -> List<Lin
   }
 
   match listing.whose {
-    :anyone(_) => state.placements.all().before(cursor).reversed().limit(batch_size).keys()
-    :viewer => state.lines
-      .all_with_key(it => it.author, listing.viewer_id)
-      .before(cursor)
-      .reversed()
-      .limit(batch_size)
-      .keys()
+    :anyone(_) => {
+      rows = state.placements.all().before(cursor)
+      prove every number: LineNumber {
+        rows.plan.rows.has(number)
+          == (state.placements.row(number) is not none and is_before(number, cursor))
+      }
+
+      rows.reversed().limit(batch_size).keys()
+    }
+    :viewer => {
+      rows = state.lines.all_with_key(it => it.author, listing.viewer_id).before(cursor)
+      prove every number: LineNumber {
+        rows.plan.rows.has(number)
+          == (state.is_by(number, listing.viewer_id) and is_before(number, cursor))
+      }
+
+      rows.reversed().limit(batch_size).keys()
+    }
   }
 }
 
