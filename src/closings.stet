@@ -3,46 +3,55 @@
 // A guess can be made again long after its line was posted, and has to see the earlier lines as
 // they were then. So the whole history is kept, and each time in it is given as the channel's
 // latest line.
-
-import ./line { LineNumber }
+part of placement
 
 // A time when a line was closed, given as the lines that were posted meanwhile.
 pub data Closing { after: LineNumber, through: LineNumber }
 
-pub data Closings {
-  closed_after: LineNumber? = none,  // This is none while the line is open.
-  past: List<Closing> = [],
-}
+pub fn Placement.is_open(self) -> Bool { @closed_after is none }
 
-pub fn Closings.is_open(self) -> Bool { @closed_after is none }
+// The channel's latest line at the time when this one was closed, or none while it's open.
+pub fn Placement.closing_time(self) -> LineNumber? { @closed_after }
 
 // Whether the line was closed when line `number` was posted.
-pub fn Closings.was_closed_at(self, number: LineNumber) -> Bool {
-  claim result == counts_as_closed(self, number)
+pub fn Placement.was_closed_at(self, number: LineNumber) -> Bool {
+  claim result == counts_as_closed(@closings(), number)
 
   (@closed_after is some(latest) and latest < number)
-    or @past.any(closing => closing.after < number <= closing.through)
+    or @past_closings.any(closing => closing.after < number <= closing.through)
 }
 
 // Closes an open line, for the lines that come after `latest`.
-pub fn Closings.close(edit self, latest: LineNumber) {
+pub fn Placement.close(edit self, latest: LineNumber) {
   proved require @closed_after is none
+  claim is_closing(@closings(), (old self).closings(), Int(latest))
 
   @closed_after = latest
 }
 
 // Opens the line, for the lines that come after `latest`.
-pub fn Closings.reopen(edit self, latest: LineNumber) {
-  claim is_reopening(self, old self, Int(latest))
+pub fn Placement.reopen(edit self, latest: LineNumber) {
+  claim is_reopening(@closings(), (old self).closings(), Int(latest))
 
   if @closed_after is some(after) and after < latest {
-    @past.push(Closing { after, through: latest })
+    @past_closings.push(Closing { after, through: latest })
   }
 
   @closed_after = none
 }
 
 // The rest is for claims.
+
+// A line's whole history, as one value.
+pub data Closings { closed_after: LineNumber?, past: List<Closing> }
+
+pub spec fn Placement.closings(self) -> Closings {
+  Closings { closed_after: @closed_after, past: @past_closings }
+}
+
+pub spec fn is_open_now(closings: Closings?) -> Bool {
+  closings is some(history) and history.closed_after is none
+}
 
 // Whether a guess about line `guessed` has to take the line with this history for closed.
 pub spec fn counts_as_closed(closings: Closings?, guessed: LineNumber) -> Bool {
@@ -58,13 +67,18 @@ spec fn falls_in_past(closings: Closings?, guessed: LineNumber) -> Bool {
 // Whether a guess about line `guessed` sees the line just as it is now, with no past in the way.
 pub spec fn shows_present(closings: Closings, guessed: LineNumber) -> Bool {
   not falls_in_past(closings, guessed)
-    and counts_as_closed(closings, guessed) == (closings.closed_after is not none)
+    and counts_as_closed(closings, guessed) == not is_open_now(closings)
+}
+
+// Whether `now` is `was`, but closed as of the last of `line_count` lines.
+pub spec fn is_closing(now: Closings?, was: Closings?, line_count: Int) -> Bool {
+  now?.past == was?.past and now?.closed_after is some(latest) and Int(latest) == line_count
 }
 
 // Whether `now` is open, and the guesses about the first `line_count` lines see it as they saw
 // `was`.
 pub spec fn is_reopening(now: Closings?, was: Closings?, line_count: Int) -> Bool {
-  now is some(history) and history.closed_after is none and every guessed: LineNumber {
+  is_open_now(now) and every guessed: LineNumber {
     if Int(guessed) <= line_count {
       counts_as_closed(now, guessed) == counts_as_closed(was, guessed)
     } else {

@@ -13,11 +13,10 @@ part grouping/settled
 
 import error
 import unicode
-import ./closings { counts_as_closed, is_reopening }
 import ./clues { WholeName }
 import ./guess { Earlier }
 import ./line { Author, ConversationId, Line, LineNumber, LineText }
-import ./placement { Basis, Place, Placement }
+import ./placement { Place, Placement, counts_as_closed, is_reopening }
 import ./rules/ids { is_well_grouped }
 import ./rules/replies { replies_follow, replies_follow_except_to }
 import ./state { Review, State }

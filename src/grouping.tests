@@ -26,7 +26,7 @@ fn say(edit state: State, name: Str, text: LineText, reply_to: Int? = none) {
 }
 
 fn conversations(state: State) -> List<Int> {
-  state.placements.all().map(row => Int(row.value().place.conversation))
+  state.placements.all().map(row => Int(row.value().conversation))
 }
 
 fn laptop_and_printer() -> State {
@@ -146,7 +146,7 @@ test "no guess takes a conversation away from the line that an agent moved to it
 fn corrected_lines(state: State) -> List<Int> {
   state.placements.all()
     .keys()
-    .filter(number => state.placement(number).place.basis is :correction)
+    .filter(number => state.placement(number).basis is :correction)
     .map(number => Int(number))
 }
 
@@ -207,7 +207,7 @@ test "an author can't part their line from one that an agent has moved to it" {
 test "a split that was stored without its time is answered by any agent's line after it" {
   var state = badge_split_off()
   expect status.of(state, ConversationId(3)) is :waiting
-  state.set_place(LineNumber(3), Place { conversation: ConversationId(3), basis: :own_split(none) })
+  state.set_place(LineNumber(3), Place { conversation: ConversationId(3), basis: :own_split })
   expect status.of(state, ConversationId(3)) is :answered
 }
 
@@ -220,7 +220,7 @@ fn read_and_resolve(edit state: State, conversation: Int) {
 fn closed_lines(state: State) -> List<Int> {
   state.placements.all()
     .keys()
-    .filter(number => not state.placement(number).closings.is_open())
+    .filter(number => not state.placement(number).is_open())
     .map(number => Int(number))
 }
 
@@ -305,7 +305,7 @@ test "a busy morning is untangled" {
     [problem, second, name, text] = row.split('|').list() else panic("a row has four parts")
     at = Moment.from_seconds(second.to_int() else panic("a second is a number"))
     number = add_line(edit state, Draft { author: author_named(name), at, text })
-    conversation = state.placement(number).place.conversation
+    conversation = state.placement(number).conversation
     if opened.get_or_insert(problem, conversation) != conversation { misplaced.push(text) }
   }
 
@@ -471,7 +471,7 @@ test "an open line that its author split off is in the queue just until an agent
     match rng.below(6) {
       0 => read_and_resolve(edit state, pick(edit rng, ids))
       1 => move_to(edit state, Int(number), pick(edit rng, ids))
-      else => if state.placement(number).place.basis is :guess(_) {
+      else => if state.placement(number).basis is :guess(_) {
         expect split_by(edit state, state.author(number).id, Int(number))
         line_count_at_split[number] = ids.size
       }
@@ -480,11 +480,10 @@ test "an open line that its author split off is in the queue just until an agent
     waiting = queue.page(state, "dana", Filter {}, PageAfter {}).conversations
     for split, line_count in line_count_at_split {
       placement = state.placement(split)
-      if placement.place.basis is :correction or not placement.closings.is_open() { continue }
-      is_answered = state.lines_in(placement.place.conversation)
+      if placement.basis is :correction or not placement.is_open() { continue }
+      is_answered = state.lines_in(placement.conversation)
         .any(other => Int(other) > line_count and state.author(other).is_agent)
-      since =
-        waiting.first_where(summary => summary.id == placement.place.conversation)?.waiting_since
+      since = waiting.first_where(summary => summary.id == placement.conversation)?.waiting_since
       expect (since == state.line(split).at) == not is_answered
     }
   }

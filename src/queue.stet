@@ -17,8 +17,8 @@ spec fn is_listed(
   number: LineNumber,
 ) -> Bool {
   state.placements.row(number) is some(placement)
-    and status.waits_longest(state, number, placement.place.conversation)
-    and filter.admits(state, viewer_id, placement.place.conversation)
+    and status.waits_longest(state, number, placement.conversation)
+    and filter.admits(state, viewer_id, placement.conversation)
     and if after is some(cursor) { cursor < number } else { true }
 }
 
@@ -107,7 +107,7 @@ fn longest_waiting(
       if waiting_since.get(id) is some(first) { status.is_first_waiting(state, id, first) }
     }
 
-    id = row.value().place.conversation
+    id = row.value().conversation
     first = waiting_since.get_or_insert_by(id, () => status.first_waiting(state, id))
     if first == row.key() and filter.passes(state, viewer_id, id) { found.push(row.key()) }
     if found.size > wanted.limit { break }

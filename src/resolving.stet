@@ -4,6 +4,7 @@
 import error
 import ./grouping { Limits }
 import ./line { ConversationId, LineNumber }
+import ./placement { is_closing }
 import ./reading
 import ./state { State }
 
@@ -78,8 +79,8 @@ fn close(edit state: State, numbers: [LineNumber]) {
     invariant closes_just(state, old state, numbers[..done])
 
     var placement = state.placement(number)
-    if placement.closings.is_open() {
-      placement.closings.close(latest)
+    if placement.is_open() {
+      placement.close(latest)
       state.placements.put(number, placement)
     }
   }
@@ -87,14 +88,11 @@ fn close(edit state: State, numbers: [LineNumber]) {
 
 spec fn closes_just(state: State, was: State, numbers: [LineNumber]) -> Bool {
   every number: LineNumber {
-    (row, old_row) = (state.placements.row(number), was.placements.row(number))
     if numbers.has(number) and was.is_open(number) {
-      row?.place == old_row?.place
-        and row?.closings.past == old_row?.closings.past
-        and row?.closings.closed_after is some(latest)
-        and Int(latest) == was.lines.size()
+      state.place_of(number) == was.place_of(number)
+        and is_closing(state.closings_of(number), was.closings_of(number), was.lines.size())
     } else {
-      row == old_row
+      state.placements.row(number) == was.placements.row(number)
     }
   }
 }

@@ -4,10 +4,9 @@ part state_queries
 
 import server/saved_state { Tx }
 import server/store
-import ./closings { Closings }
 import ./grouping { Limits, stays_settled }
 import ./line { Author, ConversationId, Line, LineNumber, is_oldest_first }
-import ./placement { Basis, Place, Placement, PlacementIndexes }
+import ./placement { Basis, Closings, Place, Placement, PlacementIndexes, is_open_now }
 import ./rules/closing
 import ./rules/corrections
 import ./rules/ids
@@ -71,7 +70,7 @@ pub fn State.new() -> State { State {} }
 
 // Gives a line another place. That never opens or closes it.
 pub fn State.set_place(edit self, number: LineNumber, place: Place) {
-  @placements.put(number, Placement { ..@placement(number), place })
+  @placements.put(number, @placement(number).with_place(place))
 }
 
 pub fn State.record_move(edit self, line: LineNumber, conversation: ConversationId) {

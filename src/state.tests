@@ -7,8 +7,9 @@ import ./samples { line_by }
 // Edits, and the states that they start from.
 
 fn put_place(edit state: State, number: Int, conversation: Int, basis: Basis) {
-  place = Place { conversation: ConversationId(conversation), basis }
-  state.placements.put(LineNumber(number), Placement { place })
+  split_after = if basis is :own_split { some(state.latest_line()) } else { none }
+  place = Place { conversation: ConversationId(conversation), basis, split_after }
+  state.placements.put(LineNumber(number), Placement(place))
 }
 
 fn put_line(edit state: State, number: Int, name: Str) {
@@ -35,21 +36,21 @@ fn move_to(edit state: State, number: Int, conversation: Int) {
 fn split_as_author(edit state: State, number: Int) {
   id = state.new_conversation()
   state.record_move(LineNumber(number), id)
-  put_place(edit state, number, Int(id), :own_split(state.latest_line()))
+  put_place(edit state, number, Int(id), :own_split)
 }
 
 fn set_split_after(edit state: State, number: Int, latest: Int?) {
-  split_after = latest.map(line => LineNumber(line))
-  _ = state.placements.update(LineNumber(number), row => {
-    row.place.basis = :own_split(split_after)
+  place = state.placement(LineNumber(number)).place()
+  state.set_place(LineNumber(number), Place {
+    ..place,
+    split_after: latest.map(line => LineNumber(line)),
   })
 }
 
 fn set_closed(edit state: State, number: Int, latest: Int?) {
-  closed_after = latest.map(line => LineNumber(line))
-  _ = state.placements.update(LineNumber(number), row => {
-    row.closings.closed_after = closed_after
-  })
+  var placement = Placement(state.placement(LineNumber(number)).place())
+  if latest is some(line) { placement.close(LineNumber(line)) }
+  state.placements.put(LineNumber(number), placement)
 }
 
 fn set_owner(edit state: State, conversation: Int, name: Str) {
@@ -252,12 +253,12 @@ test "an employee splits off only their own line, and into a new conversation" {
   expect broken_rule_from(before, role, state => split_as_author(edit state, 2)) == rule
   expect broken_rule_from(before, role, state => {
     state.record_move(LineNumber(3), ConversationId(2))
-    put_place(edit state, 3, 2, :own_split(state.latest_line()))
+    put_place(edit state, 3, 2, :own_split)
   }) == rule
 
   expect broken_rule_from(before, role, state => {
     id = state.new_conversation()
-    put_place(edit state, 3, Int(id), :own_split(state.latest_line()))
+    put_place(edit state, 3, Int(id), :own_split)
   }) == rule
 
   expect broken_rule_from(before, roles.agent, state => split_as_author(edit state, 3))

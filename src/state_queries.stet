@@ -19,16 +19,16 @@ pub fn State.author(self, number: LineNumber) -> Author {
 // The time of a closing or a split that happens now.
 pub fn State.latest_line(self) -> LineNumber { LineNumber(@lines.size()) }
 
-pub spec fn State.place_of(self, number: LineNumber) -> Place? { @placements.row(number)?.place }
+pub spec fn State.place_of(self, number: LineNumber) -> Place? { @placements.row(number)?.place() }
 
 pub spec fn State.conversation_of(self, number: LineNumber) -> ConversationId? {
-  @place_of(number)?.conversation
+  @placements.row(number)?.conversation
 }
 
-pub spec fn State.basis_of(self, number: LineNumber) -> Basis? { @place_of(number)?.basis }
+pub spec fn State.basis_of(self, number: LineNumber) -> Basis? { @placements.row(number)?.basis }
 
 pub spec fn State.closings_of(self, number: LineNumber) -> Closings? {
-  @placements.row(number)?.closings
+  @placements.row(number)?.closings()
 }
 
 pub spec fn State.is_from_agent(self, number: LineNumber) -> Bool {
@@ -40,12 +40,10 @@ pub spec fn State.is_by(self, number: LineNumber, member_id: Str) -> Bool {
 }
 
 pub spec fn State.is_in(self, number: LineNumber, id: ConversationId) -> Bool {
-  @placements.row(number) is some(placement) and placement.place.conversation == id
+  @placements.row(number) is some(placement) and placement.conversation == id
 }
 
-pub spec fn State.is_open(self, number: LineNumber) -> Bool {
-  @placements.row(number) is some(placement) and placement.closings.closed_after is none
-}
+pub spec fn State.is_open(self, number: LineNumber) -> Bool { is_open_now(@closings_of(number)) }
 
 pub fn State.has_conversation(self, id: ConversationId) -> Bool {
   claim result == any number: LineNumber { @is_in(number, id) }
@@ -98,14 +96,14 @@ pub fn State.left_behind_by(self, number: LineNumber) -> LineNumber? {
       or every later: LineNumber { later <= number or not @stands_in(later, own) }
   }
 
-  id = try @placements.get(number)?.place.conversation
+  id = try @placements.get(number)?.conversation
   if @first_line_in(id) != number { return none }
   for row in @placements.all_with_key(it => it.conversation, id).after(number) {
     invariant every other: LineNumber {
       if number < other and @stands_in(other, id) { _rest.rows_left().has(other) }
     }
 
-    if row.value().place.basis is not :reply(_) { return row.key() }
+    if row.value().basis is not :reply(_) { return row.key() }
   }
 
   none

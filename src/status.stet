@@ -10,7 +10,7 @@ pub Status is Json
 
 // An agent's line answers itself and those before it, except one that its author split off later.
 spec fn answers(state: State, other: LineNumber, number: LineNumber) -> Bool {
-  is_too_early = state.basis_of(number) is some(:own_split(some(latest))) and other <= latest
+  is_too_early = state.place_of(number)?.split_after is some(latest) and other <= latest
   state.is_from_agent(other) and number <= other and not is_too_early
 }
 
@@ -53,7 +53,7 @@ pub fn given(state: State, id: ConversationId, first: LineNumber?) -> Status {
 
   if first is not none { return :waiting }
   for row in state.placements.all_with_key(it => it.conversation, id).reversed() {
-    if row.value().closings.is_open() { return :answered }
+    if row.value().is_open() { return :answered }
   }
 
   :resolved
@@ -83,7 +83,7 @@ pub fn first_waiting(state: State, id: ConversationId) -> LineNumber? {
       return first_split_since(state, id, row.key()) else first
     }
 
-    if row.value().closings.is_open() { first = row.key() }
+    if row.value().is_open() { first = row.key() }
   }
 
   first
@@ -98,7 +98,7 @@ spec fn is_split_since(
 ) -> Bool {
   state.is_in(number, id)
     and state.is_open(number)
-    and state.basis_of(number) is some(:own_split(some(latest)))
+    and state.place_of(number)?.split_after is some(latest)
     and number <= answer <= latest
 }
 
@@ -110,8 +110,8 @@ fn first_split_since(state: State, id: ConversationId, answer: LineNumber) -> Li
 
   for row in state.placements.all_with_key(it => it.split_into, id) {
     placement = row.value()
-    is_since = placement.place.basis is :own_split(some(latest)) and row.key() <= answer <= latest
-    if is_since and placement.closings.is_open() { return row.key() }
+    is_since = placement.split_after is some(latest) and row.key() <= answer <= latest
+    if is_since and placement.is_open() { return row.key() }
   }
 
   none

@@ -72,7 +72,7 @@ data Listing { viewer_id: Text, whose: Whose }
 spec fn counts(state: State, listing: Listing, number: LineNumber) -> Bool {
   match listing.whose {
     :anyone(filter) => state.placements.row(number) is some(placement)
-      and filter.admits(state, listing.viewer_id, placement.place.conversation)
+      and filter.admits(state, listing.viewer_id, placement.conversation)
     :viewer => state.is_by(number, listing.viewer_id)
   }
 }
@@ -82,7 +82,7 @@ spec fn is_latest(state: State, listing: Listing, number: LineNumber) -> Bool {
   counts(state, listing, number)
     and state.placements.row(number) is some(placement)
     and every later: LineNumber {
-      if number < later and state.is_in(later, placement.place.conversation) {
+      if number < later and state.is_in(later, placement.conversation) {
         not counts(state, listing, later)
       }
     }
@@ -136,7 +136,7 @@ pub fn page_at(state: State, viewer_id: Str, found: [LineNumber], limit: PageSiz
   (shown, stopped_at) = paging.cut(found, limit)
   SummaryPage {
     conversations: shown.map(
-      number => summary(state, viewer_id, state.placement(number).place.conversation)
+      number => summary(state, viewer_id, state.placement(number).conversation)
     ),
     stopped_at,
   }
@@ -223,8 +223,7 @@ fn lines_before(state: State, listing: Listing, cursor: LineNumber?) -> List<Lin
 
 fn passes(state: State, listing: Listing, number: LineNumber) -> Bool {
   match listing.whose {
-    :anyone(filter) =>
-      filter.passes(state, listing.viewer_id, state.placement(number).place.conversation)
+    :anyone(filter) => filter.passes(state, listing.viewer_id, state.placement(number).conversation)
     :viewer => true
   }
 }
@@ -257,7 +256,7 @@ spec fn is_found_down_to(
 fn is_followed(state: State, listing: Listing, number: LineNumber) -> Bool {
   claim if counts(state, listing, number) { result == not is_latest(state, listing, number) }
 
-  id = state.placement(number).place.conversation
+  id = state.placement(number).conversation
   for row in state.placements.all_with_key(it => it.conversation, id).after(number) {
     invariant every later: LineNumber {
       if number < later and state.is_in(later, id) and counts(state, listing, later) {

@@ -36,10 +36,10 @@ pub spec fn LineView.is_true_of(self, state: State, viewer_id: Str) -> Bool {
     and @at == line.at
     and @text == line.text
     and @reply_to == line.reply_to
-    and @conversation == placement.place.conversation
-    and (@placed_by is :agent) == (placement.place.basis is :correction)
-    and (@placed_by is :author) == (placement.place.basis is :own_split(_))
-    and (@placed_by is :reply) == (placement.place.basis is :reply(_))
+    and @conversation == placement.conversation
+    and (@placed_by is :agent) == (placement.basis is :correction)
+    and (@placed_by is :author) == (placement.basis is :own_split)
+    and (@placed_by is :reply) == (placement.basis is :reply(_))
     and @is_read == reading.is_read(state, viewer_id, @number)
 }
 
@@ -55,14 +55,14 @@ pub fn line_view(state: State, viewer_id: Str, number: LineNumber) -> LineView {
     at: line.at,
     text: line.text,
     reply_to: line.reply_to,
-    conversation: placement.place.conversation,
-    placed_by: match placement.place.basis {
+    conversation: placement.conversation,
+    placed_by: match placement.basis {
       :opening | :guess(_) => :guess
       :reply(_) => :reply
       :correction => :agent
-      :own_split(_) => :author
+      :own_split => :author
     },
-    signals: if placement.place.basis is :guess(signals) { signals } else { [] },
+    signals: if placement.basis is :guess(signals) { signals } else { [] },
     is_read: reading.has_read(state, viewer_id, number),
   }
 }
@@ -153,7 +153,7 @@ pub fn own_page(state: State, member_id: Str, wanted: PageAfter) -> LinePage {
     if state.is_by(latest, member_id)
         and every number: LineNumber { number <= latest or not state.is_by(number, member_id) } {
       state.placements.row(latest) is some(placement)
-        and result.is_true_of(state, member_id, placement.place.conversation, wanted)
+        and result.is_true_of(state, member_id, placement.conversation, wanted)
     }
   }
 
@@ -162,5 +162,5 @@ pub fn own_page(state: State, member_id: Str, wanted: PageAfter) -> LinePage {
   [latest] = state.lines.all_with_key(it => it.author, member_id).reversed().limit(1).keys()
     else return LinePage { lines: [], stopped_at: none }
 
-  line_page(state, member_id, state.placement(latest).place.conversation, wanted)
+  line_page(state, member_id, state.placement(latest).conversation, wanted)
 }

@@ -50,12 +50,12 @@ spec fn corrected_to(state: State, number: LineNumber) -> ConversationId? {
 // placed it since.
 spec fn split_to(state: State, number: LineNumber) -> (ConversationId, LineNumber?)? {
   place = try state.place_of(number)
-  if place.basis is :own_split(latest) { (place.conversation, latest) } else { none }
+  if place.basis is :own_split { (place.conversation, place.split_after) } else { none }
 }
 
 spec fn is_first_line(state: State, number: LineNumber) -> Bool {
   state.placements.row(number) is some(placement) and every earlier: LineNumber {
-    number <= earlier or not state.is_in(earlier, placement.place.conversation)
+    number <= earlier or not state.is_in(earlier, placement.conversation)
   }
 }
 

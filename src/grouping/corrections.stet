@@ -33,7 +33,7 @@ pub fn move_line(
   first = state.first_line_in(target)
     else fail error.conflict("that conversation has no lines", code: "no_such_conversation")
 
-  if state.placement(first).place.basis is :opening | :guess(_) | :own_split(_) {
+  if state.placement(first).basis is :opening | :guess(_) | :own_split {
     fix_in_place(edit state, first)
   }
 
@@ -82,7 +82,8 @@ pub fn split_line(edit state: State, number: LineNumber, limits: Limits = Limits
 
 // Keeps a line where it is, as if an agent had put it there.
 fn fix_in_place(edit state: State, number: LineNumber) {
-  state.set_place(number, Place { ..state.placement(number).place, basis: :correction })
+  conversation = state.placement(number).conversation
+  state.set_place(number, Place { conversation, basis: :correction })
 }
 
 // The rest is for claims.
@@ -113,7 +114,7 @@ spec fn has_company(state: State, number: LineNumber, id: ConversationId) -> Boo
 
 spec fn is_unfixed_first_line(state: State, number: LineNumber, id: ConversationId) -> Bool {
   state.placements.row(number) is some(placement)
-    and placement.place.conversation == id
-    and placement.place.basis is :opening | :guess(_) | :own_split(_)
+    and placement.conversation == id
+    and placement.basis is :opening | :guess(_) | :own_split
     and is_first_line(state, number)
 }

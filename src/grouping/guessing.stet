@@ -31,8 +31,8 @@ fn recent_lines(state: State, number: LineNumber, at: Moment, limits: Limits) ->
     line = state.line(LineNumber(other))
     if at - line.at <= recent_time {
       placement = state.placement(LineNumber(other))
-      is_closed = placement.closings.was_closed_at(number)
-      recent.push(Earlier { line, conversation: placement.place.conversation, is_closed })
+      is_closed = placement.was_closed_at(number)
+      recent.push(Earlier { line, conversation: placement.conversation, is_closed })
     }
   }
 

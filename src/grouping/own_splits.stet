@@ -33,7 +33,7 @@ pub fn split_own_line(
 
   if not state.lines.has(number) { fail error.not_found() }
   if state.author(number).id != member_id { fail error.forbidden() }
-  current = state.placement(number).place
+  current = state.placement(number)
   if state.first_line_in(current.conversation) == number { return false }
   if not current.basis.is_guess() {
     fail error.conflict(
@@ -42,7 +42,12 @@ pub fn split_own_line(
     )
   }
 
-  place = Place { conversation: state.new_conversation(), basis: :own_split(state.latest_line()) }
+  place = Place {
+    conversation: state.new_conversation(),
+    basis: :own_split,
+    split_after: state.latest_line(),
+  }
+
   carry_out(edit state, number, place, limits)
   true
 }

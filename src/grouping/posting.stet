@@ -46,14 +46,14 @@ pub fn add_line(
   }
 
   state.lines.insert(number, line)
-  state.placements.insert(number, Placement { place })
+  state.placements.insert(number, Placement(place))
   proof same_guesses(state, old state, limits)
   number
 }
 
 fn as_reply(state: State, number: LineNumber, parent: LineNumber, limits: Limits) -> Place {
   answered = if parent < number { state.placements.get(parent) } else { none }
-  conversation = error.check_field("reply_to", answered, "isn't an earlier line").place.conversation
+  conversation = error.check_field("reply_to", answered, "isn't an earlier line").conversation
   if state.placements.count_by(it => it.conversation, conversation) >= limits.conversation_lines {
     fail error.conflict("this conversation is too long for more replies", code: "too_long")
   }
@@ -67,6 +67,6 @@ fn as_reply(state: State, number: LineNumber, parent: LineNumber, limits: Limits
 spec fn takes_replies(state: State, parent: LineNumber, limits: Limits) -> Bool {
   Int(parent) <= state.lines.size()
     and state.placements.row(parent) is some(answered)
-    and state.placements.count_by(it => it.conversation, answered.place.conversation)
+    and state.placements.count_by(it => it.conversation, answered.conversation)
       < limits.conversation_lines
 }

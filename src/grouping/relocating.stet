@@ -4,7 +4,7 @@ part of grouping
 // Puts a line where a move or a split asks, and starts on the guesses after it.
 fn carry_out(edit state: State, number: LineNumber, place: Place, limits: Limits) {
   proved require place.basis is :correction
-    or (place.basis is :own_split(_) and state.basis_of(number) is not some(:reply(_)))
+    or (place.basis is :own_split and state.basis_of(number) is not some(:reply(_)))
 
   claim state.place_of(number) == place and records_move(state, old state, number)
   claim every other: LineNumber { other == number or is_fixed_alike(state, old state, other) }
@@ -24,8 +24,8 @@ fn carry_out(edit state: State, number: LineNumber, place: Place, limits: Limits
 
   // A line that goes to another conversation is open again. Those that follow it stay as they are.
   var placement = state.placement(number)
-  if placement.place.conversation != place.conversation {
-    placement.closings.reopen(state.latest_line())
+  if placement.conversation != place.conversation {
+    placement.reopen(state.latest_line())
     state.placements.put(number, placement)
   }
 
@@ -97,7 +97,7 @@ fn place_with_replies(edit state: State, number: LineNumber, place: Place) -> Li
   }
 
   conversation = place.conversation
-  stays = state.placement(number).place.conversation == conversation
+  stays = state.placement(number).conversation == conversation
   state.set_place(number, place)
   if stays { return [] }
 
@@ -191,5 +191,5 @@ spec fn only_replies_went_along(
 
 spec fn taken_along(state: State, number: LineNumber, conversation: ConversationId) -> Placement? {
   row = try state.placements.row(number)
-  Placement { ..row, place: Place { ..row.place, conversation } }
+  row.with_place(Place { ..row.place(), conversation })
 }

@@ -62,7 +62,7 @@ fn new_guess(edit state: State, number: LineNumber, limits: Limits) -> Place? {
     }
   }
 
-  current = state.placement(number).place
+  current = state.placement(number).place()
   if not current.basis.is_guess() { return none }
 
   line = state.line(number)

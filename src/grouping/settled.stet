@@ -35,8 +35,8 @@ spec fn rows_between(
   rest = rows_between(lines, placements, first, last, at, guessed)
   (some(line), some(placement)) = (lines.get(last), placements.get(last)) else return rest
   if at - line.at > 24h { return rest }
-  is_closed = counts_as_closed(placement.closings, guessed)
-  rest + [Earlier { line, conversation: placement.place.conversation, is_closed }]
+  is_closed = counts_as_closed(placement.closings(), guessed)
+  rest + [Earlier { line, conversation: placement.conversation, is_closed }]
 }
 
 spec fn guess_from_rows(
@@ -65,7 +65,7 @@ spec fn awaits_review(state: State, number: LineNumber) -> Bool {
 // Whether guessing again would leave this line where it is.
 spec fn is_up_to_date(state: State, number: LineNumber, limits: Limits) -> Bool {
   place = state.place_of(number) else return true
-  if place.basis is :reply(_) | :correction | :own_split(_) { return true }
+  if place.basis is :reply(_) | :correction | :own_split { return true }
   match guess_for(state, number, limits) {
     some(guessed) => place == guessed
     none => place.basis is :opening

@@ -1,13 +1,13 @@
 // When a line is closed and opened, and how the guesses see that.
 
 import server/saved_state { Tx }
-import ../closings { counts_as_closed, shows_present }
 import ../line { LineNumber }
+import ../placement { counts_as_closed, shows_present }
 import ../state { State }
 
 pub fn enforce(before: State, after: State, edit tx: Tx) {
   closed_by_reader = after.placements.all_changes(before.placements, (number, old_row, new_row) => {
-    if old_row?.closings.closed_after is none and new_row?.closings.closed_after is some(latest) {
+    if old_row?.closing_time() is none and new_row?.closing_time() is some(latest) {
       latest == after.latest_line()
         and (before.read_at.has((tx.user_id, number))
           or before.lines.get(number)?.author.id == tx.user_id)
@@ -24,8 +24,8 @@ pub fn enforce(before: State, after: State, edit tx: Tx) {
 
   move = after.move_since(before)
   stays_closed = after.placements.all_changes(before.placements, (number, old_row, new_row) => {
-    (old_time, time) = (old_row?.closings.closed_after, new_row?.closings.closed_after)
-    if number == move?.line and new_row?.place.conversation != old_row?.place.conversation {
+    (old_time, time) = (old_row?.closing_time(), new_row?.closing_time())
+    if number == move?.line and new_row?.conversation != old_row?.conversation {
       time is none
     } else {
       old_time is none or time == old_time
@@ -57,7 +57,7 @@ pub spec fn next_guess_sees_present(state: State) -> Bool {
   every guessed: LineNumber {
     every number: LineNumber {
       if state.lines.size() < Int(guessed) and state.placements.row(number) is some(placement) {
-        shows_present(placement.closings, guessed)
+        shows_present(placement.closings(), guessed)
       }
     }
   }

@@ -1,14 +1,15 @@
 // Who may make a correction, which lines become one, and that it then stands.
 
 import server/saved_state { Tx }
+import ../placement { is_same_place }
 import ../roles
 import ../state { State }
 
 pub fn enforce(before: State, after: State, edit tx: Tx) {
   by_agent = roles.is_agent(tx.role)
     or after.placements.all_changes(before.placements, (_, old_row, new_row) => {
-      new_row?.place == old_row?.place
-        or (old_row?.place.basis != :correction and new_row?.place.basis != :correction)
+      is_same_place(new_row, old_row)
+        or (old_row?.basis != :correction and new_row?.basis != :correction)
     })
 
   kept_by_agent = tx.keeps_rule("only an agent makes or changes a correction", by_agent)
@@ -18,9 +19,7 @@ pub fn enforce(before: State, after: State, edit tx: Tx) {
   corrections_stand = after.placements.all_changes(
     before.placements,
     (number, old_row, new_row) => {
-      old_row?.place.basis != :correction
-        or number == move?.line
-        or new_row?.place == old_row?.place
+      old_row?.basis != :correction or number == move?.line or is_same_place(new_row, old_row)
     },
   )
 
@@ -37,12 +36,12 @@ pub fn enforce(before: State, after: State, edit tx: Tx) {
   }
 
   fixes_no_other = after.placements.all_changes(before.placements, (number, old_row, new_row) => {
-    place = new_row?.place else return true
-    if place.basis is not :correction or old_row?.place.basis == :correction { return true }
+    placement = new_row else return true
+    if placement.basis is not :correction or old_row?.basis == :correction { return true }
     number == move?.line
-      or (place.conversation == move?.conversation
-        and before.first_line_in(place.conversation) == number)
-      or (number == left_behind and place.conversation == old_row?.place.conversation)
+      or (placement.conversation == move?.conversation
+        and before.first_line_in(placement.conversation) == number)
+      or (number == left_behind and placement.conversation == old_row?.conversation)
   })
 
   kept_fixes_no_other = tx.keeps_rule(

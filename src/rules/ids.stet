@@ -2,6 +2,7 @@
 
 import server/saved_state { Tx }
 import ../line { LineNumber }
+import ../placement { is_same_place }
 import ../state { State }
 import ./replies { replies_follow }
 
@@ -11,11 +12,12 @@ pub fn enforce(before: State, after: State, edit tx: Tx) {
   proved require kept_count_rises
 
   ids_are_new = after.placements.all_changes(before.placements, (_, old_row, new_row) => {
-    place = new_row?.place else return true
-    is_new = before.conversations_started < Int(place.conversation) <= after.conversations_started
+    placement = new_row else return true
+    is_new =
+      before.conversations_started < Int(placement.conversation) <= after.conversations_started
     is_new
-      or place == old_row?.place
-      or (place.basis is not :opening and before.has_conversation(place.conversation))
+      or is_same_place(new_row, old_row)
+      or (placement.basis is not :opening and before.has_conversation(placement.conversation))
   })
 
   kept_ids_are_new = tx.keeps_rule(
@@ -29,7 +31,7 @@ pub fn enforce(before: State, after: State, edit tx: Tx) {
 pub spec fn ids_are_counted(state: State) -> Bool {
   every number: LineNumber {
     if state.placements.row(number) is some(placement) {
-      Int(placement.place.conversation) <= state.conversations_started
+      Int(placement.conversation) <= state.conversations_started
     }
   }
 }
@@ -37,9 +39,9 @@ pub spec fn ids_are_counted(state: State) -> Bool {
 // A line that was guessed to start a conversation has no earlier line with it.
 pub spec fn openings_lead(state: State) -> Bool {
   every number: LineNumber {
-    if state.placements.row(number) is some(placement) and placement.place.basis is :opening {
+    if state.placements.row(number) is some(placement) and placement.basis is :opening {
       every earlier: LineNumber {
-        number <= earlier or not state.is_in(earlier, placement.place.conversation)
+        number <= earlier or not state.is_in(earlier, placement.conversation)
       }
     }
   }

@@ -7,16 +7,16 @@ import ./replies { replies_follow }
 
 pub fn enforce(before: State, after: State, edit tx: Tx) {
   move = after.move_since(before) else return
-  place = after.placements.get(move.line)?.place
+  placement = after.placements.get(move.line)
 
-  as_sent = place?.conversation == move.conversation
+  as_sent = placement?.conversation == move.conversation
   kept_as_sent = tx.keeps_rule("a moved or split line goes where it was sent", as_sent)
   proved require kept_as_sent
 
   by_role = if roles.is_agent(tx.role) {
-    place?.basis is some(:correction)
+    placement?.basis is some(:correction)
   } else {
-    place?.basis is some(:own_split(_))
+    placement?.basis is some(:own_split)
   }
 
   kept_by_role = tx.keeps_rule(
@@ -28,7 +28,7 @@ pub fn enforce(before: State, after: State, edit tx: Tx) {
   earlier_lines_stay = after.placements.all_changes(
     before.placements,
     (number, old_row, new_row) => {
-      number >= move.line or new_row?.place.conversation == old_row?.place.conversation
+      number >= move.line or new_row?.conversation == old_row?.conversation
     },
   )
 

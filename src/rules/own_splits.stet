@@ -2,6 +2,7 @@
 
 import server/saved_state { Tx }
 import ../line { LineNumber }
+import ../placement { is_same_place }
 import ../state { State }
 import ../status { waits_in }
 import ./ids { ids_are_counted }
@@ -9,9 +10,9 @@ import ./lines { is_numbered }
 
 pub fn enforce(before: State, after: State, edit tx: Tx) {
   own_splits_stand = after.placements.all_changes(before.placements, (_, old_row, new_row) => {
-    old_row?.place.basis is not some(:own_split(_))
-      or new_row?.place == old_row?.place
-      or new_row?.place.basis is some(:correction)
+    old_row?.basis is not some(:own_split)
+      or is_same_place(new_row, old_row)
+      or new_row?.basis is some(:correction)
   })
 
   kept_own_splits_stand =
@@ -20,11 +21,11 @@ pub fn enforce(before: State, after: State, edit tx: Tx) {
 
   move = after.move_since(before)
   split_by_author = after.placements.all_changes(before.placements, (number, old_row, new_row) => {
-    place = new_row?.place else return true
-    if place.basis is not :own_split(_) or place == old_row?.place { return true }
+    placement = new_row else return true
+    if placement.basis is not :own_split or is_same_place(new_row, old_row) { return true }
     number == move?.line
       and before.lines.get(number)?.author.id == tx.user_id
-      and Int(place.conversation) > before.conversations_started
+      and Int(placement.conversation) > before.conversations_started
   })
 
   kept_split_by_author = tx.keeps_rule(
@@ -34,8 +35,9 @@ pub fn enforce(before: State, after: State, edit tx: Tx) {
   proved require kept_split_by_author
 
   is_timed = if move is some(split)
-      and after.placements.get(split.line)?.place.basis is some(:own_split(latest)) {
-    latest == after.latest_line()
+      and after.placements.get(split.line) is some(placement)
+      and placement.basis is :own_split {
+    placement.split_after == after.latest_line()
   } else {
     true
   }
@@ -50,8 +52,8 @@ pub spec fn new_splits_wait(before: State, after: State) -> Bool {
     if is_numbered(before)
         and ids_are_counted(before)
         and after.place_of(number) is some(place)
-        and place.basis is :own_split(_)
-        and before.basis_of(number) is not some(:own_split(_)) {
+        and place.basis is :own_split
+        and before.basis_of(number) is not some(:own_split) {
       waits_in(after, number, place.conversation)
     }
   }
