@@ -29,40 +29,35 @@ None.
 ## Other rules
 
 ### Members
-- Every member may read the whole channel, and anyone who reaches the service may join, so it belongs
-  on the company's network. A name may look like someone else's, as with a Cyrillic letter in it.
 - Shutting someone out ends all of their sessions at once (401), and their right password gets 403.
   Their name stays taken, and their lines, corrections and marks of reading stay. Once let back, they
   log in afresh, with the role that they had.
 - Shutting out and letting back answer 204, also when repeated. An unknown name gets 404, and the
   caller's own gets 403. An admin may shut out another admin or let them back, but can't dismiss them.
+- The caller's session and role are checked even on a retry, so a dismissed agent's is refused.
 - A line counts as an agent's if its author was one when they wrote it, and otherwise as an
   employee's. That decides a conversation's status, and who its only employee is. But a split goes by
   the caller's role now, so a line that a dismissed agent splits off waits like any employee's.
 
 ### Posting and reading
-- A line has up to 4,000 bytes, and isn't blank. A conversation of 10,000 lines takes no more
-  explicit replies.
-- A member may post 5,000 lines in any 24 hours, and then gets 429. Only stored lines count, and a
-  retry of one still gets its first answer.
-- Accounts and lines can't be deleted. Each account can add about 50 MB of memory a day.
+- A line can't be blank. Only stored lines count toward the daily quota, and a retry of one still gets
+  its first answer.
 - Fetching a line doesn't mark it as read. Your own lines count as read, and all others start unread,
   even those from before you joined.
-- Regrouping can change a line that a client has already fetched, so clients fetch a view afresh.
 - "Earliest" and "oldest" go by the channel's order, even if the clock was set back.
 - A filter with an unknown value gets 400, even an empty one.
 
 ### Moves and splits
-- A correction beats a reply, since people also reply to the wrong line. Moving a line to the
-  conversation that it's already in confirms it. A correction can be changed, but never goes back to
-  being a guess.
+- An agent's move or split is a correction. It beats a reply, since people also reply to the wrong
+  line. Moving a line to the conversation that it's already in confirms it. A correction can be
+  changed, but never goes back to being a guess.
 - An agent's move or split fixes at most one other line where it is, as if the agent had placed it.
   A move fixes its target's first line, even one that its author split off, so that neither a guess
   nor its author can part the two. A split of a first line fixes the earliest line that doesn't go
   along as a reply, so the old conversation keeps its id.
 - An employee's split gets 404 for an unknown line, and 403 for someone else's. If the line is already
-  the first in its conversation, it gets 200 and changes nothing, whoever placed the line and even
-  while guesses are being reconsidered. So if a guess placed it, a new guess can still move it.
+  the first in its conversation, the 200 comes whoever placed it, and even while guesses are being
+  reconsidered. That changes nothing, so if a guess placed the line, a new guess can still move it.
 - A conversation that loses all of its lines is gone: reading it gets 404, and a move to it gets 409.
 
 ### Resolving and owners
@@ -71,8 +66,6 @@ None.
   order. It moves no line, fixes no guess and marks nothing as read.
 - A closed line stays closed through regrouping. Only the line that's moved or split into another
   conversation becomes open again, and not the replies that go along with it.
-- A conversation of any length is resolved in one change, and other writes wait for it. That's about
-  2 s for 100,000 lines.
 - Taking and clearing an owner answer 204, also when repeated, and an unknown id gets 404. The owner
   goes with the id, and stays through resolving and reopening. A new conversation has none. Owning
   affects no guess, and limits nobody.
@@ -84,27 +77,18 @@ None.
   words, and part of one counts only as the first name.
 - An @ and a member's whole name mention just that member, unless a longer match names a recent
   speaker. The @ can't come straight after a letter or a digit, and the name can't end inside a word.
-  That search doesn't take a curly apostrophe for a straight one, a no-break space for a space, or
-  "STRAUSS" for "Strauß". An @ that matches nobody, even "@here", is a name of one word.
-- That search passes over those who are shut out. They can still be mentioned as recent speakers,
-  until their last line is 200 lines or a day old.
-- A recent speaker's name is compared by its words, so punctuation or an emoji doesn't tell two apart.
-  It needs an @ only if it's a listed common word, so "grant access" mentions a Grant.
+  An @ that matches nobody, even "@here", is a name of one word.
+- Someone who is shut out can still be mentioned as a recent speaker, until their last line is 200
+  lines or a day old.
+- Without an @, an emoji or a pair of brackets doesn't tell two names apart.
 - Nobody mentions themselves, even with an @. Your own name is still yours with spaces for its
   punctuation, so ann.lee's "Ann Lee" mentions nobody, even if an Ann Lee has spoken.
 
 ### Other clues
-- An asset number looks like `LT-4471`, `lt4471`, `#4471`, `asset 4471`, or five or more digits. So
-  `Office-365` is one, and `#4471` is a different one from `LT-4471`.
-- A word of under three bytes, such as "PC", is never an uncommon word.
+- An asset number looks like `LT-4471`, `lt4471`, `#4471`, `asset 4471`, or five or more digits.
 - An emoji parts words as a symbol does, and is no clue, even a keycap with a digit or a #. Accents and
   other marks on letters belong to their words.
-- The common words and the question words are English. Only a line's first 32 names, 32 asset numbers
-  and 32 uncommon words count.
 - If someone has two open questions, both conversations get the same points.
-- With no other clue, an employee's line stays in their conversation until that has been silent for
-  half an hour. So a second problem raised sooner has to be split off, by them or an agent, unless
-  the first was resolved.
 
 ### Older data
 - What an older release didn't record is taken as follows. An employee's split with no time is
