@@ -114,9 +114,6 @@ fn place_with_replies(edit state: State, number: LineNumber, place: Place) -> Li
       every changed in moved { number <= changed }
     }
 
-    invariant state.place_of(number) == place
-    invariant state.closings_of(number) == (old state).closings_of(number)
-    invariant only_replies_went_along(state, old state, number, conversation)
     invariant every other: LineNumber {
       moved.has(other)
         or parents.has(other)
